@@ -1,8 +1,4 @@
-// Reads a grid that's drawn with # for a blocked square.
-pub fn drawn(rows: [Str]) -> Layout? {
-  is_open = rows.flat_map(row => row.bytes.map(mark => mark != '#'))
-  Layout.of(rows[0].size, rows.size, is_open)
-}
+import ./samples { drawn }
 
 test "entries are labeled and listed as in a printed crossword" {
   layout = drawn(["..#", "...", "#.."]) else panic("it's a fair grid")
