@@ -1,0 +1,142 @@
+// The numbers that still fit one entry, given what's known so far.
+import ./arithmetic { Digit, Number }
+import ./clue { Ticket }
+import ./crossword { Crossword, Grid, digit_at, digit_in, holder_of, number_in, solves }
+
+// What's known or supposed: some digits, and the whole numbers of some tickets. Only the clues
+// about those tickets are consulted, even if the digits happen to complete another.
+pub data Sheet { grid: Grid, numbers: List<Number?> }
+
+// Whether all that the sheet says is true of this solution.
+pub spec fn leads_to(sheet: Sheet, solution: [Digit?], crossword: Crossword) -> Bool {
+  entries = crossword.layout.entries
+  is_part_of(sheet.grid, solution)
+    and sheet.numbers.size == entries.size
+    and every ticket, number in sheet.numbers {
+      number is none or number == number_in(solution, entries[ticket])
+    }
+}
+
+pub spec fn is_part_of(grid: [Digit?], solution: [Digit?]) -> Bool {
+  every square, digit in grid { digit is none or digit == digit_in(solution, square) }
+}
+
+pub fn Sheet.of(crossword: Crossword, grid: [Digit?]) -> Sheet {
+  claim every solution: Grid {
+    if is_part_of(grid, solution) { leads_to(result, solution, crossword) }
+  }
+
+  Sheet { grid: grid.list(), numbers: crossword.numbers_in(grid) }
+}
+
+// The sheet with one more ticket written in.
+pub fn Sheet.supposing(self, crossword: Crossword, ticket: Ticket, number: Number) -> Sheet {
+  require ticket < crossword.clues.size
+  claim every solution: Grid {
+    if leads_to(self, solution, crossword) and has_number(solution, crossword, ticket, number) {
+      leads_to(result, solution, crossword)
+    }
+  }
+
+  entry = crossword.layout.entries[ticket]
+  var next = copy self
+  next.numbers[ticket] = number
+  for at, square in entry.squares { next.grid[square] = digit_at(entry, at, number) }
+  next
+}
+
+pub spec fn has_number(
+  grid: [Digit?],
+  crossword: Crossword,
+  ticket: Ticket,
+  number: Number,
+) -> Bool {
+  ticket < crossword.clues.size and number_in(grid, crossword.layout.entries[ticket]) == number
+}
+
+// What it means for a number to fit.
+pub spec fn fits(crossword: Crossword, sheet: Sheet, ticket: Ticket, number: Number) -> Bool {
+  require ticket < crossword.clues.size and ticket < sheet.numbers.size
+
+  entry = crossword.layout.entries[ticket]
+  numbers = sheet.numbers[..ticket] + [some(number)] + sheet.numbers[ticket + 1..]
+  arithmetic.length_of(number) == entry.length()
+    // It has the digits that are written, and puts no zero at the start of a ticket that it
+    // crosses.
+    and (every at, square in entry.squares {
+      digit = digit_at(entry, at, number)
+      (digit_in(sheet.grid, square) else digit) == digit
+        and (digit > 0 or not crossword.layout.starts_a_ticket(square))
+    })
+    // Nobody else has it.
+    and (every other, held in sheet.numbers { other == ticket or held != number })
+    // It makes neither its own clue false, nor one that names it.
+    and (every owner, clue in crossword.clues {
+      if owner == ticket or clue.names(ticket) { clue.verdict(owner, numbers) != false }
+    })
+}
+
+// The numbers that fit, from the smallest up. It gives up, with none, if there are over `limit`.
+pub fn fitting(
+  crossword: Crossword,
+  sheet: Sheet,
+  ticket: Ticket,
+  limit: Size = 9000,
+) -> List<Number>? {
+  require ticket < crossword.clues.size and ticket < sheet.numbers.size
+  claim if result is some(found) {
+    found.size <= limit
+      and every number: Number { found.has(number) == fits(crossword, sheet, ticket, number) }
+  }
+
+  entry = crossword.layout.entries[ticket]
+  choices = entry.squares.map(square => choices_for(crossword, sheet.grid, square))
+  owners = crossword.layout.tickets()
+    .filter(owner => owner == ticket or crossword.clues[owner].names(ticket))
+
+  var numbers = copy sheet.numbers, found = List<Number>()
+  for number in arithmetic.lowest(entry.length())..arithmetic.highest(entry.length()) + 1 {
+    invariant every tried: Number {
+      found.has(tried) == (tried < number and fits(crossword, sheet, ticket, tried))
+    }
+
+    invariant numbers.size == sheet.numbers.size
+      and every other, held in numbers { other == ticket or held == sheet.numbers[other] }
+
+    if not choices.size.all_below(at => choices[at].allows(digit_at(entry, at, number))) {
+      continue
+    }
+
+    numbers[ticket] = number
+    if owners.any(owner => crossword.clues[owner].verdict(owner, numbers) == false) { continue }
+    if holder_of(sheet.numbers, number, besides: ticket) is not none { continue }
+    if found.size == limit { return none }
+    found.push(number)
+  }
+
+  found
+}
+
+// The digits that one square can take.
+data Choices { lowest: Digit, highest: Digit }
+
+fn Choices.allows(self, digit: Digit) -> Bool { @lowest <= digit <= @highest }
+
+fn choices_for(crossword: Crossword, grid: [Digit?], square: Size) -> Choices {
+  floor = if crossword.layout.starts_a_ticket(square) { 1 } else { 0 }
+  written = digit_in(grid, square)
+  Choices { lowest: max(floor, written else 0), highest: written else 9 }
+}
+
+// The harm that a list could do is to leave out the right answer.
+pub proof fn the_true_number_fits(
+  crossword: Crossword,
+  sheet: Sheet,
+  solution: Grid,
+  ticket: Ticket,
+  number: Number,
+) {
+  require solves(solution, crossword) and leads_to(sheet, solution, crossword)
+  require has_number(solution, crossword, ticket, number)
+  claim fits(crossword, sheet, ticket, number)
+}
