@@ -1,0 +1,55 @@
+// One step of reasoning: list the ways to fill a few tickets, and write down what they all agree
+// on.
+import ./arithmetic { Digit, Number }
+import ./clue { Ticket }
+import ./crossword { Crossword, Grid, solves }
+import ./fitting { is_part_of }
+import ./layout { Square }
+import ./ways { Ways }
+
+// A person can keep track of a list this long, so a step never has a longer one.
+pub const most_ways = 12
+
+pub type Step {
+  pub readonly tickets: List<Ticket>,
+
+  // How many ways there were as each ticket was brought in.
+  pub readonly counts: List<Int>,
+  pub readonly rows: List<List<Number>>,
+  pub readonly before: Grid,
+  pub readonly after: Grid,
+}
+
+// Considers these tickets in turn. It's none if the ways get too many, or if there's no way.
+pub fn Step.of(crossword: Crossword, grid: [Digit?], tickets: [Ticket]) -> Step? {
+  // A step is never a guess: what it writes is in every solution that has the digits so far.
+  claim every solution: Grid {
+    if result is some(step) and solves(solution, crossword) and is_part_of(grid, solution) {
+      is_part_of(step.after, solution)
+    }
+  }
+
+  var found = Ways.start(crossword, grid), counts = List<Int>()
+  for ticket in tickets {
+    found = try found.adding(crossword, ticket, most_ways)
+    counts.push(found.sheets.size)
+  }
+
+  after = try found.agreed()
+  Step { tickets: tickets.list(), counts, rows: found.rows(), before: grid.list(), after }
+}
+
+// How many entries are considered together.
+pub fn Step.width(self) -> Size { @tickets.size }
+
+// The squares that this step fills.
+pub fn Step.squares(self) -> List<Square> { newly_filled(@before, @after) }
+
+pub fn newly_filled(before: [Digit?], after: [Digit?]) -> List<Square> {
+  var squares = List<Square>()
+  for square, digit in after {
+    if digit != before[square] { squares.push(square) }
+  }
+
+  squares
+}
