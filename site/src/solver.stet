@@ -40,7 +40,7 @@ fn widened(crossword: Crossword, level: [Ways], open: [Ticket]) -> List<Ways> {
   for group in level {
     for ticket in open {
       if group.tickets.has(ticket) { continue }
-      members = (group.tickets + [ticket]).sorted()
+      members = (copy group.tickets + [ticket]).sorted()
       if seen.has(members) { continue }
       seen.add(members)
       wider.push(group.adding(crossword, ticket, most_ways) else continue)

@@ -31,6 +31,12 @@ pub fn Step.of(crossword: Crossword, grid: [Digit?], tickets: [Ticket]) -> Step?
 
   var found = Ways.start(crossword, grid), counts = List<Int>()
   for ticket in tickets {
+    invariant every solution: Grid {
+      if solves(solution, crossword) and is_part_of(grid, solution) {
+        ways.covers(found.sheets, solution, crossword)
+      }
+    }
+
     found = try found.adding(crossword, ticket, most_ways)
     counts.push(found.sheets.size)
   }

@@ -2,7 +2,7 @@
 // once.
 import ./arithmetic { Digit, Number }
 import ./clue { Ticket }
-import ./crossword { Crossword, Grid, digit_in, solves }
+import ./crossword { Crossword, Grid, digit_in, number_in, solves }
 import ./fitting { Sheet, is_part_of, leads_to }
 
 // The tickets that are being considered, and a sheet for each way to fill them all.
@@ -35,13 +35,41 @@ pub fn Ways.adding(self, crossword: Crossword, ticket: Ticket, limit: Size) -> W
   }
 
   var sheets = List<Sheet>()
-  for sheet in @sheets {
-    for number in try fitting.fitting(crossword, sheet, ticket, limit - sheets.size) {
-      sheets.push(sheet.supposing(crossword, ticket, number))
+  for at, sheet in @sheets {
+    invariant every solution: Grid {
+      if solves(solution, crossword) and covers(@sheets[..at], solution, crossword) {
+        covers(sheets, solution, crossword)
+      }
+    }
+
+    sheets.append(try continuations(crossword, sheet, ticket, limit - sheets.size))
+  }
+
+  Ways { tickets: copy @tickets + [ticket], sheets }
+}
+
+fn continuations(crossword: Crossword, sheet: Sheet, ticket: Ticket, limit: Size) -> List<Sheet>? {
+  require ticket < crossword.clues.size
+  claim every solution: Grid {
+    if result is some(sheets)
+        and solves(solution, crossword)
+        and leads_to(sheet, solution, crossword) {
+      covers(sheets, solution, crossword)
     }
   }
 
-  Ways { tickets: @tickets + [ticket], sheets }
+  numbers = try fitting.fitting(crossword, sheet, ticket, limit)
+  prove every solution: Grid {
+    if solves(solution, crossword) and leads_to(sheet, solution, crossword) {
+      any number in numbers { fitting.has_number(solution, crossword, ticket, number) }
+    }
+  } by {
+    if number_in(solution, crossword.layout.entries[ticket]) is some(number) {
+      fitting.the_true_number_fits(crossword, sheet, solution, ticket, number)
+    }
+  }
+
+  numbers.map(number => sheet.supposing(crossword, ticket, number))
 }
 
 // Each way as a row, with a number for each ticket.
