@@ -80,4 +80,73 @@ pub fn Clue.verdict(self, owner: Ticket, numbers: [Number?]) -> Bool? {
   }
 }
 
+// The only number that `ticket` could have, if this clue and the other numbers leave no choice.
+pub fn Clue.dictates(self, owner: Ticket, ticket: Ticket, numbers: [Number?]) -> Int? {
+  require ticket < numbers.size and numbers[ticket] is none
+  claim every number: Number {
+    if result is some(only) and number != only {
+      @verdict(owner, with_number(numbers, ticket, number)) == false
+    }
+  }
+
+  match self {
+    :own(_) => none
+    :linked(link, other) if ticket == owner => link.forward(try known(numbers, other))
+    :linked(link, other) if ticket == other => link.backward(try known(numbers, owner))
+    :made(operation, first, second) if ticket == owner =>
+      operation.apply(try known(numbers, first), try known(numbers, second))
+    :made(operation, first, second) if ticket == first =>
+      operation.first_from(try known(numbers, owner), try known(numbers, second))
+    :made(operation, first, second) if ticket == second =>
+      operation.second_from(try known(numbers, owner), try known(numbers, first))
+    else => none
+  }
+}
+
+// The owner's number, from the relative's.
+fn Link.forward(self, other: Number) -> Int? {
+  match self {
+    :reversal => arithmetic.reversed(other)
+    :times(factor) => other * factor
+    :divided_by(factor) => other / factor
+    :more_by(gap) => other + gap
+    :less_by(gap) => other - gap
+    :square => other * other
+    :digit_sum => arithmetic.digit_sum(other)
+    :digit_product => arithmetic.digit_product(other)
+    :root | :multiple | :divisor | :shuffle => none
+  }
+}
+
+// The relative's number, from the owner's.
+fn Link.backward(self, number: Number) -> Int? {
+  match self {
+    :reversal => arithmetic.reversed(number)
+    :times(factor) => number / factor
+    :divided_by(factor) => number * factor
+    :more_by(gap) => number - gap
+    :less_by(gap) => number + gap
+    :root => number * number
+    :square | :digit_sum | :digit_product | :multiple | :divisor | :shuffle => none
+  }
+}
+
+fn Operation.first_from(self, total: Number, second: Number) -> Int {
+  if self == :difference { total + second } else { @second_from(total, second) }
+}
+
+fn Operation.second_from(self, total: Number, first: Number) -> Int {
+  match self {
+    :sum => total - first
+    :difference => first - total
+    :product => total / first
+  }
+}
+
 pub fn known(numbers: [Number?], ticket: Ticket) -> Number? { try numbers.get(ticket) }
+
+pub spec fn with_number(numbers: [Number?], ticket: Ticket, number: Number) -> [Number?] {
+  require ticket < numbers.size
+
+  numbers[..ticket] + [some(number)] + numbers[ticket + 1..]
+}

@@ -1,6 +1,6 @@
 // The numbers that still fit one entry, given what's known so far.
 import ./arithmetic { Digit, Number }
-import ./clue { Ticket }
+import ./clue { Ticket, with_number }
 import ./crossword { Crossword, Grid, digit_at, digit_in, holder_of, number_in, solves }
 
 // What's known or supposed: some digits, and the whole numbers of some tickets. Only the clues
@@ -59,7 +59,7 @@ pub spec fn fits(crossword: Crossword, sheet: Sheet, ticket: Ticket, number: Num
   require ticket < crossword.clues.size and ticket < sheet.numbers.size
 
   entry = crossword.layout.entries[ticket]
-  numbers = sheet.numbers[..ticket] + [some(number)] + sheet.numbers[ticket + 1..]
+  numbers = with_number(sheet.numbers, ticket, number)
   arithmetic.length_of(number) == entry.length()
     // It has the digits that are written, and puts no zero at the start of a ticket that it
     // crosses.
@@ -95,7 +95,9 @@ pub fn fitting(
     .filter(owner => owner == ticket or crossword.clues[owner].names(ticket))
 
   var numbers = copy sheet.numbers, found = List<Number>()
-  for number in arithmetic.lowest(entry.length())..arithmetic.highest(entry.length()) + 1 {
+  numbers[ticket] = none
+  (from, to) = range_to_try(crossword, numbers, ticket, owners)
+  for number in from..to {
     invariant every tried: Number {
       found.has(tried) == (tried < number and fits(crossword, sheet, ticket, tried))
     }
@@ -115,6 +117,25 @@ pub fn fitting(
   }
 
   found
+}
+
+// Most clues leave only one number to try, once the relatives' are known.
+fn range_to_try(
+  crossword: Crossword,
+  numbers: [Number?],
+  ticket: Ticket,
+  owners: [Ticket],
+) -> (Int, Int) {
+  require ticket < crossword.clues.size and ticket < numbers.size and numbers[ticket] is none
+
+  length = crossword.layout.entries[ticket].length()
+  (from, to) = (Int(arithmetic.lowest(length)), arithmetic.highest(length) + 1)
+  for owner in owners {
+    only = crossword.clues[owner].dictates(owner, ticket, numbers) else continue
+    return if from <= only < to { (only, only + 1) } else { (from, from) }
+  }
+
+  (from, to)
 }
 
 // The digits that one square can take.

@@ -1,3 +1,4 @@
+import ./clue { Clue }
 import ./samples { small, written }
 
 fn listed(rows: Str, ticket: Ticket) -> List<Number> {
@@ -33,4 +34,20 @@ test "a list that's over its limit is given up" {
   expect fitting(small(), sheet, 0, limit: 2) == some([27, 64])
   expect fitting(small(), sheet, 0, limit: 1) is none
   expect fitting(small(), sheet, 4)?.size == 810
+}
+
+test "a difference leaves one number for whichever of its tickets comes last" {
+  var sums = small()
+  sums.clues = List.filled(6, Clue.linked(:multiple, 1))
+  sums.clues[0] = :made(:difference, 2, 3)
+  expect fitting(sums, Sheet.of(sums, written("4.# 5.. #89")), 0) == some([44])
+  expect fitting(sums, Sheet.of(sums, written("44# 5.. #..")), 2) == some([89])
+  expect fitting(sums, Sheet.of(sums, written("44# ... #89")), 3) == some([45])
+}
+
+test "a clue that names its own ticket doesn't go by the number that's being replaced" {
+  var odd = small()
+  odd.clues = List.filled(6, Clue.linked(:reversal, 0))
+  sheet = Sheet { grid: odd.blank(), numbers: [12, none, none, none, none, none] }
+  expect fitting(odd, sheet, 0)?.size == 9
 }

@@ -1,0 +1,37 @@
+import ./layout
+
+test "a draft's clues name only other tickets, and keep within their quotas" (seed: u32) {
+  var rng = random.new(seed)
+  found = draft(edit rng, layout.random_layout(edit rng, 4, 4, 8)) else return
+  clues = found.crossword.clues
+  expect clues[found.opening] is :own(_)
+  expect clues.count(clue => clue is :linked(:reversal, _)) <= 1
+  expect clues.count(clue => clue is :own(_)) <= 3
+  for owner, clue in clues { expect not clue.names(owner) }
+}
+
+test "the clues of a draft are true of the numbers that were placed" {
+  var rng = random.new(1)
+  shape = layout.random_layout(edit rng, 5, 5, 10)
+  crossword = Crossword { layout: shape, clues: shape.entries.map(_ => Clue.own(:prime)) }
+  var drafter = Drafter { crossword, sheet: Sheet.of(crossword, crossword.blank()) }
+  expect drafter.place(edit rng, 0, :own(:square), :own)
+  while drafter.next_ticket(edit rng) is some(ticket) and drafter.place_somehow(edit rng, ticket) {
+    expect drafter.crossword.standing(drafter.sheet.grid, ticket) == :sound
+  }
+
+  expect drafter.placed.size >= 5
+}
+
+test "every rare property has a handful of numbers, and at least one" {
+  for length in 2..=4 {
+    for property in rare_properties(length) {
+      var count = 0
+      for number in arithmetic.lowest(length)..=arithmetic.highest(length) {
+        if property.holds(number) { count += 1 }
+      }
+
+      expect 1 <= count <= 6
+    }
+  }
+}
