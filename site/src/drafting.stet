@@ -1,11 +1,12 @@
 // Fills a layout with numbers, and gives each a true clue. The draft may well have other answers
 // too, or be too hard, which is for the setter to find out.
 import random { Rng }
-import ./arithmetic { Length, Property }
+import ./arithmetic { Property }
 import ./clue { Clue, Link, Operation, Ticket }
 import ./crossword { Crossword }
 import ./fitting { Sheet }
 import ./layout { Layout }
+import ./puzzle
 
 pub data Draft { crossword: Crossword, opening: Ticket }
 
@@ -24,15 +25,6 @@ table Kind   | weight: F64 | quota: Int {
   gap        | 0.2         | 1
 }
 
-// The properties that only a handful of numbers of this length have.
-fn rare_properties(length: Length) -> List<Property> {
-  match length {
-    2 => [:square, :square, :square, :cube, :fibonacci, :power_of(2), :power_of(3), :power_of(5)]
-    3 => [:cube, :cube, :fibonacci, :power_of(2), :power_of(3), :power_of(5), :power_of(7)]
-    else => [:fibonacci, :power_of(2), :power_of(3), :power_of(5), :power_of(6)]
-  }
-}
-
 const common_properties: List<Property> = [
   :square, :cube, :prime, :triangular, :fibonacci, :palindrome,
 ]
@@ -45,14 +37,19 @@ type Drafter {
   kinds: List<Kind> = [],
 }
 
-// Returns none if it comes to a ticket that no clue will fit.
-pub fn draft(edit rng: Rng, layout: Layout) -> Draft? {
+// The opening ticket has the given property. This returns none if that leaves more than a handful
+// of numbers, or if it comes to a ticket that no clue will fit.
+pub fn draft(edit rng: Rng, layout: Layout, property: Property) -> Draft? {
   crossword = Crossword { layout, clues: layout.entries.map(_ => Clue.own(:prime)) }
-  var drafter = Drafter { crossword, sheet: Sheet.of(crossword, crossword.blank()) }
+  empty = Sheet.of(crossword, crossword.blank())
+  var drafter = Drafter { crossword, sheet: empty }
 
   opening = rng.below(layout.entries.size)
-  property = try rng.choice(rare_properties(layout.entries[opening].length()))
   if not drafter.place(edit rng, opening, :own(property), :own) { return none }
+  if fitting.fitting(drafter.crossword, empty, opening, limit: puzzle.handful) is none {
+    return none
+  }
+
   while drafter.next_ticket(edit rng) is some(ticket) {
     if not drafter.place_somehow(edit rng, ticket) { return none }
   }

@@ -2,7 +2,7 @@ import ./layout
 
 test "a draft's clues name only other tickets, and keep within their quotas" (seed: u32) {
   var rng = random.new(seed)
-  found = draft(edit rng, layout.random_layout(edit rng, 4, 4, 8)) else return
+  found = draft(edit rng, layout.random_layout(edit rng, 4, 4, 8), :fibonacci) else return
   clues = found.crossword.clues
   expect clues[found.opening] is :own(_)
   expect clues.count(clue => clue is :linked(:reversal, _)) <= 1
@@ -23,15 +23,7 @@ test "the clues of a draft are true of the numbers that were placed" {
   expect drafter.placed.size >= 5
 }
 
-test "every rare property has a handful of numbers, and at least one" {
-  for length in 2..=4 {
-    for property in rare_properties(length) {
-      var count = 0
-      for number in arithmetic.lowest(length)..=arithmetic.highest(length) {
-        if property.holds(number) { count += 1 }
-      }
-
-      expect 1 <= count <= 6
-    }
-  }
+test "an opening with too many numbers is given up" (seed: u32) {
+  var rng = random.new(seed)
+  expect draft(edit rng, layout.random_layout(edit rng, 4, 4, 8), :prime) is none
 }

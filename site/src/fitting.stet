@@ -2,6 +2,7 @@
 import ./arithmetic { Digit, Number }
 import ./clue { Ticket, with_number }
 import ./crossword { Crossword, Grid, digit_at, digit_in, holder_of, number_in, solves }
+import ./pattern { Pattern }
 
 // What's known or supposed: some digits, and the whole numbers of some tickets. Only the clues
 // about those tickets are consulted, even if the digits happen to complete another.
@@ -61,13 +62,7 @@ pub spec fn fits(crossword: Crossword, sheet: Sheet, ticket: Ticket, number: Num
   entry = crossword.layout.entries[ticket]
   numbers = with_number(sheet.numbers, ticket, number)
   arithmetic.length_of(number) == entry.length()
-    // It has the digits that are written, and puts no zero at the start of a ticket that it
-    // crosses.
-    and (every at, square in entry.squares {
-      digit = digit_at(entry, at, number)
-      (digit_in(sheet.grid, square) else digit) == digit
-        and (digit > 0 or not crossword.layout.starts_a_ticket(square))
-    })
+    and pattern.matches(crossword.layout, sheet.grid, entry, number)
     // Nobody else has it.
     and (every other, held in sheet.numbers { other == ticket or held != number })
     // It makes neither its own clue false, nor one that names it.
@@ -90,25 +85,27 @@ pub fn fitting(
   }
 
   entry = crossword.layout.entries[ticket]
-  choices = entry.squares.map(square => choices_for(crossword, sheet.grid, square))
+  wanted = Pattern.of(crossword.layout, sheet.grid, entry)
   owners = crossword.layout.tickets()
     .filter(owner => owner == ticket or crossword.clues[owner].names(ticket))
 
   var numbers = copy sheet.numbers, found = List<Number>()
   numbers[ticket] = none
   (from, to) = range_to_try(crossword, numbers, ticket, owners)
-  for number in from..to {
+  var next = from
+  while next < to {
     invariant every tried: Number {
-      found.has(tried) == (tried < number and fits(crossword, sheet, ticket, tried))
+      found.has(tried) == (tried < next and fits(crossword, sheet, ticket, tried))
     }
 
     invariant numbers.size == sheet.numbers.size
       and every other, held in numbers { other == ticket or held == sheet.numbers[other] }
 
-    if not choices.size.all_below(at => choices[at].allows(digit_at(entry, at, number))) {
-      continue
-    }
+    number: Number = next
+    next = wanted.skip_from(number)
+    if next > number { continue }
 
+    next += 1
     numbers[ticket] = number
     if owners.any(owner => crossword.clues[owner].verdict(owner, numbers) == false) { continue }
     if holder_of(sheet.numbers, number, besides: ticket) is not none { continue }
@@ -136,17 +133,6 @@ fn range_to_try(
   }
 
   (from, to)
-}
-
-// The digits that one square can take.
-data Choices { lowest: Digit, highest: Digit }
-
-fn Choices.allows(self, digit: Digit) -> Bool { @lowest <= digit <= @highest }
-
-fn choices_for(crossword: Crossword, grid: [Digit?], square: Size) -> Choices {
-  floor = if crossword.layout.starts_a_ticket(square) { 1 } else { 0 }
-  written = digit_in(grid, square)
-  Choices { lowest: max(floor, written else 0), highest: written else 9 }
 }
 
 // The harm that a list could do is to leave out the right answer.

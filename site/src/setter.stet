@@ -1,0 +1,81 @@
+// Sets a puzzle from a seed, by drafting crosswords until one is good enough.
+import random { Rng }
+import ./arithmetic { Property }
+import ./crossword { Crossword }
+import ./drafting { Draft }
+import ./grading
+import ./layout { Side }
+import ./puzzle { Grade, Puzzle }
+import ./solver
+import ./step { Step }
+
+pub type Seed = Int where 1 <= it <= 99_999_999
+
+// A wide step is one that has more than one ticket. Several keep a puzzle from being over at once.
+data Recipe { side: Side, tickets: Size, wide_steps: Int }
+
+table recipe_for(grade: Grade) -> Recipe {
+  :gentle   => Recipe { side: 4, tickets: 8, wide_steps: 0 }
+  :steady   => Recipe { side: 5, tickets: 10, wide_steps: 2 }
+  :tricky   => Recipe { side: 5, tickets: 10, wide_steps: 3 }
+  :fiendish => Recipe { side: 5, tickets: 10, wide_steps: 3 }
+}
+
+const drafts_for_a_layout = 20
+
+pub fn set_puzzle(seed: Seed, grade: Grade) -> Puzzle {
+  claim result.grade == grade
+
+  recipe = recipe_for(grade)
+  var rng = random.stream(seed, Int(grade))
+  loop {
+    shape = layout.random_layout(edit rng, recipe.side, recipe.side, recipe.tickets)
+    for _ in 0..drafts_for_a_layout {
+      draft = drafting.draft(edit rng, shape, opening_for(grade, edit rng)) else continue
+      if approved(draft, grade) is some(puzzle) and puzzle.grade == grade { return puzzle }
+    }
+  }
+}
+
+// A gentle opening has to give a digit by itself, which only the higher powers are rare enough to
+// do.
+fn opening_for(grade: Grade, edit rng: Rng) -> Property {
+  if grade == :gentle { return :power_of(rng.between(5, 9)) }
+  match rng.below(10) {
+    0..=4 => :square
+    5..=6 => :cube
+    7 => :fibonacci
+    else => :power_of(rng.between(2, 3))
+  }
+}
+
+// The cheap tests come first, since most drafts fail one.
+fn approved(draft: Draft, grade: Grade) -> Puzzle? {
+  if not is_a_family(draft.crossword) { return none }
+  steps = solver.work_through(draft.crossword, grade.width)
+  if not (try steps.first()).tickets.has(draft.opening) { return none }
+  if steps.count(step => step.width() > 1) < recipe_for(grade).wide_steps { return none }
+
+  puzzle = try Puzzle.of(draft.crossword, draft.opening, steps.map(step => step.tickets))
+  if steps.any(step => step.width() == grade.width and is_needed(step, puzzle)) {
+    puzzle
+  } else {
+    none
+  }
+}
+
+// It has twins and an uncle, and a clue ties every ticket to a relative's.
+fn is_a_family(crossword: Crossword) -> Bool {
+  clues = crossword.clues
+  clues.any(clue => clue is :linked(:reversal, _))
+    and clues.any(clue => clue is :made(:sum, _, _))
+    and crossword.layout.tickets()
+      .all(ticket => clues[ticket] is not :own(_) or clues.any(clue => clue.names(ticket)))
+}
+
+// More digits never make a step harder. So if no narrower step gets anywhere from here, none that
+// start from the empty grid can get past this point, in whatever order they're taken.
+fn is_needed(step: Step, puzzle: Puzzle) -> Bool {
+  step.width() == 1
+    or grading.is_stuck(puzzle.crossword, step.before, puzzle.answer, step.width() - 1)
+}
