@@ -4,7 +4,7 @@ import ./arithmetic { Number, Property }
 // A ticket is known by its position in the list of clues.
 pub type Ticket = Size
 
-pub type Factor = Int where 2 <= it <= 12
+pub type Factor = Int where 2 <= it <= 9
 pub type Gap = Int where 1 <= it <= 100
 
 // How a ticket's number can stand to one relative's.
