@@ -1,0 +1,38 @@
+// What the player has pencilled in.
+import ./arithmetic { Digit, Number }
+import ./crossword { Grid, digit_at }
+import ./layout { Entry, Square }
+
+// The maybes are small reminders. They're hidden while the square has a digit.
+pub data Mark { digit: Digit? = none, maybes: List<Digit> = [] }
+
+pub data Pad { marks: List<Mark> = [] }
+
+pub fn Pad.blank(size: Size) -> Pad { Pad { marks: List.filled(size, Mark {}) } }
+
+pub fn Pad.grid(self) -> Grid { @marks.map(mark => mark.digit) }
+
+pub fn Pad.is_blank(self) -> Bool { @marks.all(mark => mark == Mark {}) }
+
+pub fn Pad.write(edit self, square: Square, digit: Digit) { @marks[square].digit = digit }
+
+pub fn Pad.write_number(edit self, entry: Entry, number: Number) {
+  for at, square in entry.squares { @write(square, digit_at(entry, at, number)) }
+}
+
+// On a square that has a digit, this always shows the maybe, since it couldn't be seen before.
+pub fn Pad.toggle_maybe(edit self, square: Square, digit: Digit) {
+  edit mark = @marks[square]
+  if mark.digit.take() is none and mark.maybes.has(digit) {
+    mark.maybes.retain(other => other != digit)
+  } else {
+    mark.maybes.push_unique(digit)
+    mark.maybes.sort()
+  }
+}
+
+// The digit goes first, and then the maybes that were under it.
+pub fn Pad.rub_out(edit self, square: Square) {
+  edit mark = @marks[square]
+  if mark.digit.take() is none { mark.maybes.clear() }
+}
