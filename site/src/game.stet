@@ -1,0 +1,71 @@
+// The raffle that's being played, and what the player has written in it.
+import extra/undo
+import ./arithmetic { Digit }
+import ./clue { Ticket }
+import ./cursor { Cursor }
+import ./layout { Direction, Layout, Square }
+import ./pad { Mark, Pad }
+import ./raffle { Raffle }
+
+pub var current: Raffle? = none
+pub var marks = Pad {}
+pub var pencil = Cursor {}
+pub var writes_maybes = false
+pub var history = undo.History<Pad>.new()
+
+pub live grid = @marks.grid()
+pub live is_won = @current?.puzzle.crossword.is_solved_by(@grid) else false
+
+pub fn begin(take next: Raffle) {
+  @marks = Pad.blank(next.puzzle.crossword.layout.size())
+  @pencil = Cursor { ticket: next.puzzle.opening }
+  @writes_maybes = false
+  @history.clear()
+  @current = next
+}
+
+// Nothing that calls this is drawn until there's a raffle.
+fn shape() -> Layout {
+  @current?.puzzle.crossword.layout else panic("there's no raffle yet")
+}
+
+pub fn choose(ticket: Ticket) { @pencil = Cursor { ticket } }
+
+pub fn click(square: Square) { @pencil = @pencil.clicked(shape(), square) }
+
+pub fn focus_pencil() { Window.focus("square-{@pencil.square(shape())}") }
+
+pub fn move(direction: Direction, by: Int) { @pencil = @pencil.moved(shape(), direction, by) }
+
+pub fn next_ticket(by: Int) { @pencil = @pencil.next_ticket(shape(), by) }
+
+pub fn toggle_maybes() { @writes_maybes = not @writes_maybes }
+
+pub fn press(digit: Digit) {
+  square = @pencil.square(shape())
+  if @writes_maybes {
+    change((edit pad) => pad.toggle_maybe(square, digit))
+  } else {
+    change((edit pad) => pad.write(square, digit))
+    @pencil = @pencil.along(shape(), 1)
+  }
+}
+
+pub fn rub_out() {
+  square = @pencil.square(shape())
+  change((edit pad) => pad.rub_out(square))
+}
+
+// As in a text field, this takes back the digit that was just typed.
+pub fn backspace() {
+  if @marks.marks[@pencil.square(shape())] == Mark {} { @pencil = @pencil.along(shape(), -1) }
+  rub_out()
+}
+
+pub fn start_over() { change((edit pad) => pad = Pad.blank(pad.marks.size)) }
+
+pub fn take_back() { @history.undo(edit @marks) }
+
+pub fn put_back() { @history.redo(edit @marks) }
+
+fn change(make_change: fn(edit Pad)) { @history.change(edit @marks, make_change) }

@@ -1,0 +1,97 @@
+import test_tabs { css }
+import ./playing { choose, drawn_digits, empty, open_raffle, square, write }
+
+with test_tabs
+
+test "the clues are listed across and then down, and the pencil starts at Grandma's" {
+  tab = open_raffle()
+  expect tab.texts(css(".ticket .sentence")) == [
+    "Dad’s is a multiple of Mum’s 7A",
+    "Uncle’s is the sum of Mum’s 7A and Grandma’s 8D",
+    "Ivy’s is Mum’s 7A minus Grandma’s 8D",
+    "Mum’s is a palindrome",
+    "Baby Bo’s is twice Grandma’s 8D",
+    "Ada’s is the reverse of her twin Ivy’s 5A",
+    "Cousin Jo’s is eight times Ada’s 1D",
+    "Cousin Sam’s is the sum of Mum’s 7A and Ada’s 1D",
+    "Biscuit’s is a multiple of Grandma’s 8D",
+    "Grandma’s is a power of 3",
+  ]
+  expect tab.texts(css(".ticket .label")).join("") == "1457912368"
+  expect tab.texts(css(".square .label")).join("") == "123456789"
+  expect tab.attribute(css(".square.cursor"), "aria-label") == square(4, 4)
+  expect drawn_digits(tab) == empty
+}
+
+test "digits go along the ticket, by keyboard or keypad, and show on the crossing tickets too" {
+  tab = open_raffle()
+  tab.press("2")
+  tab.click("Write 7")
+  expect drawn_digits(tab) == "...#. .#... ...#. #..2# ..#7#"
+  expect tab.texts(css(".ticket .serial")).join(" ") == "··· ··· ··· ··2 ·· ··· ···· ··· ··· 27"
+}
+
+test "a ticket's relatives are shaded" {
+  tab = open_raffle()
+  choose(tab, "Baby Bo")
+  expect tab.count(css(".related")) == 2
+    and tab.count(css("#square-18.related, #square-23.related")) == 2
+}
+
+test "arrows, Space and Enter move the pencil, and the focus follows it" {
+  tab = open_raffle()
+  tab.click(square(1, 1))
+  expect tab.texts(css(".place")) == ["1 Down"]
+  tab.press("space")
+  expect tab.texts(css(".place")) == ["1 Across"]
+  for _ in 0..3 { tab.press("right") }
+  expect tab.is_focused(square(1, 5)) and tab.texts(css(".place")) == ["3 Down"]
+  tab.press("enter")
+  expect tab.is_focused(square(3, 2)) and tab.texts(css(".place")) == ["6 Down"]
+  tab.click("Previous ticket")
+  expect tab.texts(css(".place")) == ["3 Down"]
+}
+
+test "each broken rule is named, and a true clue is ticked" {
+  tab = open_raffle()
+  write(tab, "Grandma", "0")
+  expect tab.texts(css(".complaint")) == ["No ticket starts with zero."]
+  write(tab, "Grandma", "28")
+  expect tab.texts(css(".complaint")) == ["These digits make the clue false."]
+  expect tab.texts(css(".square.faulty .digit")) == ["2", "8"]
+  write(tab, "Grandma", "27")
+  expect tab.count(css(".faulty")) == 0 and tab.count(css("[aria-label='This clue is true']")) == 1
+  write(tab, "Baby Bo", "27")
+  expect tab.texts(css(".complaint")) == ["That’s the same as Grandma’s ticket."]
+}
+
+test "Backspace takes back the digits that were just typed, and other keys do nothing" {
+  tab = open_raffle()
+  write(tab, "Dad", "52")
+  tab.press("x")
+  tab.press("ctrl+1")
+  tab.press("backspace")
+  expect drawn_digits(tab).starts_with("5..#.")
+  for _ in 0..3 { tab.press("backspace") }
+  expect drawn_digits(tab) == empty
+}
+
+test "maybes stay in their square, and aren't read as digits" {
+  tab = open_raffle()
+  tab.click("Maybes")
+  tab.click("Write 8")
+  tab.press("2")
+  expect tab.texts(css("#square-18 .maybe")) == ["2", "8"] and drawn_digits(tab) == empty
+}
+
+test "clearing the grid can be undone and redone" {
+  tab = open_raffle()
+  expect tab.is_disabled("Undo") and tab.is_disabled("Clear")
+  write(tab, "Dad", "524")
+  tab.click("Clear")
+  expect drawn_digits(tab) == empty
+  tab.click("Undo")
+  expect drawn_digits(tab).starts_with("524#.")
+  tab.click("Redo")
+  expect drawn_digits(tab) == empty
+}

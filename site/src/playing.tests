@@ -1,0 +1,48 @@
+// Helpers for the page's tests, most of which play raffle 1 at the steady grade. Worked by hand:
+//
+//     5 2 4 # 7    Across: Dad 524, Uncle 289, Ivy 235, Mum 262, Baby Bo 54
+//     3 # 2 8 9    Down: Ada 532, Cousin Jo 4256, Cousin Sam 794, Biscuit 324, Grandma 27
+//     2 3 5 # 4
+//     # 2 6 2 #
+//     5 4 # 7 #
+import test_tabs { BrowserTab, css, open_tab, wait }
+
+pub const answer = "524#7 3#289 235#4 #262# 54#7#"
+pub const empty = "...#. .#... ...#. #...# ..#.#"
+
+pub fn open_raffle() -> BrowserTab {
+  tab = open_tab("/?seed=1&grade=steady")
+  wait(1s)
+  tab
+}
+
+pub fn square(row: Int, column: Int) -> Text { "Row {row}, column {column}" }
+
+// Reads back the digits that are drawn.
+pub fn drawn_digits(tab: BrowserTab) -> Text {
+  marks = List.filled_by(25, at => {
+    if tab.count(css("#square-{at}")) == 0 {
+      "#"
+    } else {
+      tab.texts(css("#square-{at} .digit")).first() else "."
+    }
+  })
+
+  marks.chunks(5).map(row => row.join("")).join(" ")
+}
+
+pub fn choose(tab: BrowserTab, whose: Str) { tab.click(css(".ticket strong", text: "{whose}’s")) }
+
+pub fn write(tab: BrowserTab, whose: Str, digits: Str) {
+  choose(tab, whose)
+  for digit in digits.chars { tab.press("{digit}") }
+}
+
+pub fn write_the_answer(tab: BrowserTab) {
+  for (whose, digits) in [
+    ("Dad", "524"), ("Uncle", "289"), ("Ivy", "235"), ("Mum", "262"), ("Baby Bo", "54"),
+    ("Ada", "532"), ("Cousin Sam", "794"), ("Grandma", "27"),
+  ] {
+    write(tab, whose, digits)
+  }
+}

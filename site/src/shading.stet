@@ -1,0 +1,36 @@
+// Decides how each square of the board looks.
+import ./board { Cell, Shade }
+import ./clue { Ticket }
+import ./crossword { Crossword }
+import ./cursor { Cursor }
+import ./layout { Layout, Square }
+import ./pad { Pad }
+
+// The player's grid picks out the chosen ticket, and those of the relatives that its clue names.
+pub fn in_play(crossword: Crossword, pad: Pad, cursor: Cursor) -> List<Cell> {
+  layout = crossword.layout
+  grid = pad.grid()
+  chosen = squares_of(layout, [cursor.ticket])
+  related = squares_of(layout, crossword.clues[cursor.ticket].relatives())
+  faulty = squares_of(
+    layout,
+    layout.tickets().filter(ticket => crossword.standing(grid, ticket).is_fault()),
+  )
+  layout.squares().map(square => Cell {
+    square,
+    mark: pad.marks[square],
+    shade: shade_of(square == cursor.square(layout), chosen.has(square), related.has(square)),
+    is_faulty: faulty.has(square),
+  })
+}
+
+table shade_of(is_cursor: Bool, is_chosen: Bool, is_related: Bool) -> Shade {
+  true | _    | _    => :cursor
+  _    | true | _    => :chosen
+  _    | _    | true => :related
+  _    | _    | _    => :plain
+}
+
+fn squares_of(layout: Layout, tickets: [Ticket]) -> List<Square> {
+  tickets.flat_map(ticket => layout.entries[ticket].squares)
+}
