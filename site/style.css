@@ -30,7 +30,20 @@ html { background: var(--tent); }
 .paper-2 { --stub: #d6ebc8; }
 .paper-3 { --stub: #e6daf3; }
 
-.page { max-width: 78rem; margin-inline: auto; padding: 0 1.25rem 2rem; }
+.page { padding-bottom: 2rem; }
+.masthead, main { max-width: 80rem; margin-inline: auto; padding-inline: 1.5rem; }
+
+.masthead {
+  display: grid;
+  grid-template-columns: minmax(0, 1fr) minmax(0, 1.35fr);
+  gap: 0.25rem 2rem;
+  align-items: center;
+  min-height: 8.25rem;
+}
+
+.masthead h1 { margin: 0; font-size: clamp(1.55rem, 2.8vw, 2.3rem); line-height: 1.1; }
+.masthead em { color: var(--primary-text); }
+.masthead p { margin: 0.5rem 0 0; font-size: 0.95rem; }
 
 main {
   display: grid;

@@ -11,7 +11,7 @@ ul { display: grid; gap: 5px; margin: 0 0 0.8rem; padding: 0; list-style: none; 
 .ticket {
   display: flex;
   align-items: center;
-  gap: 0.55rem;
+  gap: 0.4rem;
   width: 100%;
   min-height: 2.75rem;
   padding: 0 0.5rem 0 0.75rem;
@@ -60,7 +60,7 @@ mark {
   display: grid;
   align-self: stretch;
   place-items: center end;
-  width: 3.7rem;
+  width: 3.5rem;
   border-inline-start: 2px dotted rgb(0 0 0 / 0.3);
   font: 700 1.1rem var(--font-serial);
   letter-spacing: 0.05em;

@@ -3,6 +3,7 @@ import icons { Icon }
 import ./arithmetic { Digit }
 import ./clue { Ticket }
 import ./layout { Direction }
+import ./portrait { Cameo }
 import ./raffle { Raffle }
 import ./wording
 
@@ -40,6 +41,7 @@ view Stub(raffle: Raffle, grid: [Digit?], ticket: Ticket, is_chosen: Bool, on.ch
     on.click={on.choose()}
   >
     <b class="label">"{entry.label}"</b>
+    <Cameo relative={raffle.relative(ticket)} mood={portrait.mood_for(standing)}/>
     <span class="words">
       <Sentence raffle={raffle} ticket={ticket}/>
       if ticket == raffle.puzzle.opening and standing == :unfinished {
