@@ -19,6 +19,7 @@
   --fault: #b3261e;
 
   --fault-text: light-dark(#b3261e, #ff9d94);
+  --rule: light-dark(#cdbf9f, #4b4f52);
   --tent: light-dark(#faf3e3, #1c2024);
 }
 
@@ -30,8 +31,7 @@ html { background: var(--tent); }
 .paper-2 { --stub: #d6ebc8; }
 .paper-3 { --stub: #e6daf3; }
 
-.page { padding-bottom: 2rem; }
-.masthead, main { max-width: 80rem; margin-inline: auto; padding-inline: 1.5rem; }
+.page { max-width: 80rem; margin-inline: auto; padding: 0 1.5rem 2rem; }
 
 .masthead {
   display: grid;
@@ -44,6 +44,23 @@ html { background: var(--tent); }
 .masthead h1 { margin: 0; font-size: clamp(1.55rem, 2.8vw, 2.3rem); line-height: 1.1; }
 .masthead em { color: var(--primary-text); }
 .masthead p { margin: 0.5rem 0 0; font-size: 0.95rem; }
+
+/* The old raffle fades while a new one is drawn, after a pause so that a quick draw doesn't flash. */
+.stage { position: relative; min-height: 20rem; }
+.stage[aria-busy="true"] main { opacity: 0.2; pointer-events: none; transition: opacity 0.3s 0.15s; }
+
+.drawing {
+  position: absolute;
+  inset: 8rem 0 auto;
+  z-index: 1;
+  font: italic 1.5rem var(--font-heading);
+  text-align: center;
+  animation: fade-in 0.3s 0.15s backwards;
+}
+
+@keyframes fade-in {
+  from { opacity: 0; }
+}
 
 main {
   display: grid;

@@ -1,16 +1,29 @@
+import site
+import widgets/toasts
+import ./address
 import ./clue_list { ClueList }
 import ./family { Bunting, Family }
 import ./game
 import ./play { Play }
-import ./raffle { Raffle, draw_raffle }
+import ./raffle { Raffle }
+import ./toolbar { Toolbar }
 
-task draw_the_raffle { game.begin(draw_raffle(1, :steady)) }
+const config = site.Config { base: "./" }
+
+live is_ready = game.choice is not none and game.choice == address.asked
 
 view Page() {
-  <div class="page" on.keydown={if game.current is not none { play.write_by_key(event) }}>
+  <div on.keydown={if @is_ready { play.write_by_key(event) }}>
     <Bunting/>
-    <Masthead/>
-    if game.current is some(raffle) { <Table raffle={raffle}/> }
+    <div class="page">
+      <Masthead/>
+      if address.asked is some(choice) { <Toolbar choice={choice}/> }
+      <div class="stage" aria-busy={not @is_ready}>
+        if not @is_ready { <p class="drawing" role="status">"Drawing the tickets…"</p> }
+        if game.current is some(raffle) { <Table raffle={raffle} key={game.choice}/> }
+      </div>
+    </div>
+    <toasts.ToastList/>
   </div>
 }
 

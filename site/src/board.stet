@@ -51,7 +51,7 @@ view Box(layout: Layout, cell: Cell, on.pick) {
     if cell.mark.digit is some(digit) {
       <text class="digit" key={digit} x="30" y="44">"{digit}"</text>
     } else {
-      for at, maybe in cell.mark.maybes key maybe {
+      for at, maybe in cell.mark.maybes key at {
         <Maybe digit={maybe} at={at} count={cell.mark.maybes.size}/>
       }
     }

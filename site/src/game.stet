@@ -1,4 +1,5 @@
 // The raffle that's being played, and what the player has written in it.
+import storage
 import extra/undo
 import ./arithmetic { Digit }
 import ./clue { Ticket }
@@ -6,6 +7,7 @@ import ./cursor { Cursor }
 import ./layout { Direction, Layout, Square }
 import ./pad { Mark, Pad }
 import ./raffle { Raffle }
+import ./shelf { Choice, Shelf }
 
 pub var current: Raffle? = none
 pub var marks = Pad {}
@@ -13,11 +15,15 @@ pub var pencil = Cursor {}
 pub var writes_maybes = false
 pub var history = undo.History<Pad>.new()
 
+pub live saved = storage.slot("raffles", Shelf(), on.outside_change: catch_up())
+pub live choice = @current.map(raffle => Choice { seed: raffle.seed, grade: raffle.puzzle.grade })
 pub live grid = @marks.grid()
 pub live is_won = @current?.puzzle.crossword.is_solved_by(@grid) else false
 
 pub fn begin(take next: Raffle) {
-  @marks = Pad.blank(next.puzzle.crossword.layout.size())
+  opened = Choice { seed: next.seed, grade: next.puzzle.grade }
+  @saved.change(shelf => shelf.last_opened = opened)
+  @marks = @saved.value.pad_for(opened, next.puzzle.crossword.layout.size())
   @pencil = Cursor { ticket: next.puzzle.opening }
   @writes_maybes = false
   @history.clear()
@@ -64,8 +70,28 @@ pub fn backspace() {
 
 pub fn start_over() { change((edit pad) => pad = Pad.blank(pad.marks.size)) }
 
-pub fn take_back() { @history.undo(edit @marks) }
+pub fn take_back() {
+  if @history.undo(edit @marks) { save() }
+}
 
-pub fn put_back() { @history.redo(edit @marks) }
+pub fn put_back() {
+  if @history.redo(edit @marks) { save() }
+}
 
-fn change(make_change: fn(edit Pad)) { @history.change(edit @marks, make_change) }
+fn change(make_change: fn(edit Pad)) {
+  @history.change(edit @marks, make_change)
+  save()
+}
+
+fn save() {
+  (playing, pad) = (@choice else return, @marks)
+  @saved.change(shelf => shelf.put(playing, pad))
+}
+
+// If another tab has written in this raffle, its grid is the newer, and Undo mustn't erase it.
+fn catch_up() {
+  newest = @saved.value.pad_for(@choice else return, @marks.marks.size)
+  if newest == @marks { return }
+  @marks = newest
+  @history.clear()
+}

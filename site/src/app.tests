@@ -1,0 +1,104 @@
+import test_tabs { css, open_blank_tab, open_tab, wait }
+import time
+import ./playing { drawn_digits, empty, open_raffle, write }
+
+with test_tabs
+
+test "a first visit opens today's raffle, and a later one the raffle that was last open" {
+  tab = open_tab("/")
+  wait(1s)
+  today = "{time.date(Clock.now())}".replace("-", "")
+  expect tab.address() == "/?seed={today}&grade=steady" and tab.count(css(".ticket")) == 10
+  tab.visit("/?seed=5&grade=gentle")
+  wait(1s)
+  tab.visit("/")
+  wait(1s)
+  expect tab.address() == "/?seed=5&grade=gentle"
+  tab.click("Today’s")
+  expect tab.address() == "/?seed={today}&grade=gentle"
+}
+
+test "a link that names no raffle says so, and opens one" {
+  tab = open_tab(
+    each(
+      "/?seed=abc",
+      "/?seed=0&grade=steady",
+      "/?seed=99999999999999999999",
+      "/?seed=1&grade=hard",
+    )
+  )
+  wait(1s)
+  expect tab.is_visible("That link doesn’t name a raffle, so here’s another.")
+  expect tab.count(css(".ticket")) == 10
+}
+
+test "each raffle keeps its own digits, through a change of grade, Back and a reload" {
+  tab = open_raffle()
+  write(tab, "Dad", "524")
+  tab.click("Gentle")
+  wait(1s)
+  expect tab.address() == "/?seed=1&grade=gentle"
+  expect tab.count(css(".ticket")) == 8
+    and tab.count(css(".digit")) == 0
+    and tab.is_disabled("Undo")
+  tab.back()
+  wait(1s)
+  expect drawn_digits(tab).starts_with("524#.")
+  tab.press("2")
+  tab.click("Undo")
+  tab.reload()
+  wait(1s)
+  expect drawn_digits(tab) == "524#. .#... ...#. #...# ..#.#"
+}
+
+test "a raffle's number can be typed, and that doesn't write in the grid" {
+  tab = open_raffle()
+  tab.press_in("Raffle no.", "4")
+  expect drawn_digits(tab) == empty
+  tab.type("Raffle no.", "nine")
+  tab.click("Go")
+  expect tab.is_visible("Raffles are numbered from 1 to 99999999.")
+  tab.type("Raffle no.", " 42")
+  tab.press("enter")
+  expect tab.address() == "/?seed=42&grade=steady" and tab.value("Raffle no.") == "42"
+}
+
+test "a new raffle has new clues, and keys that are pressed while it's drawn go nowhere" {
+  tab = open_raffle()
+  clues = tab.texts(css(".ticket .sentence"))
+  tab.click("New raffle")
+  expect tab.is_visible("Drawing the tickets…")
+  tab.press("5")
+  wait(1s)
+  expect tab.texts(css(".ticket .sentence")) != clues and tab.count(css(".digit")) == 0
+  tab.back()
+  wait(1s)
+  expect drawn_digits(tab) == empty
+}
+
+test "of two quick choices, the later wins" {
+  tab = open_raffle()
+  tab.click("Gentle")
+  tab.click("Steady")
+  wait(1s)
+  expect drawn_digits(tab) == empty and not tab.is_visible("Drawing the tickets…")
+}
+
+test "two tabs on one raffle share a grid, and neither's Undo erases the other's digits" {
+  (first, second) = (open_raffle(), open_raffle())
+  write(first, "Dad", "524")
+  write(second, "Baby Bo", "54")
+  wait(1s)
+  expect drawn_digits(first) == "524#. .#... ...#. #...# 54#.#"
+  expect drawn_digits(second) == drawn_digits(first) and first.is_disabled("Undo")
+}
+
+test "it can be played with storage that's damaged or full" {
+  tab = open_blank_tab()
+  tab.store(:local, "raffles", `{"kept": [7]}`)
+  tab.set_storage_full(true)
+  tab.visit("/?seed=1&grade=steady")
+  wait(1s)
+  write(tab, "Dad", "524")
+  expect drawn_digits(tab).starts_with("524#.")
+}
