@@ -3,6 +3,7 @@ import widgets/toasts
 import ./address
 import ./clue_list { ClueList }
 import ./family { Bunting, Family }
+import ./fits { Fits }
 import ./game
 import ./play { Play }
 import ./raffle { Raffle }
@@ -39,12 +40,7 @@ view Masthead() {
       }
     </hgroup>
     if game.current is some(raffle) {
-      <Family
-        raffle={raffle}
-        grid={game.grid}
-        chosen={[game.pencil.ticket]}
-        is_cheering={game.is_won}
-      />
+      <Family raffle={raffle} grid={game.grid} chosen={game.group} is_cheering={game.is_won}/>
     }
   </header>
 }
@@ -55,11 +51,12 @@ view Table(raffle: Raffle) {
     <ClueList
       raffle={raffle}
       grid={game.grid}
-      chosen={[game.pencil.ticket]}
+      chosen={game.group}
       on.choose={
         game.choose(value)
         game.focus_pencil()
       }
     />
+    <section class="desk"><Fits raffle={raffle}/></section>
   </main>
 }

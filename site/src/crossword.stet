@@ -11,6 +11,17 @@ pub data Crossword { layout: Layout, clues: List<Clue> } where clues.size == lay
 
 pub fn Crossword.blank(self) -> Grid { List<Digit?>.filled(@layout.size(), none) }
 
+// Whether two tickets cross, or come into the same clue.
+pub fn Crossword.are_linked(self, a: Ticket, b: Ticket) -> Bool {
+  @layout.entries[a].crosses(@layout.entries[b])
+    or @layout.tickets().any(owner => @tickets_in(owner).has(a) and @tickets_in(owner).has(b))
+}
+
+// The tickets that a clue is about, starting with its owner's.
+pub fn Crossword.tickets_in(self, owner: Ticket) -> List<Ticket> {
+  [owner] + @clues[owner].relatives()
+}
+
 pub fn digit_in(grid: [Digit?], square: Square) -> Digit? { try grid.get(square) }
 
 // The number that's written in an entry. It's none if a square is empty or the first has a zero.

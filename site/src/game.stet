@@ -1,7 +1,7 @@
 // The raffle that's being played, and what the player has written in it.
 import storage
 import extra/undo
-import ./arithmetic { Digit }
+import ./arithmetic { Digit, Number }
 import ./clue { Ticket }
 import ./cursor { Cursor }
 import ./layout { Direction, Layout, Square }
@@ -12,6 +12,9 @@ import ./shelf { Choice, Shelf }
 pub var current: Raffle? = none
 pub var marks = Pad {}
 pub var pencil = Cursor {}
+
+// The tickets that the player is considering together. The pencil's is always one of them.
+pub var group: List<Ticket> = []
 pub var writes_maybes = false
 pub var history = undo.History<Pad>.new()
 
@@ -25,6 +28,7 @@ pub fn begin(take next: Raffle) {
   @saved.change(shelf => shelf.last_opened = opened)
   @marks = @saved.value.pad_for(opened, next.puzzle.crossword.layout.size())
   @pencil = Cursor { ticket: next.puzzle.opening }
+  @group = [next.puzzle.opening]
   @writes_maybes = false
   @history.clear()
   @current = next
@@ -35,15 +39,26 @@ fn shape() -> Layout {
   @current?.puzzle.crossword.layout else panic("there's no raffle yet")
 }
 
-pub fn choose(ticket: Ticket) { @pencil = Cursor { ticket } }
+fn point(cursor: Cursor) {
+  @pencil = cursor
+  if not @group.has(cursor.ticket) { @group = [cursor.ticket] }
+}
 
-pub fn click(square: Square) { @pencil = @pencil.clicked(shape(), square) }
+pub fn toggle_in_group(ticket: Ticket) {
+  if @group.has(ticket) { @group.retain(other => other != ticket) } else { @group.push(ticket) }
+}
+
+pub fn ungroup() { @group = [@pencil.ticket] }
+
+pub fn choose(ticket: Ticket) { point(Cursor { ticket }) }
+
+pub fn click(square: Square) { point(@pencil.clicked(shape(), square)) }
 
 pub fn focus_pencil() { Window.focus("square-{@pencil.square(shape())}") }
 
-pub fn move(direction: Direction, by: Int) { @pencil = @pencil.moved(shape(), direction, by) }
+pub fn move(direction: Direction, by: Int) { point(@pencil.moved(shape(), direction, by)) }
 
-pub fn next_ticket(by: Int) { @pencil = @pencil.next_ticket(shape(), by) }
+pub fn next_ticket(by: Int) { point(@pencil.next_ticket(shape(), by)) }
 
 pub fn toggle_maybes() { @writes_maybes = not @writes_maybes }
 
@@ -55,6 +70,15 @@ pub fn press(digit: Digit) {
     change((edit pad) => pad.write(square, digit))
     @pencil = @pencil.along(shape(), 1)
   }
+}
+
+pub fn write_numbers(tickets: [Ticket], numbers: [Number]) {
+  layout = shape()
+  change(
+    (edit pad) => for at, ticket in tickets {
+      pad.write_number(layout.entries[ticket], numbers[at])
+    }
+  )
 }
 
 pub fn rub_out() {

@@ -6,12 +6,14 @@ import ./cursor { Cursor }
 import ./layout { Layout, Square }
 import ./pad { Pad }
 
-// The player's grid picks out the chosen ticket, and those of the relatives that its clue names.
-pub fn in_play(crossword: Crossword, pad: Pad, cursor: Cursor) -> List<Cell> {
+// The player's grid picks out the chosen ticket, and the others in its group. If it's alone, then
+// the relatives that its clue names are shaded instead.
+pub fn in_play(crossword: Crossword, pad: Pad, cursor: Cursor, group: [Ticket]) -> List<Cell> {
   layout = crossword.layout
   grid = pad.grid()
   chosen = squares_of(layout, [cursor.ticket])
-  related = squares_of(layout, crossword.clues[cursor.ticket].relatives())
+  related =
+    squares_of(layout, if group.size > 1 { group } else { crossword.tickets_in(cursor.ticket) })
   faulty = squares_of(
     layout,
     layout.tickets().filter(ticket => crossword.standing(grid, ticket).is_fault()),

@@ -74,7 +74,7 @@ fn continuations(crossword: Crossword, sheet: Sheet, ticket: Ticket, limit: Size
 
 // Each way as a row, with a number for each ticket.
 pub fn Ways.rows(self) -> List<List<Number>> {
-  @sheets.map(sheet => @tickets.filter_map(ticket => sheet.numbers[ticket]))
+  @sheets.map(sheet => @tickets.filter_map(ticket => sheet.numbers[ticket])).sorted()
 }
 
 // The digits that every way has, or none if there's no way at all.
