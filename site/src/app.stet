@@ -3,7 +3,8 @@ import widgets/toasts
 import ./address
 import ./clue_list { ClueList }
 import ./family { Bunting, Family }
-import ./fits { Fits }
+import ./desk { Desk }
+import ./explanation { Walk }
 import ./game
 import ./play { Play }
 import ./raffle { Raffle }
@@ -13,8 +14,17 @@ const config = site.Config { base: "./" }
 
 live is_ready = game.choice is not none and game.choice == address.asked
 
+live step = if game.step_shown is some(at) {
+  game.current.map(raffle => raffle.puzzle.steps[at])
+} else {
+  none
+}
+
+live shown_grid = @step?.after else game.grid
+live shown_tickets = @step?.tickets else game.group
+
 view Page() {
-  <div on.keydown={if @is_ready { play.write_by_key(event) }}>
+  <div on.keydown={if @is_ready and @step is none { play.write_by_key(event) }}>
     <Bunting/>
     <div class="page">
       <Masthead/>
@@ -40,23 +50,27 @@ view Masthead() {
       }
     </hgroup>
     if game.current is some(raffle) {
-      <Family raffle={raffle} grid={game.grid} chosen={game.group} is_cheering={game.is_won}/>
+      <Family raffle={raffle} grid={@shown_grid} chosen={@shown_tickets} is_cheering={game.is_won}/>
     }
   </header>
 }
 
 view Table(raffle: Raffle) {
   <main>
-    <Play raffle={raffle}/>
+    if game.step_shown is some(at) {
+      <Walk raffle={raffle} at={at}/>
+    } else {
+      <Play raffle={raffle}/>
+    }
     <ClueList
       raffle={raffle}
-      grid={game.grid}
-      chosen={game.group}
+      grid={@shown_grid}
+      chosen={@shown_tickets}
       on.choose={
         game.choose(value)
         game.focus_pencil()
       }
     />
-    <section class="desk"><Fits raffle={raffle}/></section>
+    <Desk raffle={raffle}/>
   </main>
 }

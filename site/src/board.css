@@ -16,7 +16,7 @@
 .square rect { fill: var(--paper); stroke: var(--block); stroke-width: 1.2; transition: fill 0.12s; }
 .related rect { fill: var(--related); }
 .chosen rect { fill: var(--chosen); }
-.cursor rect { fill: var(--cursor); }
+.cursor rect, .found rect { fill: var(--cursor); }
 
 .label { font-size: 10px; font-weight: 700; fill: var(--ink); }
 .digit, .maybe { font-family: var(--font-pencil); text-anchor: middle; fill: var(--pencil); }

@@ -7,7 +7,7 @@ const side = 60
 const margin = 3
 
 // How a square is picked out from the rest.
-pub type Shade = plain | related | chosen | cursor
+pub type Shade = plain | related | chosen | cursor | found
 
 pub data Cell { square: Square, mark: Mark, shade: Shade = :plain, is_faulty: Bool = false }
 

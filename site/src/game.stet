@@ -16,6 +16,9 @@ pub var pencil = Cursor {}
 // The tickets that the player is considering together. The pencil's is always one of them.
 pub var group: List<Ticket> = []
 pub var writes_maybes = false
+
+// While the explanation is at one of its steps, that's drawn in place of the player's grid.
+pub var step_shown: Int? = none
 pub var history = undo.History<Pad>.new()
 
 pub live saved = storage.slot("raffles", Shelf(), on.outside_change: catch_up())
@@ -30,6 +33,7 @@ pub fn begin(take next: Raffle) {
   @pencil = Cursor { ticket: next.puzzle.opening }
   @group = [next.puzzle.opening]
   @writes_maybes = false
+  @step_shown = none
   @history.clear()
   @current = next
 }
@@ -41,6 +45,7 @@ fn shape() -> Layout {
 
 fn point(cursor: Cursor) {
   @pencil = cursor
+  @step_shown = none
   if not @group.has(cursor.ticket) { @group = [cursor.ticket] }
 }
 
@@ -59,6 +64,8 @@ pub fn focus_pencil() { Window.focus("square-{@pencil.square(shape())}") }
 pub fn move(direction: Direction, by: Int) { point(@pencil.moved(shape(), direction, by)) }
 
 pub fn next_ticket(by: Int) { point(@pencil.next_ticket(shape(), by)) }
+
+pub fn show_step(at: Int?) { @step_shown = at }
 
 pub fn toggle_maybes() { @writes_maybes = not @writes_maybes }
 

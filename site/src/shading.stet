@@ -4,7 +4,8 @@ import ./clue { Ticket }
 import ./crossword { Crossword }
 import ./cursor { Cursor }
 import ./layout { Layout, Square }
-import ./pad { Pad }
+import ./pad { Mark, Pad }
+import ./step { Step }
 
 // The player's grid picks out the chosen ticket, and the others in its group. If it's alone, then
 // the relatives that its clue names are shaded instead.
@@ -23,6 +24,22 @@ pub fn in_play(crossword: Crossword, pad: Pad, cursor: Cursor, group: [Ticket]) 
     mark: pad.marks[square],
     shade: shade_of(square == cursor.square(layout), chosen.has(square), related.has(square)),
     is_faulty: faulty.has(square),
+  })
+}
+
+// A step picks out the tickets that it considers, and the digits that it finds.
+pub fn in_step(layout: Layout, step: Step) -> List<Cell> {
+  (considered, found) = (squares_of(layout, step.tickets), step.squares())
+  layout.squares().map(square => Cell {
+    square,
+    mark: Mark { digit: step.after[square] },
+    shade: if found.has(square) {
+      :found
+    } else if considered.has(square) {
+      :chosen
+    } else {
+      :plain
+    },
   })
 }
 

@@ -1,0 +1,36 @@
+// The help that's on offer beside the puzzle.
+import widgets/tabs
+import ./explanation { Explanation }
+import ./fits { Fits }
+import ./game
+import ./raffle { Raffle }
+
+table Drawer  | title: Str {
+  fits        | "What fits"
+  explanation | "Explanation"
+}
+
+pub view Desk(raffle: Raffle) {
+  var drawer = Drawer.fits
+
+  <section class="desk" aria-label="Help">
+    <tabs.Tabs
+      id="desk"
+      aria-label="Kinds of help"
+      items={Drawer.all}
+      selected={@drawer}
+      on.select={
+        @drawer = value
+        game.show_step(none)
+      }
+    >
+      view label(it) { "{it.title}" }
+    </tabs.Tabs>
+    <tabs.Panel id="desk" class="drawer">
+      match @drawer {
+        :fits => <Fits raffle={raffle}/>
+        :explanation => <Explanation raffle={raffle}/>
+      }
+    </tabs.Panel>
+  </section>
+}

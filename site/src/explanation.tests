@@ -1,0 +1,57 @@
+import test_tabs { BrowserTab, css, wait }
+import ./playing { answer, choose, drawn_digits, open_raffle, write }
+
+with test_tabs
+
+fn open_explanation() -> BrowserTab {
+  tab = open_raffle()
+  write(tab, "Dad", "999")
+  tab.click("Explanation")
+  tab
+}
+
+test "the grade is explained, and each step is graded, with no digit given away" {
+  tab = open_explanation()
+  expect tab.texts(css(".summary")) == [
+    "This raffle can be worked out in 8 steps, with no guessing. The hardest takes two tickets together, and there’s no way through with fewer.",
+  ]
+  piles = List.filled_by(8, at => tab.count(css(".profile button:nth-child({at + 1}) path")))
+  expect piles == [2, 1, 1, 2, 1, 1, 1, 1]
+  expect tab.count(css(".digit")) == 3
+}
+
+test "the steps fill the grid from empty to the answer" {
+  tab = open_explanation()
+  tab.click("Walk me through it")
+  expect drawn_digits(tab) == "...#. .#... ...#. #..2# 54#7#" and tab.is_disabled("Previous")
+  expect tab.texts(css(".conclusion")) == ["So Grandma’s is 27 and Baby Bo’s is 54."]
+  expect tab.texts(css(".figure.chosen .serial")) == ["27", "54"]
+  tab.click("Next")
+  expect tab.texts(css(".conclusion")) == ["Whichever it is, Mum’s reads 2·2."]
+  expect tab.texts(css(".square.found .digit")) == ["2"]
+  tab.click("Step 8, one ticket")
+  expect drawn_digits(tab) == answer and tab.is_disabled("Next")
+}
+
+test "the player's grid is left as it was, however the walk ends" {
+  tab = open_explanation()
+  tab.click("Walk me through it")
+  tab.press("5")
+  tab.press("backspace")
+  match each(0..4) {
+    0 => tab.click("Back to my grid")
+    1 => tab.click("What fits")
+    2 => tab.click(css("#square-0"))
+    else => choose(tab, "Mum")
+  }
+
+  expect drawn_digits(tab) == "999#. .#... ...#. #...# ..#.#"
+}
+
+test "another raffle doesn't open in the middle of its explanation" {
+  tab = open_explanation()
+  tab.click("Step 8, one ticket")
+  tab.click("Gentle")
+  wait(1s)
+  expect tab.count(css(".digit")) == 0 and tab.is_visible("List the numbers that fit")
+}

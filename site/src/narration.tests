@@ -1,0 +1,53 @@
+import ./puzzle { Puzzle }
+import ./raffle { Relative, Winner }
+import ./samples { small, written }
+import ./solver
+
+fn small_raffle() -> Raffle {
+  plan = solver.work_through(small(), 2).map(step => step.tickets)
+  relatives: List<Relative> = [:grandma, :uncle, :dad, :mum, :ada, :ivy]
+  Raffle {
+    seed: 1,
+    puzzle: Puzzle.of(small(), 0, plan) else panic("it's a fair puzzle"),
+    surname: "Smiths",
+    winners: relatives.map(relative => Winner { relative, prize: "jam" }),
+  }
+}
+
+fn told(rows: Str, tickets: [Ticket]) -> List<Text> {
+  step = Step.of(small(), written(rows), tickets) else panic("there are a few ways")
+  stages(small_raffle(), step).flat_map(stage => [stage.text, stage.outcome])
+    + [conclusion(small_raffle(), step)]
+}
+
+test "a step tells each ticket in turn, with the clues that come into play" {
+  expect told("..# ... #..", [0, 2]) == [
+    "Grandma’s ticket, 1 Across, has two digits. Grandma’s is a cube.",
+    "That leaves 27 and 64.",
+    "Dad’s ticket, 5 Across, has two digits. Dad’s is three times Grandma’s.",
+    "That leaves 1 way to fill the two.",
+    "So Grandma’s is 27 and Dad’s is 81.",
+  ]
+}
+
+test "a finished ticket is given with its number, even where the clue is its own" {
+  expect told("..# ... #81", [0])[..2] == [
+    "Grandma’s ticket, 1 Across, has two digits. Grandma’s is a cube. Dad’s 81 is three times Grandma’s.",
+    "That leaves only 27.",
+  ]
+}
+
+test "a step with several ways concludes only what they share" {
+  expect told(".7# ... #..", [0, 3])[2..] == [
+    "Mum’s ticket, 1 Down, has two digits, and crosses Grandma’s. Mum’s is a triangular number.",
+    "That leaves 2 ways to fill the two.",
+    "Whichever it is, Grandma’s is 27 and Mum’s reads 2·.",
+  ]
+}
+
+test "a general rule is mentioned where it strikes a number out" {
+  expect told("..# ... #..", [3])[0]
+    .ends_with("It can’t put a zero at the start of another ticket.")
+  expect told("41# ... #.1", [5])[0]
+    .ends_with("Ivy’s is a prime. It can’t be the same as another ticket.")
+}
