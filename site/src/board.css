@@ -22,6 +22,7 @@
 .digit, .maybe { font-family: var(--font-pencil); text-anchor: middle; fill: var(--pencil); }
 .digit { font-size: 36px; animation: appear 0.15s ease-out; }
 .maybe { font-size: 13px; }
+.cross { stroke: var(--fault); stroke-width: 2.5; stroke-linecap: round; opacity: 0.8; }
 .faulty .digit { fill: var(--fault); text-decoration: underline wavy; }
 
 @keyframes appear {

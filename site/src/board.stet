@@ -9,7 +9,13 @@ const margin = 3
 // How a square is picked out from the rest.
 pub type Shade = plain | related | chosen | cursor | found
 
-pub data Cell { square: Square, mark: Mark, shade: Shade = :plain, is_faulty: Bool = false }
+pub data Cell {
+  square: Square,
+  mark: Mark,
+  shade: Shade = :plain,
+  is_faulty: Bool = false,
+  is_crossed_out: Bool = false,
+}
 
 pub view Board(layout: Layout, cells: [Cell], on.pick: Square, ...svg) {
   width = layout.width * side
@@ -50,6 +56,7 @@ view Box(layout: Layout, cell: Cell, on.pick) {
     }
     if cell.mark.digit is some(digit) {
       <text class="digit" key={digit} x="30" y="44">"{digit}"</text>
+      if cell.is_crossed_out { <path class="cross" d="M14 48L46 14M14 14L46 48"/> }
     } else {
       for at, maybe in cell.mark.maybes key at {
         <Maybe digit={maybe} at={at} count={cell.mark.maybes.size}/>

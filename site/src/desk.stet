@@ -3,10 +3,12 @@ import widgets/tabs
 import ./explanation { Explanation }
 import ./fits { Fits }
 import ./game
+import ./hints { Hints }
 import ./raffle { Raffle }
 
 table Drawer  | title: Str {
   fits        | "What fits"
+  hint        | "Hint"
   explanation | "Explanation"
 }
 
@@ -29,6 +31,7 @@ pub view Desk(raffle: Raffle) {
     <tabs.Panel id="desk" class="drawer">
       match @drawer {
         :fits => <Fits raffle={raffle}/>
+        :hint => <Hints raffle={raffle}/>
         :explanation => <Explanation raffle={raffle}/>
       }
     </tabs.Panel>

@@ -3,11 +3,14 @@ import storage
 import extra/undo
 import ./arithmetic { Digit, Number }
 import ./clue { Ticket }
+import ./crossword { Grid }
 import ./cursor { Cursor }
+import ./hint { Hint, hint_for }
 import ./layout { Direction, Layout, Square }
 import ./pad { Mark, Pad }
 import ./raffle { Raffle }
 import ./shelf { Choice, Shelf }
+import ./step { Step }
 
 pub var current: Raffle? = none
 pub var marks = Pad {}
@@ -19,11 +22,15 @@ pub var writes_maybes = false
 
 // While the explanation is at one of its steps, that's drawn in place of the player's grid.
 pub var step_shown: Int? = none
+
+// The latest hint, and the grid that it was given for.
+var advice: (Hint, Grid)? = none
 pub var history = undo.History<Pad>.new()
 
 pub live saved = storage.slot("raffles", Shelf(), on.outside_change: catch_up())
 pub live choice = @current.map(raffle => Choice { seed: raffle.seed, grade: raffle.puzzle.grade })
 pub live grid = @marks.grid()
+pub live hint = if @advice is some((given, then)) { given.remaining(then, @grid) } else { none }
 pub live is_won = @current?.puzzle.crossword.is_solved_by(@grid) else false
 
 pub fn begin(take next: Raffle) {
@@ -33,6 +40,7 @@ pub fn begin(take next: Raffle) {
   @pencil = Cursor { ticket: next.puzzle.opening }
   @group = [next.puzzle.opening]
   @writes_maybes = false
+  @advice = none
   @step_shown = none
   @history.clear()
   @current = next
@@ -97,6 +105,28 @@ pub fn rub_out() {
 pub fn backspace() {
   if @marks.marks[@pencil.square(shape())] == Mark {} { @pencil = @pencil.along(shape(), -1) }
   rub_out()
+}
+
+pub fn rub_out_all(squares: [Square]) {
+  change((edit pad) => for square in squares { pad.rub_out(square) })
+}
+
+pub fn write_findings(step: Step) {
+  change(
+    (edit pad) => for square in step.squares() {
+      pad.write(square, step.after[square] else continue)
+    }
+  )
+}
+
+pub fn ask_for_hint() {
+  given = hint_for(@current?.puzzle else return, @grid) else return
+  if given is :next(step) {
+    point(Cursor { ticket: step.tickets[0] })
+    @group = step.tickets
+  }
+
+  @advice = (given, @grid)
 }
 
 pub fn start_over() { change((edit pad) => pad = Pad.blank(pad.marks.size)) }

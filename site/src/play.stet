@@ -15,7 +15,7 @@ pub view Play(raffle: Raffle) {
     <Board
       aria-label="The grid. The arrow keys move, and digits write."
       layout={crossword.layout}
-      cells={shading.in_play(crossword, game.marks, game.pencil, game.group)}
+      cells={shading.in_play(crossword, game.marks, game.pencil, game.group, game.hint)}
       on.pick={
         game.click(value)
         game.focus_pencil()

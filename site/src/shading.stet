@@ -3,13 +3,20 @@ import ./board { Cell, Shade }
 import ./clue { Ticket }
 import ./crossword { Crossword }
 import ./cursor { Cursor }
+import ./hint { Hint }
 import ./layout { Layout, Square }
 import ./pad { Mark, Pad }
 import ./step { Step }
 
 // The player's grid picks out the chosen ticket, and the others in its group. If it's alone, then
 // the relatives that its clue names are shaded instead.
-pub fn in_play(crossword: Crossword, pad: Pad, cursor: Cursor, group: [Ticket]) -> List<Cell> {
+pub fn in_play(
+  crossword: Crossword,
+  pad: Pad,
+  cursor: Cursor,
+  group: [Ticket],
+  hint: Hint?,
+) -> List<Cell> {
   layout = crossword.layout
   grid = pad.grid()
   chosen = squares_of(layout, [cursor.ticket])
@@ -24,6 +31,7 @@ pub fn in_play(crossword: Crossword, pad: Pad, cursor: Cursor, group: [Ticket]) 
     mark: pad.marks[square],
     shade: shade_of(square == cursor.square(layout), chosen.has(square), related.has(square)),
     is_faulty: faulty.has(square),
+    is_crossed_out: hint is some(:mistakes(wrong)) and wrong.has(square),
   })
 }
 

@@ -2,12 +2,19 @@
 // is taken again by Step.of, which is proved.
 import ./arithmetic { Digit }
 import ./clue { Ticket }
-import ./crossword { Crossword }
+import ./crossword { Crossword, Grid, solves }
+import ./fitting { is_part_of }
 import ./step { Step, most_ways }
 import ./ways { Ways }
 
 // The step with the fewest tickets that fills a square, or none if it needs over `widest`.
 pub fn easiest_step(crossword: Crossword, grid: [Digit?], widest: Size) -> Step? {
+  claim every solution: Grid {
+    if result is some(step) and solves(solution, crossword) and is_part_of(grid, solution) {
+      is_part_of(step.after, solution)
+    }
+  }
+
   open = open_tickets(crossword, grid)
   var level: List<Ways> = [Ways.start(crossword, grid)]
   for _ in 0..widest {

@@ -1,0 +1,55 @@
+// Hints come in two parts, so that a nudge doesn't give the digits away.
+import icons { Icon }
+import ./game
+import ./layout { Square }
+import ./raffle { Raffle }
+import ./reasoning { Reasoning }
+import ./step { Step }
+import ./wording
+
+pub view Hints(raffle: Raffle) {
+  match game.hint {
+    none if game.is_won => <p>"There’s nothing left to find."</p>
+    none => {
+      <h2>"Stuck?"</h2>
+      <p>
+        "A hint checks your digits first. If they’re all right, it says which tickets to look at next."
+      </p>
+      <button class="primary" on.click={game.ask_for_hint()}>
+        <Icon name={icons.lightbulb}/> "Give me a hint"
+      </button>
+    }
+    some(:mistakes(squares)) => <Mistakes squares={squares}/>
+    some(:next(step)) => <Nudge raffle={raffle} step={step} key={step.after}/>
+  }
+}
+
+view Mistakes(squares: [Square]) {
+  is_one = squares.size == 1
+
+  <h2 role="status">
+    if is_one { "1 digit is wrong" } else { "{squares.size} digits are wrong" }
+  </h2>
+  <p>
+    if is_one { "It’s crossed out in the grid." } else { "They’re crossed out in the grid." }
+  </p>
+  <button class="primary" on.click={game.rub_out_all(squares)}>
+    <Icon name={icons.eraser}/> if is_one { "Rub it out" } else { "Rub them out" }
+  </button>
+}
+
+view Nudge(raffle: Raffle, step: Step) {
+  var is_spelled_out = false
+  names = wording.listed(step.tickets.map(ticket => raffle.whose(ticket)))
+
+  <h2 role="status">"Look at {names} {if step.width() == 1 { "ticket" } else { "together" }}"</h2>
+  if @is_spelled_out {
+    <Reasoning raffle={raffle} step={step}/>
+    <button class="primary" on.click={game.write_findings(step)}>
+      <Icon name={icons.pencil}/> "Pencil that in"
+    </button>
+  } else {
+    <p>"That’s enough to settle {step.squares().size.with_noun("more digit")}."</p>
+    <button class="primary" on.click={@is_spelled_out = true}>"Show me how"</button>
+  }
+}

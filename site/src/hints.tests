@@ -1,0 +1,65 @@
+import test_tabs { css }
+import ./playing { answer, drawn_digits, empty, open_raffle, write }
+
+with test_tabs
+
+test "a hint says where to look, then why, and writes nothing until it's asked to" {
+  tab = open_raffle()
+  tab.click("Hint")
+  tab.click("Give me a hint")
+  expect tab.is_visible("Look at Grandma’s and Baby Bo’s together")
+  expect tab.is_visible("That’s enough to settle 4 more digits.")
+    and tab.count(css(".conclusion")) == 0
+  tab.click("Show me how")
+  expect tab.texts(css(".conclusion")) == ["So Grandma’s is 27 and Baby Bo’s is 54."]
+  expect drawn_digits(tab) == empty
+  tab.click("Pencil that in")
+  expect drawn_digits(tab) == "...#. .#... ...#. #..2# 54#7#"
+}
+
+test "a hint starts from the player's digits, and stays until they've followed it" {
+  tab = open_raffle()
+  write(tab, "Grandma", "27")
+  tab.click("Hint")
+  tab.click("Give me a hint")
+  expect tab.is_visible("Look at Baby Bo’s ticket")
+  tab.press("5")
+  expect tab.is_visible("Look at Baby Bo’s ticket")
+  tab.press("4")
+  expect tab.is_visible("Give me a hint")
+}
+
+test "wrong digits come first, and only those are crossed out" {
+  tab = open_raffle()
+  write(tab, "Dad", "599")
+  write(tab, "Baby Bo", "64")
+  expect tab.count(css(".cross")) == 0
+  tab.click("Hint")
+  tab.click("Give me a hint")
+  expect tab.is_visible("3 digits are wrong")
+  expect tab.texts(css(".square:has(.cross) .digit")) == ["9", "9", "6"]
+
+  // A digit that's been changed isn't judged again until another hint is asked for.
+  write(tab, "Baby Bo", "7")
+  tab.click("Rub them out")
+  expect drawn_digits(tab) == "5..#. .#... ...#. #...# 74#.#" and tab.count(css(".cross")) == 0
+}
+
+test "a hint that rests on digits is withdrawn when those are rubbed out" {
+  tab = open_raffle()
+  write(tab, "Grandma", "27")
+  tab.click("Hint")
+  tab.click("Give me a hint")
+  tab.click("Clear")
+  expect tab.is_visible("Give me a hint")
+}
+
+test "hints alone finish the raffle" {
+  tab = open_raffle()
+  tab.click("Hint")
+  for _ in 0..8 {
+    for button in ["Give me a hint", "Show me how", "Pencil that in"] { tab.click(button) }
+  }
+
+  expect drawn_digits(tab) == answer
+}
