@@ -7,6 +7,7 @@ import ./desk { Desk }
 import ./explanation { Walk }
 import ./game
 import ./play { Play }
+import ./prizes { Confetti }
 import ./raffle { Raffle }
 import ./toolbar { Toolbar }
 
@@ -21,7 +22,7 @@ live step = if game.step_shown is some(at) {
 }
 
 live shown_grid = @step?.after else game.grid
-live shown_tickets = @step?.tickets else game.group
+live shown_tickets = @step?.tickets else if game.is_won { [] } else { game.group }
 
 view Page() {
   <div on.keydown={if @is_ready and @step is none { play.write_by_key(event) }}>
@@ -34,6 +35,7 @@ view Page() {
         if game.current is some(raffle) { <Table raffle={raffle} key={game.choice}/> }
       </div>
     </div>
+    if game.is_won { <Confetti/> }
     <toasts.ToastList/>
   </div>
 }

@@ -4,6 +4,7 @@ import ./explanation { Explanation }
 import ./fits { Fits }
 import ./game
 import ./hints { Hints }
+import ./prizes { Prizes }
 import ./raffle { Raffle }
 
 table Drawer  | title: Str {
@@ -30,6 +31,7 @@ pub view Desk(raffle: Raffle) {
     </tabs.Tabs>
     <tabs.Panel id="desk" class="drawer">
       match @drawer {
+        :fits | :hint if game.is_won => <Prizes raffle={raffle}/>
         :fits => <Fits raffle={raffle}/>
         :hint => <Hints raffle={raffle}/>
         :explanation => <Explanation raffle={raffle}/>

@@ -9,7 +9,6 @@ import ./wording
 
 pub view Hints(raffle: Raffle) {
   match game.hint {
-    none if game.is_won => <p>"There’s nothing left to find."</p>
     none => {
       <h2>"Stuck?"</h2>
       <p>

@@ -4,6 +4,7 @@ import ./arithmetic { Digit }
 import ./board { Board }
 import ./clue_list { Sentence }
 import ./game
+import ./prizes { Congratulations }
 import ./raffle { Raffle }
 import ./shading
 import ./wording
@@ -26,8 +27,12 @@ pub view Play(raffle: Raffle) {
         game.focus_pencil()
       }
     />
-    <ClueBar raffle={raffle}/>
-    <Keypad/>
+    if game.is_won {
+      <Congratulations raffle={raffle}/>
+    } else {
+      <ClueBar raffle={raffle}/>
+      <Keypad/>
+    }
     <Tools/>
   </section>
 }
@@ -47,8 +52,9 @@ fn move_by_key(key: KeyEvent) {
 }
 
 // These keys work wherever the focus is, and bring it to the grid so that the arrows work next.
+// A solved grid ignores them, so that a stray key can't spoil it.
 pub fn write_by_key(key: KeyEvent) {
-  if key.in_text_field or key.ctrl or key.alt or key.meta { return }
+  if game.is_won or key.in_text_field or key.ctrl or key.alt or key.meta { return }
   match key.key {
     "Backspace" => game.backspace()
     "Delete" => game.rub_out()
@@ -92,10 +98,17 @@ view Keypad() {
 
 view Tools() {
   <div class="tools">
-    <button class="ghost" aria-pressed={game.writes_maybes} on.click={game.toggle_maybes()}>
+    <button
+      class="ghost"
+      aria-pressed={game.writes_maybes}
+      disabled={game.is_won}
+      on.click={game.toggle_maybes()}
+    >
       <Icon name={icons.pencil}/> "Maybes"
     </button>
-    <button class="ghost" on.click={game.backspace()}><Icon name={icons.eraser}/> "Rub out"</button>
+    <button class="ghost" disabled={game.is_won} on.click={game.backspace()}>
+      <Icon name={icons.eraser}/> "Rub out"
+    </button>
     <button class="ghost" disabled={not game.history.can_undo()} on.click={game.take_back()}>
       <Icon name={icons.undo_2}/> "Undo"
     </button>

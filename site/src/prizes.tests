@@ -1,0 +1,42 @@
+import test_tabs { css, wait }
+import ./playing { answer, drawn_digits, empty, open_raffle, write_the_answer }
+
+with test_tabs
+
+test "the last right digit wins, and every relative is called with their own number" {
+  tab = open_raffle()
+  write_the_answer(tab)
+  expect tab.is_visible("Every ticket found!") and tab.count(css(".family .glad")) == 10
+  expect tab.texts(css(".prizes .serial")).join(" ") == "27 54 235 262 289 324 524 532 794 4256"
+  expect tab.texts(css(".prizes strong")).join(", ")
+    == "Grandma, Baby Bo, Ivy, Mum, Uncle, Biscuit, Dad, Ada, Cousin Sam, Cousin Jo"
+}
+
+test "a full grid with one wrong digit doesn't win" {
+  tab = open_raffle()
+  write_the_answer(tab)
+  tab.click("Undo")
+  tab.press("8")
+  expect not drawn_digits(tab).has('.') and not tab.is_visible("Every ticket found!")
+  expect tab.count(css(".ticket.faulty")) > 0
+}
+
+test "a solved grid survives a stray key and a reload, and can be cleared to play again" {
+  tab = open_raffle()
+  write_the_answer(tab)
+  tab.press("1")
+  tab.press("backspace")
+  tab.reload()
+  wait(1s)
+  expect drawn_digits(tab) == answer and tab.is_visible("Every ticket found!")
+  tab.click("Clear")
+  expect drawn_digits(tab) == empty and tab.is_visible("Write 1")
+}
+
+test "a win leads on to a harder raffle" {
+  tab = open_raffle()
+  write_the_answer(tab)
+  tab.click("Try a tricky one")
+  wait(1s)
+  expect tab.address().ends_with("&grade=tricky") and tab.count(css(".digit")) == 0
+}
