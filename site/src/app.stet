@@ -6,6 +6,7 @@ import ./family { Bunting, Family }
 import ./desk { Desk }
 import ./explanation { Walk }
 import ./game
+import ./help { Help }
 import ./play { Play }
 import ./prizes { Confetti }
 import ./raffle { Raffle }
@@ -24,8 +25,15 @@ live step = if game.step_shown is some(at) {
 live shown_grid = @step?.after else game.grid
 live shown_tickets = @step?.tickets else if game.is_won { [] } else { game.group }
 
+// The keys are for the player's grid, so they do nothing while something else is in its place.
+fn hear(key: KeyEvent) {
+  if not @is_ready or @step is not none { return }
+  play.write_by_key(key)
+  help.run_shortcut(key)
+}
+
 view Page() {
-  <div on.keydown={if @is_ready and @step is none { play.write_by_key(event) }}>
+  <div on.keydown={hear(event)}>
     <Bunting/>
     <div class="page">
       <Masthead/>
@@ -36,6 +44,7 @@ view Page() {
       </div>
     </div>
     if game.is_won { <Confetti/> }
+    <Help/>
     <toasts.ToastList/>
   </div>
 }

@@ -2,6 +2,7 @@
 import icons { Icon }
 import widgets/toasts
 import ./address
+import ./help
 import ./puzzle { Grade }
 import ./shelf { Choice }
 
@@ -28,6 +29,9 @@ pub view Toolbar(choice: Choice) {
       </button>
       <button class="ghost" on.click={address.open_another(choice.grade)}>
         <Icon name={icons.dices}/> "New raffle"
+      </button>
+      <button class="ghost" on.click={help.open()}>
+        <Icon name={icons.circle_question_mark}/> "How to play"
       </button>
     </div>
   </nav>

@@ -1,0 +1,58 @@
+// How to play, and the keyboard's shortcuts.
+import widgets/dialog
+import widgets/shortcuts { Command }
+import ./game
+import ./puzzle { Grade }
+
+type Shortcut = maybes | undo | redo | help
+
+const commands = [
+  Command { id: Shortcut.maybes, label: "Switch between digits and maybes", keys: "m" },
+  Command { id: Shortcut.undo, label: "Undo", keys: "mod+z" },
+  Command { id: Shortcut.redo, label: "Redo", keys: "mod+shift+z" },
+  Command { id: Shortcut.help, label: "How to play", keys: "?" },
+]
+
+var listener = shortcuts.Listener()
+var is_open = false
+
+pub fn open() { @is_open = true }
+
+pub fn run_shortcut(key: KeyEvent) {
+  match @listener.press(key, commands) else return {
+    :maybes => game.toggle_maybes()
+    :undo => game.take_back()
+    :redo => game.put_back()
+    :help => open()
+  }
+}
+
+pub view Help() {
+  if @is_open {
+    <dialog.Dialog class="help" aria-labelledby="help" on.close={@is_open = false}>
+      <h2 id="help" tabindex="-1" autofocus>"How to play"</h2>
+      <p>
+        "Put one digit in each white square, so that every clue is true. Each run of squares, across or down, is one relative’s raffle ticket. "
+        <strong>"No ticket starts with zero, and no two are equal."</strong>
+      </p>
+      <p>
+        "There’s just one answer, and you never have to guess. Start with Grandma’s ticket, which has only a handful of possibilities. A clue works both ways: if Dad’s is twice Mum’s, then Mum’s is half of Dad’s."
+      </p>
+      <h3>"The grades"</h3>
+      <p>
+        "A raffle is graded by how many tickets you have to consider together at its hardest step."
+      </p>
+      <ul>
+        for grade in Grade.all {
+          <li><strong>"{grade.title}:"</strong> " {grade.meaning}"</li>
+        }
+      </ul>
+      <h3>"The keys"</h3>
+      <p>
+        "Type digits, and rub them out with Backspace. In the grid, the arrows move, Space or a second click turns between across and down, and Enter goes to the next ticket. Maybes are small digits for your own notes, which the lists ignore."
+      </p>
+      <shortcuts.Sheet commands={commands}/>
+      <button class="primary" on.click={@is_open = false}>"Back to the raffle"</button>
+    </dialog.Dialog>
+  }
+}

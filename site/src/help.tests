@@ -1,0 +1,29 @@
+import test_tabs { css }
+import ./playing { drawn_digits, empty, open_raffle }
+
+with test_tabs
+
+test "the help opens by its button or its key, and keys in it don't write in the grid" {
+  tab = open_raffle()
+  if each(true, false) { tab.click("How to play") } else { tab.press("?") }
+  expect tab.texts(css("dialog li")) == [
+    "Gentle: one ticket at a time",
+    "Steady: two tickets together",
+    "Tricky: three tickets together",
+    "Fiendish: four tickets together",
+  ]
+  tab.press("5")
+  tab.click("Back to the raffle")
+  expect tab.count(css("dialog")) == 0 and drawn_digits(tab) == empty
+}
+
+test "the shortcuts do what the help says" {
+  tab = open_raffle()
+  tab.press("2")
+  tab.press("ctrl+z")
+  expect drawn_digits(tab) == empty
+  tab.press("ctrl+shift+z")
+  tab.press("m")
+  tab.press("7")
+  expect tab.texts(css(".digit")) == ["2"] and tab.texts(css(".maybe")) == ["7"]
+}
