@@ -11,7 +11,7 @@
   --ink: #2b2622;
   --paper: #fffdf6;
   --pencil: #33415c;
-  --block: #27493f;
+  --block: light-dark(#27493f, #16302a);
   --related: #dcecf7;
   --chosen: #fff0b8;
   --cursor: #ffd34e;
@@ -19,8 +19,9 @@
   --fault: #b3261e;
 
   --fault-text: light-dark(#b3261e, #ff9d94);
-  --rule: light-dark(#cdbf9f, #4b4f52);
-  --tent: light-dark(#faf3e3, #1c2024);
+  --rule: light-dark(#cdbf9f, #5d6d7c);
+  --tent: light-dark(#faf3e3, #33414f);
+  --desk: light-dark(#fffdf8, #2a3642);
 }
 
 html { background: var(--tent); }
@@ -43,7 +44,7 @@ html { background: var(--tent); }
 
 .masthead h1 { margin: 0; font-size: clamp(1.55rem, 2.8vw, 2.3rem); line-height: 1.1; }
 .masthead em { color: var(--primary-text); }
-.masthead p { margin: 0.5rem 0 0; font-size: 0.95rem; }
+.masthead p { margin: 0.5rem 0 0; font-size: 0.95rem; color: var(--foreground); }
 
 /* The old raffle fades while a new one is drawn, after a pause so that a quick draw doesn't flash. */
 .stage { position: relative; min-height: 20rem; }
@@ -67,6 +68,20 @@ main {
   grid-template-columns: minmax(17rem, 22rem) minmax(19rem, 1.2fr) minmax(19rem, 1fr);
   gap: 1.75rem;
   align-items: start;
+}
+
+/* On a tablet the help goes under the grid, and on a phone everything is in one column. */
+@media (max-width: 66rem) {
+  main { grid-template-columns: minmax(0, 1fr) minmax(0, 1.15fr); grid-template-rows: auto 1fr; gap: 1rem 1.5rem; }
+  main > .clues { grid-area: 1 / 2 / 3; }
+}
+
+@media (max-width: 44rem) {
+  .page { padding-inline: 0.9rem; }
+  .masthead { grid-template-columns: minmax(0, 1fr); text-align: center; }
+  .masthead p { font-size: 0.85rem; }
+  main { grid-template: none / minmax(0, 26rem); justify-content: center; }
+  main > .clues { grid-area: 3 / 1; }
 }
 
 @media (prefers-reduced-motion: reduce) {

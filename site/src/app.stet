@@ -56,7 +56,7 @@ view Masthead() {
       if game.current is some(raffle) {
         <p>
           "The {raffle.surname} have won every prize at the village raffle, and their numbers "
-          "interlock like a crossword. Can you work out who held which?"
+          "interlock like a crossword. Can you work out every ticket?"
         </p>
       }
     </hgroup>

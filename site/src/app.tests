@@ -102,3 +102,12 @@ test "it can be played with storage that's damaged or full" {
   write(tab, "Dad", "524")
   expect drawn_digits(tab).starts_with("524#.")
 }
+
+test "it fits a small phone, even with four tickets side by side" {
+  tab = open_raffle()
+  tab.resize(340, 700)
+  tab.click("List the numbers that fit")
+  for whose in ["Baby Bo", "Biscuit", "Mum"] { tab.click("With {whose}’s") }
+  expect not tab.overflows_horizontally(css("html"))
+    and not tab.overflows_horizontally(css(".ways"))
+}

@@ -3,7 +3,7 @@
   font: 700 0.75rem var(--font-sans);
   letter-spacing: 0.14em;
   text-transform: uppercase;
-  color: var(--muted-foreground);
+  opacity: 0.75;
 }
 
 ul { display: grid; gap: 5px; margin: 0 0 0.8rem; padding: 0; list-style: none; }

@@ -2,7 +2,7 @@
   padding: 0.25rem 1rem 1rem;
   border: 1px solid var(--rule);
   border-radius: 8px;
-  background: var(--card);
+  background: var(--desk);
 }
 
 .drawer { display: grid; grid-template-columns: minmax(0, 1fr); gap: 0.7rem; margin: 0; padding-top: 0.9rem; }

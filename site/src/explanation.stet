@@ -22,7 +22,7 @@ pub view Explanation(raffle: Raffle) {
       if grade == :gentle {
         "Each looks at just one ticket."
       } else {
-        "The hardest takes {grade.meaning}, and there’s no way through with fewer."
+        "The hardest takes {grade.meaning}, and smaller steps can’t get past it."
       }
     </p>
     <p class="muted">

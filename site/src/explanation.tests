@@ -13,7 +13,7 @@ fn open_explanation() -> BrowserTab {
 test "the grade is explained, and each step is graded, with no digit given away" {
   tab = open_explanation()
   expect tab.texts(css(".summary")) == [
-    "This raffle can be worked out in 8 steps, with no guessing. The hardest takes two tickets together, and there’s no way through with fewer.",
+    "This raffle can be worked out in 8 steps, with no guessing. The hardest takes two tickets together, and smaller steps can’t get past it.",
   ]
   piles = List.filled_by(8, at => tab.count(css(".profile button:nth-child({at + 1}) path")))
   expect piles == [2, 1, 1, 2, 1, 1, 1, 1]
@@ -27,7 +27,7 @@ test "the steps fill the grid from empty to the answer" {
   expect tab.texts(css(".conclusion")) == ["So Grandma’s is 27 and Baby Bo’s is 54."]
   expect tab.texts(css(".figure.chosen .serial")) == ["27", "54"]
   tab.click("Next")
-  expect tab.texts(css(".conclusion")) == ["Whichever it is, Mum’s reads 2·2."]
+  expect tab.texts(css(".conclusion")) == ["Whichever it is, Mum’s reads 2_2."]
   expect tab.texts(css(".square.found .digit")) == ["2"]
   tab.click("Step 8, one ticket")
   expect drawn_digits(tab) == answer and tab.is_disabled("Next")

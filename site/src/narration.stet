@@ -32,7 +32,7 @@ fn introduction(raffle: Raffle, step: Step, earlier: [Ticket], ticket: Ticket) -
   state = if entry.squares.all(square => step.before[square] is none) {
     "has {wording.counts[entry.length()]} digits"
   } else {
-    "reads {wording.so_far(step.before, entry)}"
+    "reads {wording.so_far(step.before, entry, gap: "_")}"
   }
 
   crossed = earlier.filter(other => entries[other].crosses(entry)).map(other => raffle.whose(other))
@@ -135,7 +135,7 @@ pub fn conclusion(raffle: Raffle, step: Step) -> Text {
     .filter(ticket => entries[ticket].squares.any(square => step.squares().has(square)))
     .map(ticket => {
       verb = if number_in(step.after, entries[ticket]) is none { "reads" } else { "is" }
-      "{raffle.whose(ticket)} {verb} {wording.so_far(step.after, entries[ticket])}"
+      "{raffle.whose(ticket)} {verb} {wording.so_far(step.after, entries[ticket], gap: "_")}"
     })
 
   "{if step.rows.size == 1 { "So" } else { "Whichever it is," }} {listed(findings)}."

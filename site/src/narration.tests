@@ -41,7 +41,7 @@ test "a step with several ways concludes only what they share" {
   expect told(".7# ... #..", [0, 3])[2..] == [
     "Mum’s ticket, 1 Down, has two digits, and crosses Grandma’s. Mum’s is a triangular number.",
     "That leaves 2 ways to fill the two.",
-    "Whichever it is, Grandma’s is 27 and Mum’s reads 2·.",
+    "Whichever it is, Grandma’s is 27 and Mum’s reads 2_.",
   ]
 }
 

@@ -55,7 +55,7 @@ const fractions: List<Text> = [
 
 // A reminder, for a clue whose words not everyone knows.
 pub table reminder(clue: Clue) -> Text? {
-  :own(:square)         => "A square is a whole number times itself, as 100 is 10 × 10."
+  :own(:square)         => "A square is like 100, which is 10 × 10."
   :own(:cube)           => "A cube is like 1000, which is 10 × 10 × 10."
   :own(:prime)          => "A prime has no factors but 1 and itself."
   :own(:triangular)     => "The triangular numbers are 1, 1 + 2, 1 + 2 + 3, and so on."
@@ -78,8 +78,8 @@ pub fn complaint(raffle: Raffle, standing: Standing) -> Text? {
 }
 
 // An entry as it stands, such as "2·7".
-pub fn so_far(grid: [Digit?], entry: Entry) -> Text {
-  entry.squares.map(square => if grid[square] is some(digit) { "{digit}" } else { "·" }).join("")
+pub fn so_far(grid: [Digit?], entry: Entry, gap: Str = "·") -> Text {
+  entry.squares.map(square => if grid[square] is some(digit) { "{digit}" } else { gap }).join("")
 }
 
 // As in "3A" or "2D".
