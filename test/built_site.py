@@ -1,0 +1,104 @@
+#!/usr/bin/env python3
+"""Plays the built site in Chromium, since only there does a real worker set the puzzle."""
+import functools
+import http.server
+import json
+import os
+import shutil
+import subprocess
+import sys
+import tempfile
+import threading
+import time
+
+
+class QuietHandler(http.server.SimpleHTTPRequestHandler):
+    def log_message(self, *_):
+        pass
+
+
+class Browser:
+    """Talks to Chromium's debugger, which reads from descriptor 3 and writes to 4."""
+
+    def __init__(self, program, profile):
+        flags = ["--headless", "--no-sandbox", "--remote-debugging-pipe", f"--user-data-dir={profile}"]
+        command = ["sh", "-c", 'exec "$@" 3<&0 4>&1 >/dev/null 2>&1', "sh", program, *flags]
+        self.process = subprocess.Popen(command, stdin=subprocess.PIPE, stdout=subprocess.PIPE)
+        self.session = {}
+        target = self.call("Target.createTarget", url="about:blank")["targetId"]
+        self.session = self.call("Target.attachToTarget", targetId=target, flatten=True)
+
+    def call(self, method, **params):
+        message = {"id": 1, "method": method, "params": params, **self.session}
+        self.process.stdin.write(json.dumps(message).encode() + b"\0")
+        self.process.stdin.flush()
+        while True:
+            reply = json.loads(self.read_message())
+            if "id" in reply:
+                return reply.get("result", {})
+
+    def read_message(self):
+        message = bytearray()
+        while (byte := self.process.stdout.read(1)) not in (b"\0", b""):
+            message += byte
+        return message
+
+    def evaluate(self, script):
+        return self.call("Runtime.evaluate", expression=script).get("result", {}).get("value")
+
+    def wait_for(self, script):
+        deadline = time.time() + 40
+        while not self.evaluate(script):
+            assert time.time() < deadline, f"{script}\n{self.evaluate('document.body.innerText')}"
+            time.sleep(0.02)
+
+    def click(self, words):
+        button = f"[...document.querySelectorAll('button')].find(it => it.innerText.trim() == '{words}')"
+        self.wait_for(f"!!{button}")
+        self.evaluate(f"{button}.click()")
+
+    def close(self):
+        self.session = {}
+        self.call("Browser.close")
+        self.process.wait(20)
+
+
+def solve_by_hints(browser, address):
+    """Returns the digits of the finished grid."""
+    started = time.time()
+    browser.call("Page.navigate", url=address)
+    browser.wait_for(f"location.href == '{address}' && !!document.querySelector('.ticket')")
+    print(f"{address.split('?')[1]} opened in {time.time() - started:.1f} s")
+
+    browser.click("Hint")
+    while not browser.evaluate("!!document.querySelector('.prizes')"):
+        for words in ["Give me a hint", "Show me how", "Pencil that in"]:
+            browser.click(words)
+        browser.wait_for("!document.querySelector('.conclusion')")
+    return browser.evaluate("[...document.querySelectorAll('.digit')].map(it => it.textContent).join('')")
+
+
+def main():
+    program = os.environ.get("CHROME_PATH") or shutil.which("chromium")
+    if not program:
+        with open(os.environ["SKIP_FILE"], "w") as reason:
+            reason.write("Chromium wasn't found.")
+        return
+
+    handler = functools.partial(QuietHandler, directory=os.environ["SITE"])
+    server = http.server.ThreadingHTTPServer(("127.0.0.1", 0), handler)
+    threading.Thread(target=server.serve_forever, daemon=True).start()
+    site = f"http://127.0.0.1:{server.server_port}/"
+
+    with tempfile.TemporaryDirectory(ignore_cleanup_errors=True) as profile:
+        browser = Browser(program, profile)
+        try:
+            # This is the raffle that's worked by hand in site/src/playing.tests.
+            assert solve_by_hints(browser, site + "?seed=1&grade=steady") == "524732892354262547"
+            for seed in sys.argv[1:] or [3]:
+                solve_by_hints(browser, f"{site}?seed={seed}&grade=fiendish")
+        finally:
+            browser.close()
+
+
+main()
