@@ -117,6 +117,7 @@ pub fn write_findings(step: Step) {
       pad.write(square, step.after[square] else continue)
     }
   )
+  ungroup()
 }
 
 pub fn ask_for_hint() {

@@ -14,7 +14,7 @@ test "a hint says where to look, then why, and writes nothing until it's asked t
   expect tab.texts(css(".conclusion")) == ["So Grandma’s is 27 and Baby Bo’s is 54."]
   expect drawn_digits(tab) == empty
   tab.click("Pencil that in")
-  expect drawn_digits(tab) == "...#. .#... ...#. #..2# 54#7#"
+  expect drawn_digits(tab) == "...#. .#... ...#. #..2# 54#7#" and tab.count(css(".related")) == 0
 }
 
 test "a hint starts from the player's digits, and stays until they've followed it" {

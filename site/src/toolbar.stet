@@ -1,6 +1,7 @@
 // The controls for choosing a raffle.
 import icons { Icon }
 import widgets/toasts
+import widgets/tooltips
 import ./address
 import ./help
 import ./puzzle { Grade }
@@ -12,7 +13,7 @@ pub view Toolbar(choice: Choice) {
       for grade in Grade.all {
         <button
           aria-pressed={grade == choice.grade}
-          title="The hardest step takes {grade.meaning}"
+          data-tip="The hardest step takes {grade.meaning}"
           on.click={address.open(Choice { ..choice, grade })}
         >
           {grade.title}
@@ -34,6 +35,7 @@ pub view Toolbar(choice: Choice) {
         <Icon name={icons.circle_question_mark}/> "How to play"
       </button>
     </div>
+    <tooltips.Tooltips/>
   </nav>
 }
 
