@@ -12,9 +12,6 @@ pub const most_ways = 12
 
 pub type Step {
   pub readonly tickets: List<Ticket>,
-
-  // How many ways there were as each ticket was brought in.
-  pub readonly counts: List<Int>,
   pub readonly rows: List<List<Number>>,
   pub readonly before: Grid,
   pub readonly after: Grid,
@@ -29,7 +26,7 @@ pub fn Step.of(crossword: Crossword, grid: [Digit?], tickets: [Ticket]) -> Step?
     }
   }
 
-  var found = Ways.start(crossword, grid), counts = List<Int>()
+  var found = Ways.start(crossword, grid)
   for ticket in tickets {
     invariant every solution: Grid {
       if solves(solution, crossword) and is_part_of(grid, solution) {
@@ -38,11 +35,10 @@ pub fn Step.of(crossword: Crossword, grid: [Digit?], tickets: [Ticket]) -> Step?
     }
 
     found = try found.adding(crossword, ticket, most_ways)
-    counts.push(found.sheets.size)
   }
 
   after = try found.agreed()
-  Step { tickets: tickets.list(), counts, rows: found.rows(), before: grid.list(), after }
+  Step { tickets: tickets.list(), rows: found.rows(), before: grid.list(), after }
 }
 
 // How many entries are considered together.

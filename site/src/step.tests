@@ -16,7 +16,7 @@ test "a ticket by itself gives only the digits that all its numbers share" {
 test "two tickets together settle what neither does alone" {
   // The cube is 27 or 64, and three times 64 is too long.
   both = taken("..# ... #..", [0, 2])
-  expect both.counts == [2, 1] and both.rows == [[27, 81]]
+  expect both.rows == [[27, 81]]
   expect both.after == written("27# ... #81") and both.squares() == [0, 1, 7, 8]
 }
 
