@@ -111,3 +111,10 @@ test "it fits a small phone, even with four tickets side by side" {
   expect not tab.overflows_horizontally(css("html"))
     and not tab.overflows_horizontally(css(".ways"))
 }
+
+test "nothing that's done at random breaks the page" {
+  set_time_limit(120s)
+  tab = open_raffle()
+  tab.click(each("List the numbers that fit", "Hint", "Explanation"))
+  tab.run_random_steps(60)
+}

@@ -1,5 +1,5 @@
-import ./puzzle { Puzzle }
-import ./raffle { Relative, Winner }
+import ./puzzle { Grade, Puzzle }
+import ./raffle { Relative, Winner, draw_raffle }
 import ./samples { small, written }
 import ./solver
 
@@ -50,4 +50,19 @@ test "a general rule is mentioned where it strikes a number out" {
     .ends_with("It can’t put a zero at the start of another ticket.")
   expect told("41# ... #.1", [5])[0]
     .ends_with("Ivy’s is a prime. It can’t be the same as another ticket.")
+}
+
+test "a real raffle's explanation can be told, and gives each ticket that it settles its true number" {
+  set_time_limit(120s)
+  raffle = draw_raffle(each(1..=3), Grade.all[each(0..4)])
+  numbers = raffle.puzzle.crossword.numbers_in(raffle.puzzle.answer)
+  for step in raffle.puzzle.steps {
+    truth = step.tickets.filter_map(ticket => numbers[ticket])
+    expect step.rows.has(truth) and stages(raffle, step).size == step.width()
+    for at, ticket in step.tickets {
+      if step.rows.all(row => row[at] == truth[at]) {
+        expect conclusion(raffle, step).contains("{raffle.whose(ticket)} is {truth[at]}")
+      }
+    }
+  }
 }
