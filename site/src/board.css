@@ -18,6 +18,8 @@
 .chosen rect { fill: var(--chosen); }
 .cursor rect, .found rect { fill: var(--cursor); }
 
+.solved .square rect { fill: var(--chosen); }
+
 .label { font-size: 10px; font-weight: 700; fill: var(--ink); }
 .digit, .maybe { font-family: var(--font-pencil); text-anchor: middle; fill: var(--pencil); }
 .digit { font-size: 36px; animation: appear 0.15s ease-out; }

@@ -66,5 +66,5 @@ mark {
   letter-spacing: 0.05em;
 }
 
-.stamp { display: flex; width: 1rem; margin-inline-start: -0.35rem; color: var(--sound); }
+.stamp { display: flex; width: 1rem; margin-inline-start: -0.15rem; color: var(--sound); }
 .faulty .serial, .faulty .stamp { color: var(--fault); }

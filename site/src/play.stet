@@ -15,6 +15,7 @@ pub view Play(raffle: Raffle) {
   <section class="play" aria-label="Your grid" on.keydown={move_by_key(event)}>
     <Board
       aria-label="The grid. The arrow keys move, and digits write."
+      class.solved={game.is_won}
       layout={crossword.layout}
       cells={shading.in_play(crossword, game.marks, game.pencil, game.group, game.hint)}
       on.pick={

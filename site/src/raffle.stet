@@ -32,7 +32,7 @@ const surnames: List<Text> = [
 ]
 
 const prizes: List<Text> = [
-  "the prize marrow", "a Victoria sponge", "the picnic hamper", "a bottle of sherry",
+  "the prize marrow", "a Victoria sponge", "the picnic hamper", "some elderflower fizz",
   "a knitted tea cosy", "six jars of chutney", "the giant teddy bear", "a garden gnome",
   "a ride on the tractor", "a wheel of cheddar", "last year's bath salts", "a dozen duck eggs",
   "tea with the vicar", "a sack of compost", "a tin of shortbread", "an accordion lesson",
