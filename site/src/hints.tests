@@ -1,4 +1,4 @@
-import test_tabs { css }
+import test_tabs { css, wait }
 import ./playing { answer, drawn_digits, empty, open_raffle, write }
 
 with test_tabs
@@ -62,4 +62,14 @@ test "hints alone finish the raffle" {
   }
 
   expect drawn_digits(tab) == answer
+}
+
+test "a hint doesn't follow the player to another raffle" {
+  tab = open_raffle()
+  tab.click("Hint")
+  tab.click("Give me a hint")
+  tab.click("Tricky")
+  wait(1s)
+  tab.click("Hint")
+  expect tab.is_visible("Give me a hint")
 }

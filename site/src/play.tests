@@ -1,4 +1,4 @@
-import test_tabs { css }
+import test_tabs { css, wait }
 import ./playing { choose, drawn_digits, empty, open_raffle, square, write }
 
 with test_tabs
@@ -94,4 +94,13 @@ test "clearing the grid can be undone and redone" {
   expect drawn_digits(tab).starts_with("524#.")
   tab.click("Redo")
   expect drawn_digits(tab) == empty
+  tab.reload()
+  wait(1s)
+  expect drawn_digits(tab) == empty
+}
+
+test "a square is drawn in its own row and column" {
+  tab = open_raffle()
+  expect tab.attribute(square(2, 5), "transform") == "translate(240 60)"
+  expect tab.attribute(square(5, 1), "transform") == "translate(0 240)"
 }

@@ -1,4 +1,5 @@
 import test_tabs { css, wait }
+import ./raffle
 import ./playing { answer, drawn_digits, empty, open_raffle, write_the_answer }
 
 with test_tabs
@@ -39,4 +40,11 @@ test "a win leads on to a harder raffle" {
   tab.click("Try a tricky one")
   wait(1s)
   expect tab.address().ends_with("&grade=tricky") and tab.count(css(".digit")) == 0
+}
+
+test "each relative gets the prize that was drawn for them" {
+  tab = open_raffle()
+  write_the_answer(tab)
+  drawn = raffle.draw_raffle(1, :steady).winners.map(it => "{it.relative.title} wins {it.prize}")
+  expect tab.texts(css(".prize")).sorted() == drawn.sorted()
 }
