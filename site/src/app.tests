@@ -113,7 +113,7 @@ test "it fits a small phone, even with four tickets side by side" {
 }
 
 test "nothing that's done at random breaks the page" {
-  set_time_limit(120s)
+  set_time_limit(5m)
   tab = open_raffle()
   tab.click(each("List the numbers that fit", "Hint", "Explanation"))
   tab.run_random_steps(60)

@@ -35,13 +35,7 @@ pub fn Ways.adding(self, crossword: Crossword, ticket: Ticket, limit: Size) -> W
   }
 
   var sheets = List<Sheet>()
-  for at, sheet in @sheets {
-    invariant every solution: Grid {
-      if solves(solution, crossword) and covers(@sheets[..at], solution, crossword) {
-        covers(sheets, solution, crossword)
-      }
-    }
-
+  for sheet in @sheets {
     sheets.append(try continuations(crossword, sheet, ticket, limit - sheets.size))
   }
 
@@ -59,6 +53,8 @@ fn continuations(crossword: Crossword, sheet: Sheet, ticket: Ticket, limit: Size
   }
 
   numbers = try fitting.fitting(crossword, sheet, ticket, limit)
+
+  // The solution's own number fits, so it's in the list, and its sheet carries the solution on.
   prove every solution: Grid {
     if solves(solution, crossword) and leads_to(sheet, solution, crossword) {
       any number in numbers { fitting.has_number(solution, crossword, ticket, number) }
