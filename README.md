@@ -34,7 +34,7 @@ The setter drafts crosswords at random, and the page shows only one that has pas
 These are proved too:
 - The setter gives the grade that was asked for, if it returns.
 - A grid counts as solved exactly when it keeps the rules.
-- The list for an entry has exactly the numbers that fit. While the digits so far are right, it has the true number, and the ways to fill several tickets have the true way.
+- When the numbers for an entry are listed, they're exactly those that fit. While the digits so far are right, the true number is among them, and bringing in another ticket never loses the true way.
 - No step or hint writes a wrong digit, and no hint calls a right digit wrong.
 
 ## What's only tested
@@ -42,6 +42,7 @@ These are proved too:
 - That smaller steps can't solve a puzzle. The setter checks this for each one, with code that isn't proved, and tests compare it with a plain solver.
 - That the setter finishes. A fiendish raffle usually takes about a second in Chromium, and now and then several. Different seeds nearly always give different grids, but nothing rules out a repeat.
 - That there's always a hint, that the opening is Grandma's, and that there are twins and an uncle.
+- That a list is given up only when it's too long, and the code that turns the ways into the lists and tables on the page.
 - All that the page draws, says and saves. Most of those tests play a raffle that was worked by hand, and test/built_site.py plays the built site.
 
 Run `stet prove --thorough`, and then `stet test --thorough --scripts`.
