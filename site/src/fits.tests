@@ -1,4 +1,4 @@
-import test_tabs { BrowserTab, css }
+import test_tabs { BrowserTab, css, open_tab, wait }
 import ./playing { choose, drawn_digits, empty, open_raffle, square, write }
 
 with test_tabs
@@ -83,4 +83,74 @@ test "a group has at most four, and lasts until the pencil leaves it" {
   expect tab.count(css(".ways")) == 0
   tab.click("With Ada’s")
   expect tab.texts(css(".tally"))[0].starts_with("There are too many ways to list.")
+}
+
+fn open_list_in(seed: Int, grade: Str) -> BrowserTab {
+  tab = open_tab("/?seed={seed}&grade={grade}")
+  wait(1s)
+  tab.click("List the numbers that fit")
+  tab
+}
+
+fn consider(tab: BrowserTab, names: [Str]) {
+  choose(tab, names[0])
+  for whose in names[1..] { tab.click("With {whose}’s") }
+}
+
+test "two tickets that each have many numbers can have few ways, whichever comes first" {
+  tab = open_list_in(8, "tricky")
+  quarters = [116, 132, 133, 149, 166, 182, 183, 199, 216, 232, 233, 249]
+  consider(tab, ["Mum", "Cousin Sam"])
+  expect tab.texts(css(".tally")) == ["12 ways to fill these two together."]
+  expect rows(tab) == quarters.map(mum => "{mum} {mum * 4}")
+
+  tab.click("Hide the list")
+  tab.click("List the numbers that fit")
+  consider(tab, ["Cousin Sam", "Mum"])
+  expect rows(tab) == quarters.map(mum => "{mum * 4} {mum}")
+}
+
+test "their shared digits are highlighted" {
+  tab = open_list_in(4, "steady")
+  consider(tab, ["Aunt Flo", "Uncle"])
+  expect tab.texts(css(".tally")) == ["81 ways to fill these two together."]
+  listed_rows = rows(tab)
+  expect listed_rows.size == 81 and listed_rows[0] == "1011 911" and listed_rows[80] == "1099 999"
+  expect tab.texts(css(".ways td:nth-child(1) mark")).join("") == "10".repeat(81)
+  expect tab.texts(css(".ways td:nth-child(2) mark")).join("") == "9".repeat(81)
+}
+
+test "a wrong digit leaves them no way, however many numbers each has" {
+  tab = open_list_in(4, "steady")
+
+  // Hers is 1 Across.
+  write(tab, "Aunt Flo", "2")
+  consider(tab, ["Aunt Flo", "Uncle"])
+  expect tab.texts(css(".tally")) == ["Nothing fits, so a digit in the grid must be wrong."]
+}
+
+test "three or four tickets can have few ways, though fewer of them have many" {
+  tab = open_list_in(23, "tricky")
+  consider(tab, ["Baby Bo", "Uncle", "Dad"])
+  expect tab.texts(css(".tally")) == ["3 ways to fill these three together."]
+  expect rows(tab) == ["339 113 112", "342 114 113", "684 228 227"]
+  tab.click("With Grandma’s")
+  expect tab.texts(css(".tally")) == ["1 way to fill these four together."]
+  expect rows(tab) == ["684 228 227 216"]
+}
+
+test "a long table is listed in full" {
+  tab = open_list_in(6, "tricky")
+  consider(tab, ["Biscuit", "Pickle", "Cousin Jo"])
+  expect tab.texts(css(".tally")) == ["180 ways to fill these three together."]
+  listed_rows = rows(tab)
+  expect listed_rows.size == 180 and Set.of(listed_rows).size == 180
+  expect listed_rows[0] == "500 100 1551" and listed_rows[179] == "975 195 9999"
+}
+
+test "1,170 ways are too many to list" {
+  tab = open_list_in(4, "steady")
+  consider(tab, ["Dad", "Cousin Sam", "Pickle"])
+  expect tab.texts(css(".tally"))
+    == ["There are too many ways to list. Try a ticket that has fewer numbers."]
 }
