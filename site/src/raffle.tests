@@ -1,3 +1,9 @@
+import codec
+import sha256
+import ./hint
+import ./narration
+import ./wording
+
 test "each part of the story goes to the relative that it's told of" {
   raffle = draw_raffle(each(1..=6), each(Grade.gentle, Grade.steady))
   clues = raffle.puzzle.crossword.clues
@@ -11,4 +17,49 @@ test "each part of the story goes to the relative that it's told of" {
   ivy = ticket_of.get(:ivy) else panic("no twin")
   expect clues[ticket_of.get(:ada) else panic("no twin")] == :linked(:reversal, ivy)
   expect Set.of(raffle.winners.map(winner => winner.prize)).size == clues.size
+}
+
+// All that a raffle says: its story, its clues, its explanation, and the hints from one right
+// digit.
+fn transcript(raffle: Raffle) -> Text {
+  puzzle = raffle.puzzle
+  var lines: List<Text> = [raffle.surname]
+  for ticket, winner in raffle.winners {
+    clue = wording.phrase(puzzle.crossword.clues[ticket]).map(piece => match piece {
+      :words(words) => words
+      :ticket(other) => raffle.whose(other)
+    })
+
+    lines.push("{raffle.whose(ticket)} is {clue.join("")}, and won {winner.prize}")
+  }
+
+  var steps = copy puzzle.steps, grid = puzzle.crossword.blank()
+  square = puzzle.crossword.layout.squares()[3]
+  grid[square] = puzzle.answer[square]
+  while hint.hint_for(puzzle, grid) is some(:next(step)) {
+    grid = step.after
+    steps.push(step)
+  }
+
+  for step in steps {
+    lines.extend(step.tickets.map(ticket => raffle.whose(ticket)))
+    lines.extend(step.rows.flatten().map(number => "{number}"))
+    lines.push(narration.conclusion(raffle, step))
+  }
+
+  lines.join("\n")
+}
+
+// If one of these changes, so do the raffles that people have shared and saved.
+test "a number and a grade give the raffle, hints and explanation that they always have" {
+  set_time_limit(120s)
+  (grade, digest) = each(
+    (Grade.gentle, "5315dc6283b14d49"),
+    (Grade.steady, "f9095ce8aa469176"),
+    (Grade.tricky, "e52cfe26e0920bac"),
+    (Grade.fiendish, "a66a03d0b29bf91e"),
+  )
+
+  told = [1, 4, 8].map(seed => transcript(draw_raffle(seed, grade))).join("\n")
+  expect codec.hex(sha256.sha256(told)[..8]) == digest
 }
