@@ -4,6 +4,7 @@ import icons { Icon }
 import ./clue { Ticket }
 import ./fitting { Sheet }
 import ./game
+import ./listing
 import ./portrait { Cameo }
 import ./puzzle { Grade }
 import ./raffle { Raffle }
@@ -14,7 +15,6 @@ import ./ways_table { Digits, WaysTable }
 import ./wording
 
 const numbers_at_first = 48
-const most_rows = 200
 
 // The list stays closed until it's asked for, since it does some of the player's work.
 var is_listing = false
@@ -61,7 +61,7 @@ pub view Fits(raffle: Raffle) {
 view Alone(raffle: Raffle, ticket: Ticket) {
   var shows_all = false
   live crossword = raffle.puzzle.crossword
-  live found = solver.ways_to_fill(@crossword, game.grid, [ticket], 9000)
+  live found = Ways.start(@crossword, game.grid).adding(@crossword, ticket, 9000)
     else panic("no entry has more numbers")
   live numbers = @found.rows().flatten()
   live settled = settled_by(@found)
@@ -108,12 +108,15 @@ view Alone(raffle: Raffle, ticket: Ticket) {
 }
 
 view Together(raffle: Raffle) {
-  match solver.ways_to_fill(raffle.puzzle.crossword, game.grid, game.group, most_rows) {
-    none => <p class="tally" role="status">
+  match listing.list_ways(raffle.puzzle.crossword, game.grid, game.group) {
+    :gave_up => <p class="tally" role="status">
+      "The page couldn’t work out the ways to fill these. Try fewer tickets, or write in more digits."
+    </p>
+    :too_many => <p class="tally" role="status">
       "There are too many ways to list. Try a ticket that has fewer numbers."
     </p>
-    some(ways) if ways.sheets.is_empty() => <Nothing/>
-    some(ways) => <Rows raffle={raffle} ways={ways}/>
+    :every_way(ways) if ways.sheets.is_empty() => <Nothing/>
+    :every_way(ways) => <Rows raffle={raffle} ways={ways}/>
   }
 }
 

@@ -33,6 +33,7 @@ pub fn Sheet.of(crossword: Crossword, grid: [Digit?]) -> Sheet {
 // The sheet with one more ticket written in.
 pub fn Sheet.supposing(self, crossword: Crossword, ticket: Ticket, number: Number) -> Sheet {
   require ticket < crossword.clues.size
+  claim adds(self, result, crossword, ticket, number)
   claim every solution: Grid {
     if leads_to(self, solution, crossword) and has_number(solution, crossword, ticket, number) {
       leads_to(result, solution, crossword)
@@ -44,6 +45,29 @@ pub fn Sheet.supposing(self, crossword: Crossword, ticket: Ticket, number: Numbe
   next.numbers[ticket] = number
   for at, square in entry.squares { next.grid[square] = digit_at(entry, at, number) }
   next
+}
+
+// Whether `next` is the sheet with this number written in, and nothing else changed.
+pub spec fn adds(
+  sheet: Sheet,
+  next: Sheet,
+  crossword: Crossword,
+  ticket: Ticket,
+  number: Number,
+) -> Bool {
+  require ticket < crossword.clues.size
+
+  entry = crossword.layout.entries[ticket]
+  next.numbers.size == sheet.numbers.size
+    and (every other, held in next.numbers {
+      held == if other == ticket { some(number) } else { sheet.numbers[other] }
+    })
+    and (every at, square in entry.squares {
+      digit_in(next.grid, square) == digit_at(entry, at, number)
+    })
+    and every square: Size {
+      entry.squares.has(square) or digit_in(next.grid, square) == digit_in(sheet.grid, square)
+    }
 }
 
 pub spec fn has_number(
@@ -81,13 +105,15 @@ pub fn fitting(
   require ticket < crossword.clues.size and ticket < sheet.numbers.size
   claim if result is some(found) {
     found.size <= limit
+      and (every later in 0..found.size {
+        every earlier in 0..later { found[earlier] < found[later] }
+      })
       and every number: Number { found.has(number) == fits(crossword, sheet, ticket, number) }
   }
 
   entry = crossword.layout.entries[ticket]
   wanted = Pattern.of(crossword.layout, sheet.grid, entry)
-  owners = crossword.layout.tickets()
-    .filter(owner => owner == ticket or crossword.clues[owner].names(ticket))
+  owners = owners_of_clues_about(crossword, ticket)
 
   var numbers = copy sheet.numbers, found = List<Number>()
   numbers[ticket] = none
@@ -96,6 +122,10 @@ pub fn fitting(
   while next < to {
     invariant every tried: Number {
       found.has(tried) == (tried < next and fits(crossword, sheet, ticket, tried))
+    }
+
+    invariant every later in 0..found.size {
+      found[later] < next and every earlier in 0..later { found[earlier] < found[later] }
     }
 
     invariant numbers.size == sheet.numbers.size
@@ -114,6 +144,19 @@ pub fn fitting(
   }
 
   found
+}
+
+// The most numbers that `fitting` has to try for a ticket whose number isn't on the sheet.
+pub fn most_tries(crossword: Crossword, sheet: Sheet, ticket: Ticket) -> Int {
+  entry = crossword.layout.entries[ticket]
+  owners = owners_of_clues_about(crossword, ticket)
+  (from, to) = range_to_try(crossword, sheet.numbers, ticket, owners)
+  min(to - from, Pattern.of(crossword.layout, sheet.grid, entry).count(entry.length()))
+}
+
+fn owners_of_clues_about(crossword: Crossword, ticket: Ticket) -> List<Ticket> {
+  crossword.layout.tickets()
+    .filter(owner => owner == ticket or crossword.clues[owner].names(ticket))
 }
 
 // Most clues leave only one number to try, once the relatives' are known.

@@ -14,7 +14,7 @@ pub table Direction | title: Str {
 
 // Where one ticket is written. Its label is the small number in its first square.
 pub data Entry { direction: Direction, label: Int, squares: List<Square> }
-  where 2 <= squares.size <= 4
+  where 2 <= squares.size <= 4 and every at in 1..squares.size { squares[at - 1] < squares[at] }
 
 pub fn Entry.length(self) -> Length { @squares.size }
 

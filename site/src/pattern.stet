@@ -1,5 +1,5 @@
 // Which digits each square of an entry can take, and a quick way past the numbers that don't match.
-import ./arithmetic { Digit, Number, digit }
+import ./arithmetic { Digit, Length, Number, digit }
 import ./crossword { digit_at, digit_in }
 import ./layout { Entry, Layout }
 
@@ -16,6 +16,8 @@ pub spec fn matches(layout: Layout, grid: [Digit?], entry: Entry, number: Number
 data Choices { lowest: Digit = 0, highest: Digit = 9 }
 
 fn Choices.allows(self, wanted: Digit) -> Bool { @lowest <= wanted <= @highest }
+
+fn Choices.count(self) -> Int { @highest + 1 - @lowest }
 
 pub type Pattern { units: Choices, tens: Choices, hundreds: Choices, thousands: Choices }
 
@@ -44,6 +46,13 @@ pub fn Pattern.allows(self, number: Number) -> Bool {
     and @tens.allows(digit(number, 1))
     and @hundreds.allows(digit(number, 2))
     and @thousands.allows(digit(number, 3))
+}
+
+// How many numbers it allows, for an entry of this length.
+pub fn Pattern.count(self, length: Length) -> Int {
+  hundreds = if length >= 3 { @hundreds.count() } else { 1 }
+  thousands = if length == 4 { @thousands.count() } else { 1 }
+  @units.count() * @tens.count() * hundreds * thousands
 }
 
 // The number itself if it matches, or else the next one that might.

@@ -18,7 +18,7 @@ pub fn easiest_step(crossword: Crossword, grid: [Digit?], widest: Size) -> Step?
   open = open_tickets(crossword, grid)
   var level: List<Ways> = [Ways.start(crossword, grid)]
   for _ in 0..widest {
-    level = widened(crossword, level, open, most_ways)
+    level = widened(crossword, level, open)
     if most_telling(level, grid) is some(tickets) { return Step.of(crossword, grid, tickets) }
   }
 
@@ -36,20 +36,13 @@ pub fn work_through(crossword: Crossword, widest: Size) -> List<Step> {
   steps
 }
 
-// The ways to fill these tickets together, or none if in every order they come to over `limit`.
-pub fn ways_to_fill(crossword: Crossword, grid: [Digit?], tickets: [Ticket], limit: Size) -> Ways? {
-  var level: List<Ways> = [Ways.start(crossword, grid)]
-  for _ in tickets { level = widened(crossword, level, tickets, limit) }
-  Ways { tickets: tickets.list(), sheets: (try level.pop()).sheets }
-}
-
 pub fn open_tickets(crossword: Crossword, grid: [Digit?]) -> List<Ticket> {
   numbers = crossword.numbers_in(grid)
   crossword.layout.tickets().filter(ticket => numbers[ticket] is none)
 }
 
 // Each group that has one more ticket than a group of this level, and still has few ways.
-fn widened(crossword: Crossword, level: [Ways], open: [Ticket], limit: Size) -> List<Ways> {
+fn widened(crossword: Crossword, level: [Ways], open: [Ticket]) -> List<Ways> {
   var wider = List<Ways>(), seen = Set<List<Ticket>>()
   for group in level {
     for ticket in open {
@@ -57,7 +50,7 @@ fn widened(crossword: Crossword, level: [Ways], open: [Ticket], limit: Size) -> 
       members = (copy group.tickets + [ticket]).sorted()
       if seen.has(members) { continue }
       seen.add(members)
-      wider.push(group.adding(crossword, ticket, limit) else continue)
+      wider.push(group.adding(crossword, ticket, most_ways) else continue)
     }
   }
 

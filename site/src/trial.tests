@@ -22,7 +22,8 @@ pub fn Question.ways(self) -> List<List<Number>> {
   layout = @crossword.layout
   empty = @empty_squares()
   starts = @squares().filter(square => layout.starts_a_ticket(square))
-  owners = layout.tickets().filter(it => @crossword.tickets_in(it).any(named => @tickets.has(named)))
+  owners =
+    layout.tickets().filter(it => @crossword.tickets_in(it).any(named => @tickets.has(named)))
 
   // Other tickets count only if the player has finished them.
   var numbers = @crossword.numbers_in(@grid), filled = copy @grid, rows = List<List<Number>>()

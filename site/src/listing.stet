@@ -1,0 +1,305 @@
+// Lists the ways to fill the tickets that the player has put together. A step of the solver gives
+// up as soon as some of its tickets have many ways, but here only the ways to fill them all count.
+import ./arithmetic { Digit, Number }
+import ./clue { Ticket }
+import ./crossword { Crossword, Grid, digit_at, number_in, solves }
+import ./fitting { Sheet, adds, fits, has_number, is_part_of, leads_to }
+import ./layout { Entry }
+import ./ways { Ways, covers }
+
+pub const most_rows = 200
+
+// Work is counted in numbers tried, and this many take under a second in a browser.
+const most_tries = 21_000_000
+const tries_at_first = 10_000
+
+// Starting a list takes about as long as trying this many numbers.
+const tries_for_a_list = 50
+
+pub type Listing = every_way(Ways) | too_many | gave_up
+
+// What counts as a way, in whatever order the tickets come. Each of them gets a number that fits
+// beside the others' and agrees with them where they cross, and no other ticket changes.
+pub spec fn is_way(
+  crossword: Crossword,
+  known: Sheet,
+  tickets: [Ticket],
+  numbers: List<Number?>,
+) -> Bool {
+  entries = crossword.layout.entries
+  numbers.size == entries.size
+    and known.numbers.size == entries.size
+    and every ticket, held in numbers {
+      if tickets.has(ticket) {
+        held is some(number)
+          and fits(crossword, Sheet { grid: known.grid, numbers }, ticket, number)
+          and every other, theirs in numbers {
+            if tickets.has(other) and theirs is some(crossing) {
+              agree(entries[ticket], number, entries[other], crossing)
+            }
+          }
+      } else {
+        held == known.numbers[ticket]
+      }
+    }
+}
+
+spec fn agree(entry: Entry, number: Number, other: Entry, theirs: Number) -> Bool {
+  every at, square in entry.squares {
+    every other_at, other_square in other.squares {
+      square != other_square or digit_at(entry, at, number) == digit_at(other, other_at, theirs)
+    }
+  }
+}
+
+// Each sheet has a way, and no two have the same.
+pub spec fn are_ways(
+  crossword: Crossword,
+  known: Sheet,
+  tickets: [Ticket],
+  sheets: [Sheet],
+) -> Bool {
+  every at, sheet in sheets {
+    is_way(crossword, known, tickets, sheet.numbers)
+      and every earlier in 0..at { sheets[earlier].numbers != sheet.numbers }
+  }
+}
+
+pub spec fn misses_none(
+  crossword: Crossword,
+  known: Sheet,
+  tickets: [Ticket],
+  sheets: [Sheet],
+) -> Bool {
+  every numbers: List<Number?> {
+    if is_way(crossword, known, tickets, numbers) {
+      any sheet in sheets { sheet.numbers == numbers }
+    }
+  }
+}
+
+pub fn list_ways(
+  crossword: Crossword,
+  grid: [Digit?],
+  tickets: [Ticket],
+  patience: Int = most_tries,
+) -> Listing {
+  require every ticket in tickets { ticket < crossword.clues.size }
+  spec known = Sheet.of(crossword, grid)
+
+  // A table has every way, once each, and no other.
+  claim if result is :every_way(ways) {
+    ways.tickets == tickets
+      and ways.sheets.size <= 200
+      and are_ways(crossword, known, tickets, ways.sheets)
+      and misses_none(crossword, known, tickets, ways.sheets)
+  }
+
+  // When it says that there are too many, there really are more than 200.
+  claim if result is :too_many {
+    any sheets: List<Sheet> {
+      sheets.size > 200 and are_ways(crossword, known, tickets, sheets)
+    }
+  }
+
+  // While the digits are right, a table has the true way, so it never says that nothing fits.
+  claim every solution: Grid {
+    if result is :every_way(ways) and solves(solution, crossword) and is_part_of(grid, solution) {
+      covers(ways.sheets, solution, crossword)
+    }
+  }
+
+  // Two tickets always get the exact answer.
+  claim if result is :gave_up { tickets.size > 2 }
+
+  // A ticket that's already written is tried like any other.
+  written = crossword.numbers_in(grid)
+  start = Sheet {
+    grid: grid.list(),
+    numbers: List.filled_by(written.size, ticket => if tickets.has(ticket) {
+      none
+    } else {
+      written[ticket]
+    }),
+  }
+
+  // One order can take a thousand times as long as another, and it's hard to tell which. So they
+  // take turns, which get longer until one finishes.
+  orders = orders_of(tickets)
+  var turn = tries_at_first, spent = 0
+  loop {
+    for order in orders {
+      spent += turn
+      if tickets.size > 2 and spent > patience { return :gave_up }
+      var tries_left = turn
+      sheets = search(crossword, start, order, most_rows, edit tries_left) else continue
+      prove every way: List<Number?> {
+        is_way(crossword, start, order, way) == is_way(crossword, known, tickets, way)
+      }
+
+      if sheets.size > most_rows { return :too_many }
+      return :every_way(Ways { tickets: tickets.list(), sheets })
+    }
+
+    turn *= 4
+  }
+}
+
+// The ways to fill these tickets, tried in this order, until it has found more than `enough`. It's
+// none if the tries run out first.
+fn search(
+  crossword: Crossword,
+  sheet: Sheet,
+  order: [Ticket],
+  enough: Size,
+  edit tries_left: Int,
+) -> List<Sheet>? {
+  require sheet.numbers.size == crossword.clues.size
+  proved require order.all_distinct(it => it)
+  require every ticket in order {
+    ticket < crossword.clues.size and sheet.numbers[ticket] is none
+  }
+
+  claim if result is some(sheets) {
+    are_ways(crossword, sheet, order, sheets)
+      and (sheets.size > enough or misses_none(crossword, sheet, order, sheets))
+  }
+
+  claim every solution: Grid {
+    if result is some(sheets)
+        and solves(solution, crossword)
+        and leads_to(sheet, solution, crossword) {
+      sheets.size > enough or covers(sheets, solution, crossword)
+    }
+  }
+
+  ticket = order.first() else return [copy sheet]
+  tries_left -= tries_for_a_list + fitting.most_tries(crossword, sheet, ticket)
+  if tries_left < 0 { return none }
+
+  numbers = fitting.fitting(crossword, sheet, ticket) else panic("no entry has over 9,000 numbers")
+  prove every way: List<Number?> {
+    if is_way(crossword, sheet, order, way) {
+      any number in numbers { way[ticket] == number }
+    }
+  } by {
+    a_way_fits(crossword, sheet, ticket, order, way)
+  }
+
+  prove every solution: Grid {
+    if solves(solution, crossword) and leads_to(sheet, solution, crossword) {
+      any number in numbers { has_number(solution, crossword, ticket, number) }
+    }
+  } by {
+    if number_in(solution, crossword.layout.entries[ticket]) is some(number) {
+      fitting.the_true_number_fits(crossword, sheet, solution, ticket, number)
+    }
+  }
+
+  var found = List<Sheet>()
+  for at, number in numbers {
+    invariant found.size <= enough and are_ways(crossword, sheet, order, found)
+    invariant every way in found {
+      any tried in numbers[..at] { way.numbers[ticket] == tried }
+    }
+
+    invariant every way: List<Number?> {
+      if is_way(crossword, sheet, order, way)
+          and any tried in numbers[..at] { way[ticket] == tried } {
+        any listed in found { listed.numbers == way }
+      }
+    }
+
+    invariant every solution: Grid {
+      if solves(solution, crossword)
+          and leads_to(sheet, solution, crossword)
+          and any tried in numbers[..at] { has_number(solution, crossword, ticket, tried) } {
+        covers(found, solution, crossword)
+      }
+    }
+
+    next = sheet.supposing(crossword, ticket, number)
+    prove every way: List<Number?> {
+      is_way(crossword, next, order[1..], way)
+        == (is_way(crossword, sheet, order, way) and way[ticket] == number)
+    } by {
+      a_way_goes_on(crossword, sheet, next, ticket, number, order, order[1..], way)
+      a_way_goes_back(crossword, sheet, next, ticket, number, order, order[1..], way)
+    }
+
+    found.append(try search(crossword, next, order[1..], enough - found.size, edit tries_left))
+    if found.size > enough { return found }
+  }
+
+  found
+}
+
+fn orders_of(tickets: [Ticket]) -> List<List<Ticket>> {
+  claim every order in result {
+    order.all_distinct(it => it)
+      and every ticket: Ticket { order.has(ticket) == tickets.has(ticket) }
+  }
+
+  if tickets.is_empty() { return [[]] }
+  var orders = List<List<Ticket>>()
+  for first in tickets {
+    for rest in orders_of(tickets.filter(other => other != first)) { orders.push([first] + rest) }
+  }
+
+  orders
+}
+
+proof fn a_way_fits(
+  crossword: Crossword,
+  sheet: Sheet,
+  ticket: Ticket,
+  order: [Ticket],
+  way: List<Number?>,
+) {
+  require order.has(ticket) and sheet.numbers.size == crossword.clues.size
+  require every other in order {
+    other < crossword.clues.size and sheet.numbers[other] is none
+  }
+
+  claim if is_way(crossword, sheet, order, way) {
+    way[ticket] is some(number) and fits(crossword, sheet, ticket, number)
+  }
+}
+
+proof fn a_way_goes_on(
+  crossword: Crossword,
+  sheet: Sheet,
+  next: Sheet,
+  ticket: Ticket,
+  number: Number,
+  order: [Ticket],
+  rest: [Ticket],
+  way: List<Number?>,
+) {
+  require ticket < crossword.clues.size and sheet.numbers.size == crossword.clues.size
+  require adds(sheet, next, crossword, ticket, number)
+  require not rest.has(ticket)
+    and every other: Ticket { order.has(other) == (other == ticket or rest.has(other)) }
+  claim if is_way(crossword, sheet, order, way) and way[ticket] == number {
+    is_way(crossword, next, rest, way)
+  }
+}
+
+proof fn a_way_goes_back(
+  crossword: Crossword,
+  sheet: Sheet,
+  next: Sheet,
+  ticket: Ticket,
+  number: Number,
+  order: [Ticket],
+  rest: [Ticket],
+  way: List<Number?>,
+) {
+  require ticket < crossword.clues.size and sheet.numbers.size == crossword.clues.size
+  require adds(sheet, next, crossword, ticket, number) and fits(crossword, sheet, ticket, number)
+  require not rest.has(ticket)
+    and every other: Ticket { order.has(other) == (other == ticket or rest.has(other)) }
+  claim if is_way(crossword, next, rest, way) {
+    is_way(crossword, sheet, order, way) and way[ticket] == number
+  }
+}
