@@ -63,19 +63,36 @@ class Browser:
         self.process.wait(20)
 
 
-def solve_by_hints(browser, address):
-    """Returns the digits of the finished grid."""
+def open_raffle(browser, address):
     started = time.time()
     browser.call("Page.navigate", url=address)
     browser.wait_for(f"location.href == '{address}' && !!document.querySelector('.ticket')")
     print(f"{address.split('?')[1]} opened in {time.time() - started:.1f} s")
 
+
+def solve_by_hints(browser, address):
+    """Returns the digits of the finished grid."""
+    open_raffle(browser, address)
     browser.click("Hint")
     while not browser.evaluate("!!document.querySelector('.prizes')"):
         for words in ["Give me a hint", "Show me how", "Pencil that in"]:
             browser.click(words)
         browser.wait_for("!document.querySelector('.conclusion')")
     return browser.evaluate("[...document.querySelectorAll('.digit')].map(it => it.textContent).join('')")
+
+
+def consider(browser, address, names):
+    """Returns what the page says of these tickets together, and the seconds that the last one took."""
+    open_raffle(browser, address)
+    browser.click("List the numbers that fit")
+    browser.evaluate(f"[...document.querySelectorAll('.ticket strong')].find(it => it.innerText == '{names[0]}’s').click()")
+    for name in names[1:]:
+        started = time.time()
+        browser.click(f"{name}’s")
+        browser.wait_for(f"!!document.querySelector('[aria-label=\"With {name}’s\"][aria-pressed=true]')")
+    seconds = time.time() - started
+    print(f"{', '.join(names)} took {seconds:.2f} s")
+    return browser.evaluate("document.querySelector('.tally').innerText"), seconds
 
 
 def main():
@@ -97,6 +114,10 @@ def main():
             assert solve_by_hints(browser, site + "?seed=1&grade=steady") == "524732892354262547"
             for seed in sys.argv[1:] or [3]:
                 solve_by_hints(browser, f"{site}?seed={seed}&grade=fiendish")
+
+            # No group takes longer than one that uses up all its tries. The margin is for a busy machine.
+            said, seconds = consider(browser, site + "?seed=30&grade=gentle", ["Uncle", "Ivy", "Dad", "Aunt Flo"])
+            assert "couldn’t work them out" in said and seconds < 3, (said, seconds)
         finally:
             browser.close()
 

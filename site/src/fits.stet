@@ -110,7 +110,7 @@ view Alone(raffle: Raffle, ticket: Ticket) {
 view Together(raffle: Raffle) {
   match listing.list_ways(raffle.puzzle.crossword, game.grid, game.group) {
     :gave_up => <p class="tally" role="status">
-      "The page couldn’t work out the ways to fill these. Try fewer tickets, or write in more digits."
+      "The page looked for the ways, but couldn’t work them out. Try fewer tickets, or write in more digits."
     </p>
     :too_many => <p class="tally" role="status">
       "There are too many ways to list. Try a ticket that has fewer numbers."

@@ -154,3 +154,12 @@ test "1,170 ways are too many to list" {
   expect tab.texts(css(".tally"))
     == ["There are too many ways to list. Try a ticket that has fewer numbers."]
 }
+
+test "where it has to stop before it knows, it says so, and not that there are too many" {
+  tab = open_list_in(30, "gentle")
+  consider(tab, ["Uncle", "Ivy", "Dad", "Aunt Flo"])
+  expect tab.texts(css(".tally")) == [
+    "The page looked for the ways, but couldn’t work them out. Try fewer tickets, or write in more digits.",
+  ]
+  expect tab.count(css(".ways")) == 0
+}

@@ -7,10 +7,10 @@ import ./fitting { Sheet, adds, fits, has_number, is_part_of, leads_to }
 import ./layout { Entry }
 import ./ways { Ways, covers }
 
-pub const most_rows = 200
+const most_rows = 200
 
 // Work is counted in numbers tried, and this many take under a second in a browser.
-const most_tries = 21_000_000
+const patience = 21_000_000
 const tries_at_first = 10_000
 
 // Starting a list takes about as long as trying this many numbers.
@@ -78,12 +78,7 @@ pub spec fn misses_none(
   }
 }
 
-pub fn list_ways(
-  crossword: Crossword,
-  grid: [Digit?],
-  tickets: [Ticket],
-  patience: Int = most_tries,
-) -> Listing {
+pub fn list_ways(crossword: Crossword, grid: [Digit?], tickets: [Ticket]) -> Listing {
   require every ticket in tickets { ticket < crossword.clues.size }
   spec known = Sheet.of(crossword, grid)
 

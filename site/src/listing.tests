@@ -1,5 +1,8 @@
 import random
+import ./clue { Clue }
+import ./grading
 import ./puzzle { Grade }
+import ./samples { drawn, written }
 import ./setter { Seed }
 import ./trial { Question }
 
@@ -30,5 +33,38 @@ test "so do the tickets of each clue on an empty grid, where the model can try t
   for owner in crossword.layout.tickets() {
     question = Question { crossword, grid: crossword.blank(), tickets: crossword.tickets_in(owner) }
     if question.empty_squares().size <= 6 { expect_the_model_agrees(question) }
+  }
+}
+
+fn crossword_of(rows: [Str], clues: List<Clue>) -> Crossword {
+  Crossword { layout: drawn(rows) else panic("it's a fair grid"), clues }
+}
+
+test "200 ways are listed, and 201 are too many" {
+  rows = ["..#", "###", "..#", "###", "..."]
+
+  // 40 pairs are 50 apart, and five Fibonacci numbers have three digits.
+  just = crossword_of(rows, [:linked(:more_by(50), 1), :linked(:less_by(50), 0), :own(:fibonacci)])
+  expect list_ways(just, just.blank(), [0, 1, 2]) is :every_way(ways) and ways.rows().size == 200
+
+  // 67 pairs are 23 apart, and three powers of two have three digits.
+  over =
+    crossword_of(rows, [:linked(:more_by(23), 1), :linked(:less_by(23), 0), :own(:power_of(2))])
+  expect list_ways(over, over.blank(), [0, 1, 2]) == :too_many
+}
+
+test "two tickets get their answer even if nine million pairs have to be tried" {
+  set_time_limit(120s)
+  long = crossword_of(["....", "####", "...."], [:linked(:multiple, 1), :linked(:divisor, 0)])
+  expect list_ways(long, written("1... #### ...."), [0, 1])
+    == :every_way(Ways { tickets: [0, 1], sheets: [] })
+}
+
+test "no group is given up on the empty grid of a typical raffle" {
+  set_time_limit(120s)
+  (seed, grade) = each((8, Grade.tricky), (4, Grade.steady))
+  crossword = setter.set_puzzle(seed, grade).crossword
+  for tickets in grading.groups_of(each(3, 4), crossword.layout.tickets()) {
+    expect list_ways(crossword, crossword.blank(), tickets) != :gave_up
   }
 }
