@@ -20,7 +20,7 @@ pub type Listing = every_way(Ways) | too_many | gave_up
 
 // What counts as a way, in whatever order the tickets come. Each of them gets a number that fits
 // beside the others' and agrees with them where they cross, and no other ticket changes.
-pub spec fn is_way(
+spec fn is_way(
   crossword: Crossword,
   known: Sheet,
   tickets: [Ticket],
@@ -53,19 +53,14 @@ spec fn agree(entry: Entry, number: Number, other: Entry, theirs: Number) -> Boo
 }
 
 // Each sheet has a way, and no two have the same.
-pub spec fn are_ways(
-  crossword: Crossword,
-  known: Sheet,
-  tickets: [Ticket],
-  sheets: [Sheet],
-) -> Bool {
+spec fn are_ways(crossword: Crossword, known: Sheet, tickets: [Ticket], sheets: [Sheet]) -> Bool {
   every at, sheet in sheets {
     is_way(crossword, known, tickets, sheet.numbers)
       and every earlier in 0..at { sheets[earlier].numbers != sheet.numbers }
   }
 }
 
-pub spec fn misses_none(
+spec fn misses_none(
   crossword: Crossword,
   known: Sheet,
   tickets: [Ticket],
@@ -108,14 +103,9 @@ pub fn list_ways(crossword: Crossword, grid: [Digit?], tickets: [Ticket]) -> Lis
   claim if result is :gave_up { tickets.size > 2 }
 
   // A ticket that's already written is tried like any other.
-  written = crossword.numbers_in(grid)
-  start = Sheet {
-    grid: grid.list(),
-    numbers: List.filled_by(written.size, ticket => if tickets.has(ticket) {
-      none
-    } else {
-      written[ticket]
-    }),
+  var start = Sheet.of(crossword, grid)
+  for ticket, edit number in start.numbers {
+    if tickets.has(ticket) { number = none }
   }
 
   // One order can take a thousand times as long as another, and it's hard to tell which. So they
@@ -244,6 +234,7 @@ fn orders_of(tickets: [Ticket]) -> List<List<Ticket>> {
   orders
 }
 
+// Trying the numbers that fit one ticket misses no way.
 proof fn a_way_fits(
   crossword: Crossword,
   sheet: Sheet,
@@ -261,6 +252,7 @@ proof fn a_way_fits(
   }
 }
 
+// A way that gives the first ticket this number is a way for the rest, once that's written in.
 proof fn a_way_goes_on(
   crossword: Crossword,
   sheet: Sheet,
@@ -280,6 +272,7 @@ proof fn a_way_goes_on(
   }
 }
 
+// And if the number fits, each way for the rest is a way for them all.
 proof fn a_way_goes_back(
   crossword: Crossword,
   sheet: Sheet,
