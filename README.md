@@ -20,6 +20,8 @@ A raffle is made from its number and its grade, which are in the address, so a l
 - At most six numbers fit the opening ticket on an empty grid.
 - The grade is how many entries have to be considered together at the hardest step, from one (Gentle) to four (Fiendish).
 
+A *way* to fill some tickets gives each a number that fits your digits, the other numbers, and every clue whose tickets are all in the group or finished. What fits lists up to 200 ways, and says that there are too many only if there are more. Two tickets always get the exact answer. For three or four it stops at a limit of 21 million numbers tried, which takes under a second, and says that it couldn't work them out. That's rare: in raffles 1 to 40 it happened to 6 of about 180,000 such groups, on grids that were empty or had a few random digits.
+
 A *step* lists every way to fill some unfinished tickets, and writes down the digits that all the ways share. Finished tickets aren't counted, and only digits are carried from one step to the next. Someone who keeps lists of candidates may find a raffle easier than its grade. No step of an explanation has more than twelve ways.
 
 The brief has every entry described through a relative's, and also has Grandma's be a square. So Grandma and up to two others have a clue of their own, and each of those tickets is named in a relative's clue.
@@ -35,6 +37,8 @@ These are proved too:
 - The setter gives the grade that was asked for, if it returns.
 - A grid counts as solved exactly when it keeps the rules.
 - When the numbers for an entry are listed, they're exactly those that fit. While the digits so far are right, the true number is among them, and bringing in another ticket never loses the true way.
+- The ways that are found for a group of tickets are all those that fit your digits, once each and no others, in whatever order you chose them. While your digits are right, the true way is among them.
+- A group is found to have too many ways only if it has more than 200, and two tickets are never given up.
 - No step or hint writes a wrong digit, and no hint calls a right digit wrong.
 
 ## What's only tested
@@ -42,18 +46,19 @@ These are proved too:
 - That smaller steps can't solve a puzzle. The setter checks this for each one, with code that isn't proved, and tests compare it with a plain solver.
 - That the setter finishes. A fiendish raffle usually takes about a second in Chromium, and now and then several. Different seeds nearly always give different grids, but nothing rules out a repeat.
 - That there's always a hint, that the opening is Grandma's, and that there are twins and an uncle.
-- That a list is given up only when it's too long, and the code that turns the ways into the lists and tables on the page.
+- That a list for one ticket or for a step is given up only when it's too long, and that the search for a group's ways is quick and seldom has to stop.
+- The code that turns the ways into the lists and tables on the page, and highlights their shared digits. Tests compare a group's rows with a plain trial of every digit.
 - All that the page draws, says and saves. Most of those tests play a raffle that was worked by hand, and test/built_site.py plays the built site.
 
 Run `stet prove --thorough`, and then `stet test --thorough --scripts`.
 
 ## The code
-It's all in site/src. A change to the setter or the solver can change which puzzle a seed gives, and so spoil shared links and saved grids.
+It's all in site/src. A change to the setter or the solver can change which puzzle a seed gives, and so spoil shared links and saved grids. raffle.tests pins twelve raffles against that.
 
 | Part | Files |
 |-|-|
 | The rules | arithmetic, clue, layout, crossword, puzzle |
-| Reasoning | pattern, fitting, ways, step, solver, hint |
+| Reasoning | pattern, fitting, ways, listing, step, solver, hint |
 | Setting | drafting, grading, setter |
 | The story and its words | raffle, wording, narration |
 | The player's state | pad, cursor, shelf, game, address |
