@@ -20,7 +20,7 @@ A raffle is made from its number and its grade, which are in the address, so a l
 - At most six numbers fit the opening ticket on an empty grid.
 - The grade is how many entries have to be considered together at the hardest step, from one (Gentle) to four (Fiendish).
 
-A *way* to fill some tickets gives each a number that fits your digits, the other numbers, and every clue whose tickets are all in the group or finished. What fits lists up to 200 ways, and says that there are too many only if there are more. Two tickets always get the exact answer. For three or four it stops at a limit of 21 million numbers tried, which takes under a second, and says that it couldn't work them out. That's rare: in raffles 1 to 40 it happened to 6 of about 180,000 such groups, on grids that were empty or had a few random digits.
+A *way* to fill some tickets gives each a number that fits your digits, the other numbers, and each clue about them that names no unfinished ticket outside the group. What fits lists up to 200 ways, and says that there are too many only if there are more. Two tickets always get the exact answer. For three or four it stops at a limit of 21 million numbers tried, which takes under a second, and says that it couldn't work them out. That's rare: in raffles 1 to 40 it happened to 6 of about 180,000 such groups, on grids that were empty or had a few random digits.
 
 A *step* lists every way to fill some unfinished tickets, and writes down the digits that all the ways share. Finished tickets aren't counted, and only digits are carried from one step to the next. Someone who keeps lists of candidates may find a raffle easier than its grade. No step of an explanation has more than twelve ways.
 
