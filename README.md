@@ -10,7 +10,7 @@ It's written in Stet, whose pages are experimental. It has only been tried in Ch
 ## Playing
 Pick a square or a clue, and type digits or use the keypad. Start with Grandma's ticket. Beside the grid:
 - **What fits** lists the numbers that still fit a ticket, or the ways to fill up to four together. It goes by your digits, and never looks at the answer.
-- **Hint** crosses out wrong digits, or else says which tickets to look at next, and then why.
+- **Hint** crosses out wrong digits, or else says which tickets to look at next, and then why. A hint stays while you work on it, and once you've changed a digit it offers to check them again.
 - **Explanation** walks from the empty grid to the answer, and grades each step.
 
 A raffle is made from its number and its grade, which are in the address, so a link shares it. The browser keeps the last 100 grids that you wrote in.

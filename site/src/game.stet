@@ -31,6 +31,7 @@ pub live saved = storage.slot("raffles", Shelf(), on.outside_change: catch_up())
 pub live choice = @current.map(raffle => Choice { seed: raffle.seed, grade: raffle.puzzle.grade })
 pub live grid = @marks.grid()
 pub live hint = if @advice is some((given, then)) { given.remaining(then, @grid) } else { none }
+pub live has_unchecked_digits = @advice is some((_, then)) and @grid != then
 pub live is_won = @current?.puzzle.crossword.is_solved_by(@grid) else false
 
 pub fn begin(take next: Raffle) {

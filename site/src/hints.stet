@@ -21,6 +21,13 @@ pub view Hints(raffle: Raffle) {
     some(:mistakes(squares)) => <Mistakes squares={squares}/>
     some(:next(step)) => <Nudge raffle={raffle} step={step} key={step.after}/>
   }
+
+  // A hint stays while the player works on it. If it went at a wrong digit, it would judge each one
+  // without being asked.
+  if game.hint is not none and game.has_unchecked_digits {
+    <p class="muted">"You’ve changed your digits since this hint."</p>
+    <button on.click={game.ask_for_hint()}><Icon name={icons.check}/> "Check my digits"</button>
+  }
 }
 
 view Mistakes(squares: [Square]) {
@@ -42,6 +49,9 @@ view Nudge(raffle: Raffle, step: Step) {
   names = wording.listed(step.tickets.map(ticket => raffle.whose(ticket)))
 
   <h2 role="status">"Look at {names} {if step.width() == 1 { "ticket" } else { "together" }}"</h2>
+  if not game.has_unchecked_digits and game.grid.any(digit => digit is not none) {
+    <p role="status">"Your digits are right so far."</p>
+  }
   if @is_spelled_out {
     <Reasoning raffle={raffle} step={step}/>
     <button class="primary" on.click={game.write_findings(step)}>

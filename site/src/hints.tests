@@ -1,4 +1,4 @@
-import test_tabs { css, wait }
+import test_tabs { css, open_tab, wait }
 import ./playing { answer, drawn_digits, empty, open_raffle, write }
 
 with test_tabs
@@ -72,4 +72,49 @@ test "a hint doesn't follow the player to another raffle" {
   wait(1s)
   tab.click("Hint")
   expect tab.is_visible("Give me a hint")
+}
+
+const all_right = "Your digits are right so far."
+
+test "digits that are written after a hint can be checked" {
+  tab = open_tab("/?seed=4&grade=steady")
+  wait(1s)
+  tab.click("Hint")
+  tab.click("Give me a hint")
+  expect not tab.is_visible("Check my digits") and not tab.is_visible(all_right)
+
+  // Hers is 144. The hint stays whatever is written, or its going would give the digits away.
+  nudge = tab.texts(css(".drawer h2"))
+  write(tab, "Grandma", "11")
+  expect tab.texts(css(".drawer h2")) == nudge and tab.count(css(".cross")) == 0
+  expect not tab.is_visible(all_right)
+  tab.click("Check my digits")
+  expect tab.is_visible("1 digit is wrong") and not tab.is_visible("Check my digits")
+  tab.click("Rub it out")
+  expect tab.texts(css(".digit")) == ["1"]
+}
+
+test "a wrong digit far from the hint's tickets is found too, and so is one after that" {
+  tab = open_raffle()
+  tab.click("Hint")
+  tab.click("Give me a hint")
+  write(tab, "Dad", "9")
+  tab.click("Check my digits")
+  expect tab.is_visible("1 digit is wrong")
+  write(tab, "Baby Bo", "6")
+  expect tab.texts(css(".square:has(.cross) .digit")) == ["9"]
+  tab.click("Check my digits")
+  expect tab.texts(css(".square:has(.cross) .digit")) == ["9", "6"]
+}
+
+test "right digits are called right only once they've been checked, and get a hint of their own" {
+  tab = open_raffle()
+  tab.click("Hint")
+  tab.click("Give me a hint")
+  write(tab, "Grandma", "27")
+  expect tab.is_visible("Look at Grandma’s and Baby Bo’s together")
+    and not tab.is_visible(all_right)
+  tab.click("Check my digits")
+  expect tab.is_visible("Look at Baby Bo’s ticket") and tab.is_visible(all_right)
+  expect not tab.is_visible("Check my digits")
 }
