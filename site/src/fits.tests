@@ -163,3 +163,10 @@ test "where it has to stop before it knows, it says so, and not that there are t
   ]
   expect tab.count(css(".ways")) == 0
 }
+
+test "the reminder is for the chosen ticket's clue" {
+  tab = open_raffle()
+  expect tab.is_visible("The powers of 3 are 3, 3 × 3, 3 × 3 × 3, and so on.")
+  choose(tab, "Mum")
+  expect tab.is_visible("A palindrome reads the same backwards.")
+}
