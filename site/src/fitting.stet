@@ -95,6 +95,15 @@ pub spec fn fits(crossword: Crossword, sheet: Sheet, ticket: Ticket, number: Num
     })
 }
 
+// Each of these numbers fits, and no two are the same.
+pub spec fn all_fit(crossword: Crossword, sheet: Sheet, ticket: Ticket, numbers: [Number]) -> Bool {
+  require ticket < crossword.clues.size and ticket < sheet.numbers.size
+
+  every at, number in numbers {
+    fits(crossword, sheet, ticket, number) and every earlier in 0..at { numbers[earlier] != number }
+  }
+}
+
 // The numbers that fit, from the smallest up. It gives up, with none, if there are over `limit`.
 pub fn fitting(
   crossword: Crossword,
@@ -109,6 +118,12 @@ pub fn fitting(
         every earlier in 0..later { found[earlier] < found[later] }
       })
       and every number: Number { found.has(number) == fits(crossword, sheet, ticket, number) }
+  }
+
+  claim if result is none {
+    any numbers: List<Number> {
+      numbers.size > limit and all_fit(crossword, sheet, ticket, numbers)
+    }
   }
 
   entry = crossword.layout.entries[ticket]
@@ -135,8 +150,9 @@ pub fn fitting(
     numbers[ticket] = number
     if owners.any(owner => crossword.clues[owner].verdict(owner, numbers) == false) { continue }
     if holder_of(sheet.numbers, number, besides: ticket) is not none { continue }
-    if found.size == limit { return none }
     found.push(number)
+    prove all_fit(crossword, sheet, ticket, found)
+    if found.size > limit { return none }
   }
 
   found

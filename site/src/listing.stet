@@ -2,9 +2,9 @@
 // up as soon as some of its tickets have many ways, but here only the ways to fill them all count.
 import ./arithmetic { Digit, Number }
 import ./clue { Ticket }
-import ./crossword { Crossword, Grid, digit_at, number_in, solves }
-import ./fitting { Sheet, adds, fits, has_number, is_part_of, leads_to }
-import ./layout { Entry }
+import ./crossword { Crossword, Grid, number_in, solves }
+import ./filling { are_ways, is_way, misses_none }
+import ./fitting { Sheet, has_number, is_part_of, leads_to }
 import ./ways { Ways, covers }
 
 const most_rows = 200
@@ -17,61 +17,6 @@ const tries_at_first = 10_000
 const tries_for_a_list = 50
 
 pub type Listing = every_way(Ways) | too_many | gave_up
-
-// What counts as a way, in whatever order the tickets come. Each of them gets a number that fits
-// beside the others' and agrees with them where they cross, and no other ticket changes.
-spec fn is_way(
-  crossword: Crossword,
-  known: Sheet,
-  tickets: [Ticket],
-  numbers: List<Number?>,
-) -> Bool {
-  entries = crossword.layout.entries
-  numbers.size == entries.size
-    and known.numbers.size == entries.size
-    and every ticket, held in numbers {
-      if tickets.has(ticket) {
-        held is some(number)
-          and fits(crossword, Sheet { grid: known.grid, numbers }, ticket, number)
-          and every other, theirs in numbers {
-            if tickets.has(other) and theirs is some(crossing) {
-              agree(entries[ticket], number, entries[other], crossing)
-            }
-          }
-      } else {
-        held == known.numbers[ticket]
-      }
-    }
-}
-
-spec fn agree(entry: Entry, number: Number, other: Entry, theirs: Number) -> Bool {
-  every at, square in entry.squares {
-    every other_at, other_square in other.squares {
-      square != other_square or digit_at(entry, at, number) == digit_at(other, other_at, theirs)
-    }
-  }
-}
-
-// Each sheet has a way, and no two have the same.
-spec fn are_ways(crossword: Crossword, known: Sheet, tickets: [Ticket], sheets: [Sheet]) -> Bool {
-  every at, sheet in sheets {
-    is_way(crossword, known, tickets, sheet.numbers)
-      and every earlier in 0..at { sheets[earlier].numbers != sheet.numbers }
-  }
-}
-
-spec fn misses_none(
-  crossword: Crossword,
-  known: Sheet,
-  tickets: [Ticket],
-  sheets: [Sheet],
-) -> Bool {
-  every numbers: List<Number?> {
-    if is_way(crossword, known, tickets, numbers) {
-      any sheet in sheets { sheet.numbers == numbers }
-    }
-  }
-}
 
 pub fn list_ways(crossword: Crossword, grid: [Digit?], tickets: [Ticket]) -> Listing {
   require every ticket in tickets { ticket < crossword.clues.size }
@@ -168,7 +113,7 @@ fn search(
       any number in numbers { way[ticket] == number }
     }
   } by {
-    a_way_fits(crossword, sheet, ticket, order, way)
+    filling.a_way_fits(crossword, sheet, ticket, order, way)
   }
 
   prove every solution: Grid {
@@ -208,8 +153,8 @@ fn search(
       is_way(crossword, next, order[1..], way)
         == (is_way(crossword, sheet, order, way) and way[ticket] == number)
     } by {
-      a_way_goes_on(crossword, sheet, next, ticket, number, order, order[1..], way)
-      a_way_goes_back(crossword, sheet, next, ticket, number, order, order[1..], way)
+      filling.a_way_goes_on(crossword, sheet, next, ticket, number, order, order[1..], way)
+      filling.a_way_goes_back(crossword, sheet, next, ticket, number, order, order[1..], way)
     }
 
     found.append(try search(crossword, next, order[1..], enough - found.size, edit tries_left))
@@ -232,62 +177,4 @@ fn orders_of(tickets: [Ticket]) -> List<List<Ticket>> {
   }
 
   orders
-}
-
-// Trying the numbers that fit one ticket misses no way.
-proof fn a_way_fits(
-  crossword: Crossword,
-  sheet: Sheet,
-  ticket: Ticket,
-  order: [Ticket],
-  way: List<Number?>,
-) {
-  require order.has(ticket) and sheet.numbers.size == crossword.clues.size
-  require every other in order {
-    other < crossword.clues.size and sheet.numbers[other] is none
-  }
-
-  claim if is_way(crossword, sheet, order, way) {
-    way[ticket] is some(number) and fits(crossword, sheet, ticket, number)
-  }
-}
-
-// A way that gives the first ticket this number is a way for the rest, once that's written in.
-proof fn a_way_goes_on(
-  crossword: Crossword,
-  sheet: Sheet,
-  next: Sheet,
-  ticket: Ticket,
-  number: Number,
-  order: [Ticket],
-  rest: [Ticket],
-  way: List<Number?>,
-) {
-  require ticket < crossword.clues.size and sheet.numbers.size == crossword.clues.size
-  require adds(sheet, next, crossword, ticket, number)
-  require not rest.has(ticket)
-    and every other: Ticket { order.has(other) == (other == ticket or rest.has(other)) }
-  claim if is_way(crossword, sheet, order, way) and way[ticket] == number {
-    is_way(crossword, next, rest, way)
-  }
-}
-
-// And if the number fits, each way for the rest is a way for them all.
-proof fn a_way_goes_back(
-  crossword: Crossword,
-  sheet: Sheet,
-  next: Sheet,
-  ticket: Ticket,
-  number: Number,
-  order: [Ticket],
-  rest: [Ticket],
-  way: List<Number?>,
-) {
-  require ticket < crossword.clues.size and sheet.numbers.size == crossword.clues.size
-  require adds(sheet, next, crossword, ticket, number) and fits(crossword, sheet, ticket, number)
-  require not rest.has(ticket)
-    and every other: Ticket { order.has(other) == (other == ticket or rest.has(other)) }
-  claim if is_way(crossword, next, rest, way) {
-    is_way(crossword, sheet, order, way) and way[ticket] == number
-  }
 }
