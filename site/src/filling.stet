@@ -1,8 +1,8 @@
 // What it is to fill some tickets together. Nothing here runs: it's what the lists, the steps and
 // the grades are proved against.
 import ./arithmetic { Number }
-import ./clue { Ticket }
-import ./crossword { Crossword, digit_at }
+import ./clue { Ticket, with_number }
+import ./crossword { Crossword, digit_at, digit_in, spells }
 import ./fitting { Sheet, adds, fits }
 import ./layout { Entry }
 
@@ -64,6 +64,166 @@ pub spec fn misses_none(
       any sheet in sheets { sheet.numbers == numbers }
     }
   }
+}
+
+// Whether there are no more than `limit` ways, in that so short a list can have them all.
+pub spec fn has_at_most(crossword: Crossword, known: Sheet, tickets: [Ticket], limit: Int) -> Bool {
+  opaque
+
+  any sheets: List<Sheet> {
+    sheets.size <= limit and includes_all(crossword, known, tickets, sheets)
+  }
+}
+
+pub spec fn includes_all(
+  crossword: Crossword,
+  known: Sheet,
+  tickets: [Ticket],
+  sheets: [Sheet],
+) -> Bool {
+  every way: List<Number?> {
+    if is_way(crossword, known, tickets, way) {
+      any sheet in sheets { are_alike(tickets, sheet.numbers, way) }
+    }
+  }
+}
+
+pub spec fn are_alike(tickets: [Ticket], way: [Number?], other: [Number?]) -> Bool {
+  every ticket in tickets { clue.known(way, ticket) == clue.known(other, ticket) }
+}
+
+// Whether a sheet's digits are the known ones, with its numbers for these tickets written in.
+pub spec fn shows(crossword: Crossword, known: Sheet, tickets: [Ticket], sheet: Sheet) -> Bool {
+  entries = crossword.layout.entries
+  sheet.grid.size == known.grid.size
+    and (every ticket in tickets {
+      ticket < entries.size
+        and clue.known(sheet.numbers, ticket) is some(number)
+        and spells(sheet.grid, entries[ticket], number)
+    })
+    and every square: Size {
+      digit_in(sheet.grid, square) == digit_in(known.grid, square)
+        or (digit_in(known.grid, square) is none and has_square(crossword, tickets, square))
+    }
+}
+
+pub spec fn has_square(crossword: Crossword, tickets: [Ticket], square: Size) -> Bool {
+  entries = crossword.layout.entries
+  any ticket in tickets {
+    ticket < entries.size and entries[ticket].squares.has(square)
+  }
+}
+
+// Whether each number on the sheet is there in digits too.
+pub spec fn is_tidy(crossword: Crossword, known: Sheet) -> Bool {
+  entries = crossword.layout.entries
+  known.numbers.size == entries.size and every ticket, held in known.numbers {
+    if held is some(number) { spells(known.grid, entries[ticket], number) }
+  }
+}
+
+// The part of a way that's about these tickets.
+pub spec fn narrowed(known: Sheet, tickets: [Ticket], way: [Number?]) -> [Number?] {
+  opaque
+
+  claim result.size == known.numbers.size
+  claim every ticket, held in result {
+    held == if tickets.has(ticket) { clue.known(way, ticket) } else { known.numbers[ticket] }
+  }
+
+  range_list(0, known.numbers.size).map(ticket => if tickets.has(ticket) {
+    clue.known(way, ticket)
+  } else {
+    known.numbers[ticket]
+  })
+}
+
+// A way can't change a ticket that's already written.
+pub proof fn a_way_keeps_numbers(
+  crossword: Crossword,
+  known: Sheet,
+  tickets: [Ticket],
+  way: List<Number?>,
+) {
+  require is_tidy(crossword, known) and is_way(crossword, known, tickets, way)
+  claim every ticket, held in known.numbers { held is none or held == way[ticket] }
+}
+
+// A way is still one for fewer tickets, or when less is known.
+pub proof fn a_way_narrows(
+  crossword: Crossword,
+  known: Sheet,
+  tickets: [Ticket],
+  later: Sheet,
+  wider: [Ticket],
+  way: List<Number?>,
+) {
+  require is_way(crossword, later, wider, way) and every ticket in tickets { wider.has(ticket) }
+  require fitting.is_part_of(known.grid, later.grid) and known.numbers.size == way.size
+  require every ticket, held in known.numbers { held is none or held == way[ticket] }
+  claim is_way(crossword, known, tickets, narrowed(known, tickets, way))
+}
+
+// A way goes on to one more ticket with just the numbers that fit its sheet.
+pub proof fn a_way_widens(
+  crossword: Crossword,
+  known: Sheet,
+  tickets: [Ticket],
+  sheet: Sheet,
+  ticket: Ticket,
+  number: Number,
+) {
+  require ticket < crossword.clues.size
+  require is_way(crossword, known, tickets, sheet.numbers)
+    and shows(crossword, known, tickets, sheet)
+  require fits(crossword, sheet, ticket, number)
+  claim is_way(crossword, known, tickets + [ticket], with_number(sheet.numbers, ticket, number))
+  claim if tickets.has(ticket) { sheet.numbers[ticket] == number }
+}
+
+pub proof fn a_wider_way_fits(
+  crossword: Crossword,
+  known: Sheet,
+  tickets: [Ticket],
+  sheet: Sheet,
+  ticket: Ticket,
+  way: List<Number?>,
+) {
+  require ticket < crossword.clues.size
+  require is_way(crossword, known, tickets, sheet.numbers)
+    and shows(crossword, known, tickets, sheet)
+  require is_way(crossword, known, tickets + [ticket], way)
+    and are_alike(tickets, sheet.numbers, way)
+  claim way[ticket] is some(number)
+    and fits(crossword, sheet, ticket, number)
+    and way == with_number(sheet.numbers, ticket, number)
+}
+
+// Ways that all differ can't be in a shorter list.
+pub proof fn different_ways_count(
+  crossword: Crossword,
+  known: Sheet,
+  tickets: [Ticket],
+  ways: [[Number?]],
+  limit: Int,
+) {
+  require ways.size > limit
+  require every at, way in ways {
+    way.size == crossword.clues.size
+      and is_way(crossword, known, tickets, way)
+      and every earlier in 0..at { ways[earlier] != way }
+  }
+
+  claim not has_at_most(crossword, known, tickets, limit)
+
+  prove every sheets: List<Sheet> {
+    if includes_all(crossword, known, tickets, sheets) { ways.size <= sheets.size }
+  } by {
+    keys = sheets.map(sheet => narrowed(known, tickets, sheet.numbers))
+    pigeonhole(ways, way => way, keys)
+  }
+
+  unfold has_at_most(crossword, known, tickets, limit)
 }
 
 // Trying the numbers that fit one ticket misses no way.

@@ -59,6 +59,7 @@ pub spec fn adds(
 
   entry = crossword.layout.entries[ticket]
   next.numbers.size == sheet.numbers.size
+    and next.grid.size == sheet.grid.size
     and (every other, held in next.numbers {
       held == if other == ticket { some(number) } else { sheet.numbers[other] }
     })

@@ -1,9 +1,12 @@
 // Considering several tickets together, by listing all the ways in which they can be filled at
 // once.
 import ./arithmetic { Digit, Number }
-import ./clue { Ticket }
+import ./clue { Ticket, with_number }
 import ./crossword { Crossword, Grid, digit_in, number_in, solves }
-import ./fitting { Sheet, is_part_of, leads_to }
+import ./filling { are_alike, are_ways, has_at_most, is_tidy, is_way, misses_none, shows }
+import ./fitting { Sheet, adds, all_fit, fits, is_part_of, leads_to }
+
+part proofs/ways
 
 // The tickets that are being considered, and a sheet for each way to fill them all.
 pub data Ways { tickets: List<Ticket>, sheets: List<Sheet> }
@@ -12,8 +15,19 @@ pub spec fn covers(sheets: [Sheet], solution: [Digit?], crossword: Crossword) ->
   any sheet in sheets { leads_to(sheet, solution, crossword) }
 }
 
+// Whether it has every way, once each and no others, with the digits of each on its sheet.
+pub spec fn Ways.is_exact(self, crossword: Crossword, known: Sheet) -> Bool {
+  opaque
+
+  is_tidy(crossword, known)
+    and are_ways(crossword, known, @tickets, @sheets)
+    and misses_none(crossword, known, @tickets, @sheets)
+    and every sheet in @sheets { shows(crossword, known, @tickets, sheet) }
+}
+
 // Before any ticket is considered there's one way, which is the grid as it stands.
 pub fn Ways.start(crossword: Crossword, grid: [Digit?]) -> Ways {
+  claim result.tickets.is_empty() and result.is_exact(crossword, Sheet.of(crossword, grid))
   claim every solution: Grid {
     if is_part_of(grid, solution) { covers(result.sheets, solution, crossword) }
   }
@@ -25,6 +39,20 @@ pub fn Ways.start(crossword: Crossword, grid: [Digit?]) -> Ways {
 pub fn Ways.adding(self, crossword: Crossword, ticket: Ticket, limit: Size) -> Ways? {
   require ticket < crossword.clues.size
 
+  claim if result is some(wider) {
+    wider.tickets == @tickets + [ticket] and wider.sheets.size <= limit
+  }
+
+  // It finds just the ways that there are, and gives up only if there are too many.
+  claim every known: Sheet {
+    if @is_exact(crossword, known) {
+      match result {
+        some(wider) => wider.is_exact(crossword, known)
+        none => not has_at_most(crossword, known, @tickets + [ticket], limit)
+      }
+    }
+  }
+
   // No solution is ever lost.
   claim every solution: Grid {
     if result is some(wider)
@@ -35,8 +63,35 @@ pub fn Ways.adding(self, crossword: Crossword, ticket: Ticket, limit: Size) -> W
   }
 
   var sheets = List<Sheet>()
-  for sheet in @sheets {
-    sheets.append(try continuations(crossword, sheet, ticket, limit - sheets.size))
+  for at, sheet in @sheets {
+    invariant sheets.size <= limit
+    invariant every known: Sheet {
+      if @is_exact(crossword, known) { carry_on(crossword, known, self, ticket, at, sheets) }
+    }
+
+    more = continuations(crossword, sheet, ticket, limit - sheets.size)
+    prove every known: Sheet {
+      if @is_exact(crossword, known) {
+        match more {
+          some(found) => carry_on(crossword, known, self, ticket, at + 1, sheets + found)
+          none => not has_at_most(crossword, known, @tickets + [ticket], limit)
+        }
+      }
+    } by {
+      if more is some(found) {
+        one_more_sheet(crossword, known, self, ticket, at, sheets, found)
+      } else {
+        too_many_numbers(crossword, known, self, ticket, at, sheets, limit)
+      }
+    }
+
+    sheets.append(try more)
+  }
+
+  prove every known: Sheet {
+    if @is_exact(crossword, known) { misses_none(crossword, known, @tickets + [ticket], sheets) }
+  } by {
+    no_way_is_left(crossword, known, self, ticket, sheets)
   }
 
   Ways { tickets: copy @tickets + [ticket], sheets }
@@ -44,6 +99,13 @@ pub fn Ways.adding(self, crossword: Crossword, ticket: Ticket, limit: Size) -> W
 
 fn continuations(crossword: Crossword, sheet: Sheet, ticket: Ticket, limit: Size) -> List<Sheet>? {
   require ticket < crossword.clues.size
+  claim ticket < sheet.numbers.size and match result {
+    some(sheets) => sheets.size <= limit and are_continuations(crossword, sheet, ticket, sheets)
+    none => any numbers: List<Number> {
+      numbers.size > limit and all_fit(crossword, sheet, ticket, numbers)
+    }
+  }
+
   claim every solution: Grid {
     if result is some(sheets)
         and solves(solution, crossword)

@@ -1,0 +1,188 @@
+// Why bringing in one more ticket finds just the ways that there are.
+part of ways
+
+// There's a sheet for each number that fits, and no other.
+spec fn are_continuations(
+  crossword: Crossword,
+  sheet: Sheet,
+  ticket: Ticket,
+  sheets: [Sheet],
+) -> Bool {
+  require ticket < crossword.clues.size and ticket < sheet.numbers.size
+
+  (every at, next in sheets {
+    clue.known(next.numbers, ticket) is some(number)
+      and fits(crossword, sheet, ticket, number)
+      and adds(sheet, next, crossword, ticket, number)
+      and every earlier in 0..at { clue.known(sheets[earlier].numbers, ticket) != number }
+  })
+    and every number: Number {
+      if fits(crossword, sheet, ticket, number) {
+        any next in sheets { clue.known(next.numbers, ticket) == number }
+      }
+    }
+}
+
+// The sheets have just the wider ways that go on from the first `done` of these.
+spec fn carry_on(
+  crossword: Crossword,
+  known: Sheet,
+  ways: Ways,
+  ticket: Ticket,
+  done: Int,
+  sheets: [Sheet],
+) -> Bool {
+  opaque
+
+  require 0 <= done <= ways.sheets.size
+
+  wider = ways.tickets + [ticket]
+  are_ways(crossword, known, wider, sheets)
+    and (every next in sheets {
+      shows(crossword, known, wider, next) and any at in 0..done {
+        are_alike(ways.tickets, ways.sheets[at].numbers, next.numbers)
+      }
+    })
+    and every way: List<Number?> {
+      if is_way(crossword, known, wider, way)
+          and any at in 0..done { are_alike(ways.tickets, ways.sheets[at].numbers, way) } {
+        any next in sheets { next.numbers == way }
+      }
+    }
+}
+
+proof fn one_more_sheet(
+  crossword: Crossword,
+  known: Sheet,
+  ways: Ways,
+  ticket: Ticket,
+  at: Size,
+  sheets: [Sheet],
+  more: [Sheet],
+) {
+  require ticket < crossword.clues.size
+    and at < ways.sheets.size
+    and ticket < ways.sheets[at].numbers.size
+  require ways.is_exact(crossword, known) and carry_on(crossword, known, ways, ticket, at, sheets)
+  require are_continuations(crossword, ways.sheets[at], ticket, more)
+  claim carry_on(crossword, known, ways, ticket, at + 1, sheets + more)
+
+  sheet = ways.sheets[at]
+  wider = ways.tickets + [ticket]
+  unfold ways.is_exact(crossword, known)
+  unfold carry_on(crossword, known, ways, ticket, at, sheets)
+  prove every next in more {
+    is_way(crossword, known, wider, next.numbers)
+      and shows(crossword, known, wider, next)
+      and are_alike(ways.tickets, sheet.numbers, next.numbers)
+  } by {
+    if clue.known(next.numbers, ticket) is some(number) {
+      a_sheet_goes_on(crossword, known, ways.tickets, sheet, next, ticket, number)
+    }
+  }
+
+  prove every way: List<Number?> {
+    if is_way(crossword, known, wider, way) and are_alike(ways.tickets, sheet.numbers, way) {
+      any next in more { next.numbers == way }
+    }
+  } by {
+    filling.a_wider_way_fits(crossword, known, ways.tickets, sheet, ticket, way)
+  }
+
+  prove every earlier in 0..at {
+    not are_alike(ways.tickets, ways.sheets[earlier].numbers, sheet.numbers)
+  }
+
+  prove every next in sheets { not are_alike(ways.tickets, sheet.numbers, next.numbers) }
+  prove are_ways(crossword, known, wider, sheets + more)
+  unfold carry_on(crossword, known, ways, ticket, at + 1, sheets + more)
+}
+
+proof fn a_sheet_goes_on(
+  crossword: Crossword,
+  known: Sheet,
+  tickets: [Ticket],
+  sheet: Sheet,
+  next: Sheet,
+  ticket: Ticket,
+  number: Number,
+) {
+  require ticket < crossword.clues.size
+  require is_way(crossword, known, tickets, sheet.numbers)
+    and shows(crossword, known, tickets, sheet)
+  require fits(crossword, sheet, ticket, number) and adds(sheet, next, crossword, ticket, number)
+  claim is_way(crossword, known, tickets + [ticket], next.numbers)
+  claim shows(crossword, known, tickets + [ticket], next)
+  claim are_alike(tickets, sheet.numbers, next.numbers)
+
+  filling.a_way_widens(crossword, known, tickets, sheet, ticket, number)
+  prove next.numbers == with_number(sheet.numbers, ticket, number)
+}
+
+proof fn too_many_numbers(
+  crossword: Crossword,
+  known: Sheet,
+  ways: Ways,
+  ticket: Ticket,
+  at: Size,
+  sheets: [Sheet],
+  limit: Size,
+) {
+  require ticket < crossword.clues.size
+    and at < ways.sheets.size
+    and ticket < ways.sheets[at].numbers.size
+  require ways.is_exact(crossword, known) and carry_on(crossword, known, ways, ticket, at, sheets)
+  claim every numbers: List<Number> {
+    if sheets.size + numbers.size > limit and all_fit(crossword, ways.sheets[at], ticket, numbers) {
+      not has_at_most(crossword, known, ways.tickets + [ticket], limit)
+    }
+  } by {
+    sheet = ways.sheets[at]
+    unfold ways.is_exact(crossword, known)
+    unfold carry_on(crossword, known, ways, ticket, at, sheets)
+    more = numbers.map(number => with_number(sheet.numbers, ticket, number))
+    prove every number in numbers {
+      is_way(crossword, known, ways.tickets + [ticket], with_number(sheet.numbers, ticket, number))
+        and are_alike(ways.tickets, sheet.numbers, with_number(sheet.numbers, ticket, number))
+    } by {
+      filling.a_way_widens(crossword, known, ways.tickets, sheet, ticket, number)
+    }
+
+    prove every earlier in 0..at {
+      not are_alike(ways.tickets, ways.sheets[earlier].numbers, sheet.numbers)
+    }
+
+    prove every next in sheets { not are_alike(ways.tickets, sheet.numbers, next.numbers) }
+    filling.different_ways_count(
+      crossword,
+      known,
+      ways.tickets + [ticket],
+      sheets.map(next => next.numbers[..]) + more,
+      limit,
+    )
+  }
+}
+
+proof fn no_way_is_left(
+  crossword: Crossword,
+  known: Sheet,
+  ways: Ways,
+  ticket: Ticket,
+  sheets: [Sheet],
+) {
+  require ways.is_exact(crossword, known)
+    and carry_on(crossword, known, ways, ticket, ways.sheets.size, sheets)
+  claim misses_none(crossword, known, ways.tickets + [ticket], sheets)
+
+  wider = ways.tickets + [ticket]
+  unfold ways.is_exact(crossword, known)
+  unfold carry_on(crossword, known, ways, ticket, ways.sheets.size, sheets)
+  prove every way: List<Number?> {
+    if is_way(crossword, known, wider, way) {
+      any sheet in ways.sheets { are_alike(ways.tickets, sheet.numbers, way) }
+    }
+  } by {
+    filling.a_way_keeps_numbers(crossword, known, wider, way)
+    filling.a_way_narrows(crossword, known, ways.tickets, known, wider, way)
+  }
+}
