@@ -1,10 +1,10 @@
 // What it is to fill some tickets together. Nothing here runs: it's what the lists, the steps and
 // the grades are proved against.
-import ./arithmetic { Number }
+import ./arithmetic { Digit, Number }
 import ./clue { Ticket, with_number }
 import ./crossword { Crossword, digit_at, digit_in, spells }
 import ./fitting { Sheet, adds, fits }
-import ./layout { Entry }
+import ./layout { Entry, Square }
 
 // What counts as a way, in whatever order the tickets come. Each of them gets a number that fits
 // beside the others' and agrees with them where they cross, and no other ticket changes.
@@ -62,6 +62,82 @@ pub spec fn misses_none(
   every numbers: List<Number?> {
     if is_way(crossword, known, tickets, numbers) {
       any sheet in sheets { sheet.numbers == numbers }
+    }
+  }
+}
+
+// Whether a table has a row for each way, once each and no others.
+pub spec fn are_rows(
+  crossword: Crossword,
+  known: Sheet,
+  tickets: [Ticket],
+  rows: [List<Number>],
+) -> Bool {
+  opaque
+
+  rows.all_distinct(row => row)
+    and (every row in rows {
+      any way: List<Number?> {
+        is_way(crossword, known, tickets, way) and is_row(row, tickets, way)
+      }
+    })
+    and every way: List<Number?> {
+      if is_way(crossword, known, tickets, way) {
+        any row in rows { is_row(row, tickets, way) }
+      }
+    }
+}
+
+pub spec fn is_row(row: [Number], tickets: [Ticket], way: [Number?]) -> Bool {
+  row.size == tickets.size and every at, ticket in tickets { clue.known(way, ticket) == row[at] }
+}
+
+// Whether every way to fill these tickets puts this digit in this square.
+pub spec fn settles(
+  crossword: Crossword,
+  known: Sheet,
+  tickets: [Ticket],
+  square: Square,
+  digit: Digit,
+) -> Bool {
+  opaque
+
+  every way: List<Number?> {
+    if is_way(crossword, known, tickets, way) { puts(crossword, tickets, way, square, digit) }
+  }
+}
+
+pub spec fn puts(
+  crossword: Crossword,
+  tickets: [Ticket],
+  way: [Number?],
+  square: Square,
+  digit: Digit,
+) -> Bool {
+  entries = crossword.layout.entries
+  any ticket in tickets {
+    ticket < entries.size
+      and clue.known(way, ticket) is some(number)
+      and any at, it in entries[ticket].squares {
+        it == square and digit_at(entries[ticket], at, number) == digit
+      }
+  }
+}
+
+// Whether a grid has just the known digits and those that the tickets settle.
+pub spec fn has_all_settled(
+  crossword: Crossword,
+  known: Sheet,
+  tickets: [Ticket],
+  grid: [Digit?],
+) -> Bool {
+  opaque
+
+  grid.size == known.grid.size and every square: Square {
+    every digit: Digit {
+      (digit_in(grid, square) == digit)
+        == (digit_in(known.grid, square) == digit
+          or settles(crossword, known, tickets, square, digit))
     }
   }
 }
@@ -282,4 +358,23 @@ pub proof fn a_way_goes_back(
   claim if is_way(crossword, next, rest, way) {
     is_way(crossword, sheet, order, way) and way[ticket] == number
   }
+}
+
+// And its sheet has the digits of them all.
+pub proof fn a_sheet_goes_back(
+  crossword: Crossword,
+  sheet: Sheet,
+  next: Sheet,
+  ticket: Ticket,
+  number: Number,
+  order: [Ticket],
+  rest: [Ticket],
+  way: Sheet,
+) {
+  require ticket < crossword.clues.size and sheet.numbers.size == crossword.clues.size
+  require adds(sheet, next, crossword, ticket, number) and fits(crossword, sheet, ticket, number)
+  require not rest.has(ticket)
+    and every other: Ticket { order.has(other) == (other == ticket or rest.has(other)) }
+  require is_way(crossword, next, rest, way.numbers) and shows(crossword, next, rest, way)
+  claim shows(crossword, sheet, order, way)
 }

@@ -9,7 +9,6 @@ import ./portrait { Cameo }
 import ./puzzle { Grade }
 import ./raffle { Raffle }
 import ./solver
-import ./step
 import ./ways { Ways }
 import ./ways_table { Digits, WaysTable }
 import ./wording
@@ -61,10 +60,9 @@ pub view Fits(raffle: Raffle) {
 view Alone(raffle: Raffle, ticket: Ticket) {
   var shows_all = false
   live crossword = raffle.puzzle.crossword
-  live found = Ways.start(@crossword, game.grid).adding(@crossword, ticket, 9000)
-    else panic("no entry has more numbers")
-  live numbers = @found.rows().flatten()
-  live settled = settled_by(@found)
+  live found = listing.list_alone(@crossword, game.grid, ticket)
+  live numbers = @found.numbers()
+  live settled = listing.highlighted(@found, game.grid)
   live unknown = @crossword.clues[ticket].relatives()
     .filter(other => @crossword.numbers_in(game.grid)[other] is none)
 
@@ -121,7 +119,7 @@ view Together(raffle: Raffle) {
 }
 
 view Rows(raffle: Raffle, ways: Ways) {
-  settled = settled_by(ways)
+  settled = listing.highlighted(ways, game.grid)
 
   <p class="tally" role="status">
     <strong>
@@ -140,10 +138,6 @@ view Rows(raffle: Raffle, ways: Ways) {
     }
   </WaysTable>
   if not settled.is_empty() { <Key/> }
-}
-
-fn settled_by(ways: Ways) -> List<Size> {
-  step.newly_filled(game.grid, ways.agreed() else return [])
 }
 
 view Key() {

@@ -105,6 +105,21 @@ pub spec fn all_fit(crossword: Crossword, sheet: Sheet, ticket: Ticket, numbers:
   }
 }
 
+// And none that fits is left out.
+pub spec fn are_those_that_fit(
+  crossword: Crossword,
+  sheet: Sheet,
+  ticket: Ticket,
+  numbers: [Number],
+) -> Bool {
+  ticket < crossword.clues.size
+    and ticket < sheet.numbers.size
+    and all_fit(crossword, sheet, ticket, numbers)
+    and every number: Number {
+      if fits(crossword, sheet, ticket, number) { numbers.has(number) }
+    }
+}
+
 // The numbers that fit, from the smallest up. It gives up, with none, if there are over `limit`.
 pub fn fitting(
   crossword: Crossword,

@@ -2,9 +2,11 @@
 // up as soon as some of its tickets have many ways, but here only the ways to fill them all count.
 import ./arithmetic { Digit, Number }
 import ./clue { Ticket }
-import ./crossword { Crossword, Grid, number_in, solves }
-import ./filling { are_ways, is_way, misses_none }
+import ./crossword { Crossword, Grid, digit_in, number_in, solves }
+import ./filling { are_ways, is_way, misses_none, settles, shows }
 import ./fitting { Sheet, has_number, is_part_of, leads_to }
+import ./layout { Square }
+import ./step
 import ./ways { Ways, covers }
 
 const most_rows = 200
@@ -18,6 +20,31 @@ const tries_for_a_list = 50
 
 pub type Listing = every_way(Ways) | too_many | gave_up
 
+// One ticket has few enough numbers that they're always listed.
+pub fn list_alone(crossword: Crossword, grid: [Digit?], ticket: Ticket) -> Ways {
+  require ticket < crossword.clues.size
+  claim result.tickets == [ticket] and result.is_exact(crossword, Sheet.of(crossword, grid))
+
+  Ways.start(crossword, grid).adding(crossword, ticket, 9000)
+    else panic("no entry has more numbers")
+}
+
+// The squares to highlight in a list of ways: those that are empty, and the same in all of them.
+pub fn highlighted(ways: Ways, grid: [Digit?]) -> List<Square> {
+  claim every crossword: Crossword {
+    known = Sheet.of(crossword, grid)
+    if ways.is_exact(crossword, known) and not ways.sheets.is_empty() {
+      every square: Square {
+        result.has(square)
+          == (digit_in(grid, square) is none
+            and any digit: Digit { settles(crossword, known, ways.tickets, square, digit) })
+      }
+    }
+  }
+
+  step.newly_filled(grid, ways.agreed() else return [])
+}
+
 pub fn list_ways(crossword: Crossword, grid: [Digit?], tickets: [Ticket]) -> Listing {
   require every ticket in tickets { ticket < crossword.clues.size }
   spec known = Sheet.of(crossword, grid)
@@ -28,6 +55,7 @@ pub fn list_ways(crossword: Crossword, grid: [Digit?], tickets: [Ticket]) -> Lis
       and ways.sheets.size <= 200
       and are_ways(crossword, known, tickets, ways.sheets)
       and misses_none(crossword, known, tickets, ways.sheets)
+      and ways.is_exact(crossword, known)
   }
 
   // When it says that there are too many, there really are more than 200.
@@ -92,6 +120,7 @@ fn search(
 
   claim if result is some(sheets) {
     are_ways(crossword, sheet, order, sheets)
+      and (every way in sheets { shows(crossword, sheet, order, way) })
       and (sheets.size > enough or misses_none(crossword, sheet, order, sheets))
   }
 
@@ -129,6 +158,7 @@ fn search(
   var found = List<Sheet>()
   for at, number in numbers {
     invariant found.size <= enough and are_ways(crossword, sheet, order, found)
+    invariant every way in found { shows(crossword, sheet, order, way) }
     invariant every way in found {
       any tried in numbers[..at] { way.numbers[ticket] == tried }
     }
@@ -155,6 +185,15 @@ fn search(
     } by {
       filling.a_way_goes_on(crossword, sheet, next, ticket, number, order, order[1..], way)
       filling.a_way_goes_back(crossword, sheet, next, ticket, number, order, order[1..], way)
+    }
+
+    prove every way: Sheet {
+      if is_way(crossword, next, order[1..], way.numbers)
+          and shows(crossword, next, order[1..], way) {
+        shows(crossword, sheet, order, way)
+      }
+    } by {
+      filling.a_sheet_goes_back(crossword, sheet, next, ticket, number, order, order[1..], way)
     }
 
     found.append(try search(crossword, next, order[1..], enough - found.size, edit tries_left))

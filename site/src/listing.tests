@@ -53,6 +53,12 @@ test "200 ways are listed, and 201 are too many" {
   expect list_ways(over, over.blank(), [0, 1, 2]) == :too_many
 }
 
+test "a ticket that nothing limits has all 9,000 numbers listed, from the smallest up" {
+  long = crossword_of(["....", "####", "...."], [:linked(:multiple, 1), :linked(:divisor, 0)])
+  expect list_alone(long, long.blank(), 0).numbers().map(it => Int(it))
+    == List.filled_by(9000, at => 1000 + at)
+}
+
 test "two tickets get their answer even if nine million pairs have to be tried" {
   set_time_limit(120s)
   long = crossword_of(["....", "####", "...."], [:linked(:multiple, 1), :linked(:divisor, 0)])

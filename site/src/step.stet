@@ -2,7 +2,7 @@
 // on.
 import ./arithmetic { Digit, Number }
 import ./clue { Ticket }
-import ./crossword { Crossword, Grid, solves }
+import ./crossword { Crossword, Grid, digit_in, solves }
 import ./fitting { is_part_of }
 import ./layout { Square }
 import ./ways { Ways }
@@ -48,6 +48,10 @@ pub fn Step.width(self) -> Size { @tickets.size }
 pub fn Step.squares(self) -> List<Square> { newly_filled(@before, @after) }
 
 pub fn newly_filled(before: [Digit?], after: [Digit?]) -> List<Square> {
+  claim every square: Square {
+    result.has(square) == (square < after.size and after[square] != digit_in(before, square))
+  }
+
   var squares = List<Square>()
   for square, digit in after {
     if digit != before[square] { squares.push(square) }

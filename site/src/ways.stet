@@ -3,8 +3,12 @@
 import ./arithmetic { Digit, Number }
 import ./clue { Ticket, with_number }
 import ./crossword { Crossword, Grid, digit_in, number_in, solves }
-import ./filling { are_alike, are_ways, has_at_most, is_tidy, is_way, misses_none, shows }
+import ./filling {
+  are_alike, are_rows, has_all_settled, is_row, puts, settles, are_ways, has_at_most, is_tidy,
+  is_way, misses_none, shows,
+}
 import ./fitting { Sheet, adds, all_fit, fits, is_part_of, leads_to }
+import ./layout { Square }
 
 part proofs/ways
 
@@ -20,6 +24,7 @@ pub spec fn Ways.is_exact(self, crossword: Crossword, known: Sheet) -> Bool {
   opaque
 
   is_tidy(crossword, known)
+    and (every ticket in @tickets { ticket < crossword.clues.size })
     and are_ways(crossword, known, @tickets, @sheets)
     and misses_none(crossword, known, @tickets, @sheets)
     and every sheet in @sheets { shows(crossword, known, @tickets, sheet) }
@@ -132,15 +137,63 @@ fn continuations(crossword: Crossword, sheet: Sheet, ticket: Ticket, limit: Size
 
 // Each way as a row, with a number for each ticket.
 pub fn Ways.rows(self) -> List<List<Number>> {
-  @sheets.map(sheet => @tickets.filter_map(ticket => sheet.numbers[ticket])).sorted()
+  claim result.size == @sheets.size
+  claim every crossword: Crossword {
+    every known: Sheet {
+      if @is_exact(crossword, known) { are_rows(crossword, known, @tickets, result) }
+    }
+  } by {
+    a_row_for_each_way(
+      crossword,
+      known,
+      self,
+      @sheets.map(sheet => row_of(sheet, @tickets)),
+      result,
+    )
+  }
+
+  @sheets.map(sheet => row_of(sheet, @tickets)).sorted()
+}
+
+fn row_of(sheet: Sheet, tickets: [Ticket]) -> List<Number> {
+  claim is_row(result, tickets, sheet.numbers)
+
+  tickets.map(ticket => sheet.numbers[ticket] else panic("a way fills all of its tickets"))
+}
+
+// The numbers of a ticket that's considered by itself, from the smallest up.
+pub fn Ways.numbers(self) -> List<Number> {
+  require @tickets.size == 1
+  claim every crossword: Crossword {
+    every known: Sheet {
+      if @is_exact(crossword, known) {
+        fitting.are_those_that_fit(crossword, known, @tickets[0], result)
+      }
+    }
+  } by {
+    a_row_for_each_number(crossword, known, self, @rows(), result)
+  }
+
+  @rows().map(row => row[0])
 }
 
 // The digits that every way has, or none if there's no way at all.
 pub fn Ways.agreed(self) -> Grid? {
+  claim (result is none) == @sheets.is_empty()
   claim if result is some(grid) {
     every sheet in @sheets {
       every square, digit in grid { digit is none or digit == digit_in(sheet.grid, square) }
     }
+  }
+
+  claim every crossword: Crossword {
+    every known: Sheet {
+      if @is_exact(crossword, known) and result is some(grid) {
+        has_all_settled(crossword, known, @tickets, grid)
+      }
+    }
+  } by {
+    if result is some(grid) { shared_digits_are_settled(crossword, known, self, grid) }
   }
 
   first = try @sheets.first()

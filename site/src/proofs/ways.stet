@@ -186,3 +186,81 @@ proof fn no_way_is_left(
     filling.a_way_narrows(crossword, known, ways.tickets, known, wider, way)
   }
 }
+
+proof fn a_row_for_each_way(
+  crossword: Crossword,
+  known: Sheet,
+  ways: Ways,
+  rows: [List<Number>],
+  in_order: [List<Number>],
+) {
+  require ways.is_exact(crossword, known)
+    and is_permutation(in_order, rows)
+    and rows.size == ways.sheets.size
+  require every at, row in rows { is_row(row, ways.tickets, ways.sheets[at].numbers) }
+  claim are_rows(crossword, known, ways.tickets, in_order)
+
+  unfold ways.is_exact(crossword, known)
+  prove every at, row in rows {
+    every earlier in 0..at { rows[earlier] != row }
+  }
+
+  permutation_distinct(in_order, rows, row => row)
+  unfold are_rows(crossword, known, ways.tickets, in_order)
+}
+
+// A way to fill one ticket is just a number that fits it.
+proof fn a_row_for_each_number(
+  crossword: Crossword,
+  known: Sheet,
+  ways: Ways,
+  rows: [List<Number>],
+  numbers: [Number],
+) {
+  require ways.tickets.size == 1 and ways.is_exact(crossword, known)
+  require are_rows(crossword, known, ways.tickets, rows) and numbers.size == rows.size
+  require every at, row in rows { row.size > 0 and numbers[at] == row[0] }
+  claim fitting.are_those_that_fit(crossword, known, ways.tickets[0], numbers)
+
+  ticket = ways.tickets[0]
+  unfold ways.is_exact(crossword, known)
+  unfold are_rows(crossword, known, ways.tickets, rows)
+  prove every number: Number {
+    if fits(crossword, known, ticket, number) { numbers.has(number) }
+  } by {
+    prove is_way(crossword, known, ways.tickets, with_number(known.numbers, ticket, number))
+  }
+}
+
+proof fn shared_digits_are_settled(crossword: Crossword, known: Sheet, ways: Ways, shared: Grid) {
+  require ways.is_exact(crossword, known)
+    and ways.sheets.size > 0
+    and shared.size == ways.sheets[0].grid.size
+  require every square: Square {
+    every digit: Digit {
+      (digit_in(shared, square) == digit)
+        == every sheet in ways.sheets { digit_in(sheet.grid, square) == digit }
+    }
+  }
+
+  claim has_all_settled(crossword, known, ways.tickets, shared)
+
+  unfold ways.is_exact(crossword, known)
+  prove every square: Square {
+    every digit: Digit {
+      (digit_in(shared, square) == digit)
+        == (digit_in(known.grid, square) == digit
+          or settles(crossword, known, ways.tickets, square, digit))
+    }
+  } by {
+    prove every sheet in ways.sheets {
+      (digit_in(sheet.grid, square) == digit)
+        == (digit_in(known.grid, square) == digit
+          or puts(crossword, ways.tickets, sheet.numbers, square, digit))
+    }
+
+    unfold settles(crossword, known, ways.tickets, square, digit)
+  }
+
+  unfold has_all_settled(crossword, known, ways.tickets, shared)
+}
