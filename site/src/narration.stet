@@ -1,7 +1,7 @@
 // Tells a step of reasoning in words.
 import ./arithmetic { Number }
 import ./clue { Ticket }
-import ./crossword { Crossword, digit_at, holder_of, number_in }
+import ./crossword { Crossword, Grid, digit_at, holder_of, number_in }
 import ./fitting { Sheet }
 import ./raffle { Raffle }
 import ./step { Step, most_ways }
@@ -11,10 +11,32 @@ import ./wording { listed }
 // What's said as one ticket is brought in: where it stands, what limits it, and what that leaves.
 pub data Stage { ticket: Ticket, text: Text, outcome: Text }
 
+spec fn Stage.tells_of(self, crossword: Crossword, grid: Grid, tickets: [Ticket]) -> Bool {
+  any ways: Ways {
+    ways.tickets == tickets
+      and ways.is_exact(crossword, Sheet.of(crossword, grid))
+      and @outcome == outcome(ways)
+  }
+}
+
 pub fn stages(raffle: Raffle, step: Step) -> List<Stage> {
+  // What's said to be left is just the ways to fill the tickets so far.
+  claim result.size == step.tickets.size
+  claim every at, stage in result {
+    stage.ticket == step.tickets[at]
+      and stage.tells_of(raffle.puzzle.crossword, step.before, step.tickets[..=at])
+  }
+
   crossword = raffle.puzzle.crossword
   var so_far = Ways.start(crossword, step.before), told = List<Stage>()
-  for ticket in step.tickets {
+  for at, ticket in step.tickets {
+    invariant so_far.tickets == step.tickets[..at]
+      and so_far.is_exact(crossword, Sheet.of(crossword, step.before))
+    invariant told.size == at and every earlier, stage in told {
+      stage.ticket == step.tickets[earlier]
+        and stage.tells_of(crossword, step.before, step.tickets[..=earlier])
+    }
+
     owners = clues_in_play(crossword, step, so_far.tickets, ticket)
     sentences = [introduction(raffle, step, so_far.tickets, ticket)]
       + owners.map(owner => clue_sentence(raffle, step, owner))
@@ -120,11 +142,19 @@ fn clues_allow(
 }
 
 fn outcome(ways: Ways) -> Text {
+  claim if ways.tickets.size > 1 {
+    result.starts_with("That leaves {ways.sheets.size.with_noun("way")} ")
+  }
+
+  claim if ways.tickets.size == 1 {
+    result.ends_with(" {listed(ways.numbers().map(number => "{number}"))}.")
+  }
+
   if ways.tickets.size > 1 {
     return "That leaves {ways.sheets.size.with_noun("way")} to fill the {wording.counts[ways.tickets.size]}."
   }
 
-  numbers = ways.rows().flatten().map(number => "{number}")
+  numbers = ways.numbers().map(number => "{number}")
   "That leaves {if numbers.size == 1 { "only " } else { "" }}{listed(numbers)}."
 }
 

@@ -1,7 +1,9 @@
 import ./puzzle { Grade, Puzzle }
 import ./raffle { Relative, Winner, draw_raffle }
 import ./samples { small, written }
+import ./setter { Seed }
 import ./solver
+import ./trial { Question }
 
 fn small_raffle() -> Raffle {
   plan = solver.work_through(small(), 2).map(step => step.tickets)
@@ -63,6 +65,23 @@ test "a real raffle's explanation can be told, and gives each ticket that it set
       if step.rows.all(row => row[at] == truth[at]) {
         expect conclusion(raffle, step).contains("{raffle.whose(ticket)} is {truth[at]}")
       }
+    }
+  }
+}
+
+test "a step's rows, and what each stage says is left, are what plain trial finds" (seed: Seed) {
+  set_time_limit(120s)
+  raffle = draw_raffle(seed, Grade.all[seed % 3])
+  for step in raffle.puzzle.steps {
+    for at, stage in stages(raffle, step) {
+      tickets = step.tickets[..=at]
+      question = Question { crossword: raffle.puzzle.crossword, grid: step.before, tickets }
+      if question.empty_squares().size > 5 { break }
+      rows = question.ways()
+      figures =
+        stage.outcome.words().list().filter_map(word => word.trim_chars(ascii_set(",.")).to_int())
+      expect figures == if at == 0 { rows.map(row => Int(row[0])) } else { [rows.size] }
+      if tickets == step.tickets { expect step.rows == rows }
     }
   }
 }

@@ -40,7 +40,9 @@ pub type Puzzle {
   }
   // The explanation leads from the empty grid to the answer, and its widest step is the grade's.
   claim leads(@steps, @crossword.blank(), @answer)
-  claim every step in @steps { step.tickets.size <= @grade.width }
+  claim every step in @steps {
+    step.is_exact(@crossword) and step.tickets.size <= @grade.width
+  }
   claim any step in @steps { step.tickets.size == @grade.width }
 
 spec fn leads(steps: [Step], from: Grid, to: Grid) -> Bool {
@@ -61,6 +63,7 @@ pub fn Puzzle.of(crossword: Crossword, opening: Ticket, plan: [List<Ticket>]) ->
   var grid = crossword.blank(), steps = List<Step>()
   for tickets in plan {
     invariant leads(steps, crossword.blank(), grid)
+    invariant every step in steps { step.is_exact(crossword) }
     invariant every solution: Grid {
       if solves(solution, crossword) { is_part_of(grid, solution) }
     }

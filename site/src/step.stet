@@ -3,7 +3,8 @@
 import ./arithmetic { Digit, Number }
 import ./clue { Ticket }
 import ./crossword { Crossword, Grid, digit_in, solves }
-import ./fitting { is_part_of }
+import ./filling { are_rows, has_all_settled, has_at_most, is_way }
+import ./fitting { Sheet, is_part_of }
 import ./layout { Square }
 import ./ways { Ways }
 
@@ -17,8 +18,33 @@ pub type Step {
   pub readonly after: Grid,
 }
 
+// Whether a step has a row for each way to fill its tickets and no other, and writes just the
+// digits that those share. Its lists are short, too.
+pub spec fn Step.is_exact(self, crossword: Crossword) -> Bool {
+  known = Sheet.of(crossword, @before)
+  (every ticket in @tickets { ticket < crossword.clues.size })
+    and are_rows(crossword, known, @tickets, @rows)
+    and has_all_settled(crossword, known, @tickets, @after)
+    and 1 <= @rows.size <= 12
+    and stays_short(crossword, known, @tickets)
+}
+
+// Whether there are never more than twelve ways, as these tickets are brought in one by one.
+pub spec fn stays_short(crossword: Crossword, known: Sheet, tickets: [Ticket]) -> Bool {
+  every size in 1..=tickets.size { has_at_most(crossword, known, tickets[..size], 12) }
+}
+
 // Considers these tickets in turn. It's none if the ways get too many, or if there's no way.
 pub fn Step.of(crossword: Crossword, grid: [Digit?], tickets: [Ticket]) -> Step? {
+  spec known = Sheet.of(crossword, grid)
+  claim if result is some(step) {
+    step.tickets == tickets and step.before == grid and step.is_exact(crossword)
+  }
+
+  claim if result is none and stays_short(crossword, known, tickets) {
+    every way: List<Number?> { not is_way(crossword, known, tickets, way) }
+  }
+
   // A step is never a guess: what it writes is in every solution that has the digits so far.
   claim every solution: Grid {
     if result is some(step) and solves(solution, crossword) and is_part_of(grid, solution) {
@@ -27,7 +53,9 @@ pub fn Step.of(crossword: Crossword, grid: [Digit?], tickets: [Ticket]) -> Step?
   }
 
   var found = Ways.start(crossword, grid)
-  for ticket in tickets {
+  for at, ticket in tickets {
+    invariant found.tickets == tickets[..at] and found.is_exact(crossword, known)
+    invariant found.sheets.size <= 12 and stays_short(crossword, known, tickets[..at])
     invariant every solution: Grid {
       if solves(solution, crossword) and is_part_of(grid, solution) {
         ways.covers(found.sheets, solution, crossword)

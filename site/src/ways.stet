@@ -32,7 +32,8 @@ pub spec fn Ways.is_exact(self, crossword: Crossword, known: Sheet) -> Bool {
 
 // Before any ticket is considered there's one way, which is the grid as it stands.
 pub fn Ways.start(crossword: Crossword, grid: [Digit?]) -> Ways {
-  claim result.tickets.is_empty() and result.is_exact(crossword, Sheet.of(crossword, grid))
+  claim result.tickets.is_empty() and result.sheets.size == 1
+  claim result.is_exact(crossword, Sheet.of(crossword, grid))
   claim every solution: Grid {
     if is_part_of(grid, solution) { covers(result.sheets, solution, crossword) }
   }
@@ -51,10 +52,8 @@ pub fn Ways.adding(self, crossword: Crossword, ticket: Ticket, limit: Size) -> W
   // It finds just the ways that there are, and gives up only if there are too many.
   claim every known: Sheet {
     if @is_exact(crossword, known) {
-      match result {
-        some(wider) => wider.is_exact(crossword, known)
-        none => not has_at_most(crossword, known, @tickets + [ticket], limit)
-      }
+      (result is not none) == has_at_most(crossword, known, @tickets + [ticket], limit)
+        and if result is some(wider) { wider.is_exact(crossword, known) }
     }
   }
 
