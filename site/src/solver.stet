@@ -37,6 +37,11 @@ pub fn work_through(crossword: Crossword, widest: Size) -> List<Step> {
 }
 
 pub fn open_tickets(crossword: Crossword, grid: [Digit?]) -> List<Ticket> {
+  claim every ticket: Ticket {
+    result.has(ticket)
+      == (ticket < crossword.clues.size and crossword.numbers_in(grid)[ticket] is none)
+  }
+
   numbers = crossword.numbers_in(grid)
   crossword.layout.tickets().filter(ticket => numbers[ticket] is none)
 }
