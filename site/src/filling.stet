@@ -378,3 +378,45 @@ pub proof fn a_sheet_goes_back(
   require is_way(crossword, next, rest, way.numbers) and shows(crossword, next, rest, way)
   claim shows(crossword, sheet, order, way)
 }
+
+pub spec fn are_same_group(tickets: [Ticket], others: [Ticket]) -> Bool {
+  every ticket: Ticket { tickets.has(ticket) == others.has(ticket) }
+}
+
+// A group has the same ways in any order.
+pub proof fn order_is_ignored(
+  crossword: Crossword,
+  known: Sheet,
+  tickets: [Ticket],
+  others: [Ticket],
+  limit: Int,
+) {
+  require are_same_group(tickets, others)
+  claim has_at_most(crossword, known, tickets, limit)
+    == has_at_most(crossword, known, others, limit)
+  claim every way: List<Number?> {
+    is_way(crossword, known, tickets, way) == is_way(crossword, known, others, way)
+  }
+
+  claim every square: Square {
+    every digit: Digit {
+      settles(crossword, known, tickets, square, digit)
+        == settles(crossword, known, others, square, digit)
+    }
+  } by {
+    unfold settles(crossword, known, tickets, square, digit)
+    unfold settles(crossword, known, others, square, digit)
+  }
+
+  prove every way: List<Number?> {
+    is_way(crossword, known, tickets, way) == is_way(crossword, known, others, way)
+  }
+
+  prove every sheets: List<Sheet> {
+    includes_all(crossword, known, tickets, sheets)
+      == includes_all(crossword, known, others, sheets)
+  }
+
+  unfold has_at_most(crossword, known, tickets, limit)
+  unfold has_at_most(crossword, known, others, limit)
+}

@@ -1,14 +1,54 @@
-// Finds the easiest step, and so works a crossword as a person could. It only proposes: each step
-// is taken again by Step.of, which is proved.
-import ./arithmetic { Digit }
+// Finds the easiest step, and so works a crossword as a person could.
+import ./arithmetic { Digit, Number }
 import ./clue { Ticket }
-import ./crossword { Crossword, Grid, solves }
-import ./fitting { is_part_of }
-import ./step { Step, most_ways }
+import ./crossword { Crossword, Grid, digit_in, solves }
+import ./filling { are_same_group, has_at_most, is_way, settles }
+import ./fitting { Sheet, is_part_of }
+import ./layout { Square }
+import ./step { Step, most_ways, stays_short }
 import ./ways { Ways }
+
+part proofs/solver
+
+// Whether a step can consider these tickets in this order: they're unfinished, and never have many
+// ways.
+pub spec fn can_consider(crossword: Crossword, known: Sheet, order: [Ticket]) -> Bool {
+  order.all_distinct(it => it)
+    and (every ticket in order {
+      ticket < crossword.clues.size and clue.known(known.numbers, ticket) is none
+    })
+    and stays_short(crossword, known, order)
+}
+
+// Whether these tickets have a way, and settle a square that's empty.
+pub spec fn fill_a_square(crossword: Crossword, known: Sheet, tickets: [Ticket]) -> Bool {
+  (any way: List<Number?> { is_way(crossword, known, tickets, way) }) and any square: Square {
+    any digit: Digit {
+      digit_in(known.grid, square) is none and settles(crossword, known, tickets, square, digit)
+    }
+  }
+}
 
 // The step with the fewest tickets that fills a square, or none if it needs over `widest`.
 pub fn easiest_step(crossword: Crossword, grid: [Digit?], widest: Size) -> Step? {
+  spec known = Sheet.of(crossword, grid)
+  claim if result is some(step) {
+    step.before == grid
+      and step.is_exact(crossword)
+      and step.tickets.size <= widest
+      and can_consider(crossword, known, step.tickets)
+      and fill_a_square(crossword, known, step.tickets)
+  }
+
+  // No group is missed, in any order.
+  claim every order: List<Ticket> {
+    if 0 < order.size <= widest
+        and can_consider(crossword, known, order)
+        and fill_a_square(crossword, known, order) {
+      result is some(step) and step.tickets.size <= order.size
+    }
+  }
+
   claim every solution: Grid {
     if result is some(step) and solves(solution, crossword) and is_part_of(grid, solution) {
       is_part_of(step.after, solution)
@@ -17,8 +57,18 @@ pub fn easiest_step(crossword: Crossword, grid: [Digit?], widest: Size) -> Step?
 
   open = open_tickets(crossword, grid)
   var level: List<Ways> = [Ways.start(crossword, grid)]
-  for _ in 0..widest {
+  for size in 0..widest {
+    invariant is_level(crossword, known, level, size)
+    invariant every order: List<Ticket> {
+      if 0 < order.size <= size and can_consider(crossword, known, order) {
+        not fill_a_square(crossword, known, order)
+      }
+    }
+
+    spec narrower = level
     level = widened(crossword, level, open)
+    proof the_next_level(crossword, known, open, narrower, level, size)
+    proof a_level_has_every_step(crossword, known, level, size + 1)
     if most_telling(level, grid) is some(tickets) { return Step.of(crossword, grid, tickets) }
   }
 
@@ -48,15 +98,71 @@ pub fn open_tickets(crossword: Crossword, grid: [Digit?]) -> List<Ticket> {
 
 // Each group that has one more ticket than a group of this level, and still has few ways.
 fn widened(crossword: Crossword, level: [Ways], open: [Ticket]) -> List<Ways> {
+  claim every known: Sheet {
+    if are_exact(crossword, known, level) {
+      (every group in result { is_widened(crossword, known, level, open, group) })
+        and every group in level {
+          every ticket in open {
+            group.tickets.has(ticket) or is_kept(crossword, known, result, group.tickets + [ticket])
+          }
+        }
+    }
+  }
+
+  // A group is only tried once. If it has too many ways in one order, it has in all of them.
   var wider = List<Ways>(), seen = Set<List<Ticket>>()
-  for group in level {
-    for ticket in open {
+  for done, group in level {
+    invariant every known: Sheet {
+      if are_exact(crossword, known, level) {
+        (every found in wider { is_widened(crossword, known, level, open, found) })
+          and (every members in seen { is_kept(crossword, known, wider, members) })
+      }
+    }
+
+    invariant every earlier in level[..done] {
+      every ticket in open { is_seen(seen, earlier.tickets, ticket) }
+    }
+
+    for at, ticket in open {
+      invariant every known: Sheet {
+        if are_exact(crossword, known, level) {
+          (every found in wider { is_widened(crossword, known, level, open, found) })
+            and (every members in seen { is_kept(crossword, known, wider, members) })
+        }
+      }
+
+      invariant every earlier in level[..done] {
+        every other in open { is_seen(seen, earlier.tickets, other) }
+      }
+
+      invariant every other in open[..at] { is_seen(seen, group.tickets, other) }
+
       if group.tickets.has(ticket) { continue }
       members = (copy group.tickets + [ticket]).sorted()
+      prove are_same_group(members, group.tickets + [ticket])
+      prove every known: Sheet {
+        has_at_most(crossword, known, members, 12)
+          == has_at_most(crossword, known, group.tickets + [ticket], 12)
+      } by {
+        filling.order_is_ignored(crossword, known, members, group.tickets + [ticket], 12)
+      }
+
       if seen.has(members) { continue }
       seen.add(members)
       wider.push(group.adding(crossword, ticket, most_ways) else continue)
     }
+  }
+
+  prove every known: Sheet {
+    if every members in seen { is_kept(crossword, known, wider, members) } {
+      every group in level {
+        every ticket in open {
+          group.tickets.has(ticket) or is_kept(crossword, known, wider, group.tickets + [ticket])
+        }
+      }
+    }
+  } by {
+    the_seen_are_kept(crossword, known, level, open, seen, wider)
   }
 
   wider
@@ -64,6 +170,11 @@ fn widened(crossword: Crossword, level: [Ways], open: [Ticket]) -> List<Ways> {
 
 // Of the groups that fill a square, the one with the fewest ways, and then the most squares.
 fn most_telling(level: [Ways], grid: [Digit?]) -> List<Ticket>? {
+  claim match result {
+    some(tickets) => any group in level { group.tickets == tickets and is_telling(group, grid) }
+    none => every group in level { not is_telling(group, grid) }
+  }
+
   var best: (Int, Int, List<Ticket>)? = none
   for group in level {
     filled = step.newly_filled(grid, group.agreed() else continue).size
