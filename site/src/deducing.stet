@@ -179,6 +179,14 @@ pub spec fn nothing_is_settled(crossword: Crossword, grid: Grid, width: Int) -> 
   }
 }
 
+pub proof fn no_tickets_settle_nothing(crossword: Crossword, answer: Grid, grid: Grid) {
+  require solves(answer, crossword) and is_part_of(grid, answer)
+  claim nothing_is_settled(crossword, grid, 0)
+
+  the_answer_is_a_way(crossword, answer, grid, [])
+  unfold nothing_is_settled(crossword, grid, 0)
+}
+
 // Steps from the empty grid never get past a grid where they're stuck, in whatever order they come.
 pub proof fn a_stuck_grid_bars_the_way(
   crossword: Crossword,

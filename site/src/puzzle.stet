@@ -3,6 +3,8 @@
 import ./arithmetic { Number }
 import ./clue { Ticket }
 import ./crossword { Crossword, Grid, number_in, solves }
+import ./deducing { can_be_solved }
+import ./filling
 import ./fitting { Sheet, fits, is_part_of }
 import ./step { Step }
 
@@ -51,11 +53,34 @@ spec fn leads(steps: [Step], from: Grid, to: Grid) -> Bool {
   }) and to == if steps.size == 0 { from } else { steps[steps.size - 1].after }
 }
 
+// The explanation shows that steps of the grade's width are enough.
+pub proof fn its_grade_is_enough(puzzle: Puzzle) {
+  claim can_be_solved(puzzle.crossword, puzzle.grade.width)
+
+  crossword = puzzle.crossword
+  grids = puzzle.steps.map(step => step.after)
+  prove every step in puzzle.steps {
+    deducing.follows(crossword, step.before, step.tickets, step.after)
+  } by {
+    unfold filling.has_all_settled(
+      crossword,
+      Sheet.of(crossword, step.before),
+      step.tickets,
+      step.after,
+    )
+  }
+
+  prove deducing.are_reached(crossword, puzzle.grade.width, grids)
+  unfold can_be_solved(crossword, puzzle.grade.width)
+}
+
 pub const handful = 6
 
 // The plan has the tickets to consider at each step. This gives none unless it solves the
 // crossword.
 pub fn Puzzle.of(crossword: Crossword, opening: Ticket, plan: [List<Ticket>]) -> Puzzle? {
+  claim if result is some(puzzle) { puzzle.crossword == crossword and puzzle.opening == opening }
+
   if opening >= crossword.clues.size { return none }
   empty = Sheet.of(crossword, crossword.blank())
   opening_numbers = try fitting.fitting(crossword, empty, opening, limit: handful)

@@ -1,6 +1,7 @@
 // A puzzle with its story: whose ticket is whose, and what each of them won.
 import random { Rng }
 import ./clue { Clue, Ticket }
+import ./deducing
 import ./puzzle { Grade, Puzzle }
 import ./setter { Seed }
 
@@ -40,6 +41,9 @@ const prizes: List<Text> = [
 ]
 
 pub fn draw_raffle(seed: Seed, grade: Grade) -> Raffle {
+  claim result.seed == seed and result.puzzle.grade == grade
+  claim not deducing.can_be_solved(result.puzzle.crossword, grade.width - 1)
+
   puzzle = setter.set_puzzle(seed, grade)
   var rng = random.stream(seed, Grade.all.size + Int(grade))
   relatives = cast(edit rng, puzzle.crossword.clues, puzzle.opening)

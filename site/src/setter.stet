@@ -2,6 +2,7 @@
 import random { Rng }
 import ./arithmetic { Property }
 import ./crossword { Crossword }
+import ./deducing { can_be_solved }
 import ./drafting { Draft }
 import ./grading
 import ./layout { Side }
@@ -25,6 +26,10 @@ const drafts_for_a_layout = 20
 
 pub fn set_puzzle(seed: Seed, grade: Grade) -> Puzzle {
   claim result.grade == grade
+
+  // Steps of the grade's width solve it, and smaller ones can't, however many ways they list.
+  claim can_be_solved(result.crossword, grade.width) by { puzzle.its_grade_is_enough(result) }
+  claim not can_be_solved(result.crossword, grade.width - 1)
 
   recipe = recipe_for(grade)
   var rng = random.stream(seed, Int(grade))
@@ -51,6 +56,8 @@ fn opening_for(grade: Grade, edit rng: Rng) -> Property {
 
 // The cheap tests come first, since most drafts fail one.
 fn approved(draft: Draft, grade: Grade) -> Puzzle? {
+  claim if result is some(puzzle) { not can_be_solved(puzzle.crossword, grade.width - 1) }
+
   if not is_a_family(draft.crossword) { return none }
   steps = solver.work_through(draft.crossword, grade.width)
   if not (try steps.first()).tickets.has(draft.opening) { return none }
@@ -76,6 +83,19 @@ fn is_a_family(crossword: Crossword) -> Bool {
 // More digits never make a step harder. So if no narrower step gets anywhere from here, none that
 // start from the empty grid can get past this point, in whatever order they're taken.
 fn is_needed(step: Step, puzzle: Puzzle) -> Bool {
+  claim if result and solver.starts_rightly(step, puzzle.crossword) {
+    not can_be_solved(puzzle.crossword, step.width() - 1)
+  } by {
+    deducing.the_answer_is_a_way(puzzle.crossword, puzzle.answer, step.before, step.tickets)
+    deducing.no_tickets_settle_nothing(puzzle.crossword, puzzle.answer, step.before)
+    deducing.a_stuck_grid_bars_the_way(
+      puzzle.crossword,
+      puzzle.answer,
+      step.before,
+      step.width() - 1,
+    )
+  }
+
   step.width() == 1
     or grading.is_stuck(puzzle.crossword, step.before, puzzle.answer, step.width() - 1)
 }

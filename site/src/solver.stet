@@ -75,10 +75,26 @@ pub fn easiest_step(crossword: Crossword, grid: [Digit?], widest: Size) -> Step?
   none
 }
 
+// Whether a step starts from digits that are right, and has a square to fill.
+pub spec fn starts_rightly(step: Step, crossword: Crossword) -> Bool {
+  (every ticket in step.tickets { ticket < crossword.clues.size })
+    and fill_a_square(crossword, Sheet.of(crossword, step.before), step.tickets)
+    and every solution: Grid {
+      if solves(solution, crossword) { is_part_of(step.before, solution) }
+    }
+}
+
 // The steps from an empty grid, as far as they go.
 pub fn work_through(crossword: Crossword, widest: Size) -> List<Step> {
+  claim every step in result { starts_rightly(step, crossword) }
+
   var steps = List<Step>(), grid = crossword.blank()
   while easiest_step(crossword, grid, widest) is some(next) {
+    invariant every step in steps { starts_rightly(step, crossword) }
+    invariant every solution: Grid {
+      if solves(solution, crossword) { is_part_of(grid, solution) }
+    }
+
     grid = next.after
     steps.push(next)
   }
