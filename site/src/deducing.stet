@@ -127,6 +127,41 @@ pub proof fn it_stays_settled(
   unfold settles(crossword, Sheet.of(crossword, later), others, square, digit)
 }
 
+// And they have no more ways than they had.
+pub proof fn few_ways_stay_few(
+  crossword: Crossword,
+  answer: Grid,
+  earlier: Grid,
+  tickets: [Ticket],
+  later: Grid,
+  others: [Ticket],
+  limit: Int,
+) {
+  require solves(answer, crossword) and is_part_of(earlier, later) and is_part_of(later, answer)
+  require are_finished_or_among(crossword, later, tickets, others)
+    and every other in others { tickets.has(other) }
+  require has_at_most(crossword, Sheet.of(crossword, earlier), tickets, limit)
+  claim has_at_most(crossword, Sheet.of(crossword, later), others, limit)
+
+  (then, now) = (Sheet.of(crossword, earlier), Sheet.of(crossword, later))
+  prove every way: List<Number?> {
+    if is_way(crossword, now, others, way) {
+      is_way(crossword, then, tickets, narrowed(then, tickets, way))
+    }
+  } by {
+    a_later_way_was_a_way(crossword, answer, earlier, tickets, later, others, way)
+  }
+
+  prove every sheets: List<Sheet> {
+    if includes_all(crossword, then, tickets, sheets) {
+      includes_all(crossword, now, others, sheets)
+    }
+  }
+
+  unfold has_at_most(crossword, then, tickets, limit)
+  unfold has_at_most(crossword, now, others, limit)
+}
+
 // Whether each digit of `after` was there before, or is settled by these tickets. They may have any
 // number of ways.
 pub spec fn follows(crossword: Crossword, before: Grid, tickets: [Ticket], after: Grid) -> Bool {

@@ -1,16 +1,20 @@
 // What to tell a player who's stuck.
 import ./arithmetic { Digit }
-import ./crossword { digit_in }
-import ./fitting { is_part_of }
+import ./clue { Ticket }
+import ./crossword { Crossword, Grid, digit_in, solves }
+import ./deducing { are_finished_or_among }
+import ./filling
+import ./fitting { Sheet, is_part_of }
 import ./layout { Square }
 import ./puzzle { Puzzle }
-import ./solver
-import ./step { Step }
+import ./solver { can_consider, fill_a_square }
+import ./step { Step, stays_short }
+
+part proofs/hint
 
 // Nothing can be worked out from a wrong digit, so those come first.
 pub type Hint = mistakes(List<Square>) | next(Step)
 
-// It's none once the grid is full and right.
 pub fn hint_for(puzzle: Puzzle, grid: [Digit?]) -> Hint? {
   // A hint never gives a wrong digit, and never calls a right one wrong.
   claim if result is some(:next(step)) { is_part_of(step.after, puzzle.answer) }
@@ -18,12 +22,46 @@ pub fn hint_for(puzzle: Puzzle, grid: [Digit?]) -> Hint? {
     every square in squares { digit_in(grid, square) != digit_in(puzzle.answer, square) }
   }
 
+  // If any digits are wrong, it gives just those.
+  claim (result is some(:mistakes(_))) == not is_part_of(grid, puzzle.answer)
+  claim if result is some(:mistakes(squares)) {
+    every square: Square { squares.has(square) == is_wrong(puzzle, grid, square) }
+  }
+
+  // Otherwise it's a step from the player's digits, no harder than the grade, that fills a square.
+  claim if result is some(:next(step)) {
+    step.before == grid
+      and step.is_exact(puzzle.crossword)
+      and step.tickets.size <= puzzle.grade.width
+      and any square, digit in step.after { digit is not none and digit_in(grid, square) is none }
+  } by {
+    if result is some(:next(step)) {
+      deducing.the_answer_is_a_way(puzzle.crossword, puzzle.answer, grid, step.tickets)
+      unfold filling.has_all_settled(
+        puzzle.crossword,
+        Sheet.of(puzzle.crossword, grid),
+        step.tickets,
+        step.after,
+      )
+    }
+  }
+
+  // There's always one, until the grid is full and right.
+  claim if result is none { is_part_of(puzzle.answer, grid) } by {
+    a_step_is_left(puzzle, grid, puzzle.steps.size - 1)
+  }
+
   wrong = mistakes(puzzle, grid)
   if not wrong.is_empty() { return :mistakes(wrong) }
   :next(try solver.easiest_step(puzzle.crossword, grid, puzzle.grade.width))
 }
 
+spec fn is_wrong(puzzle: Puzzle, grid: [Digit?], square: Square) -> Bool {
+  digit_in(grid, square) is some(digit) and digit_in(puzzle.answer, square) != digit
+}
+
 fn mistakes(puzzle: Puzzle, grid: [Digit?]) -> List<Square> {
+  claim every square: Square { result.has(square) == is_wrong(puzzle, grid, square) }
   claim result.is_empty() == is_part_of(grid, puzzle.answer)
 
   var wrong = List<Square>()
@@ -36,6 +74,17 @@ fn mistakes(puzzle: Puzzle, grid: [Digit?]) -> List<Square> {
 
 // What's left of a hint that was given for the grid `then`, now that the player has moved on.
 pub fn Hint.remaining(self, then: [Digit?], now: [Digit?]) -> Hint? {
+  // A cross stays on a digit for just as long as that's unchanged.
+  claim if self is :mistakes(squares) {
+    every square: Square {
+      (result is some(:mistakes(left)) and left.has(square))
+        == (squares.has(square) and digit_in(now, square) == digit_in(then, square))
+    }
+  }
+
+  // A step is only shown while the digits that it rests on are still there.
+  claim if result is some(:next(_)) { result == self and is_part_of(then, now) }
+
   match self {
     :mistakes(squares) => {
       unchanged = squares.filter(square => now[square] == then[square])

@@ -1,6 +1,6 @@
 import random
 import ./puzzle { Grade }
-import ./setter
+import ./setter { Seed }
 
 test "from any right digits, hints lead to the answer and are no harder than the grade" {
   set_time_limit(120s)
@@ -16,4 +16,31 @@ test "from any right digits, hints lead to the answer and are no harder than the
 
     expect grid == puzzle.answer
   }
+}
+
+test "in any raffle, a player who mixes hints with guesses is always helped" (seed: Seed) {
+  set_time_limit(120s)
+  var rng = random.new(seed)
+  puzzle = setter.set_puzzle(seed, Grade.all[seed % 3])
+  squares = puzzle.crossword.layout.squares()
+  var grid = puzzle.crossword.blank()
+  while grid != puzzle.answer {
+    guessed = squares[rng.below(squares.size)]
+    if rng.below(2) == 0 and grid[guessed] is none { grid[guessed] = rng.below(10) }
+    if grid == puzzle.answer { break }
+    wrong =
+      squares.filter(square => grid[square] is not none and grid[square] != puzzle.answer[square])
+    match hint_for(puzzle, grid) else panic("there's no hint") {
+      :mistakes(crossed_out) => {
+        expect crossed_out == wrong and not wrong.is_empty()
+        grid[guessed] = puzzle.answer[guessed]
+      }
+      :next(step) => {
+        expect wrong.is_empty() and not step.squares().is_empty()
+        grid = step.after
+      }
+    }
+  }
+
+  expect hint_for(puzzle, grid) is none
 }
