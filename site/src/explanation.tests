@@ -1,4 +1,4 @@
-import test_tabs { BrowserTab, css, wait }
+import test_tabs { BrowserTab, css, open_tab, wait }
 import ./playing { answer, choose, drawn_digits, open_raffle, write }
 
 with test_tabs
@@ -54,4 +54,43 @@ test "another raffle doesn't open in the middle of its explanation" {
   tab.click("Gentle")
   wait(1s)
   expect tab.count(css(".digit")) == 0 and tab.is_visible("List the numbers that fit")
+}
+
+// The cube is 27 or 64, and the products of their digits, 14 and 24, both end in 4.
+test "a step with several ways counts them, lists them, and highlights what they share" {
+  tab = open_tab("/?seed=1&grade=tricky")
+  wait(1s)
+  for button in each(
+    ["Explanation", "Walk me through it"].list(),
+    ["Hint", "Give me a hint", "Show me how"].list(),
+  ) {
+    tab.click(button)
+  }
+
+  expect tab.texts(css(".stages strong"))
+    == ["That leaves 27 and 64.", "That leaves 2 ways to fill the two."]
+  expect tab.texts(css(".ways th")) == ["Grandma", "Ivy"]
+  expect tab.texts(css(".ways .serial")) == ["27", "14", "64", "24"]
+  expect tab.texts(css(".ways td:nth-child(2) mark")) == ["4", "4"]
+    and tab.count(css(".ways mark")) == 2
+}
+
+test "each grade says what its hardest step takes, and has a step that's so wide" {
+  set_time_limit(120s)
+  (grade, width, says) = each(
+    ("gentle", 1, "Each looks at just one ticket."),
+    ("tricky", 3, "The hardest takes three tickets together, and smaller steps can’t get past it."),
+    (
+      "fiendish",
+      4,
+      "The hardest takes four tickets together, and smaller steps can’t get past it.",
+    ),
+  )
+
+  tab = open_tab("/?seed=1&grade={grade}")
+  wait(1s)
+  tab.click("Explanation")
+  expect tab.texts(css(".summary"))[0].ends_with(says)
+  expect tab.count(css(".profile path:nth-child({width})")) > 0
+  expect tab.count(css(".profile path:nth-child({width + 1})")) == 0
 }

@@ -73,6 +73,12 @@ test "tickets can be considered together, whichever comes first" {
   expect drawn_digits(tab) == "...#. .#... .5.#. #9.2# 54#7#"
 }
 
+test "a ticket can be taken out of the group again" {
+  tab = open_list()
+  for whose in ["Baby Bo", "Biscuit", "Baby Bo"] { tab.click("With {whose}’s") }
+  expect tab.texts(css(".ways th")) == ["Grandma", "Biscuit"]
+}
+
 test "a group has at most four, and lasts until the pencil leaves it" {
   tab = open_list()
   for whose in ["Baby Bo", "Biscuit", "Mum"] { tab.click("With {whose}’s") }

@@ -8,6 +8,7 @@ test "a hint says where to look, then why, and writes nothing until it's asked t
   tab.click("Hint")
   tab.click("Give me a hint")
   expect tab.is_visible("Look at Grandma’s and Baby Bo’s together")
+  expect tab.texts(css(".ticket[aria-current] strong")) == ["Baby Bo’s", "Grandma’s"]
   expect tab.is_visible("That’s enough to settle 4 more digits.")
     and tab.count(css(".conclusion")) == 0
   tab.click("Show me how")

@@ -85,3 +85,19 @@ test "a step's rows, and what each stage says is left, are what plain trial find
     }
   }
 }
+
+test "a step gives each clue that it rests on, once, and no other" (seed: Seed) {
+  set_time_limit(120s)
+  raffle = draw_raffle(seed, Grade.all[seed % 3])
+  crossword = raffle.puzzle.crossword
+  for step in raffle.puzzle.steps {
+    text = stages(raffle, step).map(stage => stage.text).join(" ")
+    numbers = crossword.numbers_in(step.before)
+    for owner, clue in crossword.clues {
+      unfinished = ([owner] + clue.relatives()).filter(ticket => numbers[ticket] is none)
+      is_used = not unfinished.is_empty() and unfinished.all(ticket => step.tickets.has(ticket))
+      times_given = text.split_text(". {named(raffle, step, owner)} is ").list().size - 1
+      expect times_given == if is_used { 1 } else { 0 }
+    }
+  }
+}
