@@ -4,8 +4,7 @@ import ./hint
 import ./narration
 import ./wording
 
-test "each part of the story goes to the relative that it's told of" {
-  raffle = draw_raffle(each(1..=6), each(Grade.gentle, Grade.steady))
+fn expect_the_story_fits(raffle: Raffle) {
   clues = raffle.puzzle.crossword.clues
   relatives = raffle.winners.map(winner => winner.relative)
   ticket_of =
@@ -17,6 +16,18 @@ test "each part of the story goes to the relative that it's told of" {
   ivy = ticket_of.get(:ivy) else panic("no twin")
   expect clues[ticket_of.get(:ada) else panic("no twin")] == :linked(:reversal, ivy)
   expect Set.of(raffle.winners.map(winner => winner.prize)).size == clues.size
+}
+
+test "each part of the story goes to the relative that it's told of" {
+  expect_the_story_fits(draw_raffle(each(1..=6), each(Grade.gentle, Grade.steady)))
+}
+
+test "so it does in any raffle, which opens at Grandma's ticket" (seed: Seed) {
+  set_time_limit(120s)
+  raffle = draw_raffle(seed, Grade.all[seed % 3])
+  expect_the_story_fits(raffle)
+  expect raffle.puzzle.steps[0].tickets.any(ticket => raffle.relative(ticket) == :grandma)
+  expect 1 <= raffle.puzzle.crossword.clues.count(clue => clue is :own(_)) <= 3
 }
 
 // All that a raffle says: its story, its clues, its explanation, and the hints from one right

@@ -31,6 +31,14 @@ pub fn set_puzzle(seed: Seed, grade: Grade) -> Puzzle {
   claim can_be_solved(result.crossword, grade.width) by { puzzle.its_grade_is_enough(result) }
   claim not can_be_solved(result.crossword, grade.width - 1)
 
+  // It has twins and a sum, and a ticket whose clue names nobody is named in a relative's.
+  spec clues = result.crossword.clues
+  claim any clue in clues { clue is :linked(:reversal, _) }
+  claim any clue in clues { clue is :made(:sum, _, _) }
+  claim every ticket, clue in clues {
+    not clue.relatives().is_empty() or any other in clues { other.relatives().has(ticket) }
+  }
+
   recipe = recipe_for(grade)
   var rng = random.stream(seed, Int(grade))
   loop {
