@@ -74,3 +74,16 @@ test "a number and a grade give the raffle, hints and explanation that they alwa
   told = [1, 4, 8].map(seed => transcript(draw_raffle(seed, grade))).join("\n")
   expect codec.hex(sha256.sha256(told)[..8]) == digest
 }
+
+// A change that only touches one raffle in ten could slip past those twelve.
+test "so does each day of January 2027" {
+  set_time_limit(120s)
+  (grade, digest) = each(
+    (Grade.gentle, "47ab016119aa0fc1"),
+    (Grade.steady, "6254bbea3c6c59f3"),
+    (Grade.tricky, "02e13d0adcb56c1b"),
+  )
+
+  told = List.filled_by(31, day => transcript(draw_raffle(20_270_101 + day, grade))).join("\n")
+  expect codec.hex(sha256.sha256(told)[..8]) == digest
+}
