@@ -155,6 +155,11 @@ pub fn fitting(
       found.has(tried) == (tried < next and fits(crossword, sheet, ticket, tried))
     }
 
+    // Each number is larger than those before it, so none comes twice.
+    invariant every later in 0..found.size {
+      found[later] < next and every earlier in 0..later { found[earlier] < found[later] }
+    }
+
     invariant numbers.size == sheet.numbers.size
       and every other, held in numbers { other == ticket or held == sheet.numbers[other] }
 
