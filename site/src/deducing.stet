@@ -44,7 +44,6 @@ pub proof fn the_answer_is_a_way(
   }
 
   full = Sheet.of(crossword, answer)
-  prove is_way(crossword, full, [], full.numbers)
   finished_tickets_join(crossword, answer, answer, [], tickets, full.numbers)
   filling.a_way_narrows(crossword, known, tickets, full, tickets, full.numbers)
   prove is_way(crossword, known, tickets, narrowed(known, tickets, full.numbers))
@@ -108,23 +107,13 @@ pub proof fn it_stays_settled(
     and digit_in(later, square) is none
   claim settles(crossword, Sheet.of(crossword, later), others, square, digit)
 
-  unfold settles(crossword, Sheet.of(crossword, earlier), tickets, square, digit)
   prove every way: List<Number?> {
     if is_way(crossword, Sheet.of(crossword, later), others, way) {
       puts(crossword, others, way, square, digit)
     }
   } by {
     a_later_way_was_a_way(crossword, answer, earlier, tickets, later, others, way)
-    prove puts(
-      crossword,
-      tickets,
-      narrowed(Sheet.of(crossword, earlier), tickets, way),
-      square,
-      digit,
-    )
   }
-
-  unfold settles(crossword, Sheet.of(crossword, later), others, square, digit)
 }
 
 // And they have no more ways than they had.
@@ -157,9 +146,6 @@ pub proof fn few_ways_stay_few(
       includes_all(crossword, now, others, sheets)
     }
   }
-
-  unfold has_at_most(crossword, then, tickets, limit)
-  unfold has_at_most(crossword, now, others, limit)
 }
 
 // Whether each digit of `after` was there before, or is settled by these tickets. They may have any
@@ -217,9 +203,6 @@ pub spec fn nothing_is_settled(crossword: Crossword, grid: Grid, width: Int) -> 
 pub proof fn no_tickets_settle_nothing(crossword: Crossword, answer: Grid, grid: Grid) {
   require solves(answer, crossword) and is_part_of(grid, answer)
   claim nothing_is_settled(crossword, grid, 0)
-
-  the_answer_is_a_way(crossword, answer, grid, [])
-  unfold nothing_is_settled(crossword, grid, 0)
 }
 
 // Steps from the empty grid never get past a grid where they're stuck, in whatever order they come.
@@ -245,8 +228,6 @@ pub proof fn a_stuck_grid_bars_the_way(
   } by {
     no_grid_gets_past(crossword, answer, stuck, width, grids, grids.size - 1)
   }
-
-  unfold can_be_solved(crossword, width)
 }
 
 proof fn no_grid_gets_past(
@@ -274,7 +255,6 @@ proof fn no_grid_gets_past(
     }
   } by {
     the_answer_is_a_way(crossword, answer, before, tickets)
-    unfold nothing_is_settled(crossword, stuck, width)
     prove every square, written in grids[at] {
       written is none or written == digit_in(stuck, square)
     } by {

@@ -298,8 +298,6 @@ pub proof fn different_ways_count(
     keys = sheets.map(sheet => narrowed(known, tickets, sheet.numbers))
     pigeonhole(ways, way => way, keys)
   }
-
-  unfold has_at_most(crossword, known, tickets, limit)
 }
 
 // Trying the numbers that fit one ticket misses no way.
@@ -379,6 +377,7 @@ pub proof fn a_sheet_goes_back(
   claim shows(crossword, sheet, order, way)
 }
 
+// Whether two lists have the same tickets.
 pub spec fn are_same_group(tickets: [Ticket], others: [Ticket]) -> Bool {
   every ticket: Ticket { tickets.has(ticket) == others.has(ticket) }
 }
@@ -403,20 +402,10 @@ pub proof fn order_is_ignored(
       settles(crossword, known, tickets, square, digit)
         == settles(crossword, known, others, square, digit)
     }
-  } by {
-    unfold settles(crossword, known, tickets, square, digit)
-    unfold settles(crossword, known, others, square, digit)
-  }
-
-  prove every way: List<Number?> {
-    is_way(crossword, known, tickets, way) == is_way(crossword, known, others, way)
   }
 
   prove every sheets: List<Sheet> {
     includes_all(crossword, known, tickets, sheets)
       == includes_all(crossword, known, others, sheets)
   }
-
-  unfold has_at_most(crossword, known, tickets, limit)
-  unfold has_at_most(crossword, known, others, limit)
 }

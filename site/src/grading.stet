@@ -35,11 +35,7 @@ pub fn is_stuck(crossword: Crossword, grid: [Digit?], answer: [Digit?], width: S
     numbers = search.numbers_for(search.sheet, ticket)
     others = open.filter(other => other != ticket)
     groups = groups_of(min(width - 1, others.size), others)
-    for at, rest in groups {
-      invariant every earlier in groups[..at] {
-        is_in_doubt(crossword, known, answer, ticket, earlier)
-      }
-
+    for rest in groups {
       if not search.doubts_every_square(ticket, numbers, rest) { return false }
     }
 
@@ -91,11 +87,7 @@ fn Search.can_fill(edit self, sheet: Sheet, tickets: [Ticket]) -> Bool {
   proved require every ticket in tickets { ticket < @crossword.clues.size }
   claim if result { has_a_way(@crossword, sheet, tickets) }
 
-  if tickets.is_empty() {
-    prove is_way(@crossword, sheet, tickets, sheet.numbers)
-    return true
-  }
-
+  if tickets.is_empty() { return true }
   @tries += 1
   if @tries > patience { return false }
   if tickets.any(it => fitting.fitting(@crossword, sheet, it, limit: 0) is not none) {
@@ -103,7 +95,6 @@ fn Search.can_fill(edit self, sheet: Sheet, tickets: [Ticket]) -> Bool {
   }
 
   if tickets.size == 1 {
-    prove fitting.fitting(@crossword, sheet, tickets[0], limit: 0) is none
     proof a_number_is_a_way(@crossword, sheet, tickets)
     return true
   }
@@ -142,10 +133,7 @@ pub fn groups_of(size: Int, tickets: [Ticket]) -> List<List<Ticket>> {
   if size == 0 { return [[]] }
   var groups = List<List<Ticket>>()
   for at, ticket in tickets {
-    invariant every group in groups {
-      every member in group { tickets.has(member) }
-    }
-
+    // The group that takes in some tickets starts at the first of them, or as late as one can.
     invariant every wanted: List<Ticket> {
       if 0 <= size <= tickets.size and (wanted.size <= size or size == tickets.size) {
         (any group in groups { takes_in(group, wanted, tickets) })

@@ -15,6 +15,7 @@ part proofs/hint
 // Nothing can be worked out from a wrong digit, so those come first.
 pub type Hint = mistakes(List<Square>) | next(Step)
 
+// It's none once the grid is full and right.
 pub fn hint_for(puzzle: Puzzle, grid: [Digit?]) -> Hint? {
   // A hint never gives a wrong digit, and never calls a right one wrong.
   claim if result is some(:next(step)) { is_part_of(step.after, puzzle.answer) }
@@ -34,16 +35,6 @@ pub fn hint_for(puzzle: Puzzle, grid: [Digit?]) -> Hint? {
       and step.is_exact(puzzle.crossword)
       and step.tickets.size <= puzzle.grade.width
       and any square, digit in step.after { digit is not none and digit_in(grid, square) is none }
-  } by {
-    if result is some(:next(step)) {
-      deducing.the_answer_is_a_way(puzzle.crossword, puzzle.answer, grid, step.tickets)
-      unfold filling.has_all_settled(
-        puzzle.crossword,
-        Sheet.of(puzzle.crossword, grid),
-        step.tickets,
-        step.after,
-      )
-    }
   }
 
   // There's always one, until the grid is full and right.

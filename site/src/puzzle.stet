@@ -87,6 +87,7 @@ pub fn Puzzle.of(crossword: Crossword, opening: Ticket, plan: [List<Ticket>]) ->
 
   var grid = crossword.blank(), steps = List<Step>()
   for tickets in plan {
+    // The steps so far are exact, and lead to digits that every solution has.
     invariant leads(steps, crossword.blank(), grid)
     invariant every step in steps { step.is_exact(crossword) }
     invariant every solution: Grid {

@@ -58,6 +58,7 @@ pub fn easiest_step(crossword: Crossword, grid: [Digit?], widest: Size) -> Step?
   open = open_tickets(crossword, grid)
   var level: List<Ways> = [Ways.start(crossword, grid)]
   for size in 0..widest {
+    // Each level has every group of its size that stays short, and no smaller one fills a square.
     invariant is_level(crossword, known, level, size)
     invariant every order: List<Ticket> {
       if 0 < order.size <= size and can_consider(crossword, known, order) {
@@ -90,7 +91,6 @@ pub fn work_through(crossword: Crossword, widest: Size) -> List<Step> {
 
   var steps = List<Step>(), grid = crossword.blank()
   while easiest_step(crossword, grid, widest) is some(next) {
-    invariant every step in steps { starts_rightly(step, crossword) }
     invariant every solution: Grid {
       if solves(solution, crossword) { is_part_of(grid, solution) }
     }
@@ -117,36 +117,20 @@ fn widened(crossword: Crossword, level: [Ways], open: [Ticket]) -> List<Ways> {
   claim every known: Sheet {
     if are_exact(crossword, known, level) {
       (every group in result { is_widened(crossword, known, level, open, group) })
-        and every group in level {
-          every ticket in open {
-            group.tickets.has(ticket) or is_kept(crossword, known, result, group.tickets + [ticket])
-          }
-        }
+        and loses_no_group(crossword, known, level, open, result)
     }
   }
 
   // A group is only tried once. If it has too many ways in one order, it has in all of them.
   var wider = List<Ways>(), seen = Set<List<Ticket>>()
   for done, group in level {
-    invariant every known: Sheet {
-      if are_exact(crossword, known, level) {
-        (every found in wider { is_widened(crossword, known, level, open, found) })
-          and (every members in seen { is_kept(crossword, known, wider, members) })
-      }
-    }
-
+    invariant accounts_for(crossword, level, open, seen, wider)
     invariant every earlier in level[..done] {
       every ticket in open { is_seen(seen, earlier.tickets, ticket) }
     }
 
     for at, ticket in open {
-      invariant every known: Sheet {
-        if are_exact(crossword, known, level) {
-          (every found in wider { is_widened(crossword, known, level, open, found) })
-            and (every members in seen { is_kept(crossword, known, wider, members) })
-        }
-      }
-
+      invariant accounts_for(crossword, level, open, seen, wider)
       invariant every earlier in level[..done] {
         every other in open { is_seen(seen, earlier.tickets, other) }
       }
@@ -169,18 +153,7 @@ fn widened(crossword: Crossword, level: [Ways], open: [Ticket]) -> List<Ways> {
     }
   }
 
-  prove every known: Sheet {
-    if every members in seen { is_kept(crossword, known, wider, members) } {
-      every group in level {
-        every ticket in open {
-          group.tickets.has(ticket) or is_kept(crossword, known, wider, group.tickets + [ticket])
-        }
-      }
-    }
-  } by {
-    the_seen_are_kept(crossword, known, level, open, seen, wider)
-  }
-
+  proof the_seen_are_kept(crossword, level, open, seen, wider)
   wider
 }
 

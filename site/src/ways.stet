@@ -4,8 +4,8 @@ import ./arithmetic { Digit, Number }
 import ./clue { Ticket, with_number }
 import ./crossword { Crossword, Grid, digit_in, number_in, solves }
 import ./filling {
-  are_alike, are_rows, has_all_settled, is_row, puts, settles, are_ways, has_at_most, is_tidy,
-  is_way, misses_none, shows,
+  are_alike, are_rows, are_ways, has_all_settled, has_at_most, is_row, is_tidy, is_way, misses_none,
+  puts, settles, shows,
 }
 import ./fitting { Sheet, adds, all_fit, fits, is_part_of, leads_to }
 import ./layout { Square }
@@ -68,7 +68,6 @@ pub fn Ways.adding(self, crossword: Crossword, ticket: Ticket, limit: Size) -> W
 
   var sheets = List<Sheet>()
   for at, sheet in @sheets {
-    invariant sheets.size <= limit
     invariant every known: Sheet {
       if @is_exact(crossword, known) { carry_on(crossword, known, self, ticket, at, sheets) }
     }

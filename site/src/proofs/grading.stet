@@ -64,8 +64,6 @@ proof fn a_number_is_a_way(crossword: Crossword, sheet: Sheet, tickets: [Ticket]
     and sheet.numbers.size == crossword.clues.size
   claim every number: Number {
     if fits(crossword, sheet, tickets[0], number) { has_a_way(crossword, sheet, tickets) }
-  } by {
-    prove is_way(crossword, sheet, tickets, with_number(sheet.numbers, tickets[0], number))
   }
 }
 
@@ -96,6 +94,7 @@ proof fn the_rest_make_a_way(
   }
 }
 
+// One way that puts another digit in a square is enough to leave it in doubt.
 proof fn another_digit_is_a_doubt(
   crossword: Crossword,
   sheet: Sheet,
@@ -113,10 +112,6 @@ proof fn another_digit_is_a_doubt(
   claim every at, square in entry.squares {
     digit_in(answer, square) == digit_at(entry, at, number)
       or is_square_in_doubt(crossword, sheet, answer, [ticket] + rest, square)
-  } by {
-    if digit_in(answer, square) is some(digit) {
-      unfold settles(crossword, sheet, [ticket] + rest, square, digit)
-    }
   }
 
   the_rest_make_a_way(crossword, sheet, next, ticket, number, [ticket] + rest, rest)
@@ -141,8 +136,6 @@ proof fn the_largest_groups_do(
   }
 
   claim is_always_in_doubt(crossword, known, answer, ticket, open, width)
-
-  unfold is_always_in_doubt(crossword, known, answer, ticket, open, width)
 }
 
 // A square that some tickets settled would be in one of them, and a larger group would settle it
@@ -190,6 +183,7 @@ proof fn doubt_leaves_nothing_settled(
   }
 }
 
+// Fewer tickets settle no more than a group that takes them in.
 proof fn a_doubt_holds_for_fewer(
   crossword: Crossword,
   answer: Grid,
@@ -212,8 +206,6 @@ proof fn a_doubt_holds_for_fewer(
     is_square_in_doubt(crossword, known, answer, tickets, square)
   } by {
     company = tickets.filter(other => other != ticket)
-    unfold is_always_in_doubt(crossword, known, answer, ticket, open, width)
-    prove company.size < width
     if digit_in(grid, square) is none and digit_in(answer, square) is some(digit) {
       prove every rest: List<Ticket> {
         if takes_in([ticket] + rest, company, open)

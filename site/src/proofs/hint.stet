@@ -51,12 +51,6 @@ proof fn a_step_still_works(crossword: Crossword, answer: Grid, step: Step, grid
   its_lists_stay_short(crossword, answer, step.before, step.tickets, grid)
   deducing.the_answer_is_a_way(crossword, answer, step.before, step.tickets)
   deducing.the_answer_is_a_way(crossword, answer, grid, order)
-  unfold filling.has_all_settled(
-    crossword,
-    Sheet.of(crossword, step.before),
-    step.tickets,
-    step.after,
-  )
   prove every square, written in step.after {
     if written is some(digit) and digit_in(grid, square) != digit {
       digit_in(grid, square) is none and filling.settles(crossword, known, order, square, digit)
@@ -70,6 +64,7 @@ proof fn a_step_still_works(crossword: Crossword, answer: Grid, step: Step, grid
   }
 }
 
+// Each first part of the unfinished tickets comes from a first part of the step's.
 proof fn its_lists_stay_short(
   crossword: Crossword,
   answer: Grid,

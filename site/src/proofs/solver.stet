@@ -32,6 +32,36 @@ spec fn is_widened(
     }
 }
 
+spec fn loses_no_group(
+  crossword: Crossword,
+  known: Sheet,
+  level: [Ways],
+  open: [Ticket],
+  wider: [Ways],
+) -> Bool {
+  every group in level {
+    every ticket in open {
+      group.tickets.has(ticket) or is_kept(crossword, known, wider, group.tickets + [ticket])
+    }
+  }
+}
+
+// Whether the wider groups so far are right, and have each group that's been seen and is short.
+spec fn accounts_for(
+  crossword: Crossword,
+  level: [Ways],
+  open: [Ticket],
+  seen: Set<List<Ticket>>,
+  wider: [Ways],
+) -> Bool {
+  every known: Sheet {
+    if are_exact(crossword, known, level) {
+      (every group in wider { is_widened(crossword, known, level, open, group) })
+        and every members in seen { is_kept(crossword, known, wider, members) }
+    }
+  }
+}
+
 // Whether a level has just the groups of this size that a step can consider.
 spec fn is_level(crossword: Crossword, known: Sheet, level: [Ways], size: Int) -> Bool {
   are_exact(crossword, known, level)
@@ -49,27 +79,29 @@ spec fn is_telling(group: Ways, grid: [Digit?]) -> Bool {
   group.agreed() is some(after) and any square, digit in after { digit != digit_in(grid, square) }
 }
 
+// Skipping a group that was seen in another order loses nothing.
 proof fn the_seen_are_kept(
   crossword: Crossword,
-  known: Sheet,
   level: [Ways],
   open: [Ticket],
   seen: Set<List<Ticket>>,
   wider: [Ways],
 ) {
-  require every members in seen { is_kept(crossword, known, wider, members) }
+  require accounts_for(crossword, level, open, seen, wider)
   require every group in level {
     every ticket in open { is_seen(seen, group.tickets, ticket) }
   }
 
-  claim every group in level {
-    every ticket in open {
-      group.tickets.has(ticket) or is_kept(crossword, known, wider, group.tickets + [ticket])
-    }
+  claim every known: Sheet {
+    if are_exact(crossword, known, level) { loses_no_group(crossword, known, level, open, wider) }
   } by {
-    prove every members in seen {
-      if are_same_group(members, group.tickets + [ticket]) {
-        is_kept(crossword, known, wider, group.tickets + [ticket])
+    prove every group in level {
+      every ticket in open {
+        every members in seen {
+          if are_same_group(members, group.tickets + [ticket]) {
+            is_kept(crossword, known, wider, group.tickets + [ticket])
+          }
+        }
       }
     } by {
       filling.order_is_ignored(crossword, known, members, group.tickets + [ticket], 12)
@@ -77,6 +109,7 @@ proof fn the_seen_are_kept(
   }
 }
 
+// An order's first tickets are a group of the level before, which is widened by its last.
 proof fn the_next_level(
   crossword: Crossword,
   known: Sheet,
@@ -92,12 +125,7 @@ proof fn the_next_level(
   }
 
   require every group in wider { is_widened(crossword, known, level, open, group) }
-  require every group in level {
-    every ticket in open {
-      group.tickets.has(ticket) or is_kept(crossword, known, wider, group.tickets + [ticket])
-    }
-  }
-
+  require loses_no_group(crossword, known, level, open, wider)
   claim is_level(crossword, known, wider, size + 1)
 
   prove every group in level {
@@ -126,6 +154,7 @@ proof fn the_next_level(
   }
 }
 
+// If some order fills a square, so does the order in which the level has that group.
 proof fn a_level_has_every_step(crossword: Crossword, known: Sheet, level: [Ways], size: Int) {
   require is_level(crossword, known, level, size)
   claim every group in level {
@@ -156,9 +185,4 @@ proof fn a_level_has_every_step(crossword: Crossword, known: Sheet, level: [Ways
 proof fn a_telling_group_fills_a_square(crossword: Crossword, known: Sheet, group: Ways) {
   require group.is_exact(crossword, known)
   claim is_telling(group, known.grid) == fill_a_square(crossword, known, group.tickets)
-
-  unfold group.is_exact(crossword, known)
-  if group.agreed() is some(after) {
-    unfold filling.has_all_settled(crossword, known, group.tickets, after)
-  }
 }

@@ -51,6 +51,7 @@ spec fn carry_on(
     }
 }
 
+// The next sheet's ways are new, since it differs from those before it in an earlier ticket.
 proof fn one_more_sheet(
   crossword: Crossword,
   known: Sheet,
@@ -70,7 +71,6 @@ proof fn one_more_sheet(
   sheet = ways.sheets[at]
   wider = ways.tickets + [ticket]
   unfold ways.is_exact(crossword, known)
-  unfold carry_on(crossword, known, ways, ticket, at, sheets)
   prove every next in more {
     is_way(crossword, known, wider, next.numbers)
       and shows(crossword, known, wider, next)
@@ -92,10 +92,6 @@ proof fn one_more_sheet(
   prove every earlier in 0..at {
     not are_alike(ways.tickets, ways.sheets[earlier].numbers, sheet.numbers)
   }
-
-  prove every next in sheets { not are_alike(ways.tickets, sheet.numbers, next.numbers) }
-  prove are_ways(crossword, known, wider, sheets + more)
-  unfold carry_on(crossword, known, ways, ticket, at + 1, sheets + more)
 }
 
 proof fn a_sheet_goes_on(
@@ -116,9 +112,9 @@ proof fn a_sheet_goes_on(
   claim are_alike(tickets, sheet.numbers, next.numbers)
 
   filling.a_way_widens(crossword, known, tickets, sheet, ticket, number)
-  prove next.numbers == with_number(sheet.numbers, ticket, number)
 }
 
+// Each number that fits makes another way, so too many numbers are too many ways.
 proof fn too_many_numbers(
   crossword: Crossword,
   known: Sheet,
@@ -163,6 +159,7 @@ proof fn too_many_numbers(
   }
 }
 
+// Without its last ticket, a wider way is one of the narrower ways, and all of those were tried.
 proof fn no_way_is_left(
   crossword: Crossword,
   known: Sheet,
@@ -176,7 +173,6 @@ proof fn no_way_is_left(
 
   wider = ways.tickets + [ticket]
   unfold ways.is_exact(crossword, known)
-  unfold carry_on(crossword, known, ways, ticket, ways.sheets.size, sheets)
   prove every way: List<Number?> {
     if is_way(crossword, known, wider, way) {
       any sheet in ways.sheets { are_alike(ways.tickets, sheet.numbers, way) }
@@ -200,13 +196,9 @@ proof fn a_row_for_each_way(
   require every at, row in rows { is_row(row, ways.tickets, ways.sheets[at].numbers) }
   claim are_rows(crossword, known, ways.tickets, in_order)
 
-  unfold ways.is_exact(crossword, known)
   prove every at, row in rows {
     every earlier in 0..at { rows[earlier] != row }
   }
-
-  permutation_distinct(in_order, rows, row => row)
-  unfold are_rows(crossword, known, ways.tickets, in_order)
 }
 
 // A way to fill one ticket is just a number that fits it.
@@ -223,8 +215,6 @@ proof fn a_row_for_each_number(
   claim fitting.are_those_that_fit(crossword, known, ways.tickets[0], numbers)
 
   ticket = ways.tickets[0]
-  unfold ways.is_exact(crossword, known)
-  unfold are_rows(crossword, known, ways.tickets, rows)
   prove every number: Number {
     if fits(crossword, known, ticket, number) { numbers.has(number) }
   } by {
