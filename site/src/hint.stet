@@ -37,6 +37,16 @@ pub fn hint_for(puzzle: Puzzle, grid: [Digit?]) -> Hint? {
       and any square, digit in step.after { digit is not none and digit_in(grid, square) is none }
   }
 
+  // No step with fewer tickets would do.
+  spec known = Sheet.of(puzzle.crossword, grid)
+  claim every order: List<Ticket> {
+    if result is some(:next(step))
+        and 0 < order.size < step.tickets.size
+        and can_consider(puzzle.crossword, known, order) {
+      not fill_a_square(puzzle.crossword, known, order)
+    }
+  }
+
   // There's always one, until the grid is full and right.
   claim if result is none { is_part_of(puzzle.answer, grid) } by {
     a_step_is_left(puzzle, grid, puzzle.steps.size - 1)
