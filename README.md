@@ -31,34 +31,43 @@ The setter drafts crosswords at random, and the page shows only one that has pas
 - its answer has no ticket that starts with zero, no two equal tickets and no false clue;
 - it has no other answer;
 - at most six numbers fit its opening;
-- its explanation leads from the empty grid to the answer, and its widest step is as wide as its grade.
+- its explanation leads from the empty grid to the answer by steps as they're described below, and its widest step is as wide as its grade.
 
 These are proved too:
-- The setter gives the grade that was asked for, if it returns.
-- A grid counts as solved exactly when it keeps the rules.
-- When the numbers for an entry are listed, they're exactly those that fit. While the digits so far are right, the true number is among them, and bringing in another ticket never loses the true way.
-- The ways that are found for a group of tickets are all those that fit your digits, once each and no others, in whatever order you chose them. While your digits are right, the true way is among them.
-- A group is found to have too many ways only if it has more than 200, and two tickets are never given up.
-- No step or hint writes a wrong digit, and no hint calls a right digit wrong.
+- **Grades.** A raffle has the grade that was asked for. Steps of that many tickets solve it, and steps of fewer can't, in any order and however many ways they list. The setter searches each draft to find that out, and the search is proved never to say it wrongly.
+- **The family.** Some clue is a reversal, some clue is a sum, and every ticket's clue names a relative or else a relative's names it.
+- **Winning.** A grid counts as solved exactly when it keeps the rules.
+- **What fits.** A ticket's numbers, and a group's rows, are all those that fit your digits, once each and no others, in whatever order you chose the tickets. While your digits are right, the true one is among them. The squares to highlight are just the empty ones that every way agrees on. A group is found to have too many ways only if it has more than 200, and two tickets are never given up.
+- **Steps.** A step of a hint or an explanation has a row for each way, once each and no others, and has from one to twelve. It writes just the digits that they share, and never a wrong one. As each ticket is brought in, "That leaves…" gives the numbers that fit, or the true count of ways so far.
+- **Hints.** There's always one until the grid is full and right. If any digits are wrong, it gives just those, and each stays crossed out for as long as it's unchanged. Otherwise it's a step from your digits that fills a square, is no harder than the grade, and has as few tickets as any step that keeps to twelve ways as each is brought in. No group is missed for the order of its tickets. That step is shown only while the digits that it rests on are still there.
+
+## Where the proofs stop
+- They're about calls that return, so none rules out a panic or a search that goes on for ever.
+- They take a clue's arithmetic, and the grid's list of entries, as given.
+- A grade is about steps as they're defined above, which carry only digits from one to the next.
+- They end at the values that a view is handed. None says that the page passes in the right grid, or draws what comes back.
 
 ## What's only tested
-- The arithmetic of each clue, such as what a prime or a reversal is, and that its words say the same. The proofs take that arithmetic as the clue's meaning.
-- That smaller steps can't solve a puzzle. The setter checks this for each one, with code that isn't proved, and tests compare it with a plain solver.
+- The arithmetic of each clue, such as what a prime or a reversal is, and that its words say the same. A plain reader that sees only the words is compared with each kind of clue on every number, beside a few relatives' numbers. Each reminder is spelled out in a test, and the examples of a square and a cube are worked out.
+- That a grid's entries are its runs of squares, and that they interlock.
 - That the setter finishes. A fiendish raffle usually takes about a second in Chromium, and now and then several. Different seeds nearly always give different grids, but nothing rules out a repeat.
-- That there's always a hint, that the opening is Grandma's, and that there are twins and an uncle.
-- That a list for one ticket or for a step is given up only when it's too long, and that the search for a group's ways is quick and seldom has to stop.
-- The code that turns the ways into the lists and tables on the page, and highlights their shared digits. Tests compare a group's rows with a plain trial of every digit.
-- All that the page draws, says and saves. Most of those tests play a raffle that was worked by hand, and test/built_site.py plays the built site.
+- That the opening is Grandma's, the reversal the twins' and a sum Uncle's, and that at most three tickets have a clue of their own.
+- That the search for a group's ways is quick and seldom has to stop, and that lists go from the smallest up.
+- The rest of a step's words: the clues and rules that it cites, its conclusion, and the helpers that print a count or join a list.
+- All that the page draws, says and saves, including when it offers to check your digits. Most of those tests play a raffle that was worked by hand, and test/built_site.py plays the built site.
+
+Tests that draw a raffle's number at random leave out Fiendish, which is slow to set, so that grade is tested on a few fixed numbers.
 
 Run `stet prove --thorough`, and then `stet test --thorough --scripts`.
 
 ## The code
-It's all in site/src. A change to the setter or the solver can change which puzzle a seed gives, and so spoil shared links and saved grids. raffle.tests pins twelve raffles against that.
+It's all in site/src. A change to the setter or the solver can change which puzzle a seed gives, and so spoil shared links and saved grids. raffle.tests pins 105 raffles against that, three of them fiendish.
 
 | Part | Files |
 |-|-|
 | The rules | arithmetic, clue, layout, crossword, puzzle |
 | Reasoning | pattern, fitting, ways, listing, step, solver, hint |
+| What the proofs mean by a way, a step and a grade | filling, deducing, and the lemmas in proofs/ |
 | Setting | drafting, grading, setter |
 | The story and its words | raffle, wording, narration |
 | The player's state | pad, cursor, shelf, game, address |
