@@ -76,6 +76,23 @@ test "a new raffle has new clues, and keys that are pressed while it's drawn go 
   expect drawn_digits(tab) == empty
 }
 
+test "Enter on Clear doesn't erase the faded raffle while the next one is drawn" {
+  tab = open_raffle()
+  write(tab, "Dad", "524")
+  tab.click("Gentle")
+  wait(1s)
+  tab.back()
+  wait(1s)
+  tab.focus("Clear")
+  tab.forward()
+  expect tab.is_visible("Drawing the tickets…")
+  tab.press("enter")
+  wait(1s)
+  tab.back()
+  wait(1s)
+  expect drawn_digits(tab) == "524#. .#... ...#. #...# ..#.#"
+}
+
 test "of two quick choices, the later wins" {
   tab = open_raffle()
   tab.click("Gentle")
