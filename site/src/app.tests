@@ -1,6 +1,6 @@
 import test_tabs { css, open_blank_tab, open_tab, wait }
 import time
-import ./playing { drawn_digits, empty, open_raffle, write }
+import ./playing { choose, drawn_digits, empty, open_raffle, write }
 
 with test_tabs
 
@@ -91,6 +91,23 @@ test "Enter on Clear doesn't erase the faded raffle while the next one is drawn"
   tab.back()
   wait(1s)
   expect drawn_digits(tab) == "524#. .#... ...#. #...# ..#.#"
+}
+
+test "wherever Tab goes while a raffle is drawn, no key changes what's saved" {
+  tab = open_raffle()
+  write(tab, "Dad", "524")
+  tab.click("List the numbers that fit")
+  choose(tab, "Grandma")
+  saved = tab.stored(:local, "raffles")
+  key = each("enter", "space", "7", "ctrl+z")
+  tab.click("Gentle")
+
+  // That's enough to go all round the page. The toolbar is passed over, since it leads elsewhere.
+  for _ in 0..50 {
+    tab.press("tab")
+    if tab.count(css("nav :focus")) == 0 { tab.press(key) }
+    expect tab.is_visible("Drawing the tickets…") and tab.stored(:local, "raffles") == saved
+  }
 }
 
 test "of two quick choices, the later wins" {
