@@ -48,7 +48,7 @@ html { background: var(--tent); }
 
 /* The old raffle fades while a new one is drawn, after a pause so that a quick draw doesn't flash. */
 .stage { position: relative; min-height: 20rem; }
-.stage[aria-busy="true"] main { opacity: 0.2; pointer-events: none; transition: opacity 0.3s 0.15s; }
+.stage[aria-busy="true"] main { opacity: 0.2; transition: opacity 0.3s 0.15s; }
 
 .drawing {
   position: absolute;

@@ -67,7 +67,7 @@ view Masthead() {
 }
 
 view Table(raffle: Raffle) {
-  <main>
+  <main inert={not @is_ready}>
     if game.step_shown is some(at) {
       <Walk raffle={raffle} at={at}/>
     } else {
