@@ -27,3 +27,11 @@ test "the shortcuts do what the help says" {
   tab.press("7")
   expect tab.texts(css(".digit")) == ["2"] and tab.texts(css(".maybe")) == ["7"]
 }
+
+test "its key opens the help in the middle of the explanation" {
+  tab = open_raffle()
+  tab.click("Explanation")
+  tab.click("Walk me through it")
+  tab.press("?")
+  expect tab.is_visible("Back to the raffle")
+}
