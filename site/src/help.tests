@@ -1,5 +1,5 @@
 import test_tabs { css }
-import ./playing { drawn_digits, empty, open_raffle }
+import ./playing { drawn_digits, empty, open_raffle, write_the_answer }
 
 with test_tabs
 
@@ -32,6 +32,25 @@ test "its key opens the help in the middle of the explanation" {
   tab = open_raffle()
   tab.click("Explanation")
   tab.click("Walk me through it")
+  tab.press("?")
+  expect tab.is_visible("Back to the raffle")
+}
+
+test "on any screen the help's key works, and Undo's does just where the player's grid is in use" {
+  tab = open_raffle()
+  write_the_answer(tab)
+  (buttons, has_grid): (List<Text>, Bool) = each(
+    ([], true),
+    (["Undo"], true),
+    (["Explanation"], true),
+    (["Explanation", "Walk me through it"], false),
+    (["New raffle"], false),
+  )
+
+  for button in buttons { tab.click(button) }
+  saved = tab.stored(:local, "raffles")
+  tab.press("ctrl+z")
+  expect (tab.stored(:local, "raffles") != saved) == has_grid
   tab.press("?")
   expect tab.is_visible("Back to the raffle")
 }
