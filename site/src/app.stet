@@ -25,11 +25,11 @@ live step = if game.step_shown is some(at) {
 live shown_grid = @step?.after else game.grid
 live shown_tickets = @step?.tickets else if game.is_won { [] } else { game.group }
 
-// The keys are for the player's grid, so they do nothing while something else is in its place.
+// Most keys are for the player's grid, so they do nothing while something else is in its place.
 fn hear(key: KeyEvent) {
-  if not @is_ready or @step is not none { return }
-  play.write_by_key(key)
-  help.run_shortcut(key)
+  has_grid = @is_ready and @step is none
+  if has_grid { play.write_by_key(key) }
+  help.run_shortcut(key, has_grid)
 }
 
 view Page() {

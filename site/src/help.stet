@@ -18,8 +18,9 @@ var is_open = false
 
 pub fn open() { @is_open = true }
 
-pub fn run_shortcut(key: KeyEvent) {
-  match @listener.press(key, commands) else return {
+pub fn run_shortcut(key: KeyEvent, has_grid: Bool) {
+  usable = commands.filter(command => has_grid or command.id == :help)
+  match @listener.press(key, usable) else return {
     :maybes => game.toggle_maybes()
     :undo => game.take_back()
     :redo => game.put_back()
