@@ -24,7 +24,7 @@ A *way* to fill some tickets gives each a number that fits your digits, the othe
 
 A *step* lists every way to fill some unfinished tickets, and writes down the digits that all the ways share. Finished tickets aren't counted, and only digits are carried from one step to the next. Someone who keeps lists of candidates may find a raffle easier than its grade. No step of an explanation has more than twelve ways.
 
-The brief has every entry described through a relative's, and also has Grandma's be a square. So Grandma and up to two others have a clue of their own, and each of those tickets is named in a relative's clue.
+The brief has every entry described through a relative's, and also has Grandma's be a square. So Grandma and at most one other have a clue of their own, and each of those tickets is named in a relative's clue.
 
 ## What's proved
 The setter drafts crosswords at random, and the page shows only one that has passed `Puzzle.of`. That check is run on every puzzle, and is proved to let one through only if:
@@ -51,7 +51,7 @@ These are proved too:
 - The arithmetic of each clue, such as what a prime or a reversal is, and that its words say the same. A plain reader that sees only the words is compared with each kind of clue on every number, beside a few relatives' numbers. Each reminder is spelled out in a test, and the examples of a square and a cube are worked out.
 - That a grid's entries are its runs of squares, and that they interlock.
 - That the setter finishes. A fiendish raffle usually takes about a second in Chromium, and now and then several. Different seeds nearly always give different grids, but nothing rules out a repeat.
-- That the opening is Grandma's, the reversal the twins' and a sum Uncle's, and that at most three tickets have a clue of their own.
+- That the opening is Grandma's, the reversal the twins' and a sum Uncle's, and that at most two tickets have a clue of their own.
 - That the search for a group's ways is quick and seldom has to stop, and that lists go from the smallest up.
 - The rest of a step's words: the clues and rules that it cites, its conclusion, and the helpers that print a count or join a list.
 - All that the page draws, says and saves, including when it offers to check your digits. Most of those tests play a raffle that was worked by hand, and test/built_site.py plays the built site.

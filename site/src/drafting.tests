@@ -6,7 +6,7 @@ test "a draft's clues name only other tickets, and keep within their quotas" (se
   clues = found.crossword.clues
   expect clues[found.opening] is :own(_)
   expect clues.count(clue => clue is :linked(:reversal, _)) <= 1
-  expect clues.count(clue => clue is :own(_)) <= 3
+  expect clues.count(clue => clue is :own(_)) <= 2
   for owner, clue in clues { expect not clue.names(owner) }
 }
 

@@ -27,7 +27,7 @@ test "so it does in any raffle, which opens at Grandma's ticket" (seed: Seed) {
   raffle = draw_raffle(seed, Grade.all[seed % 3])
   expect_the_story_fits(raffle)
   expect raffle.puzzle.steps[0].tickets.any(ticket => raffle.relative(ticket) == :grandma)
-  expect 1 <= raffle.puzzle.crossword.clues.count(clue => clue is :own(_)) <= 3
+  expect 1 <= raffle.puzzle.crossword.clues.count(clue => clue is :own(_)) <= 2
 }
 
 // All that a raffle says: its story, its clues, its explanation, and the hints from one right
