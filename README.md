@@ -1,11 +1,20 @@
 # One Family's Winning Tickets
 
-A crossword of digits. One family has won every prize at the village raffle, and each entry is a relative's ticket: Grandma's is a square, the twins' are each other's reversals, and Uncle's is the sum of two others.
+A crossword of digits. One family has won every prize at the village raffle, and each entry is a relative's ticket: Grandma's may be a square, the twins' are each other's reversals, and Uncle's is the sum of two others.
 
     stet run --watch    # serves it at http://127.0.0.1:8080
     stet release        # writes the site to site/dist
 
 It's written in Stet, whose pages are experimental. It has only been tried in Chromium.
+
+## Questions for the owner
+The first three can only be mended by changing which raffle a number gives, which would spoil shared links and saved grids. So they're left as they are.
+1. **May Gentle raffles repeat?** The brief has each seed make a new grid, but Gentle 19 and 113 are one puzzle with different names. Of raffles 1 to 10,000, 878 repeat an earlier one's answer at Gentle, and one does at Steady. The daily Gentle repeats twice in 2027. On the other grades' 5 × 5 grid, Gentle would have 4 repeats in 10,000.
+2. **Should a grade allow for lists of candidates?** It assumes that a player carries only digits from step to step. One who keeps a list for each ticket, and never compares more than two lists, can solve most Tricky and Fiendish raffles: 53 and 45 of the 60 that were tried at each.
+3. **Should Grandma's always be a square?** It is in about one raffle in six, and never at Gentle. Otherwise it's a cube, a power or a Fibonacci number.
+4. **Should Clear ask first?** It's next to Redo, and Undo brings the grid back only until you reload or open another raffle.
+5. **Should an unfinished grid outlast finished ones?** The 101st grid silently pushes out the one that was written in longest ago, finished or not.
+6. **Should Backspace spare a crossing digit?** It rubs out the pencil's square, or the one before if that's empty. So if typing has moved the pencil on to a filled square, that digit goes and the one just typed stays.
 
 ## Playing
 Pick a square or a clue, and type digits or use the keypad. Start with Grandma's ticket. Beside the grid:
@@ -13,7 +22,7 @@ Pick a square or a clue, and type digits or use the keypad. Start with Grandma's
 - **Hint** crosses out wrong digits, or else says which tickets to look at next, and then why. A hint stays while you work on it, and once you've changed a digit it offers to check them again.
 - **Explanation** walks from the empty grid to the answer, and grades each step.
 
-A raffle is made from its number and its grade, which are in the address, so a link shares it. The browser keeps the last 100 grids that you wrote in.
+A raffle is made from its number and its grade, which are in the address, so a link shares it. The browser keeps the last 100 grids that you wrote in, and the page says so if it can't save. If another tab saves after such a failure, the first saves nothing more until it's reloaded, which loses its unsaved digits.
 
 ## The rules that it keeps
 - No ticket starts with zero, no two are equal, and every clue is true of just one answer.
@@ -22,7 +31,7 @@ A raffle is made from its number and its grade, which are in the address, so a l
 
 A *way* to fill some tickets gives each a number that fits your digits, the other numbers, and each clue about them that names no unfinished ticket outside the group. What fits lists up to 200 ways, and says that there are too many only if there are more. Two tickets always get the exact answer. For three or four it stops at a limit of 21 million numbers tried, which takes under a second, and says that it couldn't work them out. That's rare: in raffles 1 to 40 it happened to 6 of about 180,000 such groups, on grids that were empty or had a few random digits.
 
-A *step* lists every way to fill some unfinished tickets, and writes down the digits that all the ways share. Finished tickets aren't counted, and only digits are carried from one step to the next. Someone who keeps lists of candidates may find a raffle easier than its grade. No step of an explanation has more than twelve ways.
+A *step* lists every way to fill some unfinished tickets, and writes down the digits that all the ways share. Finished tickets aren't counted, and only digits are carried from one step to the next. No step of an explanation has more than twelve ways.
 
 The brief has every entry described through a relative's, and also has Grandma's be a square. So Grandma and at most one other have a clue of their own, and each of those tickets is named in a relative's clue.
 
@@ -43,14 +52,15 @@ These are proved too:
 
 ## Where the proofs stop
 - They're about calls that return, so none rules out a panic or a search that goes on for ever.
-- They take a clue's arithmetic, and the grid's list of entries, as given.
+- They take as given a clue's arithmetic, the grid's list of entries, and which squares start a ticket.
 - A grade is about steps as they're defined above, which carry only digits from one to the next.
 - They end at the values that a view is handed. None says that the page passes in the right grid, or draws what comes back.
 
 ## What's only tested
 - The arithmetic of each clue, such as what a prime or a reversal is, and that its words say the same. A plain reader that sees only the words is compared with each kind of clue on every number, beside a few relatives' numbers. Each reminder is spelled out in a test, and the examples of a square and a cube are worked out.
-- That a grid's entries are its runs of squares, and that they interlock.
-- That the setter finishes. A fiendish raffle usually takes about a second in Chromium, and now and then several. Different seeds nearly always give different grids, but nothing rules out a repeat.
+- That a grid's entries are its runs of squares, that they interlock, and that a list knows which squares can't take a zero.
+- That the setter finishes. A fiendish raffle usually takes about a second in Chromium, and now and then several.
+- That Gentle raffles 1 to 20 all differ. Nothing rules out a repeat, and there are some at Gentle, Steady and Tricky.
 - That the opening is Grandma's, the reversal the twins' and a sum Uncle's, and that at most two tickets have a clue of their own.
 - That the search for a group's ways is quick and seldom has to stop, and that lists go from the smallest up.
 - The rest of a step's words: the clues and rules that it cites, its conclusion, and the helpers that print a count or join a list.

@@ -102,7 +102,7 @@ pub fn rub_out() {
   change((edit pad) => pad.rub_out(square))
 }
 
-// As in a text field, this takes back the digit that was just typed.
+// Rubs out the pencil's square. If that's empty it goes back one first, to the digit just typed.
 pub fn backspace() {
   if @marks.marks[@pencil.square(shape())] == Mark {} { @pencil = @pencil.along(shape(), -1) }
   rub_out()
