@@ -77,3 +77,10 @@ test "a seed always sets the same puzzle, and another seed sets another" {
   answers = List.filled_by(20, seed => set_puzzle(seed + 1, :gentle).answer)
   expect Set.of(answers).size == 20
 }
+
+test "Gentle 19 isn't Gentle 113 again, nor 116 341, and each of their steps has one ticket" {
+  (one, other) = each((19, 113), (116, 341))
+  (first, second) = (set_puzzle(one, :gentle), set_puzzle(other, :gentle))
+  expect first.answer != second.answer
+  expect (first.steps + second.steps).all(step => step.tickets.size == 1)
+}
