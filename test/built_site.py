@@ -116,7 +116,7 @@ def main():
                 solve_by_hints(browser, f"{site}?seed={seed}&grade=fiendish")
 
             # No group takes longer than one that uses up all its tries. The margin is for a busy machine.
-            said, seconds = consider(browser, site + "?seed=30&grade=gentle", ["Uncle", "Ivy", "Dad", "Aunt Flo"])
+            said, seconds = consider(browser, site + "?seed=39&grade=tricky", ["Pickle", "Baby Bo", "Cousin Sam", "Mum"])
             assert "couldn’t work them out" in said and seconds < 3, (said, seconds)
         finally:
             browser.close()

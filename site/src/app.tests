@@ -38,7 +38,7 @@ test "each raffle keeps its own digits, through a change of grade, Back and a re
   tab.click("Gentle")
   wait(1s)
   expect tab.address() == "/?seed=1&grade=gentle"
-  expect tab.count(css(".ticket")) == 8
+  expect tab.count(css(".ticket")) == 10
     and tab.count(css(".digit")) == 0
     and tab.is_disabled("Undo")
   tab.back()

@@ -162,8 +162,8 @@ test "1,170 ways are too many to list" {
 }
 
 test "where it has to stop before it knows, it says so, and not that there are too many" {
-  tab = open_list_in(30, "gentle")
-  consider(tab, ["Uncle", "Ivy", "Dad", "Aunt Flo"])
+  tab = open_list_in(39, "tricky")
+  consider(tab, ["Pickle", "Baby Bo", "Cousin Sam", "Mum"])
   expect tab.texts(css(".tally")) == [
     "The page looked for the ways, but couldn’t work them out. Try fewer tickets, or write in more digits.",
   ]

@@ -10,8 +10,8 @@ import test_tabs { BrowserTab, css, open_tab, wait }
 pub const answer = "524#7 3#289 235#4 #262# 54#7#"
 pub const empty = "...#. .#... ...#. #...# ..#.#"
 
-pub fn open_raffle() -> BrowserTab {
-  tab = open_tab("/?seed=1&grade=steady")
+pub fn open_raffle(seed: Int = 1) -> BrowserTab {
+  tab = open_tab("/?seed={seed}&grade=steady")
   wait(1s)
   tab
 }
@@ -30,6 +30,9 @@ pub fn drawn_digits(tab: BrowserTab) -> Text {
 
   marks.chunks(5).map(row => row.join("")).join(" ")
 }
+
+// Reads back the digits beside a ticket's clue, as in "19··". The first ticket is 1 Across.
+pub fn serial(tab: BrowserTab, ticket: Int) -> Text { tab.texts(css(".ticket .serial"))[ticket] }
 
 pub fn choose(tab: BrowserTab, whose: Str) { tab.click(css(".ticket strong", text: "{whose}’s")) }
 

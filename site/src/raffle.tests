@@ -65,7 +65,7 @@ fn transcript(raffle: Raffle) -> Text {
 test "a number and a grade give the raffle, hints and explanation that they always have" {
   set_time_limit(120s)
   (grade, digest) = each(
-    (Grade.gentle, "5315dc6283b14d49"),
+    (Grade.gentle, "e319d1125bde0fbb"),
     (Grade.steady, "f9095ce8aa469176"),
     (Grade.tricky, "e52cfe26e0920bac"),
     (Grade.fiendish, "a66a03d0b29bf91e"),
@@ -79,7 +79,7 @@ test "a number and a grade give the raffle, hints and explanation that they alwa
 test "so does each day of January 2027" {
   set_time_limit(120s)
   (grade, digest) = each(
-    (Grade.gentle, "47ab016119aa0fc1"),
+    (Grade.gentle, "75ec4c0fc573cba5"),
     (Grade.steady, "6254bbea3c6c59f3"),
     (Grade.tricky, "02e13d0adcb56c1b"),
   )

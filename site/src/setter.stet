@@ -13,10 +13,11 @@ import ./step { Step }
 pub type Seed = Int where 1 <= it <= 99_999_999
 
 // A wide step is one that has more than one ticket. Several keep a puzzle from being over at once.
+// A side of 4 leaves so few puzzles that they repeat.
 data Recipe { side: Side, tickets: Size, wide_steps: Int }
 
 table recipe_for(grade: Grade) -> Recipe {
-  :gentle   => Recipe { side: 4, tickets: 8, wide_steps: 0 }
+  :gentle   => Recipe { side: 5, tickets: 10, wide_steps: 0 }
   :steady   => Recipe { side: 5, tickets: 10, wide_steps: 2 }
   :tricky   => Recipe { side: 5, tickets: 10, wide_steps: 3 }
   :fiendish => Recipe { side: 5, tickets: 10, wide_steps: 3 }
