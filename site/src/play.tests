@@ -1,5 +1,5 @@
-import test_tabs { css, wait }
-import ./playing { choose, drawn_digits, empty, open_raffle, square, write }
+import test_tabs { BrowserTab, css, wait }
+import ./playing { choose, drawn_digits, empty, open_raffle, serial, square, write }
 
 with test_tabs
 
@@ -74,6 +74,39 @@ test "Backspace takes back the digits that were just typed, and other keys do no
   expect drawn_digits(tab).starts_with("5..#.")
   for _ in 0..3 { tab.press("backspace") }
   expect drawn_digits(tab) == empty
+}
+
+// In Steady 4, Aunt Flo's is 1 Across, and its third square is the first of Grandma's 2 Down.
+fn type_up_to_a_crossing() -> BrowserTab {
+  tab = open_raffle(seed: 4)
+  write(tab, "Grandma", "144")
+  write(tab, "Aunt Flo", "19")
+  expect serial(tab, 0) == "191·"
+  tab
+}
+
+test "Backspace and Rub out take the digit just typed, and not the crossing one after it" {
+  tab = type_up_to_a_crossing()
+  if each(true, false) { tab.press("backspace") } else { tab.click("Rub out") }
+  expect serial(tab, 0) == "1·1·" and serial(tab, 5) == "144"
+  tab.press("0")
+  expect serial(tab, 0) == "101·"
+}
+
+test "once the pencil has been moved, Backspace takes the digit under it" {
+  tab = type_up_to_a_crossing()
+  choose(tab, "Grandma")
+  tab.press("backspace")
+  expect serial(tab, 5) == "·44" and serial(tab, 0) == "19··"
+}
+
+test "Backspace goes back along a full ticket from its last digit" {
+  tab = open_raffle(seed: 4)
+  write(tab, "Aunt Flo", "1012")
+  for left in ["101·", "10··", "1···", "····"] {
+    tab.press("backspace")
+    expect serial(tab, 0) == left
+  }
 }
 
 test "maybes stay in their square, and aren't read as digits" {
