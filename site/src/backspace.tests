@@ -1,4 +1,5 @@
 // Compares Backspace with a plain model, whatever the player did before it.
+import random
 import test_tabs { BrowserTab, css, wait }
 import ./playing { drawn_digits, open_raffle, write }
 
@@ -69,27 +70,19 @@ test "on any square, Backspace straight after a digit changes only that square" 
   }
 }
 
-table Key | pressed: Str {
-  left    | "left"
-  right   | "right"
-  up      | "up"
-  down    | "down"
-  enter   | "enter"
-  delete  | "delete"
-  undo    | "ctrl+z"
-  redo    | "ctrl+shift+z"
-  other   | "x"
-}
+const some_keys: List<Text> = [
+  "left", "right", "up", "down", "enter", "delete", "ctrl+z", "ctrl+shift+z", "x",
+]
 
-type Few<T> = List<T> where it.size <= 4
-
-test "it does so until the pencil moves or the grid changes, even if they're put back" (
-  rounds: Few<Few<Key>>,
-) {
+test "it does so until the pencil moves or the grid changes, even if they're put back" {
   set_time_limit(120s)
   tab = open_half_filled()
   write(tab, "Aunt Flo", "1")
-  for keys in rounds { try_backspace_after(tab, keys.map(key => key.pressed)) }
+  var rng = random.new(each(1..=6))
+  for _ in 0..5 {
+    keys = List.filled_by(rng.below(4), _ => rng.below(some_keys.size))
+    try_backspace_after(tab, keys.map(at => some_keys[at][..]))
+  }
 }
 
 test "so it goes for these, with a crossing digit under the pencil" {

@@ -16,6 +16,9 @@ pub var current: Raffle? = none
 pub var marks = Pad {}
 pub var pencil = Cursor {}
 
+// Where a digit was just typed, until the pencil is moved or the grid changes in another way.
+var just_typed: Cursor? = none
+
 // The tickets that the player is considering together. The pencil's is always one of them.
 pub var group: List<Ticket> = []
 pub var writes_maybes = false
@@ -39,6 +42,7 @@ pub fn begin(take next: Raffle) {
   @saved.change(shelf => shelf.last_opened = opened)
   @marks = @saved.value.pad_for(opened, next.puzzle.crossword.layout.size())
   @pencil = Cursor { ticket: next.puzzle.opening }
+  @just_typed = none
   @group = [next.puzzle.opening]
   @writes_maybes = false
   @advice = none
@@ -54,6 +58,7 @@ fn shape() -> Layout {
 
 fn point(cursor: Cursor) {
   @pencil = cursor
+  @just_typed = none
   @step_shown = none
   if not @group.has(cursor.ticket) { @group = [cursor.ticket] }
 }
@@ -70,7 +75,10 @@ pub fn click(square: Square) { point(@pencil.clicked(shape(), square)) }
 
 pub fn focus_pencil() { Window.focus("square-{@pencil.square(shape())}") }
 
-pub fn move(direction: Direction, by: Int) { point(@pencil.moved(shape(), direction, by)) }
+pub fn move(direction: Direction, by: Int) {
+  next = @pencil.moved(shape(), direction, by)
+  if next != @pencil { point(next) }
+}
 
 pub fn next_ticket(by: Int) { point(@pencil.next_ticket(shape(), by)) }
 
@@ -84,6 +92,7 @@ pub fn press(digit: Digit) {
     change((edit pad) => pad.toggle_maybe(square, digit))
   } else {
     change((edit pad) => pad.write(square, digit))
+    @just_typed = @pencil
     @pencil = @pencil.along(shape(), 1)
   }
 }
@@ -102,9 +111,14 @@ pub fn rub_out() {
   change((edit pad) => pad.rub_out(square))
 }
 
-// Rubs out the pencil's square. If that's empty it goes back one first, to the digit just typed.
+// Rubs out the digit just typed, or else the pencil's square, or the one before if that's empty.
 pub fn backspace() {
-  if @marks.marks[@pencil.square(shape())] == Mark {} { @pencil = @pencil.along(shape(), -1) }
+  if @just_typed is some(cursor) {
+    @pencil = cursor
+  } else if @marks.marks[@pencil.square(shape())] == Mark {} {
+    @pencil = @pencil.along(shape(), -1)
+  }
+
   rub_out()
 }
 
@@ -134,19 +148,20 @@ pub fn ask_for_hint() {
 pub fn start_over() { change((edit pad) => pad = Pad.blank(pad.marks.size)) }
 
 pub fn take_back() {
-  if @history.undo(edit @marks) { save() }
+  if @history.undo(edit @marks) { after_change() }
 }
 
 pub fn put_back() {
-  if @history.redo(edit @marks) { save() }
+  if @history.redo(edit @marks) { after_change() }
 }
 
 fn change(make_change: fn(edit Pad)) {
   @history.change(edit @marks, make_change)
-  save()
+  after_change()
 }
 
-fn save() {
+fn after_change() {
+  @just_typed = none
   (playing, pad) = (@choice else return, @marks)
   @saved.change(shelf => shelf.put(playing, pad))
 }
@@ -156,5 +171,6 @@ fn catch_up() {
   newest = @saved.value.pad_for(@choice else return, @marks.marks.size)
   if newest == @marks { return }
   @marks = newest
+  @just_typed = none
   @history.clear()
 }

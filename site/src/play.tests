@@ -100,6 +100,15 @@ test "once the pencil has been moved, Backspace takes the digit under it" {
   expect serial(tab, 5) == "·44" and serial(tab, 0) == "19··"
 }
 
+test "so it does after a click on the square that the pencil was already on" {
+  tab = open_raffle(seed: 4)
+  write(tab, "Aunt Flo", "1012")
+  write(tab, "Aunt Flo", "2")
+  tab.click(square(1, 3))
+  tab.press("backspace")
+  expect serial(tab, 0) == "2·12"
+}
+
 test "Backspace goes back along a full ticket from its last digit" {
   tab = open_raffle(seed: 4)
   write(tab, "Aunt Flo", "1012")
