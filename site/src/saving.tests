@@ -1,5 +1,6 @@
+import random
 import test_tabs { BrowserTab, css, open_blank_tab, wait }
-import ./playing { open_raffle, serial }
+import ./playing { open_raffle, serial, write }
 
 with test_tabs
 
@@ -70,4 +71,103 @@ test "a tab whose save failed saves again once there's room, though another has 
   for tab in [first, second] { tab.reload() }
   wait(1s)
   expect in_1_across(first) == "78" and in_1_across(second) == "3"
+}
+
+fn go_to(tab: BrowserTab, seed: Int) {
+  tab.type("Raffle no.", "{seed}")
+  tab.press("enter")
+  wait(1s)
+}
+
+// Each tab goes between two raffles of its own. The model is the digit that each should show.
+test "however storage fills and empties, a tab's next change saves all that it has written" {
+  set_time_limit(120s)
+  var rng = random.new(each(1..=6))
+  raffles = [[1, 4], [5, 6]]
+  tabs = [open_raffle(seed: 1), open_raffle(seed: 5)]
+  var playing = [1, 5], digits = List.filled(7, 0), is_full = false
+  for _ in 0..16 {
+    who = rng.below(2)
+    match rng.below(4) {
+      0 => {
+        is_full = not is_full
+        for tab in tabs { tab.set_storage_full(is_full) }
+      }
+      1 => {
+        playing[who] = raffles[who].sum() - playing[who]
+        go_to(tabs[who], playing[who])
+      }
+      else => {
+        digits[playing[who]] = digits[playing[who]] % 9 + 1
+        type_in_1_across(tabs[who], "{digits[playing[who]]}")
+        expect tabs[who].is_visible(not_saved) == is_full
+      }
+    }
+
+    wait(1s)
+    for at, tab in tabs {
+      expect (in_1_across(tab).to_int() else 0) == digits[playing[at]]
+    }
+  }
+
+  for tab in tabs { tab.set_storage_full(false) }
+  for at, tab in tabs {
+    digits[playing[at]] = digits[playing[at]] % 9 + 1
+    type_in_1_across(tab, "{digits[playing[at]]}")
+    expect not tab.is_visible(not_saved)
+  }
+
+  for seed in [1, 4, 5, 6] {
+    expect (saved_in_1_across(seed).to_int() else 0) == digits[seed]
+  }
+}
+
+fn fail_to_save_7_in_raffle_5() -> BrowserTab {
+  tab = open_raffle(seed: 5)
+  tab.set_storage_full(true)
+  type_in_1_across(tab, "7")
+  tab.set_storage_full(false)
+  tab
+}
+
+test "digits that couldn't be saved outlast another tab's in the raffle that's being played" {
+  first = fail_to_save_7_in_raffle_5()
+  type_in_1_across(open_raffle(seed: 5), "3")
+  wait(1s)
+  first.press("8")
+  expect saved_in_1_across(5) == "78"
+}
+
+test "but in a raffle that has been left, they give way to what another tab has saved since" {
+  first = fail_to_save_7_in_raffle_5()
+  first.set_storage_full(true)
+  go_to(first, 6)
+  first.set_storage_full(false)
+  type_in_1_across(open_raffle(seed: 5), "3")
+  wait(1s)
+  type_in_1_across(first, "8")
+  expect saved_in_1_across(5) == "3" and saved_in_1_across(6) == "8"
+}
+
+test "a tab that has no unsaved digits in its raffle still follows another tab after a failure" {
+  first = open_raffle(seed: 5)
+  first.set_storage_full(true)
+  go_to(first, 4)
+  first.press("backspace")
+  expect first.is_visible(not_saved)
+  first.set_storage_full(false)
+  write(open_raffle(seed: 4), "Grandma", "144")
+  wait(1s)
+  expect serial(first, 5) == "144"
+}
+
+test "a raffle that was opened while storage was full is the last opened, once it can be saved" {
+  tab = open_raffle(seed: 5)
+  tab.set_storage_full(true)
+  go_to(tab, 6)
+  tab.set_storage_full(false)
+  tab.press("1")
+  tab.visit("/")
+  wait(1s)
+  expect tab.address() == "/?seed=6&grade=steady"
 }
