@@ -6,6 +6,7 @@ import widgets/toasts
 import ./game
 import ./puzzle { Grade }
 import ./raffle { draw_raffle }
+import ./saving
 import ./setter { Seed }
 import ./shelf { Choice }
 
@@ -42,7 +43,7 @@ fn best_guess() -> Choice {
     toasts.show("That link doesn’t name a raffle, so here’s another.", kind: :warning)
   }
 
-  usual = game.saved.value.last_opened else Choice { seed: todays_seed(), grade: :steady }
+  usual = saving.last_opened() else Choice { seed: todays_seed(), grade: :steady }
   Choice { seed: seed else usual.seed, grade: grade else usual.grade }
 }
 

@@ -9,7 +9,8 @@ import ./hint { Hint, hint_for }
 import ./layout { Direction, Layout, Square }
 import ./pad { Mark, Pad }
 import ./raffle { Raffle }
-import ./shelf { Choice, Shelf }
+import ./saving
+import ./shelf { Choice }
 import ./step { Step }
 
 pub var current: Raffle? = none
@@ -30,7 +31,7 @@ pub var step_shown: Int? = none
 var advice: (Hint, Grid)? = none
 pub var history = undo.History<Pad>.new()
 
-pub live saved = storage.slot("raffles", Shelf(), on.outside_change: catch_up())
+live other_tabs = storage.watch(saving.key, on.outside_change: catch_up())
 pub live choice = @current.map(raffle => Choice { seed: raffle.seed, grade: raffle.puzzle.grade })
 pub live grid = @marks.grid()
 pub live hint = if @advice is some((given, then)) { given.remaining(then, @grid) } else { none }
@@ -39,8 +40,7 @@ pub live is_won = @current?.puzzle.crossword.is_solved_by(@grid) else false
 
 pub fn begin(take next: Raffle) {
   opened = Choice { seed: next.seed, grade: next.puzzle.grade }
-  @saved.change(shelf => shelf.last_opened = opened)
-  @marks = @saved.value.pad_for(opened, next.puzzle.crossword.layout.size())
+  @marks = saving.open(opened, next.puzzle.crossword.layout.size())
   @pencil = Cursor { ticket: next.puzzle.opening }
   @just_typed = none
   @group = [next.puzzle.opening]
@@ -162,13 +162,12 @@ fn change(make_change: fn(edit Pad)) {
 
 fn after_change() {
   @just_typed = none
-  (playing, pad) = (@choice else return, @marks)
-  @saved.change(shelf => shelf.put(playing, pad))
+  saving.save(@choice else return, @marks)
 }
 
 // If another tab has written in this raffle, its grid is the newer, and Undo mustn't erase it.
 fn catch_up() {
-  newest = @saved.value.pad_for(@choice else return, @marks.marks.size)
+  newest = saving.grid_to_follow(@choice else return, @marks.marks.size) else return
   if newest == @marks { return }
   @marks = newest
   @just_typed = none
