@@ -171,3 +171,26 @@ test "a raffle that was opened while storage was full is the last opened, once i
   wait(1s)
   expect tab.address() == "/?seed=6&grade=steady"
 }
+
+const not_read = "Some saved work couldn’t be read."
+
+test "a damaged record costs only its own raffle, and the page says so once" {
+  tab = open_raffle(seed: 4)
+  write(tab, "Grandma", "144")
+  go_to(tab, 5)
+  type_in_1_across(tab, "7")
+  damaged = (tab.stored(:local, "raffles") else "").replace(
+    `"choice":{"seed":5,"grade":"steady"}`,
+    `"choice":{"seed":5,"grade":"stedy"}`,
+  )
+  tab.store(:local, "raffles", damaged)
+  tab.visit("/?seed=4&grade=steady")
+  wait(1s)
+  expect serial(tab, 5) == "144" and tab.is_visible(not_read)
+  tab.reload()
+  wait(1s)
+  expect serial(tab, 5) == "144" and not tab.is_visible(not_read)
+  go_to(tab, 5)
+  expect tab.count(css(".digit")) == 0 and not tab.is_visible(not_read)
+  expect tab.stored(:local, "raffles.unread") == damaged
+}
