@@ -194,3 +194,69 @@ test "a damaged record costs only its own raffle, and the page says so once" {
   expect tab.count(css(".digit")) == 0 and not tab.is_visible(not_read)
   expect tab.stored(:local, "raffles.unread") == damaged
 }
+
+fn open_with_stored(text: Str, address: Str) -> BrowserTab {
+  tab = open_blank_tab()
+  tab.store(:local, "raffles", text)
+  tab.visit(address)
+  wait(1s)
+  tab
+}
+
+test "however a record is damaged, those before and after it stay, and so does the last opened" {
+  set_time_limit(120s)
+  (right, wrong) = each(
+    (`"seed":5`, `"seed":0`),
+    (`"digit":7`, `"digit":17`),
+    (`"pad"`, `"pod"`),
+    (`"marks"`, `"narks"`),
+    (`{"maybes":[]}]`, `{"maybes":[]},{"maybes":[]}]`),
+    (`"steady"`, `"steady`),
+    (`]}}`, `]}`),
+    (`]}}`, `]}}}`),
+    (record(5, "steady", ".7......................."), "null"),
+  )
+
+  before = record(4, "steady", "...1....4....4...........")
+  after = record(1, "steady", "524......................")
+  damaged = record(5, "steady", ".7.......................").replace(right, wrong)
+  text = shelf_of([before, damaged, after])
+  tab = open_with_stored(text, "/")
+  expect tab.address() == "/?seed=4&grade=steady" and serial(tab, 5) == "144"
+  expect tab.is_visible(not_read)
+  expect tab.stored(:local, "raffles") == shelf_of([before, after])
+  expect tab.stored(:local, "raffles.unread") == text
+}
+
+test "the page says so if none of it can be read, and keeps the text aside" {
+  text = each("", "not JSON", "[1, 2]", `{"kept":[7]}`, `{"kept":[{"choi`)
+  tab = open_with_stored(text, "/?seed=4&grade=steady")
+  expect tab.is_visible(not_read) and tab.stored(:local, "raffles.unread") == text
+  tab.reload()
+  wait(1s)
+  expect not tab.is_visible(not_read)
+}
+
+test "while storage is too full to mend, it says so just once, and the unread text isn't lost" {
+  tab = open_blank_tab()
+  text = shelf_of(["7", record(4, "steady", "...1....4....4...........")])
+  tab.store(:local, "raffles", text)
+  tab.set_storage_full(true)
+  tab.visit("/?seed=4&grade=steady")
+  wait(1s)
+  type_in_1_across(tab, "1")
+  expect serial(tab, 0) == "1·1·" and tab.screen().split_text(not_read).list().size == 2
+  expect tab.stored(:local, "raffles") == text
+  tab.set_storage_full(false)
+  tab.press("0")
+  expect saved_in_1_across(4) == "101" and tab.stored(:local, "raffles.unread") == text
+}
+
+test "damage doesn't blank a grid that's being played, and its next change saves it whole" {
+  tab = open_raffle(seed: 5)
+  type_in_1_across(tab, "7")
+  tab.store(:local, "raffles", "not JSON")
+  wait(1s)
+  tab.press("8")
+  expect tab.is_visible(not_read) and saved_in_1_across(5) == "78"
+}
