@@ -1,19 +1,31 @@
 // Keeps the shelf in the browser's storage, which every tab shares.
-import json
 import storage
+import widgets/toasts
 import ./backlog { Backlog }
 import ./pad { Pad }
 import ./shelf { Choice, Shelf }
 
 pub const key = "raffles"
 
-// The slot writes the shelf, and warns while it can't. It's never read, and never `change`d, since
-// after a failed save it takes no notice of other tabs, and won't save over them.
-live slot = storage.slot(key, Shelf())
+// The slot writes the shelf, warns while it can't, and keeps damaged text under "raffles.unread".
+// It's never read or `change`d, since after a failed save it takes no notice of other tabs, and
+// won't save over them.
+live slot = storage.slot(key, Shelf(), from_text: Shelf.from_whole)
 var unsaved = Backlog()
 
+// The damaged text that the player was last told of. It stays in storage while saves fail.
+var reported: Text? = none
+
+// What can be read of the stored shelf.
 fn stored() -> Shelf {
-  json.try_decode<Shelf>(Storage.get(:local, key) else return Shelf()) else Shelf()
+  text = Storage.get(:local, key) else return Shelf()
+  if Shelf.from_whole(text) is some(whole) { return whole }
+  if @reported != text {
+    toasts.show("Some saved work couldn’t be read.", kind: :warning, duration: 0s)
+    @reported = text
+  }
+
+  Shelf.salvaged_from(text)
 }
 
 pub fn last_opened() -> Choice? { stored().last_opened }
@@ -43,7 +55,10 @@ fn store(newest: Shelf) {
   if not @slot.has_failed { @unsaved = Backlog() }
 }
 
-// The raffle's saved grid, unless taking that would lose digits that this tab couldn't save.
+// The raffle's saved grid, unless taking that would lose digits that this tab couldn't save. No tab
+// writes damaged text, so that's left for the next save to mend.
 pub fn grid_to_follow(choice: Choice, size: Size) -> Pad? {
-  if @unsaved.has(choice) { none } else { stored().pad_for(choice, size) }
+  if @unsaved.has(choice) { return none }
+  text = Storage.get(:local, key) else return Pad.blank(size)
+  (try Shelf.from_whole(text)).pad_for(choice, size)
 }

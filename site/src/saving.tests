@@ -213,7 +213,7 @@ test "however a record is damaged, those before and after it stay, and so does t
     (`{"maybes":[]}]`, `{"maybes":[]},{"maybes":[]}]`),
     (`"steady"`, `"steady`),
     (`]}}`, `]}`),
-    (`]}}`, `]}}}`),
+    (`"pad"`, `}"pad"`),
     (record(5, "steady", ".7......................."), "null"),
   )
 

@@ -23,6 +23,9 @@ table recipe_for(grade: Grade) -> Recipe {
   :fiendish => Recipe { side: 5, tickets: 10, wide_steps: 3 }
 }
 
+// How many squares a grid of this grade has, counting the blocked ones.
+pub fn grid_size(grade: Grade) -> Size { recipe_for(grade).side * recipe_for(grade).side }
+
 const drafts_for_a_layout = 20
 
 pub fn set_puzzle(seed: Seed, grade: Grade) -> Puzzle {
