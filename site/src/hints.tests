@@ -55,6 +55,15 @@ test "a hint that rests on digits is withdrawn when those are rubbed out" {
   expect tab.is_visible("Give me a hint")
 }
 
+test "a hint that was followed on the empty grid doesn't come back after Clear" {
+  tab = open_raffle(seed: 4)
+  for button in ["Hint", "Give me a hint", "Show me how", "Pencil that in", "Clear"] {
+    tab.click(button)
+  }
+
+  expect tab.is_visible("Give me a hint") and tab.texts(css(".drawer h2")) == ["Stuck?"]
+}
+
 test "hints alone finish the raffle" {
   tab = open_raffle()
   tab.click("Hint")
