@@ -64,6 +64,41 @@ test "a hint that was followed on the empty grid doesn't come back after Clear" 
   expect tab.is_visible("Give me a hint") and tab.texts(css(".drawer h2")) == ["Stuck?"]
 }
 
+type Progress = noted | begun | followed
+
+test "Clear in any tab ends any hint at any stage, and the old digits don't bring it back" {
+  set_time_limit(120s)
+  tab = open_raffle()
+
+  // Hers is 27. The hint is then for an empty grid, for a right digit, or for a wrong one.
+  digit = each("", "2", "9")
+  write(tab, "Grandma", digit)
+  tab.click("Hint")
+  tab.click("Give me a hint")
+  match each(Progress.all) {
+    :noted => for key in ["m", "1", "m"] { tab.press(key) }
+    :begun => tab.press("1")
+    :followed => {
+      while not tab.is_visible("Stuck?") { tab.click(css(".drawer .primary")) }
+      write(tab, "Dad", "5")
+    }
+  }
+
+  clearing = if each(true, false) { tab } else { open_raffle() }
+  clearing.click("Clear")
+  wait(1s)
+  expect tab.texts(css(".drawer h2")) == ["Stuck?"] and tab.count(css(".ticket[aria-current]")) == 1
+  write(tab, "Grandma", digit)
+  expect tab.texts(css(".drawer h2")) == ["Stuck?"] and tab.count(css(".cross")) == 0
+}
+
+test "Undo after Clear brings back the digits, and not the hint" {
+  tab = open_raffle()
+  write(tab, "Grandma", each("27", "99"))
+  for button in ["Hint", "Give me a hint", "Clear", "Undo"] { tab.click(button) }
+  expect tab.count(css(".digit")) == 2 and tab.texts(css(".drawer h2")) == ["Stuck?"]
+}
+
 test "hints alone finish the raffle" {
   tab = open_raffle()
   tab.click("Hint")
