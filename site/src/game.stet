@@ -145,7 +145,15 @@ pub fn ask_for_hint() {
   @advice = (given, @grid)
 }
 
-pub fn start_over() { change((edit pad) => pad = Pad.blank(pad.marks.size)) }
+fn end_hint() {
+  if @advice is some((:next(step), _)) and @group == step.tickets { ungroup() }
+  @advice = none
+}
+
+pub fn start_over() {
+  change((edit pad) => pad = Pad.blank(pad.marks.size))
+  end_hint()
+}
 
 pub fn take_back() {
   if @history.undo(edit @marks) { after_change() }
@@ -172,4 +180,5 @@ fn catch_up() {
   @marks = newest
   @just_typed = none
   @history.clear()
+  if @marks.is_blank() { end_hint() }
 }
