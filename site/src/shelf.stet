@@ -60,6 +60,13 @@ pub fn Shelf.pad_for(self, choice: Choice, size: Size) -> Pad {
 }
 
 pub fn Shelf.put(edit self, choice: Choice, pad: Pad) {
+  // No other raffle's grid is lost, but for the oldest on a full shelf.
+  claim if old @kept.size <= most_kept {
+    every at, other in old @kept {
+      other.choice == choice or @kept.has(other) or (at == 0 and old @kept.size == most_kept)
+    }
+  }
+
   @kept.retain(it => it.choice != choice)
   if not pad.is_blank() { @kept.push(Kept { choice, pad }) }
   if @kept.size > most_kept { @kept.remove(0) }
