@@ -7,29 +7,32 @@ A crossword of digits. One family has won every prize at the village raffle, and
 
 It's written in Stet, whose pages are experimental. It has only been tried in Chromium.
 
-## Questions for the owner
-The first three can only be mended by changing which raffle a number gives, which would spoil shared links and saved grids. So they're left as they are.
-1. **May Gentle raffles repeat?** The brief has each seed make a new grid, but Gentle 19 and 113 are one puzzle with different names. Of raffles 1 to 10,000, 878 repeat an earlier one's answer at Gentle, and one does at Steady. The daily Gentle repeats twice in 2027. On the other grades' 5 × 5 grid, Gentle would have 4 repeats in 10,000.
-2. **Should a grade allow for lists of candidates?** It assumes that a player carries only digits from step to step. One who keeps a list for each ticket, and never compares more than two lists, can solve most Tricky and Fiendish raffles: 53 and 45 of the 60 that were tried at each.
-3. **Should Grandma's always be a square?** It is in about one raffle in six, and never at Gentle. Otherwise it's a cube, a power or a Fibonacci number.
-4. **Should Clear ask first?** It's next to Redo, and Undo brings the grid back only until you reload or open another raffle.
-5. **Should an unfinished grid outlast finished ones?** The 101st grid silently pushes out the one that was written in longest ago, finished or not.
-6. **Should Backspace spare a crossing digit?** It rubs out the pencil's square, or the one before if that's empty. So if typing has moved the pencil on to a filled square, that digit goes and the one just typed stays.
-
 ## Playing
 Pick a square or a clue, and type digits or use the keypad. Start with Grandma's ticket. Beside the grid:
 - **What fits** lists the numbers that still fit a ticket, or the ways to fill up to four together. It goes by your digits, and never looks at the answer.
-- **Hint** crosses out wrong digits, or else says which tickets to look at next, and then why. A hint stays while you work on it, and once you've changed a digit it offers to check them again.
+- **Hint** crosses out wrong digits, or else says which tickets to look at next, and then why. A hint stays while you work on it, and once you've changed a digit it offers to check them again. Clear ends it for good. A hint that went because of your digits comes back if you put them back as they were.
 - **Explanation** walks from the empty grid to the answer, and grades each step.
 
-A raffle is made from its number and its grade, which are in the address, so a link shares it. The browser keeps the last 100 grids that you wrote in, and the page says so if it can't save. If another tab saves after such a failure, the first saves nothing more until it's reloaded, which loses its unsaved digits.
+Straight after you type a digit, Backspace and "Rub out" take that digit, and put the pencil on its square. Once you've moved the pencil, clicked a square or changed the grid in another way, as with a maybe, they take the pencil's square, or the one before if that's empty. Neither works on a solved grid.
+
+Clear doesn't ask first. Undo brings the grid back until you reload or open another raffle.
+
+A raffle is made from its number and its grade, which are in the address, so a link shares it. Every grid is 5 × 5. Repeats are rare: of Gentle 1 to 10,000, 4 repeat an earlier one's answer, and none of 2027's daily Gentles repeats another's. Of Steady 1 to 10,000, one does.
+
+## Saving
+The browser keeps the last 100 grids that you wrote in. The 101st pushes out the one that was written in longest ago, finished or not. Trouble with one raffle's grid never loses another's.
+- **If a save fails,** the page warns you, and the tab holds on to its grids until it's closed or reloaded. Once the browser can save again, its next change saves them and ends the warning. What other tabs saved for other raffles stays. If another tab saved the same raffle meanwhile, this tab's grid wins if it's still in that raffle, and the other's if it has left.
+- **If a record can't be read,** its raffle opens empty, and the others are kept. The page says once that some saved work couldn't be read, even if none of it can be. The latest text that had damage is kept under "raffles.unread", and nothing is saved until there's room for that.
+- **A grid from when Gentle was 4 × 4** is dropped without a message.
 
 ## The rules that it keeps
 - No ticket starts with zero, no two are equal, and every clue is true of just one answer.
 - At most six numbers fit the opening ticket on an empty grid.
 - The grade is how many entries have to be considered together at the hardest step, from one (Gentle) to four (Fiendish).
+- A grade carries only digits from step to step. A player who keeps a list of candidates for each ticket can solve most Tricky and Fiendish raffles by comparing two lists at a time.
+- Grandma's need not be a square. It is in about one raffle in six, and never at Gentle. Otherwise it's a cube, a power or a Fibonacci number.
 
-A *way* to fill some tickets gives each a number that fits your digits, the other numbers, and each clue about them that names no unfinished ticket outside the group. What fits lists up to 200 ways, and says that there are too many only if there are more. Two tickets always get the exact answer. For three or four it stops at a limit of 21 million numbers tried, which takes under a second, and says that it couldn't work them out. That's rare: in raffles 1 to 40 it happened to 6 of about 180,000 such groups, on grids that were empty or had a few random digits.
+A *way* to fill some tickets gives each a number that fits your digits, the other numbers, and each clue about them that names no unfinished ticket outside the group. What fits lists up to 200 ways, and says that there are too many only if there are more. Two tickets always get the exact answer. For three or four it stops at a limit of 21 million numbers tried, which takes under a second, and says that it couldn't work them out. That's rare: on the empty grids of raffles 1 to 40, at every grade, it happens to 1 of the 52,800 such groups.
 
 A *step* lists every way to fill some unfinished tickets, and writes down the digits that all the ways share. Finished tickets aren't counted, and only digits are carried from one step to the next. No step of an explanation has more than twelve ways.
 
@@ -49,6 +52,7 @@ These are proved too:
 - **What fits.** A ticket's numbers, and a group's rows, are all those that fit your digits, once each and no others, in whatever order you chose the tickets. While your digits are right, the true one is among them. The squares to highlight are just the empty ones that every way agrees on. A group is found to have too many ways only if it has more than 200, and two tickets are never given up.
 - **Steps.** A step of a hint or an explanation has a row for each way, once each and no others, and has from one to twelve. It writes just the digits that they share, and never a wrong one. As each ticket is brought in, "That leaves…" gives the numbers that fit, or the true count of ways so far.
 - **Hints.** There's always one until the grid is full and right. If any digits are wrong, it gives just those, and each stays crossed out for as long as it's unchanged. Otherwise it's a step from your digits that fills a square, is no harder than the grade, and has as few tickets as any step that keeps to twelve ways as each is brought in. No group is missed for the order of its tickets. That step is shown only while the digits that it rests on are still there.
+- **Saved grids.** Putting one grid among up to 100 loses no other raffle's, but for the oldest when there are 100. Reading them from the browser, and writing them back, is only tested.
 
 ## Where the proofs stop
 - They're about calls that return, so none rules out a panic or a search that goes on for ever.
@@ -60,10 +64,11 @@ These are proved too:
 - The arithmetic of each clue, such as what a prime or a reversal is, and that its words say the same. A plain reader that sees only the words is compared with each kind of clue on every number, beside a few relatives' numbers. Each reminder is spelled out in a test, and the examples of a square and a cube are worked out.
 - That a grid's entries are its runs of squares, that they interlock, and that a list knows which squares can't take a zero.
 - That the setter finishes. A fiendish raffle usually takes about a second in Chromium, and now and then several.
-- That Gentle raffles 1 to 20 all differ. Nothing rules out a repeat, and there are some at Gentle, Steady and Tricky.
+- That at most 10 of Gentle 1 to 10,000 repeat an answer, and no daily Gentle of 2027, which test/gentle_repeats.stet counts. Nothing rules out a repeat, and there are some at Gentle, Steady and Tricky.
 - That the opening is Grandma's, the reversal the twins' and a sum Uncle's, and that at most two tickets have a clue of their own.
 - That the search for a group's ways is quick and seldom has to stop, and that lists go from the smallest up.
 - The rest of a step's words: the clues and rules that it cites, its conclusion, and the helpers that print a count or join a list.
+- Backspace, and saving from two tabs while storage fills and empties, which are each compared with a plain model. Reading is tried with a slip at every byte of a record.
 - All that the page draws, says and saves, including when it offers to check your digits. Most of those tests play a raffle that was worked by hand, and test/built_site.py plays the built site.
 
 Tests that draw a raffle's number at random leave out Fiendish, which is slow to set, so that grade is tested on a few fixed numbers.
@@ -80,7 +85,8 @@ It's all in site/src. A change to the setter or the solver can change which puzz
 | What the proofs mean by a way, a step and a grade | filling, deducing, and the lemmas in proofs/ |
 | Setting | drafting, grading, setter |
 | The story and its words | raffle, wording, narration |
-| The player's state | pad, cursor, shelf, game, address |
+| The player's state | pad, cursor, game, address |
+| Saved grids | shelf, backlog, saving |
 | The views | app and the rest, most with a style sheet of the same name |
 
 It uses Stet's look, icons, tabs, dialog, toasts, tooltips, shortcuts and extra/undo. It leaves out extra/data_table, whose columns are a record's fields. The table of ways has a column for each chosen ticket, and nothing to sort, filter or select.
