@@ -9,18 +9,28 @@ It's written in Stet, whose pages are experimental. It has only been tried in Ch
 
 ## Playing
 Pick a square or a clue, and type digits or use the keypad. Start with Grandma's ticket. Beside the grid:
-- **What fits** lists the numbers that still fit a ticket, or the ways to fill up to four together. It goes by your digits, and never looks at the answer.
-- **Hint** crosses out wrong digits, or else says which tickets to look at next, and then why. A hint stays while you work on it, and once you've changed a digit it offers to check them again. Clear ends it for good. A hint that went because of your digits comes back if you put them back as they were.
-- **Explanation** walks from the empty grid to the answer, and grades each step.
+- **What fits** lists the numbers that still fit a ticket, or the ways to fill up to four together. It goes by your digits and your strikes, and never looks at the answer.
+- **Hint** crosses out wrong digits. If there are none, it names the tickets whose true number you've struck, each until its strikes change, and offers to bring back all their numbers. Otherwise it says which tickets to look at next, and then why, from your digits alone. A hint stays while you work on it, and once you've changed a digit or a strike it offers to check them again. Clear ends it for good. A hint that went because of your digits or strikes comes back if you put them back as they were.
+- **Explanation** walks from the empty grid to the answer, and grades each step. There and in a hint, a step shows its ways after each ticket from the second on. If it ends with one way, its conclusion names the numbers.
 
-Straight after you type a digit, Backspace and "Rub out" take that digit, and put the pencil on its square. Once you've moved the pencil, clicked a square or changed the grid in another way, as with a maybe, they take the pencil's square, or the one before if that's empty. Neither works on a solved grid.
+Straight after you type a digit, Backspace and "Rub out" take that digit, and put the pencil on its square. Once you've moved the pencil, clicked a square or changed the grid in another way, as with a maybe or a strike, they take the pencil's square, or the one before if that's empty. Neither works on a solved grid.
 
-Clear doesn't ask first. Undo brings the grid back until you reload or open another raffle.
+Clear removes strikes too, and doesn't ask first. Undo brings it all back until you reload or open another raffle.
 
 A raffle is made from its number and its grade, which are in the address, so a link shares it. Every grid is 5 × 5. Repeats are rare: of Gentle 1 to 10,000, 4 repeat an earlier one's answer, and none of 2027's daily Gentles repeats another's. Of Steady 1 to 10,000, one does.
 
+## Striking out
+A ticket's list has a "Strike out" switch. It's off when a raffle opens, and stays as you set it from ticket to ticket. While it's on, pressing a number strikes it out or brings it back. While it's off, that pencils the number in, struck or not.
+- **A strike belongs to one ticket,** and stays whatever digits are written or rubbed out. "Bring them all back" removes all of that ticket's strikes, even of numbers that don't fit just now. Winning goes by digits alone.
+- **A struck number keeps its place,** with a line through it. Where more than 48 fit, only the first 48 that are left show until "Show all", so a number goes as it's struck, and the focus moves to the next.
+- **Once a ticket has strikes,** its list says how many of the numbers that fit are left. So does its clue, as "2 left", while it has an empty square and the explanation isn't in place of your grid.
+- **Tickets together** get no number that's struck for them, and the limit of 200 counts only those ways. Tickets outside the group count by their digits alone. Highlighted digits go by what's left.
+- **"Keep only these"** strikes, for each ticket in the group, every number that fits it now but that no listed way gives it. It writes no digit.
+- **If nothing is left** and a chosen ticket has strikes, the page says that a digit or a strike must be wrong.
+- **Each press that changes strikes** is one change for Undo, Redo and Backspace. One that changes none isn't a change.
+
 ## Saving
-The browser keeps the last 100 grids that you wrote in. The 101st pushes out the one that was written in longest ago, finished or not. Trouble with one raffle's grid never loses another's.
+The browser keeps the last 100 grids that you wrote in, with their strikes, however many those are. Striking counts as writing, here and below. The 101st pushes out the one that was written in longest ago, finished or not. Trouble with one raffle's grid never loses another's.
 - **If a save fails,** the page warns you, and the tab holds on to its grids until it's closed or reloaded. Once the browser can save again, its next change saves them and ends the warning. What other tabs saved for other raffles stays. If another tab saved the same raffle meanwhile, this tab's grid wins if it's still in that raffle, and the other's if it has left.
 - **If a record can't be read,** its raffle opens empty, and the others are kept. The page says once that some saved work couldn't be read, even if none of it can be. The latest text that had damage is kept under "raffles.unread", and nothing is saved until there's room for that.
 - **A grid from when Gentle was 4 × 4** is dropped without a message.
