@@ -32,7 +32,7 @@ A ticket's list has a "Strike out" switch. It's off when a raffle opens, and sta
 ## Saving
 The browser keeps the last 100 grids that you wrote in, with their strikes, however many those are. Striking counts as writing, here and below. The 101st pushes out the one that was written in longest ago, finished or not. Trouble with one raffle's grid never loses another's.
 - **If a save fails,** the page warns you, and the tab holds on to its grids until it's closed or reloaded. Once the browser can save again, its next change saves them and ends the warning. What other tabs saved for other raffles stays. If another tab saved the same raffle meanwhile, this tab's grid wins if it's still in that raffle, and the other's if it has left.
-- **If a record can't be read,** its raffle opens empty, and the others are kept. The page says once that some saved work couldn't be read, even if none of it can be. The latest text that had damage is kept under "raffles.unread", and nothing is saved until there's room for that.
+- **If a record can't be read,** its raffle opens empty, and the others are kept. The page says once that some saved work couldn't be read, even if none of it can be. The first text that had damage is kept under "raffles.unread", a second under "raffles.unread.2" and so on, and nothing is saved until there's room for that.
 - **A grid from when Gentle was 4 × 4** is dropped without a message.
 
 ## The rules that it keeps

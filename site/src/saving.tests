@@ -237,6 +237,19 @@ test "the page says so if none of it can be read, and keeps the text aside" {
   expect not tab.is_visible(not_read)
 }
 
+test "a second damaged text is kept beside the first, and so is a third" {
+  tab = open_with_stored("first", "/?seed=4&grade=steady")
+  for text in ["second", "third"] {
+    tab.store(:local, "raffles", text)
+    tab.reload()
+    wait(1s)
+  }
+
+  expect tab.stored(:local, "raffles.unread") == "first"
+  expect tab.stored(:local, "raffles.unread.2") == "second"
+  expect tab.stored(:local, "raffles.unread.3") == "third"
+}
+
 test "while storage is too full to mend, it says so just once, and the unread text isn't lost" {
   tab = open_blank_tab()
   text = shelf_of(["7", record(4, "steady", "...1....4....4...........")])
