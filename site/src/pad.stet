@@ -1,18 +1,23 @@
-// What the player has pencilled in.
+// What the player has pencilled in, and struck out.
+import format { Flat }
 import ./arithmetic { Digit, Number }
 import ./crossword { Grid, digit_at }
 import ./layout { Entry, Square }
+import ./strikes { Strikes }
 
 // The maybes are small reminders. They're hidden while the square has a digit.
 pub data Mark { digit: Digit? = none, maybes: List<Digit> = [] }
 
-pub data Pad { marks: List<Mark> = [] }
+// The strikes are flat, so that a grid which has none is saved as it always was.
+pub data Pad { marks: List<Mark> = [], strikes: Flat<Strikes> = Flat(Strikes()) }
 
 pub fn Pad.blank(size: Size) -> Pad { Pad { marks: List.filled(size, Mark {}) } }
 
 pub fn Pad.grid(self) -> Grid { @marks.map(mark => mark.digit) }
 
-pub fn Pad.is_blank(self) -> Bool { @marks.all(mark => mark == Mark {}) }
+pub fn Pad.is_blank(self) -> Bool {
+  @marks.all(mark => mark == Mark {}) and @strikes.value.is_empty()
+}
 
 pub fn Pad.write(edit self, square: Square, digit: Digit) { @marks[square].digit = digit }
 

@@ -26,6 +26,8 @@ table recipe_for(grade: Grade) -> Recipe {
 // How many squares a grid of this grade has, counting the blocked ones.
 pub fn grid_size(grade: Grade) -> Size { recipe_for(grade).side * recipe_for(grade).side }
 
+pub fn ticket_count(grade: Grade) -> Size { recipe_for(grade).tickets }
+
 const drafts_for_a_layout = 20
 
 pub fn set_puzzle(seed: Seed, grade: Grade) -> Puzzle {

@@ -14,7 +14,10 @@ Kept is Json
 // Gentle raffles were once 4 × 4. Those are gone, so nothing is lost with their grids.
 fn Kept.is_obsolete(self) -> Bool { @choice.grade == :gentle and @pad.marks.size == 16 }
 
-fn Kept.fits_its_raffle(self) -> Bool { @pad.marks.size == setter.grid_size(@choice.grade) }
+fn Kept.fits_its_raffle(self) -> Bool {
+  @pad.marks.size == setter.grid_size(@choice.grade)
+    and @pad.strikes.value.tickets().all(ticket => ticket < setter.ticket_count(@choice.grade))
+}
 
 const most_kept = 100
 

@@ -31,6 +31,7 @@ fn three_grids() -> Shelf {
     var pad = Pad.blank(25)
     pad.write(3, 7)
     pad.toggle_maybe(24, 5)
+    if seed > 1 { pad.strikes.value.strike(9, [19, 29]) }
     shelf.put(steady(seed), pad)
   }
 
@@ -77,4 +78,39 @@ test "an old Gentle's grid isn't damage, and takes no place on the shelf" {
   shelf.put(Choice { seed: 19, grade: :gentle }, pad)
   expect Shelf.from_whole(json.encode(shelf)) == three_grids()
   expect Shelf.salvaged_from(json.encode(shelf)) == three_grids()
+}
+
+test "a grid that has only strikes is kept, and they're saved as a bit for each number" {
+  var shelf = Shelf(), pad = Pad.blank(25)
+  pad.strikes.value.toggle(3, 19)
+  shelf.put(steady(1), pad)
+  text = json.encode(shelf)
+  expect text.ends_with(`{"maybes":[]}],"struck":[[3,"AAAI"]]}}]}`)
+  expect Shelf.from_whole(text)?.pad_for(steady(1), 25) == pad
+}
+
+test "strikes that no press could have made are damage, which costs only their own raffle" {
+  var shelf = three_grids(), pad = Pad.blank(25)
+  pad.strikes.value.toggle(3, 19)
+  shelf.put(steady(4), pad)
+  wrong = each(`[10,"AAAI"]`, `[-1,"AAAI"]`, `[3,""]`, `[3,"AAAA"]`, `[3,"A!AI"]`, `[3,[19]]`)
+  text = json.encode(shelf).replace(`[3,"AAAI"]`, wrong)
+  expect Shelf.from_whole(text) is none and Shelf.salvaged_from(text) == three_grids()
+}
+
+// The stingiest browsers allow a site 5 MB, at two bytes a character.
+test "100 raffles fit in storage, even with every number struck from ten tickets of four digits" {
+  var shelf = Shelf(), pad = Pad.blank(25)
+  for square in 0..25 {
+    for digit in 0..=9 { pad.toggle_maybe(square, digit) }
+    pad.write(square, 9)
+  }
+
+  for ticket in 0..10 {
+    pad.strikes.value.strike(ticket, List.filled_by(9000, at => 1000 + at))
+  }
+
+  for seed in 1..=100 { shelf.put(steady(99_999_000 + seed), pad) }
+  text = json.encode(shelf)
+  expect text.size < 2_000_000 and Shelf.from_whole(text) == shelf and shelf.kept.size == 100
 }

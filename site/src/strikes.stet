@@ -1,4 +1,5 @@
 // The numbers that the player has struck out of each ticket's list.
+import json { Json }
 import ./arithmetic { Number }
 import ./clue { Ticket }
 
@@ -14,6 +15,7 @@ fn has_bit_for(bits: [u8], number: Number) -> Bool {
 
 // A ticket that has no strikes has no entry.
 pub type Strikes { struck: Map<Ticket, Bits> = Map() }
+pub Strikes is Json { omits_defaults = true }
 
 pub fn Strikes.new() -> Strikes {
   claim result.is_empty()
@@ -28,6 +30,8 @@ pub fn Strikes.has(self, ticket: Ticket, number: Number) -> Bool {
 pub fn Strikes.has_any(self, ticket: Ticket) -> Bool { @struck.has(ticket) }
 
 pub fn Strikes.is_empty(self) -> Bool { @struck.is_empty() }
+
+pub fn Strikes.tickets(self) -> List<Ticket> { @struck.keys() }
 
 pub fn Strikes.strike(edit self, ticket: Ticket, numbers: [Number]) {
   claim every other: Ticket {
