@@ -2,6 +2,9 @@ header { display: flex; align-items: center; gap: 0.6rem; --cameo: 3.25rem; }
 header div { flex: 1; }
 header p { margin: 0; }
 
+.striking { display: flex; flex-wrap: wrap; align-items: center; justify-content: space-between; gap: 0 0.5rem; }
+.striking label { margin: 0; padding-block: 0.35rem; }
+
 .numbers {
   display: grid;
   grid-template-columns: repeat(auto-fill, minmax(3.4rem, 1fr));
@@ -20,6 +23,8 @@ header p { margin: 0; }
   background: var(--stub);
 }
 
+.numbers button:has(s) { font-weight: 400; background: color-mix(in srgb, var(--stub) 35%, var(--paper)); }
+.numbers s { text-decoration: line-through 2px var(--fault); }
 .numbers button:hover { background: var(--chosen); }
 .link { justify-self: start; }
 

@@ -1,6 +1,7 @@
 // Lists the numbers that still fit the chosen ticket, or the ways to fill several together. It goes
-// only by the player's digits, and never looks at the answer.
+// only by the player's digits and strikes, and never looks at the answer.
 import icons { Icon }
+import ./arithmetic { Number }
 import ./clue { Ticket }
 import ./fitting { Sheet }
 import ./game
@@ -62,47 +63,101 @@ view Alone(raffle: Raffle, ticket: Ticket) {
   live crossword = raffle.puzzle.crossword
   live found = listing.list_alone(@crossword, game.grid, ticket)
   live numbers = @found.numbers()
-  live settled = listing.highlighted(@found, game.grid)
+  live left = listing.numbers_left(@crossword, game.grid, game.struck, ticket)
+  live settled = listing.highlighted(@found.left_by(game.struck), game.grid)
+  live is_cut_short = @numbers.size > numbers_at_first and not @shows_all
   live unknown = @crossword.clues[ticket].relatives()
     .filter(other => @crossword.numbers_in(game.grid)[other] is none)
 
-  if @numbers.is_empty() {
-    <Nothing/>
-  } else {
+  fn press(number: Number) {
+    if not game.is_striking { return game.write_numbers([ticket], [number]) }
+
+    // A list that's cut short loses the number that's struck, so the focus goes to a neighbor.
+    if @is_cut_short {
+      next = @left.first_where(it => it > number) else @left.last_where(it => it < number)
+      Window.focus(if next is some(it) { "number-{it}" } else { "strike-out" })
+    }
+
+    game.toggle_strike(ticket, number)
+  }
+
+  <Striking ticket={ticket}/>
+  if not @numbers.is_empty() {
     <p class="tally" role="status">
       <strong>
         if @numbers.size == 1 {
-          "1 number fits."
+          "1 number fits"
         } else {
-          "{@numbers.size.with_commas()} numbers fit."
+          "{@numbers.size.with_commas()} numbers fit"
         }
+        if game.struck.has_any(ticket) {
+          ", and {@left.size.with_commas()} {if @left.size == 1 { "is" } else { "are" }} left"
+        }
+        "."
       </strong>
       if not @unknown.is_empty() {
         " That’s without its clue, which waits on {wording.listed(@unknown.map(other => raffle.whose(other)))}."
       }
     </p>
     <div class="numbers">
-      for number in @numbers.first_items(
-        if @shows_all { @numbers.size } else { numbers_at_first }
-      ) {
+      for number in if @is_cut_short { @left.first_items(numbers_at_first) } else { @numbers[..] } {
+        is_struck = game.struck.has(ticket, number)
         <button
+          id="number-{number}"
           class="paper-{ticket % 4}"
-          aria-label="Pencil in {number}"
-          on.click={game.write_numbers([ticket], [number])}
+          aria-label={label_for(number, game.is_striking, is_struck)}
+          on.click={press(number)}
         >
-          <span>
-            <Digits number={number} entry={@crossword.layout.entries[ticket]} settled={@settled}/>
-          </span>
+          if is_struck {
+            <s>"{number}"</s>
+          } else {
+            <span>
+              <Digits number={number} entry={@crossword.layout.entries[ticket]} settled={@settled}/>
+            </span>
+          }
         </button>
       }
     </div>
-    if @numbers.size > numbers_at_first and not @shows_all {
+    if @is_cut_short {
       <button class="link" on.click={@shows_all = true}>
         "Show all {@numbers.size.with_commas()}"
       </button>
     }
-    if not @settled.is_empty() { <Key/> }
   }
+  if @left.is_empty() { <Nothing tickets={[ticket]}/> }
+  if not @settled.is_empty() { <Key/> }
+}
+
+table label_for(number: Number, is_striking: Bool, is_struck: Bool) -> Text {
+  _ | false | false => "Pencil in {number}"
+  _ | false | true  => "Pencil in {number}, struck out"
+  _ | true  | false => "Strike out {number}"
+  _ | true  | true  => "Bring back {number}, struck out"
+}
+
+view Striking(ticket: Ticket) {
+  <div class="striking">
+    <label>
+      <input
+        id="strike-out"
+        type="checkbox"
+        role="switch"
+        checked={game.is_striking}
+        on.change={game.toggle_striking()}
+      />
+      "Strike out"
+    </label>
+    <button
+      class="ghost small"
+      disabled={not game.struck.has_any(ticket)}
+      on.click={
+        game.bring_back([ticket])
+        Window.focus("strike-out")
+      }
+    >
+      "Bring them all back"
+    </button>
+  </div>
 }
 
 view Together(raffle: Raffle) {
@@ -113,7 +168,7 @@ view Together(raffle: Raffle) {
     :too_many => <p class="tally" role="status">
       "There are too many ways to list. Try a ticket that has fewer numbers."
     </p>
-    :every_way(ways) if ways.sheets.is_empty() => <Nothing/>
+    :every_way(ways) if ways.sheets.is_empty() => <Nothing tickets={ways.tickets}/>
     :every_way(ways) => <Rows raffle={raffle} ways={ways}/>
   }
 }
@@ -142,12 +197,18 @@ view Rows(raffle: Raffle, ways: Ways) {
 
 view Key() {
   <p class="muted">
-    "A highlighted digit is the same throughout, so it follows from those you’ve written."
+    "A highlighted digit is the same in all that’s left, so it follows from your digits and strikes."
   </p>
 }
 
-view Nothing() {
-  <p class="tally danger" role="status">"Nothing fits, so a digit in the grid must be wrong."</p>
+view Nothing(tickets: [Ticket]) {
+  <p class="tally danger" role="status">
+    if tickets.any(ticket => game.struck.has_any(ticket)) {
+      "Nothing is left, so a digit or a strike must be wrong."
+    } else {
+      "Nothing fits, so a digit in the grid must be wrong."
+    }
+  </p>
 }
 
 // Offers the unfinished tickets that cross one in the group, or share a clue with it.

@@ -1,5 +1,7 @@
-import test_tabs { BrowserTab, css, open_tab, wait }
-import ./playing { choose, drawn_digits, empty, open_raffle, square, write }
+import test_tabs { BrowserTab, css }
+import ./playing {
+  choose, consider, drawn_digits, empty, listed, open_list_in, open_raffle, rows, square, write,
+}
 
 with test_tabs
 
@@ -7,12 +9,6 @@ fn open_list() -> BrowserTab {
   tab = open_raffle()
   tab.click("List the numbers that fit")
   tab
-}
-
-fn listed(tab: BrowserTab) -> Text { tab.texts(css(".numbers button")).join(" ") }
-
-fn rows(tab: BrowserTab) -> List<Text> {
-  tab.texts(css(".ways .serial")).chunks(tab.count(css(".ways th"))).map(row => row.join(" "))
 }
 
 test "the list is closed until it's asked for, and the opening has a handful" {
@@ -89,18 +85,6 @@ test "a group has at most four, and lasts until the pencil leaves it" {
   expect tab.count(css(".ways")) == 0
   tab.click("With Ada’s")
   expect tab.texts(css(".tally"))[0].starts_with("There are too many ways to list.")
-}
-
-fn open_list_in(seed: Int, grade: Str) -> BrowserTab {
-  tab = open_tab("/?seed={seed}&grade={grade}")
-  wait(1s)
-  tab.click("List the numbers that fit")
-  tab
-}
-
-fn consider(tab: BrowserTab, names: [Str]) {
-  choose(tab, names[0])
-  for whose in names[1..] { tab.click("With {whose}’s") }
 }
 
 test "two tickets that each have many numbers can have few ways, whichever comes first" {

@@ -12,6 +12,7 @@ import ./raffle { Raffle }
 import ./saving
 import ./shelf { Choice }
 import ./step { Step }
+import ./strikes { Strikes }
 
 pub var current: Raffle? = none
 pub var marks = Pad {}
@@ -24,6 +25,9 @@ var just_typed: Cursor? = none
 pub var group: List<Ticket> = []
 pub var writes_maybes = false
 
+// Whether pressing a number in a list strikes it out, in place of pencilling it in.
+pub var is_striking = false
+
 // While the explanation is at one of its steps, that's drawn in place of the player's grid.
 pub var step_shown: Int? = none
 
@@ -34,6 +38,7 @@ pub var history = undo.History<Pad>.new()
 live other_tabs = storage.watch(saving.key, on.outside_change: catch_up())
 pub live choice = @current.map(raffle => Choice { seed: raffle.seed, grade: raffle.puzzle.grade })
 pub live grid = @marks.grid()
+pub live struck = @marks.strikes.value
 pub live hint = if @advice is some((given, then)) { given.remaining(then, @grid) } else { none }
 pub live has_unchecked_digits = @advice is some((_, then)) and @grid != then
 pub live is_won = @current?.puzzle.crossword.is_solved_by(@grid) else false
@@ -45,6 +50,7 @@ pub fn begin(take next: Raffle) {
   @just_typed = none
   @group = [next.puzzle.opening]
   @writes_maybes = false
+  @is_striking = false
   @advice = none
   @step_shown = none
   @history.clear()
@@ -85,6 +91,8 @@ pub fn next_ticket(by: Int) { point(@pencil.next_ticket(shape(), by)) }
 pub fn show_step(at: Int?) { @step_shown = at }
 
 pub fn toggle_maybes() { @writes_maybes = not @writes_maybes }
+
+pub fn toggle_striking() { @is_striking = not @is_striking }
 
 pub fn press(digit: Digit) {
   square = @pencil.square(shape())
@@ -135,6 +143,14 @@ pub fn write_findings(step: Step) {
   ungroup()
 }
 
+pub fn toggle_strike(ticket: Ticket, number: Number) {
+  change_strikes((edit it) => it.toggle(ticket, number))
+}
+
+pub fn bring_back(tickets: [Ticket]) {
+  change_strikes((edit it) => for ticket in tickets { it.bring_back(ticket) })
+}
+
 pub fn ask_for_hint() {
   given = hint_for(@current?.puzzle else return, @grid) else return
   if given is :next(step) {
@@ -166,6 +182,13 @@ pub fn put_back() {
 fn change(make_change: fn(edit Pad)) {
   @history.change(edit @marks, make_change)
   after_change()
+}
+
+// A press that leaves the strikes as they were isn't a change, even to Backspace.
+fn change_strikes(make_change: fn(edit Strikes)) {
+  var changed = copy @struck
+  make_change(edit changed)
+  if changed != @struck { change((edit pad) => pad.strikes.value = copy changed) }
 }
 
 fn after_change() {

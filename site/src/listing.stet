@@ -4,9 +4,10 @@ import ./arithmetic { Digit, Number }
 import ./clue { Ticket }
 import ./crossword { Crossword, Grid, digit_in, number_in, solves }
 import ./filling { are_ways, is_way, misses_none, settles, shows }
-import ./fitting { Sheet, has_number, is_part_of, leads_to }
+import ./fitting { Sheet, fits, has_number, is_part_of, leads_to }
 import ./layout { Square }
 import ./step
+import ./strikes { Strikes }
 import ./ways { Ways, covers }
 
 const most_rows = 200
@@ -27,6 +28,44 @@ pub fn list_alone(crossword: Crossword, grid: [Digit?], ticket: Ticket) -> Ways 
 
   Ways.start(crossword, grid).adding(crossword, ticket, 9000)
     else panic("no entry has more numbers")
+}
+
+// The numbers that fit a ticket and aren't struck for it, from the smallest up.
+pub fn numbers_left(
+  crossword: Crossword,
+  grid: [Digit?],
+  strikes: Strikes,
+  ticket: Ticket,
+) -> List<Number> {
+  require ticket < crossword.clues.size
+  claim every number: Number {
+    result.has(number)
+      == (fits(crossword, Sheet.of(crossword, grid), ticket, number)
+        and not strikes.has(ticket, number))
+  }
+
+  claim every later in 0..result.size {
+    every earlier in 0..later { result[earlier] < result[later] }
+  }
+
+  unstruck(crossword, Sheet.of(crossword, grid), strikes, ticket)
+}
+
+fn unstruck(crossword: Crossword, sheet: Sheet, strikes: Strikes, ticket: Ticket) -> List<Number> {
+  require ticket < crossword.clues.size and ticket < sheet.numbers.size
+  claim every number: Number {
+    result.has(number)
+      == (fits(crossword, sheet, ticket, number) and not strikes.has(ticket, number))
+  }
+
+  claim every later in 0..result.size {
+    every earlier in 0..later { result[earlier] < result[later] }
+  }
+
+  var numbers =
+    fitting.fitting(crossword, sheet, ticket) else panic("no entry has over 9,000 numbers")
+  numbers.retain(number => not strikes.has(ticket, number))
+  numbers
 }
 
 // The squares to highlight in a list of ways: those that are empty, and the same in all of them.

@@ -49,3 +49,38 @@ pub fn write_the_answer(tab: BrowserTab) {
     write(tab, whose, digits)
   }
 }
+
+pub fn open_list_in(seed: Int, grade: Str) -> BrowserTab {
+  tab = open_tab("/?seed={seed}&grade={grade}")
+  wait(1s)
+  tab.click("List the numbers that fit")
+  tab
+}
+
+pub fn consider(tab: BrowserTab, names: [Str]) {
+  choose(tab, names[0])
+  for whose in names[1..] { tab.click("With {whose}’s") }
+}
+
+pub fn listed(tab: BrowserTab) -> Text { tab.texts(css(".numbers button")).join(" ") }
+
+pub fn rows(tab: BrowserTab) -> List<Text> {
+  tab.texts(css(".ways .serial")).chunks(tab.count(css(".ways th"))).map(row => row.join(" "))
+}
+
+// Tricky 3 is the raffle for strikes. Grandma's is 8192, a power of 2. Ivy's is 19, a prime whose
+// last digit is Grandma's third.
+pub fn open_to_strike() -> BrowserTab {
+  tab = open_list_in(3, "tricky")
+  tab.click("Strike out")
+  tab
+}
+
+pub fn strike(tab: BrowserTab, numbers: [Int]) {
+  for number in numbers { tab.click("Strike out {number}") }
+}
+
+// Reads back the numbers that have a line through them.
+pub fn struck(tab: BrowserTab) -> Text { tab.texts(css(".numbers s")).join(" ") }
+
+pub fn tally(tab: BrowserTab) -> Text { tab.texts(css(".tally")).join(" ") }

@@ -9,6 +9,7 @@ import ./filling {
 }
 import ./fitting { Sheet, adds, all_fit, fits, is_part_of, leads_to }
 import ./layout { Square }
+import ./strikes { Strikes }
 
 part proofs/ways
 
@@ -131,6 +132,14 @@ fn continuations(crossword: Crossword, sheet: Sheet, ticket: Ticket, limit: Size
   }
 
   numbers.map(number => sheet.supposing(crossword, ticket, number))
+}
+
+// The ways that give no ticket a number that's struck for it.
+pub fn Ways.left_by(self, strikes: Strikes) -> Ways {
+  Ways {
+    tickets: copy @tickets,
+    sheets: @sheets.filter(sheet => strikes.spare(@tickets, sheet.numbers)),
+  }
 }
 
 // Each way as a row, with a number for each ticket.
