@@ -46,7 +46,7 @@ small {
   background: color-mix(in srgb, currentColor 12%, transparent);
 }
 
-mark {
+mark, .left {
   padding: 0.1em 0.5em;
   border-radius: 1em;
   font-size: 0.72rem;
@@ -55,6 +55,8 @@ mark {
   color: white;
   background: var(--fault);
 }
+
+.left { background: var(--pencil); }
 
 .serial {
   display: grid;

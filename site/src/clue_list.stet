@@ -3,11 +3,19 @@ import icons { Icon }
 import ./arithmetic { Digit }
 import ./clue { Ticket }
 import ./layout { Direction }
+import ./listing
 import ./portrait { Cameo }
 import ./raffle { Raffle }
+import ./strikes { Strikes }
 import ./wording
 
-pub view ClueList(raffle: Raffle, grid: [Digit?], chosen: [Ticket], on.choose: Ticket) {
+pub view ClueList(
+  raffle: Raffle,
+  grid: [Digit?],
+  strikes: Strikes,
+  chosen: [Ticket],
+  on.choose: Ticket,
+) {
   layout = raffle.puzzle.crossword.layout
 
   <section class="clues" aria-label="Clues">
@@ -19,6 +27,7 @@ pub view ClueList(raffle: Raffle, grid: [Digit?], chosen: [Ticket], on.choose: T
             <Stub
               raffle={raffle}
               grid={grid}
+              strikes={strikes}
               ticket={ticket}
               is_chosen={chosen.has(ticket)}
               on.choose={on.choose(ticket)}
@@ -30,7 +39,14 @@ pub view ClueList(raffle: Raffle, grid: [Digit?], chosen: [Ticket], on.choose: T
   </section>
 }
 
-view Stub(raffle: Raffle, grid: [Digit?], ticket: Ticket, is_chosen: Bool, on.choose) {
+view Stub(
+  raffle: Raffle,
+  grid: [Digit?],
+  strikes: Strikes,
+  ticket: Ticket,
+  is_chosen: Bool,
+  on.choose,
+) {
   entry = raffle.puzzle.crossword.layout.entries[ticket]
   standing = raffle.puzzle.crossword.standing(grid, ticket)
 
@@ -44,6 +60,10 @@ view Stub(raffle: Raffle, grid: [Digit?], ticket: Ticket, is_chosen: Bool, on.ch
     <Cameo relative={raffle.relative(ticket)} mood={portrait.mood_for(standing)}/>
     <span class="words">
       <Sentence raffle={raffle} ticket={ticket}/>
+      if strikes.has_any(ticket) and entry.squares.any(square => grid[square] is none) {
+        left = listing.numbers_left(raffle.puzzle.crossword, grid, strikes, ticket)
+        " " <span class="left">"{left.size.with_commas()} left"</span>
+      }
       if ticket == raffle.puzzle.opening and standing == :unfinished {
         " " <mark>"Start here"</mark>
       }

@@ -84,3 +84,9 @@ pub fn strike(tab: BrowserTab, numbers: [Int]) {
 pub fn struck(tab: BrowserTab) -> Text { tab.texts(css(".numbers s")).join(" ") }
 
 pub fn tally(tab: BrowserTab) -> Text { tab.texts(css(".tally")).join(" ") }
+
+// Reads back the counts beside the clues, as in "Ivy’s 5 left, Grandma’s 2 left".
+pub fn counts_left(tab: BrowserTab) -> Text {
+  (names, counts) = (tab.texts(css(".ticket:has(.left) strong")), tab.texts(css(".ticket .left")))
+  List.filled_by(names.size, at => "{names[at]} {counts[at]}").join(", ")
+}

@@ -1,7 +1,7 @@
 // Striking numbers out of one ticket's list.
 import test_tabs { css, wait }
 import ./playing {
-  choose, listed, open_list_in, open_to_strike, serial, strike, struck, tally, write,
+  choose, counts_left, listed, open_list_in, open_to_strike, serial, strike, struck, tally, write,
 }
 
 with test_tabs
@@ -36,6 +36,26 @@ test "with the switch off a number is pencilled in, struck or not, and the strik
   expect tally(tab) == "1 number fits, and 1 is left."
   for _ in 0..4 { tab.press("backspace") }
   expect listed(tab) == "1024 2048 4096 8192" and struck(tab) == "1024"
+}
+
+test "a clue says how many are left while its ticket has strikes and is unfinished" {
+  tab = open_to_strike()
+  expect counts_left(tab) == ""
+  strike(tab, [1024, 2048])
+  expect counts_left(tab) == "Grandma’s 2 left"
+  for (digits, says) in [("8", "Grandma’s 1 left"), ("0", "Grandma’s 0 left"), ("8192", "")] {
+    write(tab, "Grandma", digits)
+    expect counts_left(tab) == says
+  }
+}
+
+test "the counts go while the explanation's grid is shown, since they aren't about it" {
+  tab = open_to_strike()
+  strike(tab, [1024])
+  for button in ["Explanation", "Walk me through it"] { tab.click(button) }
+  expect counts_left(tab) == ""
+  tab.click("Back to my grid")
+  expect counts_left(tab) == "Grandma’s 3 left"
 }
 
 test "the switch stays on from ticket to ticket, and is off when a raffle opens" {
