@@ -161,7 +161,7 @@ view Striking(ticket: Ticket) {
 }
 
 view Together(raffle: Raffle) {
-  match listing.list_ways(raffle.puzzle.crossword, game.grid, game.group) {
+  match listing.list_ways(raffle.puzzle.crossword, game.grid, game.struck, game.group) {
     :gave_up => <p class="tally" role="status">
       "The page looked for the ways, but couldn’t work them out. Try fewer tickets, or write in more digits."
     </p>

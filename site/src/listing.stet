@@ -3,9 +3,10 @@
 import ./arithmetic { Digit, Number }
 import ./clue { Ticket }
 import ./crossword { Crossword, Grid, digit_in, number_in, solves }
-import ./filling { are_ways, is_way, misses_none, settles, shows }
+import ./filling { is_way, misses_none, settles, shows }
 import ./fitting { Sheet, fits, has_number, is_part_of, leads_to }
 import ./layout { Square }
+import ./sparing { are_left, is_spared, misses_none_left, rest_settle, strikes_truth }
 import ./step
 import ./strikes { Strikes }
 import ./ways { Ways, covers }
@@ -81,32 +82,61 @@ pub fn highlighted(ways: Ways, grid: [Digit?]) -> List<Square> {
     }
   }
 
-  step.newly_filled(grid, ways.agreed() else return [])
-}
-
-pub fn list_ways(crossword: Crossword, grid: [Digit?], tickets: [Ticket]) -> Listing {
-  require every ticket in tickets { ticket < crossword.clues.size }
-  spec known = Sheet.of(crossword, grid)
-
-  // A table has every way, once each, and no other.
-  claim if result is :every_way(ways) {
-    ways.tickets == tickets
-      and ways.sheets.size <= 200
-      and are_ways(crossword, known, tickets, ways.sheets)
-      and misses_none(crossword, known, tickets, ways.sheets)
-      and ways.is_exact(crossword, known)
-  }
-
-  // When it says that there are too many, there really are more than 200.
-  claim if result is :too_many {
-    any sheets: List<Sheet> {
-      sheets.size > 200 and are_ways(crossword, known, tickets, sheets)
+  // Of the ways that strikes leave, it goes by just those.
+  claim every crossword: Crossword {
+    every strikes: Strikes {
+      known = Sheet.of(crossword, grid)
+      if ways.is_all_left(crossword, known, strikes) and not ways.sheets.is_empty() {
+        every square: Square {
+          result.has(square)
+            == (digit_in(grid, square) is none and any digit: Digit {
+              rest_settle(crossword, known, strikes, ways.tickets, square, digit)
+            })
+        }
+      }
     }
   }
 
-  // While the digits are right, a table has the true way, so it never says that nothing fits.
+  step.newly_filled(grid, ways.agreed() else return [])
+}
+
+pub fn list_ways(
+  crossword: Crossword,
+  grid: [Digit?],
+  strikes: Strikes,
+  tickets: [Ticket],
+) -> Listing {
+  require every ticket in tickets { ticket < crossword.clues.size }
+  spec known = Sheet.of(crossword, grid)
+
+  // A table has every way that's left, once each, and no other.
+  claim if result is :every_way(ways) {
+    ways.tickets == tickets
+      and ways.sheets.size <= 200
+      and are_left(crossword, known, strikes, tickets, ways.sheets)
+      and misses_none_left(crossword, known, strikes, tickets, ways.sheets)
+      and ways.is_all_left(crossword, known, strikes)
+  }
+
+  // If these tickets have no strikes, that's every way.
+  claim if result is :every_way(ways) and every ticket in tickets { not strikes.has_any(ticket) } {
+    misses_none(crossword, known, tickets, ways.sheets) and ways.is_exact(crossword, known)
+  }
+
+  // When it says that there are too many, there really are more than 200 left.
+  claim if result is :too_many {
+    any sheets: List<Sheet> {
+      sheets.size > 200 and are_left(crossword, known, strikes, tickets, sheets)
+    }
+  }
+
+  // While the digits are right and no true number of theirs is struck, a table has the true way, so
+  // it never says that nothing is left.
   claim every solution: Grid {
-    if result is :every_way(ways) and solves(solution, crossword) and is_part_of(grid, solution) {
+    if result is :every_way(ways)
+        and solves(solution, crossword)
+        and is_part_of(grid, solution)
+        and every ticket in tickets { not strikes_truth(strikes, solution, crossword, ticket) } {
       covers(ways.sheets, solution, crossword)
     }
   }
@@ -129,9 +159,13 @@ pub fn list_ways(crossword: Crossword, grid: [Digit?], tickets: [Ticket]) -> Lis
       spent += turn
       if tickets.size > 2 and spent > patience { return :gave_up }
       var tries_left = turn
-      sheets = search(crossword, start, order, most_rows, edit tries_left) else continue
+      sheets = search(crossword, start, strikes, order, most_rows, edit tries_left) else continue
       prove every way: List<Number?> {
         is_way(crossword, start, order, way) == is_way(crossword, known, tickets, way)
+      }
+
+      prove every way: List<Number?> {
+        is_spared(strikes, order, way) == is_spared(strikes, tickets, way)
       }
 
       if sheets.size > most_rows { return :too_many }
@@ -142,11 +176,12 @@ pub fn list_ways(crossword: Crossword, grid: [Digit?], tickets: [Ticket]) -> Lis
   }
 }
 
-// The ways to fill these tickets, tried in this order, until it has found more than `enough`. It's
-// none if the tries run out first.
+// The ways left to fill these tickets, tried in this order, until it has found more than `enough`.
+// It's none if the tries run out first.
 fn search(
   crossword: Crossword,
   sheet: Sheet,
+  strikes: Strikes,
   order: [Ticket],
   enough: Size,
   edit tries_left: Int,
@@ -158,15 +193,16 @@ fn search(
   }
 
   claim if result is some(sheets) {
-    are_ways(crossword, sheet, order, sheets)
+    are_left(crossword, sheet, strikes, order, sheets)
       and (every way in sheets { shows(crossword, sheet, order, way) })
-      and (sheets.size > enough or misses_none(crossword, sheet, order, sheets))
+      and (sheets.size > enough or misses_none_left(crossword, sheet, strikes, order, sheets))
   }
 
   claim every solution: Grid {
     if result is some(sheets)
         and solves(solution, crossword)
-        and leads_to(sheet, solution, crossword) {
+        and leads_to(sheet, solution, crossword)
+        and every it in order { not strikes_truth(strikes, solution, crossword, it) } {
       sheets.size > enough or covers(sheets, solution, crossword)
     }
   }
@@ -175,9 +211,9 @@ fn search(
   tries_left -= tries_for_a_list + fitting.most_tries(crossword, sheet, ticket)
   if tries_left < 0 { return none }
 
-  numbers = fitting.fitting(crossword, sheet, ticket) else panic("no entry has over 9,000 numbers")
+  numbers = unstruck(crossword, sheet, strikes, ticket)
   prove every way: List<Number?> {
-    if is_way(crossword, sheet, order, way) {
+    if is_way(crossword, sheet, order, way) and is_spared(strikes, order, way) {
       any number in numbers { way[ticket] == number }
     }
   } by {
@@ -185,7 +221,9 @@ fn search(
   }
 
   prove every solution: Grid {
-    if solves(solution, crossword) and leads_to(sheet, solution, crossword) {
+    if solves(solution, crossword)
+        and leads_to(sheet, solution, crossword)
+        and not strikes_truth(strikes, solution, crossword, ticket) {
       any number in numbers { has_number(solution, crossword, ticket, number) }
     }
   } by {
@@ -196,7 +234,7 @@ fn search(
 
   var found = List<Sheet>()
   for at, number in numbers {
-    invariant found.size <= enough and are_ways(crossword, sheet, order, found)
+    invariant found.size <= enough and are_left(crossword, sheet, strikes, order, found)
     invariant every way in found { shows(crossword, sheet, order, way) }
     invariant every way in found {
       any tried in numbers[..at] { way.numbers[ticket] == tried }
@@ -204,6 +242,7 @@ fn search(
 
     invariant every way: List<Number?> {
       if is_way(crossword, sheet, order, way)
+          and is_spared(strikes, order, way)
           and any tried in numbers[..at] { way[ticket] == tried } {
         any listed in found { listed.numbers == way }
       }
@@ -212,6 +251,7 @@ fn search(
     invariant every solution: Grid {
       if solves(solution, crossword)
           and leads_to(sheet, solution, crossword)
+          and (every it in order { not strikes_truth(strikes, solution, crossword, it) })
           and any tried in numbers[..at] { has_number(solution, crossword, ticket, tried) } {
         covers(found, solution, crossword)
       }
@@ -235,7 +275,9 @@ fn search(
       filling.a_sheet_goes_back(crossword, sheet, next, ticket, number, order, order[1..], way)
     }
 
-    found.append(try search(crossword, next, order[1..], enough - found.size, edit tries_left))
+    found.append(
+      try search(crossword, next, strikes, order[1..], enough - found.size, edit tries_left)
+    )
     if found.size > enough { return found }
   }
 

@@ -1,4 +1,4 @@
-import random
+import random { Rng }
 import ./clue { Clue }
 import ./grading
 import ./puzzle { Grade }
@@ -8,7 +8,7 @@ import ./trial { Question }
 
 fn expect_the_model_agrees(question: Question) {
   rows = question.ways()
-  listed = list_ways(question.crossword, question.grid, question.tickets)
+  listed = list_ways(question.crossword, question.grid, Strikes(), question.tickets)
   if rows.size > 200 {
     expect listed == :too_many
   } else {
@@ -36,6 +36,69 @@ test "so do the tickets of each clue on an empty grid, where the model can try t
   }
 }
 
+// Strikes some of every ticket's numbers, in the group or not: none, a few or nearly all.
+fn random_strikes(edit rng: Rng, crossword: Crossword) -> Strikes {
+  var strikes = Strikes()
+  for ticket, entry in crossword.layout.entries {
+    tenths = [0, 2, 9][rng.below(3)]
+    var numbers = List<Number>()
+    for number in arithmetic.lowest(entry.length())..=arithmetic.highest(entry.length()) {
+      if rng.below(10) < tenths { numbers.push(number) }
+    }
+
+    strikes.strike(ticket, numbers)
+  }
+
+  strikes
+}
+
+// Plain trial's rows, without those that have a struck number.
+fn rows_left(question: Question, strikes: Strikes) -> List<List<Number>> {
+  question.ways()
+    .filter(row => not row.size.any_below(at => strikes.has(question.tickets[at], row[at])))
+}
+
+fn shared_squares(question: Question, rows: [List<Number>]) -> List<Square> {
+  question.empty_squares().filter(square => {
+    var digits = Set<Int>()
+    for column, ticket in question.tickets {
+      at = question.crossword.layout.entries[ticket].squares.find(square) else continue
+      for row in rows { digits.add(arithmetic.digits(row[column])[at]) }
+    }
+
+    digits.size == 1
+  })
+}
+
+test "with any strikes, the lists and their highlights are what's left of plain trial's" (
+  seed: Seed,
+) {
+  set_time_limit(120s)
+  var rng = random.new(seed)
+  puzzle = setter.set_puzzle(seed, if seed % 2 == 0 { :gentle } else { :steady })
+  for _ in 0..5 {
+    question = trial.random_question(edit rng, puzzle)
+    (crossword, grid) = (question.crossword, question.grid)
+    strikes = random_strikes(edit rng, crossword)
+    rows = rows_left(question, strikes)
+    listed = list_ways(crossword, grid, strikes, question.tickets)
+    if rows.size > 200 {
+      expect listed == :too_many
+    } else {
+      expect listed is :every_way(ways)
+        and ways.rows() == rows
+        and highlighted(ways, grid) == shared_squares(question, rows)
+    }
+
+    ticket = question.tickets[0]
+    alone = Question { ..question, tickets: [ticket] }
+    singles = rows_left(alone, strikes)
+    expect numbers_left(crossword, grid, strikes, ticket) == singles.map(row => row[0])
+    expect highlighted(list_alone(crossword, grid, ticket).left_by(strikes), grid)
+      == shared_squares(alone, singles)
+  }
+}
+
 fn crossword_of(rows: [Str], clues: List<Clue>) -> Crossword {
   Crossword { layout: drawn(rows) else panic("it's a fair grid"), clues }
 }
@@ -45,12 +108,19 @@ test "200 ways are listed, and 201 are too many" {
 
   // 40 pairs are 50 apart, and five Fibonacci numbers have three digits.
   just = crossword_of(rows, [:linked(:more_by(50), 1), :linked(:less_by(50), 0), :own(:fibonacci)])
-  expect list_ways(just, just.blank(), [0, 1, 2]) is :every_way(ways) and ways.rows().size == 200
+  expect list_ways(just, just.blank(), Strikes(), [0, 1, 2]) is :every_way(ways)
+    and ways.rows().size == 200
 
   // 67 pairs are 23 apart, and three powers of two have three digits.
   over =
     crossword_of(rows, [:linked(:more_by(23), 1), :linked(:less_by(23), 0), :own(:power_of(2))])
-  expect list_ways(over, over.blank(), [0, 1, 2]) == :too_many
+  expect list_ways(over, over.blank(), Strikes(), [0, 1, 2]) == :too_many
+
+  // Only the ways that are left count. One strike takes a pair away, with its three ways.
+  var strikes = Strikes()
+  strikes.toggle(1, 10)
+  expect list_ways(over, over.blank(), strikes, [0, 1, 2]) is :every_way(left)
+    and left.rows().size == 198
 }
 
 test "a ticket that nothing limits has all 9,000 numbers listed, from the smallest up" {
@@ -62,7 +132,7 @@ test "a ticket that nothing limits has all 9,000 numbers listed, from the smalle
 test "two tickets get their answer even if nine million pairs have to be tried" {
   set_time_limit(120s)
   long = crossword_of(["....", "####", "...."], [:linked(:multiple, 1), :linked(:divisor, 0)])
-  expect list_ways(long, written("1... #### ...."), [0, 1])
+  expect list_ways(long, written("1... #### ...."), Strikes(), [0, 1])
     == :every_way(Ways { tickets: [0, 1], sheets: [] })
 }
 
@@ -71,6 +141,6 @@ test "no group is given up on the empty grid of a typical raffle" {
   (seed, grade) = each((8, Grade.tricky), (4, Grade.steady))
   crossword = setter.set_puzzle(seed, grade).crossword
   for tickets in grading.groups_of(each(3, 4), crossword.layout.tickets()) {
-    expect list_ways(crossword, crossword.blank(), tickets) != :gave_up
+    expect list_ways(crossword, crossword.blank(), Strikes(), tickets) != :gave_up
   }
 }

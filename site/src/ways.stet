@@ -9,6 +9,7 @@ import ./filling {
 }
 import ./fitting { Sheet, adds, all_fit, fits, is_part_of, leads_to }
 import ./layout { Square }
+import ./sparing { are_left, are_rows_left, misses_none_left }
 import ./strikes { Strikes }
 
 part proofs/ways
@@ -28,6 +29,17 @@ pub spec fn Ways.is_exact(self, crossword: Crossword, known: Sheet) -> Bool {
     and (every ticket in @tickets { ticket < crossword.clues.size })
     and are_ways(crossword, known, @tickets, @sheets)
     and misses_none(crossword, known, @tickets, @sheets)
+    and every sheet in @sheets { shows(crossword, known, @tickets, sheet) }
+}
+
+// The same, of just the ways that these strikes leave.
+pub spec fn Ways.is_all_left(self, crossword: Crossword, known: Sheet, strikes: Strikes) -> Bool {
+  opaque
+
+  is_tidy(crossword, known)
+    and (every ticket in @tickets { ticket < crossword.clues.size })
+    and are_left(crossword, known, strikes, @tickets, @sheets)
+    and misses_none_left(crossword, known, strikes, @tickets, @sheets)
     and every sheet in @sheets { shows(crossword, known, @tickets, sheet) }
 }
 
@@ -136,6 +148,13 @@ fn continuations(crossword: Crossword, sheet: Sheet, ticket: Ticket, limit: Size
 
 // The ways that give no ticket a number that's struck for it.
 pub fn Ways.left_by(self, strikes: Strikes) -> Ways {
+  claim result.tickets == @tickets
+  claim every crossword: Crossword {
+    every known: Sheet {
+      if @is_exact(crossword, known) { result.is_all_left(crossword, known, strikes) }
+    }
+  }
+
   Ways {
     tickets: copy @tickets,
     sheets: @sheets.filter(sheet => strikes.spare(@tickets, sheet.numbers)),
@@ -157,6 +176,16 @@ pub fn Ways.rows(self) -> List<List<Number>> {
       @sheets.map(sheet => row_of(sheet, @tickets)),
       result,
     )
+  }
+
+  claim every crossword: Crossword {
+    every known: Sheet {
+      every strikes: Strikes {
+        if @is_all_left(crossword, known, strikes) {
+          are_rows_left(crossword, known, strikes, @tickets, result)
+        }
+      }
+    }
   }
 
   @sheets.map(sheet => row_of(sheet, @tickets)).sorted()
