@@ -5,6 +5,8 @@ header p { margin: 0; }
 .striking { display: flex; flex-wrap: wrap; align-items: center; justify-content: space-between; gap: 0 0.5rem; }
 .striking label { margin: 0; padding-block: 0.35rem; }
 
+.keeping { display: flex; flex-wrap: wrap; align-items: center; gap: 0.35rem 0.6rem; }
+
 .numbers {
   display: grid;
   grid-template-columns: repeat(auto-fill, minmax(3.4rem, 1fr));

@@ -175,12 +175,24 @@ view Together(raffle: Raffle) {
 
 view Rows(raffle: Raffle, ways: Ways) {
   settled = listing.highlighted(ways, game.grid)
+  counts = ways.tickets.filter(ticket => game.struck.has_any(ticket)).map(ticket => {
+    left = listing.numbers_left(raffle.puzzle.crossword, game.grid, game.struck, ticket)
+    "{raffle.whose(ticket)} has {left.size.with_noun("number")} left."
+  })
 
   <p class="tally" role="status">
     <strong>
       "{ways.sheets.size.with_noun("way")} to fill these {wording.counts[ways.tickets.size]} together."
     </strong>
   </p>
+
+  // The table stays as it is, and the clues may be off the screen, so the counts show what it did.
+  <div class="keeping">
+    <button on.click={game.keep_only(ways)}>
+      <Icon name={icons.strikethrough}/> "Keep only these"
+    </button>
+    <p class="muted" role="status">{counts.join(" ")}</p>
+  </div>
   <WaysTable raffle={raffle} tickets={ways.tickets} rows={ways.rows()} settled={settled}>
     view action(row) {
       <button

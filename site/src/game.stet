@@ -6,6 +6,7 @@ import ./clue { Ticket }
 import ./crossword { Grid }
 import ./cursor { Cursor }
 import ./hint { Hint, hint_for }
+import ./keeping { keeping_only }
 import ./layout { Direction, Layout, Square }
 import ./pad { Mark, Pad }
 import ./raffle { Raffle }
@@ -13,6 +14,7 @@ import ./saving
 import ./shelf { Choice }
 import ./step { Step }
 import ./strikes { Strikes }
+import ./ways { Ways }
 
 pub var current: Raffle? = none
 pub var marks = Pad {}
@@ -149,6 +151,11 @@ pub fn toggle_strike(ticket: Ticket, number: Number) {
 
 pub fn bring_back(tickets: [Ticket]) {
   change_strikes((edit it) => for ticket in tickets { it.bring_back(ticket) })
+}
+
+pub fn keep_only(ways: Ways) {
+  kept = keeping_only(@current?.puzzle.crossword else return, @grid, @struck, ways)
+  change_strikes((edit it) => it = copy kept)
 }
 
 pub fn ask_for_hint() {

@@ -1,12 +1,17 @@
 // What strikes do to tickets that are considered together.
-import test_tabs { css }
-import ./playing { choose, consider, open_to_strike, rows, strike, tally, write }
-
-with test_tabs
+import random
+import test_tabs { BrowserTab, css, wait }
+import ./playing {
+  choose, consider, counts_left, listed, open_list_in, open_to_strike, rows, serial, strike, struck,
+  tally, write,
+}
+import ./puzzle { Grade }
+import ./setter { Seed }
 
 const too_many = "There are too many ways to list. Try a ticket that has fewer numbers."
 
-test "the limit of 200 counts only the ways that are left, and the highlights go by those" {
+test "the limit of 200 counts only the ways that are left, and the highlights go by those"
+    with test_tabs {
   tab = open_to_strike()
 
   // Each of Grandma's numbers has 81 ways with Grandpa's.
@@ -22,7 +27,8 @@ test "the limit of 200 counts only the ways that are left, and the highlights go
   expect tab.texts(css(".ways mark")).join("") == "9".repeat(162) and tab.count(css(".digit")) == 0
 }
 
-test "strikes can leave a group no way, and don't touch the list of a ticket that crosses" {
+test "strikes can leave a group no way, and don't touch the list of a ticket that crosses"
+    with test_tabs {
   tab = open_to_strike()
   strike(tab, [4096, 8192])
   tab.click("With Ivy’s")
@@ -34,7 +40,7 @@ test "strikes can leave a group no way, and don't touch the list of a ticket tha
   expect rows(tab).size == 7
 }
 
-test "a strike is blamed only if its ticket is chosen" {
+test "a strike is blamed only if its ticket is chosen" with test_tabs {
   tab = open_to_strike()
   strike(tab, [1024])
   write(tab, "Ivy", "9")
@@ -42,4 +48,108 @@ test "a strike is blamed only if its ticket is chosen" {
   expect tally(tab) == "Nothing fits, so a digit in the grid must be wrong."
   tab.click("With Grandma’s")
   expect tally(tab) == "Nothing is left, so a digit or a strike must be wrong."
+}
+
+// Presses "Keep only these" for a group that has this many ways, and gives its rows.
+fn keep(tab: BrowserTab, names: [Str], ways: Int) -> List<Text> {
+  consider(tab, names)
+  before = rows(tab)
+  tab.click("Keep only these")
+  expect before.size == ways and rows(tab) == before
+  for whose in reverse names[1..] { tab.click("With {whose}’s") }
+  before
+}
+
+fn list_of(tab: BrowserTab, whose: Str) -> Text {
+  choose(tab, whose)
+  tab.texts(css(".numbers button:not(:has(s))")).join(" ")
+}
+
+test "keeping only a group's ways narrows the next group's, and is one change" with test_tabs {
+  tab = open_list_in(3, "tricky")
+  _ = keep(tab, ["Grandma", "Ivy"], 10)
+  expect list_of(tab, "Grandma") == "4096 8192" and list_of(tab, "Ivy") == "19 29 59 79 89"
+  expect tally(tab) == "21 numbers fit, and 5 are left."
+  expect keep(tab, ["Ivy", "Dad"], 2) == ["19 361", "29 841"]
+  choose(tab, "Dad")
+  expect tally(tab).starts_with("810 numbers fit, and 2 are left.") and listed(tab) == "361 841"
+  expect tab.count(css(".digit")) == 0
+  tab.click("Undo")
+  expect counts_left(tab) == "Ivy’s 5 left, Grandma’s 2 left"
+}
+
+test "lists can be whittled down, and are saved, shared, cleared and brought back" with test_tabs {
+  set_time_limit(120s)
+  (tab, other) = (open_list_in(3, "tricky"), open_list_in(3, "tricky"))
+  _ = keep(tab, ["Grandma", "Ivy"], 10)
+  _ = keep(tab, ["Ivy", "Dad"], 2)
+  _ = keep(tab, ["Ivy", "Ada"], 2)
+  _ = keep(tab, ["Grandma", "Pickle"], 6)
+  _ = keep(tab, ["Mum", "Pickle", "Ada"], 6)
+  counts =
+    "Ivy’s 2 left, Pickle’s 3 left, Dad’s 2 left, Mum’s 6 left, Grandma’s 2 left, Ada’s 2 left"
+  expect counts_left(tab) == counts
+  tab.reload()
+  wait(1s)
+  tab.click("List the numbers that fit")
+  for it in [tab, other] {
+    expect counts_left(it) == counts and list_of(it, "Mum") == "1456 1472 2912 2944 5824 5888"
+    expect tally(it).starts_with("8,100 numbers fit, and 6 are left.")
+  }
+
+  tab.click("Clear")
+  expect counts_left(tab) == ""
+  tab.click("Undo")
+  expect counts_left(tab) == counts
+}
+
+test "it strikes only the numbers that fit just now" with test_tabs {
+  tab = open_list_in(3, "tricky")
+  write(tab, "Grandma", "4096")
+  _ = keep(tab, ["Ivy", "Dad"], 2)
+  write(tab, "Grandma", "4096")
+  for _ in 0..4 { tab.press("backspace") }
+  choose(tab, "Ivy")
+  expect struck(tab) == "59 79 89" and counts_left(tab) == "Ivy’s 18 left, Dad’s 2 left"
+}
+
+test "a press says what it has left, and keeps the focus" with test_tabs {
+  tab = open_list_in(3, "tricky")
+  tab.click("With Ivy’s")
+  tab.press_in("Keep only these", "enter")
+  expect tab.texts(css(".keeping p")) == ["Grandma’s has 2 numbers left. Ivy’s has 5 numbers left."]
+  expect tab.is_focused("Keep only these")
+}
+
+test "a press that strikes nothing isn't a change, to Backspace or to Undo" with test_tabs {
+  tab = open_list_in(3, "tricky")
+
+  // Once hers is finished, just its factors fit Pickle's.
+  write(tab, "Grandma", "8192")
+  write(tab, "Grandma", "8")
+  for button in ["With Pickle’s", "Keep only these", "Rub out"] { tab.click(button) }
+  expect serial(tab, 8) == "·192" and counts_left(tab) == ""
+  for button in ["Undo", "Keep only these", "Undo"] { tab.click(button) }
+  expect serial(tab, 8) == "819·"
+}
+
+test "however groups are kept while the digits are right, each true number is left" (seed: Seed) {
+  set_time_limit(120s)
+  var rng = random.new(seed), strikes = Strikes()
+  puzzle = setter.set_puzzle(seed, Grade.all[seed % 2])
+  crossword = puzzle.crossword
+  for _ in 0..6 {
+    grid = puzzle.answer.map(digit => if rng.below(3) == 0 { digit } else { none })
+    tickets = crossword.tickets_in(rng.below(crossword.clues.size))
+    :every_way(ways) = list_ways(crossword, grid, strikes, tickets) else continue
+    strikes = keeping_only(crossword, grid, strikes, ways)
+    for column, ticket in tickets {
+      expect Set.of(listing.numbers_left(crossword, grid, strikes, ticket))
+        == Set.of(ways.rows().map(row => row[column]))
+    }
+
+    for ticket, truth in crossword.numbers_in(puzzle.answer) {
+      expect truth is some(number) and not strikes.has(ticket, number)
+    }
+  }
 }
