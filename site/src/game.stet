@@ -33,16 +33,23 @@ pub var is_striking = false
 // While the explanation is at one of its steps, that's drawn in place of the player's grid.
 pub var step_shown: Int? = none
 
-// The latest hint, and the grid that it was given for.
-var advice: (Hint, Grid)? = none
+// The latest hint, and the grid and strikes that it was given for.
+var advice: (Hint, Grid, Strikes)? = none
 pub var history = undo.History<Pad>.new()
 
 live other_tabs = storage.watch(saving.key, on.outside_change: catch_up())
 pub live choice = @current.map(raffle => Choice { seed: raffle.seed, grade: raffle.puzzle.grade })
 pub live grid = @marks.grid()
 pub live struck = @marks.strikes.value
-pub live hint = if @advice is some((given, then)) { given.remaining(then, @grid) } else { none }
-pub live has_unchecked_digits = @advice is some((_, then)) and @grid != then
+
+pub live hint = if @advice is some((given, then, struck_then)) {
+  given.remaining(then, @grid, struck_then, @struck)
+} else {
+  none
+}
+
+pub live has_unchecked_digits = @advice is some((_, then, _)) and @grid != then
+pub live has_unchecked_strikes = @advice is some((_, _, then)) and @struck != then
 pub live is_won = @current?.puzzle.crossword.is_solved_by(@grid) else false
 
 pub fn begin(take next: Raffle) {
@@ -159,17 +166,17 @@ pub fn keep_only(ways: Ways) {
 }
 
 pub fn ask_for_hint() {
-  given = hint_for(@current?.puzzle else return, @grid) else return
+  given = hint_for(@current?.puzzle else return, @grid, @struck) else return
   if given is :next(step) {
     point(Cursor { ticket: step.tickets[0] })
     @group = step.tickets
   }
 
-  @advice = (given, @grid)
+  @advice = (given, @grid, @struck)
 }
 
 fn end_hint() {
-  if @advice is some((:next(step), _)) and @group == step.tickets { ungroup() }
+  if @advice is some((:next(step), _, _)) and @group == step.tickets { ungroup() }
   @advice = none
 }
 

@@ -1,22 +1,25 @@
 // What to tell a player who's stuck.
 import ./arithmetic { Digit }
 import ./clue { Ticket }
-import ./crossword { Crossword, Grid, digit_in, solves }
+import ./crossword { Crossword, Grid, digit_in, number_in, solves }
 import ./deducing { are_finished_or_among }
 import ./filling
 import ./fitting { Sheet, is_part_of }
 import ./layout { Square }
 import ./puzzle { Puzzle }
 import ./solver { can_consider, fill_a_square }
+import ./sparing { strikes_truth }
 import ./step { Step, stays_short }
+import ./strikes { Strikes }
 
 part proofs/hint
 
-// Nothing can be worked out from a wrong digit, so those come first.
-pub type Hint = mistakes(List<Square>) | next(Step)
+// Nothing can be worked out from a wrong digit, so those come first. Next come the tickets whose
+// true number is struck.
+pub type Hint = mistakes(List<Square>) | wrongly_struck(List<Ticket>) | next(Step)
 
-// It's none once the grid is full and right.
-pub fn hint_for(puzzle: Puzzle, grid: [Digit?]) -> Hint? {
+// It's none once the grid is full and right, and no true number is struck.
+pub fn hint_for(puzzle: Puzzle, grid: [Digit?], strikes: Strikes) -> Hint? {
   // A hint never gives a wrong digit, and never calls a right one wrong.
   claim if result is some(:next(step)) { is_part_of(step.after, puzzle.answer) }
   claim if result is some(:mistakes(squares)) {
@@ -27,6 +30,18 @@ pub fn hint_for(puzzle: Puzzle, grid: [Digit?]) -> Hint? {
   claim (result is some(:mistakes(_))) == not is_part_of(grid, puzzle.answer)
   claim if result is some(:mistakes(squares)) {
     every square: Square { squares.has(square) == is_wrong(puzzle, grid, square) }
+  }
+
+  // With the digits right, it names just the tickets whose true number is struck, if there are any.
+  claim (result is some(:wrongly_struck(_)))
+    == (is_part_of(grid, puzzle.answer) and any ticket: Ticket {
+      strikes_truth(strikes, puzzle.answer, puzzle.crossword, ticket)
+    })
+
+  claim if result is some(:wrongly_struck(tickets)) {
+    every ticket: Ticket {
+      tickets.has(ticket) == strikes_truth(strikes, puzzle.answer, puzzle.crossword, ticket)
+    }
   }
 
   // Otherwise it's a step from the player's digits, no harder than the grade, that fills a square.
@@ -54,6 +69,8 @@ pub fn hint_for(puzzle: Puzzle, grid: [Digit?]) -> Hint? {
 
   wrong = mistakes(puzzle, grid)
   if not wrong.is_empty() { return :mistakes(wrong) }
+  tickets = wrongly_struck(puzzle, strikes)
+  if not tickets.is_empty() { return :wrongly_struck(tickets) }
   :next(try solver.easiest_step(puzzle.crossword, grid, puzzle.grade.width))
 }
 
@@ -73,13 +90,42 @@ fn mistakes(puzzle: Puzzle, grid: [Digit?]) -> List<Square> {
   wrong
 }
 
+fn wrongly_struck(puzzle: Puzzle, strikes: Strikes) -> List<Ticket> {
+  claim every ticket: Ticket {
+    result.has(ticket) == strikes_truth(strikes, puzzle.answer, puzzle.crossword, ticket)
+  }
+
+  var tickets = List<Ticket>()
+  for ticket, entry in puzzle.crossword.layout.entries {
+    if number_in(puzzle.answer, entry) is some(number) and strikes.has(ticket, number) {
+      tickets.push(ticket)
+    }
+  }
+
+  tickets
+}
+
 // What's left of a hint that was given for the grid `then`, now that the player has moved on.
-pub fn Hint.remaining(self, then: [Digit?], now: [Digit?]) -> Hint? {
+pub fn Hint.remaining(
+  self,
+  then: [Digit?],
+  now: [Digit?],
+  struck_then: Strikes,
+  struck_now: Strikes,
+) -> Hint? {
   // A cross stays on a digit for just as long as that's unchanged.
   claim if self is :mistakes(squares) {
     every square: Square {
       (result is some(:mistakes(left)) and left.has(square))
         == (squares.has(square) and digit_in(now, square) == digit_in(then, square))
+    }
+  }
+
+  // A ticket is named for just as long as its strikes are unchanged.
+  claim if self is :wrongly_struck(tickets) {
+    every ticket: Ticket {
+      (result is some(:wrongly_struck(left)) and left.has(ticket))
+        == (tickets.has(ticket) and struck_now.are_same_for(ticket, struck_then))
     }
   }
 
@@ -90,6 +136,10 @@ pub fn Hint.remaining(self, then: [Digit?], now: [Digit?]) -> Hint? {
     :mistakes(squares) => {
       unchanged = squares.filter(square => now[square] == then[square])
       if unchanged.is_empty() { none } else { :mistakes(unchanged) }
+    }
+    :wrongly_struck(tickets) => {
+      unchanged = tickets.filter(ticket => struck_now.are_same_for(ticket, struck_then))
+      if unchanged.is_empty() { none } else { :wrongly_struck(unchanged) }
     }
     :next(step) => {
       is_followed = step.squares().all(square => now[square] == step.after[square])

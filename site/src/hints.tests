@@ -1,5 +1,8 @@
-import test_tabs { css, open_tab, wait }
-import ./playing { answer, drawn_digits, empty, open_raffle, write }
+import test_tabs { BrowserTab, css, open_tab, wait }
+import ./playing {
+  answer, choose, counts_left, drawn_digits, empty, open_raffle, open_to_strike, rows, strike,
+  write,
+}
 
 with test_tabs
 
@@ -162,4 +165,101 @@ test "right digits are called right only once they've been checked, and get a hi
   tab.click("Check my digits")
   expect tab.is_visible("Look at Baby Bo’s ticket") and tab.is_visible(all_right)
   expect not tab.is_visible("Check my digits")
+}
+
+fn ask(tab: BrowserTab) {
+  tab.click("Hint")
+  tab.click("Give me a hint")
+}
+
+fn heading(tab: BrowserTab) -> Text { tab.texts(css(".drawer h2")).join(" ") }
+
+// Strikes these from a ticket's list, and goes back to the hint.
+fn strike_for(tab: BrowserTab, whose: Str, numbers: [Int]) {
+  tab.click("What fits")
+  choose(tab, whose)
+  for button in tab.texts(css(".company [aria-pressed=true]")) { tab.click("With {button}") }
+  strike(tab, numbers)
+  tab.click("Hint")
+}
+
+test "a hint names the ticket whose true number is struck, and no number, and brings all back" {
+  tab = open_to_strike()
+  strike(tab, [4096, 8192])
+  ask(tab)
+  expect tab.texts(css(".drawer > *")) == [
+    "Look again at Grandma’s list",
+    "You’ve struck out the true number.",
+    "Bring back all its numbers",
+  ]
+  tab.click("Bring back all its numbers")
+  expect counts_left(tab) == ""
+  tab.click("Give me a hint")
+  expect heading(tab) == "Look at Grandma’s and Ivy’s together"
+}
+
+test "wrong digits come before a wrong strike, and winning goes by digits alone" {
+  tab = open_to_strike()
+  strike(tab, [8192])
+  write(tab, "Grandma", "4096")
+  ask(tab)
+  expect tab.texts(css(".square:has(.cross) .digit")) == ["4", "0", "6"]
+  tab.click("Rub them out")
+  tab.click("Give me a hint")
+  expect heading(tab) == "Look again at Grandma’s list"
+  for (whose, digits) in [
+    ("Uncle", "637"), ("Baby Bo", "546"), ("Grandpa", "191"), ("Ivy", "19"), ("Biscuit", "482"),
+    ("Mum", "5824"), ("Grandma", "8192"),
+  ] {
+    write(tab, whose, digits)
+  }
+
+  expect tab.is_visible("Every ticket found!")
+}
+
+test "a step goes by digits alone, and offers its check again once strikes change" {
+  tab = open_to_strike()
+  strike(tab, [1024])
+  ask(tab)
+  tab.click("Show me how")
+  expect tab.texts(css(".stages strong"))[0] == "That leaves 1024, 2048, 4096 and 8192."
+  expect rows(tab).size == 10 and not tab.is_visible("Check my digits and strikes")
+  strike_for(tab, "Grandma", [8192])
+  expect heading(tab) == "Look at Grandma’s and Ivy’s together"
+  expect tab.is_visible("You’ve changed your strikes since this hint.")
+  tab.click("Check my digits and strikes")
+  expect heading(tab) == "Look again at Grandma’s list"
+    and not tab.is_visible("Check my digits and strikes")
+}
+
+test "each ticket is named until its own strikes change, and only those named are brought back" {
+  tab = open_to_strike()
+  for (whose, number) in [("Grandma", 8192), ("Ivy", 19), ("Pickle", 11)] {
+    strike_for(tab, whose, [number])
+  }
+
+  tab.click("Give me a hint")
+  write(tab, "Uncle", "1")
+  strike_for(tab, "Pickle", [12])
+  expect heading(tab) == "Look again at Ivy’s and Grandma’s lists"
+  expect tab.is_visible("You’ve changed your digits and strikes since this hint.")
+  tab.press("ctrl+z")
+  tab.press("ctrl+z")
+  tab.click("Bring back all their numbers")
+  expect counts_left(tab) == "Pickle’s 89 left"
+  tab.click("Undo")
+
+  // Her true number is still struck, but to say so would judge each strike without being asked.
+  strike_for(tab, "Ivy", [11])
+  expect heading(tab) == "Look again at Grandma’s list"
+  tab.click("Bring back all its numbers")
+  expect counts_left(tab) == "Ivy’s 19 left, Pickle’s 89 left" and heading(tab) == "Stuck?"
+}
+
+test "Clear ends a hint about strikes too" {
+  tab = open_to_strike()
+  strike(tab, [8192])
+  ask(tab)
+  for button in ["Clear", "Undo"] { tab.click(button) }
+  expect heading(tab) == "Stuck?" and counts_left(tab) == "Grandma’s 3 left"
 }

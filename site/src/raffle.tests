@@ -2,6 +2,7 @@ import codec
 import sha256
 import ./hint
 import ./narration
+import ./strikes { Strikes }
 import ./wording
 
 fn expect_the_story_fits(raffle: Raffle) {
@@ -47,7 +48,7 @@ fn transcript(raffle: Raffle) -> Text {
   var steps = copy puzzle.steps, grid = puzzle.crossword.blank()
   square = puzzle.crossword.layout.squares()[3]
   grid[square] = puzzle.answer[square]
-  while hint.hint_for(puzzle, grid) is some(:next(step)) {
+  while hint.hint_for(puzzle, grid, Strikes()) is some(:next(step)) {
     grid = step.after
     steps.push(step)
   }

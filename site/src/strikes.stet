@@ -36,6 +36,14 @@ pub fn Strikes.has_any(self, ticket: Ticket) -> Bool { @struck.has(ticket) }
 
 pub fn Strikes.is_empty(self) -> Bool { @struck.is_empty() }
 
+pub fn Strikes.are_same_for(self, ticket: Ticket, other: Strikes) -> Bool {
+  claim if result {
+    every number: Number { @has(ticket, number) == other.has(ticket, number) }
+  }
+
+  @struck.get(ticket) == other.struck.get(ticket)
+}
+
 pub fn Strikes.tickets(self) -> List<Ticket> { @struck.keys() }
 
 pub fn Strikes.strike(edit self, ticket: Ticket, numbers: [Number]) {
