@@ -94,3 +94,40 @@ test "each grade says what its hardest step takes, and has a step that's so wide
   expect tab.count(css(".profile path:nth-child({width})")) > 0
   expect tab.count(css(".profile path:nth-child({width + 1})")) == 0
 }
+
+test "a step of three shows the ways after its second ticket, in a hint too, and ends in words" {
+  tab = open_tab("/?seed=3&grade=tricky")
+  wait(1s)
+  if each(true, false) {
+    for button in ["Explanation", "Step 5, three tickets together"] { tab.click(button) }
+  } else {
+    tab.click("Hint")
+    for _ in 0..4 {
+      for button in ["Give me a hint", "Show me how", "Pencil that in"] { tab.click(button) }
+    }
+
+    for button in ["Give me a hint", "Show me how"] { tab.click(button) }
+  }
+
+  expect tab.texts(css(".stages strong"))[1..]
+    == ["That leaves 2 ways to fill the two.", "That leaves 1 way to fill the three."]
+  expect tab.texts(css(".stages li:nth-child(2) th")) == ["Grandpa", "Grandma"]
+  expect tab.texts(css(".ways .serial")) == ["190", "4096", "191", "8192"]
+  expect tab.texts(css(".conclusion"))
+    == ["So Grandpa’s is 191, Grandma’s is 8192 and Ada’s is 91."]
+}
+
+test "a step of four shows as many ways as it says are left, after its second and third tickets" {
+  set_time_limit(120s)
+  tab = open_tab("/?seed=1&grade=fiendish")
+  wait(1s)
+  tab.click("Explanation")
+  tab.click("Step {tab.texts(css(".profile .width-4"))[0]}, four tickets together")
+  for count in [2, 3] {
+    stage = ".stages li:nth-child({count})"
+    ways = tab.count(css("{stage} tbody tr"))
+    expect tab.count(css("{stage} th")) == count
+      and tab.count(css("{stage} .serial")) == count * ways
+    expect tab.texts(css("{stage} strong"))[0].starts_with("That leaves {ways} ways ")
+  }
+}

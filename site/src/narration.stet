@@ -2,6 +2,7 @@
 import ./arithmetic { Number }
 import ./clue { Ticket }
 import ./crossword { Crossword, Grid, digit_at, holder_of, number_in }
+import ./filling { are_rows }
 import ./fitting { Sheet }
 import ./raffle { Raffle }
 import ./step { Step, most_ways }
@@ -9,18 +10,19 @@ import ./ways { Ways }
 import ./wording { listed }
 
 // What's said as one ticket is brought in: where it stands, what limits it, and what that leaves.
-pub data Stage { ticket: Ticket, text: Text, outcome: Text }
+pub data Stage { ticket: Ticket, text: Text, outcome: Text, rows: List<List<Number>> }
 
 spec fn Stage.tells_of(self, crossword: Crossword, grid: Grid, tickets: [Ticket]) -> Bool {
   any ways: Ways {
     ways.tickets == tickets
       and ways.is_exact(crossword, Sheet.of(crossword, grid))
       and @outcome == outcome(ways)
+      and are_rows(crossword, Sheet.of(crossword, grid), tickets, @rows)
   }
 }
 
 pub fn stages(raffle: Raffle, step: Step) -> List<Stage> {
-  // What's said to be left is just the ways to fill the tickets so far.
+  // What's said and shown to be left is just the ways to fill the tickets so far.
   claim result.size == step.tickets.size
   claim every at, stage in result {
     stage.ticket == step.tickets[at]
@@ -42,7 +44,12 @@ pub fn stages(raffle: Raffle, step: Step) -> List<Stage> {
       + owners.map(owner => clue_sentence(raffle, step, owner))
       + rules_in_play(crossword, so_far.sheets, ticket, owners)
     so_far = so_far.adding(crossword, ticket, most_ways) else panic("this step has been taken once")
-    told.push(Stage { ticket, text: sentences.join(" "), outcome: outcome(so_far) })
+    told.push(Stage {
+      ticket,
+      text: sentences.join(" "),
+      outcome: outcome(so_far),
+      rows: so_far.rows(),
+    })
   }
 
   told

@@ -81,6 +81,7 @@ test "a step's rows, and what each stage says is left, are what plain trial find
       figures =
         stage.outcome.words().list().filter_map(word => word.trim_chars(ascii_set(",.")).to_int())
       expect figures == if at == 0 { rows.map(row => Int(row[0])) } else { [rows.size] }
+      expect stage.rows == rows
       if tickets == step.tickets { expect step.rows == rows }
     }
   }

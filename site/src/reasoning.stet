@@ -7,10 +7,19 @@ import ./ways_table { WaysTable }
 
 pub view Reasoning(raffle: Raffle, step: Step) {
   <ol class="stages">
-    for stage in narration.stages(raffle, step) key stage.ticket {
+    for at, stage in narration.stages(raffle, step) key stage.ticket {
       <li>
         <Cameo relative={raffle.relative(stage.ticket)}/>
         <p>"{stage.text} " <strong>{stage.outcome}</strong></p>
+
+        // The first ticket's numbers are in its words, and the last's ways are below.
+        if 0 < at < step.width() - 1 {
+          <div class="so-far">
+            <WaysTable raffle={raffle} tickets={step.tickets[..=at]} rows={stage.rows} settled={[]}>
+              view action(_row) {}
+            </WaysTable>
+          </div>
+        }
       </li>
     }
   </ol>
