@@ -1,6 +1,6 @@
 import test_tabs { css, open_blank_tab, open_tab, wait }
 import time
-import ./playing { choose, drawn_digits, empty, open_raffle, write }
+import ./playing { choose, counts_left, drawn_digits, empty, open_raffle, write }
 
 with test_tabs
 
@@ -142,6 +142,33 @@ test "it fits a small phone, even with four tickets side by side" {
   tab.resize(340, 700)
   tab.click("List the numbers that fit")
   for whose in ["Baby Bo", "Biscuit", "Mum"] { tab.click("With {whose}’s") }
+  expect not tab.overflows_horizontally(css("html"))
+    and not tab.overflows_horizontally(css(".ways"))
+}
+
+test "numbers can be struck and kept by touch on a small phone, and a long step fits it too" {
+  set_time_limit(120s)
+  tab = open_blank_tab()
+  tab.add_touch_screen()
+  tab.resize(340, 700)
+  tab.visit("/?seed=3&grade=tricky")
+  wait(1s)
+  for control in [
+    "List the numbers that fit",
+    "Strike out",
+    "Strike out 4096",
+    "With Ivy’s",
+    "Keep only these",
+  ] {
+    tab.tap(control)
+
+    // Each control is scrolled to the same place, where a quick tap would count as a double one.
+    wait(1s)
+    expect not tab.overflows_horizontally(css("html"))
+  }
+
+  expect counts_left(tab) == "Ivy’s 5 left, Grandma’s 1 left"
+  for control in ["Explanation", "Step 5, three tickets together"] { tab.click(control) }
   expect not tab.overflows_horizontally(css("html"))
     and not tab.overflows_horizontally(css(".ways"))
 }

@@ -39,6 +39,13 @@ pub view Help() {
       <p>
         "There’s just one answer, and you never have to guess. Start with Grandma’s ticket, which has only a handful of possibilities. A clue works both ways: if Dad’s is twice Mum’s, then Mum’s is half of Dad’s."
       </p>
+      <h3>"Keeping lists"</h3>
+      <p>
+        "“What fits” lists a ticket’s numbers. Turn on “Strike out”, and press a number to strike it out or bring it back. Strikes stay whatever digits you write, and the clue says how many numbers are left. “Bring them all back” removes a ticket’s strikes."
+      </p>
+      <p>
+        "Tickets that you consider together get only the numbers that are left. “Keep only these” then strikes every number that fits one of them but is in none of the ways. A hint tells you if you’ve struck a ticket’s true number, and Undo and Clear work on strikes too."
+      </p>
       <h3>"The grades"</h3>
       <p>
         "A raffle is graded by how many tickets you have to consider together at its hardest step."
@@ -50,7 +57,7 @@ pub view Help() {
       </ul>
       <h3>"The keys"</h3>
       <p>
-        "Type digits, and rub them out with Backspace. In the grid, the arrows move, Space or a second click turns between across and down, and Enter goes to the next ticket. Maybes are small digits for your own notes, which the lists ignore."
+        "Type digits, and rub them out with Backspace. In the grid, the arrows move, Space or a second click turns between across and down, and Enter goes to the next ticket. Maybes are small digits for your own notes, which the lists ignore. In a list, Tab goes from number to number, and Space presses one."
       </p>
       <shortcuts.Sheet commands={commands}/>
       <button class="primary" on.click={@is_open = false}>"Back to the raffle"</button>

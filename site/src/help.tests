@@ -54,3 +54,12 @@ test "on any screen the help's key works, and Undo's does just where the player'
   tab.press("?")
   expect tab.is_visible("Back to the raffle")
 }
+
+test "the help explains each control for strikes" {
+  tab = open_raffle()
+  tab.click("How to play")
+  expect tab.has_text(
+    css("dialog"),
+    each("“Strike out”", "“Bring them all back”", "“Keep only these”"),
+  )
+}
