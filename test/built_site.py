@@ -1,5 +1,6 @@
 #!/usr/bin/env python3
 """Plays the built site in Chromium, since only there does a real worker set the puzzle."""
+import base64
 import functools
 import http.server
 import json
@@ -95,6 +96,31 @@ def consider(browser, address, names):
     return browser.evaluate("document.querySelector('.tally').innerText"), seconds
 
 
+def strike_on_a_full_shelf(browser, address):
+    """Saves 100 raffles with every number struck, and brings one of Mum's 8,100 back in the last."""
+    open_raffle(browser, address)
+    all_struck = base64.b64encode(b"\0\xfc" + b"\xff" * 1248).decode()
+    pad = {"marks": [{"maybes": list(range(10))}] * 25, "struck": [[ticket, all_struck] for ticket in range(10)]}
+    kept = [{"choice": {"seed": seed, "grade": "tricky"}, "pad": pad} for seed in range(102, 2, -1)]
+    browser.evaluate(f"localStorage.setItem('raffles', {json.dumps(json.dumps({'kept': kept}))})")
+    browser.evaluate("document.querySelector('.ticket').remove()")
+    open_raffle(browser, address)
+    mums = "[...document.querySelectorAll('.ticket')].find(it => it.querySelector('strong').innerText == 'Mum’s')"
+    browser.evaluate(f"{mums}.click()")
+    for words in ["List the numbers that fit", "Show all 8,100"]:
+        browser.click(words)
+    browser.evaluate("document.querySelector('[role=switch]').click()")
+    browser.wait_for("document.querySelectorAll('.numbers s').length == 8100")
+    started = time.time()
+    browser.evaluate("document.querySelector('#number-5824').click()")
+    browser.wait_for(f"{mums}.innerText.includes(' 1 left')")
+    print(f"A strike on a full shelf took {time.time() - started:.2f} s")
+    browser.evaluate("document.querySelector('.ticket').remove()")
+    open_raffle(browser, address)
+    assert browser.evaluate(f"{mums}.querySelector('.left').innerText") == "1 left"
+    assert browser.evaluate("JSON.parse(localStorage.raffles).kept.length") == 100
+
+
 def main():
     program = os.environ.get("CHROME_PATH") or shutil.which("chromium")
     if not program:
@@ -118,6 +144,7 @@ def main():
             # No group takes longer than one that uses up all its tries. The margin is for a busy machine.
             said, seconds = consider(browser, site + "?seed=39&grade=tricky", ["Pickle", "Baby Bo", "Cousin Sam", "Mum"])
             assert "couldn’t work them out" in said and seconds < 3, (said, seconds)
+            strike_on_a_full_shelf(browser, site + "?seed=3&grade=tricky")
         finally:
             browser.close()
 
