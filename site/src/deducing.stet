@@ -34,7 +34,10 @@ pub proof fn the_answer_is_a_way(
   require every ticket in tickets { ticket < crossword.clues.size }
 
   spec known = Sheet.of(crossword, grid)
-  claim any way: List<Number?> { is_way(crossword, known, tickets, way) }
+  claim any way: List<Number?> {
+    is_way(crossword, known, tickets, way) and are_alike(tickets, way, crossword.numbers_in(answer))
+  }
+
   claim every square: Square {
     every digit: Digit {
       if settles(crossword, known, tickets, square, digit) {

@@ -2,8 +2,10 @@
 import ./arithmetic { Digit, Number }
 import ./clue { Ticket }
 import ./crossword { Crossword, Grid, solves }
+import ./deducing
+import ./filling { are_alike }
 import ./fitting { Sheet, fits, is_part_of }
-import ./listing { list_ways }
+import ./listing
 import ./sparing { strikes_truth }
 import ./strikes { Strikes }
 import ./ways { Ways }
@@ -17,6 +19,18 @@ pub fn keeping_only(crossword: Crossword, grid: [Digit?], strikes: Strikes, ways
         == (strikes.has(ticket, number)
           or (ways.tickets.has(ticket) and is_left_out(crossword, grid, ways, ticket, number)))
     }
+  }
+
+  // The harm that it could do is to strike the right answer, for a player who has made no mistake.
+  claim every solution: Grid {
+    if ways.is_all_left(crossword, Sheet.of(crossword, grid), strikes)
+        and solves(solution, crossword)
+        and is_part_of(grid, solution)
+        and every ticket: Ticket { not strikes_truth(strikes, solution, crossword, ticket) } {
+      every ticket: Ticket { not strikes_truth(result, solution, crossword, ticket) }
+    }
+  } by {
+    the_truth_is_listed(crossword, solution, grid, strikes, ways)
   }
 
   var kept = copy strikes
@@ -43,20 +57,21 @@ spec fn is_left_out(
     and every sheet in ways.sheets { clue.known(sheet.numbers, ticket) != number }
 }
 
-// The harm that it could do is to strike the right answer, for a player who has made no mistake.
-pub proof fn it_spares_the_truth(
+// The solution's own numbers are a way, and one that's left, so the table has it.
+proof fn the_truth_is_listed(
   crossword: Crossword,
   solution: Grid,
   grid: Grid,
   strikes: Strikes,
-  tickets: [Ticket],
+  ways: Ways,
 ) {
   require solves(solution, crossword) and is_part_of(grid, solution)
+  require ways.is_all_left(crossword, Sheet.of(crossword, grid), strikes)
   require every ticket: Ticket { not strikes_truth(strikes, solution, crossword, ticket) }
-  require every ticket in tickets { ticket < crossword.clues.size }
-  claim if list_ways(crossword, grid, strikes, tickets) is :every_way(ways) {
-    every ticket: Ticket {
-      not strikes_truth(keeping_only(crossword, grid, strikes, ways), solution, crossword, ticket)
-    }
+  claim any sheet in ways.sheets {
+    are_alike(ways.tickets, sheet.numbers, crossword.numbers_in(solution))
   }
+
+  unfold ways.is_all_left(crossword, Sheet.of(crossword, grid), strikes)
+  deducing.the_answer_is_a_way(crossword, solution, grid, ways.tickets)
 }

@@ -2,7 +2,7 @@
 // proved against.
 import ./arithmetic { Digit, Number }
 import ./clue { Ticket }
-import ./crossword { Crossword, number_in }
+import ./crossword { Crossword, digit_in, number_in }
 import ./filling { are_ways, is_row, is_way, puts }
 import ./fitting { Sheet }
 import ./layout { Square }
@@ -81,6 +81,25 @@ pub spec fn rest_settle(
   every way: List<Number?> {
     if is_way(crossword, known, tickets, way) and is_spared(strikes, tickets, way) {
       puts(crossword, tickets, way, square, digit)
+    }
+  }
+}
+
+// Whether a grid has just the known digits and those that the ways left settle.
+pub spec fn has_rest_settled(
+  crossword: Crossword,
+  known: Sheet,
+  strikes: Strikes,
+  tickets: [Ticket],
+  grid: [Digit?],
+) -> Bool {
+  opaque
+
+  grid.size == known.grid.size and every square: Square {
+    every digit: Digit {
+      (digit_in(grid, square) == digit)
+        == (digit_in(known.grid, square) == digit
+          or rest_settle(crossword, known, strikes, tickets, square, digit))
     }
   }
 }

@@ -9,7 +9,7 @@ import ./filling {
 }
 import ./fitting { Sheet, adds, all_fit, fits, is_part_of, leads_to }
 import ./layout { Square }
-import ./sparing { are_left, are_rows_left, misses_none_left }
+import ./sparing { are_left, are_rows_left, has_rest_settled, misses_none_left, rest_settle }
 import ./strikes { Strikes }
 
 part proofs/ways
@@ -186,6 +186,15 @@ pub fn Ways.rows(self) -> List<List<Number>> {
         }
       }
     }
+  } by {
+    a_row_for_each_left(
+      crossword,
+      known,
+      strikes,
+      self,
+      @sheets.map(sheet => row_of(sheet, @tickets)),
+      result,
+    )
   }
 
   @sheets.map(sheet => row_of(sheet, @tickets)).sorted()
@@ -230,6 +239,20 @@ pub fn Ways.agreed(self) -> Grid? {
     }
   } by {
     if result is some(grid) { shared_digits_are_settled(crossword, known, self, grid) }
+  }
+
+  claim every crossword: Crossword {
+    every known: Sheet {
+      every strikes: Strikes {
+        if @is_all_left(crossword, known, strikes) and result is some(grid) {
+          has_rest_settled(crossword, known, strikes, @tickets, grid)
+        }
+      }
+    }
+  } by {
+    if result is some(grid) {
+      shared_digits_are_left(crossword, known, strikes, self, grid)
+    }
   }
 
   first = try @sheets.first()
