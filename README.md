@@ -42,7 +42,7 @@ The browser keeps the last 100 grids that you wrote in, with their strikes, howe
 - A grade carries only digits from step to step. A player who keeps a list of candidates for each ticket can solve most Tricky and Fiendish raffles by comparing two lists at a time.
 - Grandma's need not be a square. It is in about one raffle in six, and never at Gentle. Otherwise it's a cube, a power or a Fibonacci number.
 
-A *way* to fill some tickets gives each a number that fits your digits, the other numbers, and each clue about them that names no unfinished ticket outside the group. What fits lists up to 200 ways, and says that there are too many only if there are more. Two tickets always get the exact answer. For three or four it stops at a limit of 21 million numbers tried, which takes under a second, and says that it couldn't work them out. That's rare: on the empty grids of raffles 1 to 40, at every grade, it happens to 1 of the 52,800 such groups.
+A *way* to fill some tickets gives each a number that fits your digits, the other numbers, and each clue about them that names no unfinished ticket outside the group. What fits lists up to 200 of those that your strikes leave, and says that there are too many only if there are more. Two tickets always get the exact answer. For three or four it stops at a limit of 21 million numbers tried, which takes under a second, and says that it couldn't work them out. That's rare: on the empty grids of raffles 1 to 40, at every grade, it happens to 1 of the 52,800 such groups.
 
 A *step* lists every way to fill some unfinished tickets, and writes down the digits that all the ways share. Finished tickets aren't counted, and only digits are carried from one step to the next. No step of an explanation has more than twelve ways.
 
@@ -59,9 +59,10 @@ These are proved too:
 - **Grades.** A raffle has the grade that was asked for. Steps of that many tickets solve it, and steps of fewer can't, in any order and however many ways they list. The setter searches each draft to find that out, and the search is proved never to say it wrongly.
 - **The family.** Some clue is a reversal, some clue is a sum, and every ticket's clue names a relative or else a relative's names it.
 - **Winning.** A grid counts as solved exactly when it keeps the rules.
-- **What fits.** A ticket's numbers, and a group's rows, are all those that fit your digits, once each and no others, in whatever order you chose the tickets. While your digits are right, the true one is among them. The squares to highlight are just the empty ones that every way agrees on. A group is found to have too many ways only if it has more than 200, and two tickets are never given up.
-- **Steps.** A step of a hint or an explanation has a row for each way, once each and no others, and has from one to twelve. It writes just the digits that they share, and never a wrong one. As each ticket is brought in, "That leaves…" gives the numbers that fit, or the true count of ways so far.
-- **Hints.** There's always one until the grid is full and right. If any digits are wrong, it gives just those, and each stays crossed out for as long as it's unchanged. Otherwise it's a step from your digits that fills a square, is no harder than the grade, and has as few tickets as any step that keeps to twelve ways as each is brought in. No group is missed for the order of its tickets. That step is shown only while the digits that it rests on are still there.
+- **What fits.** A ticket's numbers are all those that fit your digits, and those that are left are just the unstruck ones. A group's rows are all the ways that give no ticket a number that's struck for it, once each and no others, in whatever order you chose the tickets. With no strikes, that's every way. While your digits are right and none of the group's true numbers is struck, the true way is among them. The squares to highlight are just the empty ones that every way that's left agrees on. A group is found to have too many ways only if more than 200 are left, and two tickets are never given up.
+- **Strikes.** Striking a number or bringing it back changes just that number for that ticket, and bringing them all back changes just that ticket. "Keep only these" adds just the numbers that fit a ticket of the group and that no way gives it. While your digits are right and no true number is struck, it never strikes one.
+- **Steps.** A step of a hint or an explanation has a row for each way, once each and no others, and has from one to twelve. It writes just the digits that they share, and never a wrong one. As each ticket is brought in, "That leaves…" gives the numbers that fit, or the true count of ways so far, and its table has just those ways.
+- **Hints.** There's always one until the grid is full and right. If any digits are wrong, it gives just those, and each stays crossed out for as long as it's unchanged. If none is, and some tickets' true numbers are struck, it names just those tickets, and stops naming one whose strikes have changed. Only otherwise is it a step from your digits, which fills a square, is no harder than the grade, and has as few tickets as any step that keeps to twelve ways as each is brought in. No group is missed for the order of its tickets. That step is shown only while the digits that it rests on are still there.
 - **Saved grids.** Putting one grid among up to 100 loses no other raffle's, but for the oldest when there are 100. Reading them from the browser, and writing them back, is only tested.
 
 ## Where the proofs stop
@@ -78,8 +79,10 @@ These are proved too:
 - That the opening is Grandma's, the reversal the twins' and a sum Uncle's, and that at most two tickets have a clue of their own.
 - That the search for a group's ways is quick and seldom has to stop, and that lists go from the smallest up.
 - The rest of a step's words: the clues and rules that it cites, its conclusion, and the helpers that print a count or join a list.
+- Whether a ticket has any strikes at all, and that the same strikes always compare as equal. Undo, Clear and the hint's naming of a ticket rest on those. That a hint's step is the same with strikes as without.
+- That 100 raffles fit in storage. With every number struck they take under 600,000 characters, and the tests save three times that.
 - Backspace, and saving from two tabs while storage fills and empties, which are each compared with a plain model. Reading is tried with a slip at every byte of a record.
-- All that the page draws, says and saves, including when it offers to check your digits. Most of those tests play a raffle that was worked by hand, and test/built_site.py plays the built site.
+- All that the page draws, says and saves, including when it offers to check your digits and strikes. Most of those tests play a raffle that was worked by hand, and test/built_site.py plays the built site.
 
 Tests that draw a raffle's number at random leave out Fiendish, which is slow to set, so that grade is tested on a few fixed numbers.
 
@@ -91,11 +94,11 @@ It's all in site/src. A change to the setter or the solver can change which puzz
 | Part | Files |
 |-|-|
 | The rules | arithmetic, clue, layout, crossword, puzzle |
-| Reasoning | pattern, fitting, ways, listing, step, solver, hint |
-| What the proofs mean by a way, a step and a grade | filling, deducing, and the lemmas in proofs/ |
+| Reasoning | pattern, fitting, ways, listing, keeping, step, solver, hint |
+| What the proofs mean by a way, a step and a grade | filling, sparing, deducing, and the lemmas in proofs/ |
 | Setting | drafting, grading, setter |
 | The story and its words | raffle, wording, narration |
-| The player's state | pad, cursor, game, address |
+| The player's state | pad, strikes, cursor, game, address |
 | Saved grids | shelf, backlog, saving |
 | The views | app and the rest, most with a style sheet of the same name |
 
