@@ -9,7 +9,7 @@ It's written in Stet, whose pages are experimental. It has only been tried in Ch
 
 ## Playing
 Pick a square or a clue, and type digits or use the keypad. Start with Grandma's ticket. Beside the grid:
-- **What fits** lists the numbers that still fit a ticket, or the ways to fill up to four together. It goes by your digits and your strikes, and never looks at the answer.
+- **What fits** lists the numbers that still fit a ticket, or the ways to fill up to four together. It goes by your digits and your strikes, and by your maybes if you ask it to. It never looks at the answer.
 - **Hint** crosses out wrong digits. If there are none, it names the tickets whose true number you've struck, each until its strikes change, and offers to bring back all their numbers. Otherwise it says which tickets to look at next, and then why, from your digits alone. A hint stays while you work on it, and once you've changed a digit or a strike it offers to check them again. Clear ends it for good. A hint that went because of your digits or strikes comes back if you put them back as they were.
 - **Explanation** walks from the empty grid to the answer, and grades each step. There and in a hint, a step shows its ways after each ticket from the second on. If it ends with one way, its conclusion names the numbers.
 
@@ -25,9 +25,16 @@ A ticket's list has a "Strike out" switch. It's off when a raffle opens, and sta
 - **A struck number keeps its place,** with a line through it. Where more than 48 fit, only the first 48 that are left show until "Show all", so a number goes as it's struck, and the focus moves to the next.
 - **Once a ticket has strikes,** its list says how many of the numbers that fit are left. So does its clue, as "2 left", while it has an empty square and the explanation isn't in place of your grid.
 - **Tickets together** get no number that's struck for them, and the limit of 200 counts only those ways. Tickets outside the group count by their digits alone. Highlighted digits go by what's left.
-- **"Keep only these"** strikes, for each ticket in the group, every number that fits it now but that no listed way gives it. It writes no digit.
+- **"Keep only these"** strikes, for each ticket in the group, every number that fits it now but that no listed way gives it. It writes no digit, and never strikes a number because of a maybe (see below).
 - **If nothing is left** and a chosen ticket has strikes, the page says that a digit or a strike must be wrong.
 - **Each press that changes strikes** is one change for Undo, Redo and Backspace. One that changes none isn't a change.
+
+## Using your maybes
+What fits has a "Use my maybes" switch, for one ticket's list and for tickets together. It's off when a raffle opens, and stays as you set it from ticket to ticket. It isn't saved, and pressing it isn't a change for Undo or Backspace. Hints, the explanation and winning ignore maybes.
+- **While it's on,** an empty square that has maybes can take only those digits. A square with no maybes can take any, and a square with a digit goes by its digit. Only the squares of the chosen tickets count.
+- **A number that goes against your maybes doesn't fit,** so it isn't listed, counted or struck by "Keep only these". Nor is a way that goes against them listed, and the limit of 200 counts only the rest. A clue's "2 left" agrees with that ticket's own list, even while the list is hidden.
+- **Where a chosen ticket has maybes in use,** the note on highlighted digits says that they follow from your maybes too. If nothing is left, the page says that a maybe could be what's wrong.
+- **"Keep only these" doesn't trust a maybe.** It must never strike a true number while your digits and strikes are right, and a wrong maybe can hide the true way. So it spares a number that's in any way that your digits and strikes leave, even one that your maybes keep out of the table, and a line beside it says so. If there are over 10,000 such ways, or it can't work them out, it strikes nothing and tells you.
 
 ## Saving
 The browser keeps the last 100 grids that you wrote in, with their strikes, however many those are. Striking counts as writing, here and below. The 101st pushes out the one that was written in longest ago, finished or not. Trouble with one raffle's grid never loses another's.
@@ -42,7 +49,7 @@ The browser keeps the last 100 grids that you wrote in, with their strikes, howe
 - A grade carries only digits from step to step. A player who keeps a list of candidates for each ticket can solve most Tricky and Fiendish raffles by comparing two lists at a time.
 - Grandma's need not be a square. It is in about one raffle in six, and never at Gentle. Otherwise it's a cube, a power or a Fibonacci number.
 
-A *way* to fill some tickets gives each a number that fits your digits, the other numbers, and each clue about them that names no unfinished ticket outside the group. What fits lists up to 200 of those that your strikes leave, and says that there are too many only if there are more. Two tickets always get the exact answer. For three or four it stops at a limit of 21 million numbers tried, which takes under a second, and says that it couldn't work them out. That's rare: on the empty grids of raffles 1 to 40, at every grade, it happens to 1 of the 52,800 such groups.
+A *way* to fill some tickets gives each a number that fits your digits, the other numbers, and each clue about them that names no unfinished ticket outside the group. What fits lists up to 200 of those that your strikes and any maybes in use leave, and says that there are too many only if there are more. Two tickets always get the exact answer. For three or four it stops at a limit of 21 million numbers tried, which takes under a second, and says that it couldn't work them out. That's rare: on the empty grids of raffles 1 to 40, at every grade, it happens to 1 of the 52,800 such groups.
 
 A *step* lists every way to fill some unfinished tickets, and writes down the digits that all the ways share. Finished tickets aren't counted, and only digits are carried from one step to the next. No step of an explanation has more than twelve ways.
 
