@@ -3,6 +3,7 @@ import format { Flat }
 import ./arithmetic { Digit, Number }
 import ./crossword { Grid, digit_at }
 import ./layout { Entry, Square }
+import ./maybes { Maybes }
 import ./strikes { Strikes }
 
 // The maybes are small reminders. They're hidden while the square has a digit.
@@ -14,6 +15,26 @@ pub data Pad { marks: List<Mark> = [], strikes: Flat<Strikes> = Flat(Strikes()) 
 pub fn Pad.blank(size: Size) -> Pad { Pad { marks: List.filled(size, Mark {}) } }
 
 pub fn Pad.grid(self) -> Grid { @marks.map(mark => mark.digit) }
+
+// The maybes of the empty squares, or none at all while "Use my maybes" is off.
+pub fn Pad.maybes_in_use(self, is_on: Bool) -> Maybes {
+  claim every square: Square {
+    result.limit(square)
+      == (is_on
+        and @marks.get(square) is some(mark)
+        and mark.digit is none
+        and mark.maybes.size > 0)
+  }
+
+  claim every square, mark in @marks {
+    every digit: Digit {
+      result.allow(square, digit) == (not result.limit(square) or mark.maybes.has(digit))
+    }
+  }
+
+  if not is_on { return Maybes {} }
+  Maybes { by_square: @marks.map(mark => if mark.digit is none { copy mark.maybes } else { [] }) }
+}
 
 pub fn Pad.is_blank(self) -> Bool {
   @marks.all(mark => mark == Mark {}) and @strikes.value.is_empty()

@@ -21,3 +21,11 @@ test "a maybe takes the place of a digit, even if it was already underneath" {
   pad.toggle_maybe(0, 3)
   expect pad.marks[0] == Mark { maybes: [3] }
 }
+
+test "maybes are in use only while the switch is on, and not under a digit" {
+  var pad = Pad.blank(3)
+  for square in 0..2 { pad.toggle_maybe(square, 3) }
+  pad.write(1, 4)
+  expect pad.maybes_in_use(true) == Maybes { by_square: [[3], [], []] }
+  expect pad.maybes_in_use(false) == Maybes {}
+}
