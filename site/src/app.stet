@@ -7,10 +7,10 @@ import ./desk { Desk }
 import ./explanation { Walk }
 import ./game
 import ./help { Help }
+import ./notes { Notes }
 import ./play { Play }
 import ./prizes { Confetti }
 import ./raffle { Raffle }
-import ./strikes { Strikes }
 import ./toolbar { Toolbar }
 
 const config = site.Config { base: "./" }
@@ -24,7 +24,7 @@ live step = if game.step_shown is some(at) {
 }
 
 live shown_grid = @step?.after else game.grid
-live shown_strikes = if @step is none { game.struck } else { Strikes() }
+live shown_notes = if @step is none { game.notes } else { Notes {} }
 live shown_tickets = @step?.tickets else if game.is_won { [] } else { game.group }
 
 // Most keys are for the player's grid, so they do nothing while something else is in its place.
@@ -78,7 +78,7 @@ view Table(raffle: Raffle) {
     <ClueList
       raffle={raffle}
       grid={@shown_grid}
-      strikes={@shown_strikes}
+      notes={@shown_notes}
       chosen={@shown_tickets}
       on.choose={
         game.choose(value)

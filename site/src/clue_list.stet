@@ -4,15 +4,15 @@ import ./arithmetic { Digit }
 import ./clue { Ticket }
 import ./layout { Direction }
 import ./listing
+import ./notes { Notes }
 import ./portrait { Cameo }
 import ./raffle { Raffle }
-import ./strikes { Strikes }
 import ./wording
 
 pub view ClueList(
   raffle: Raffle,
   grid: [Digit?],
-  strikes: Strikes,
+  notes: Notes,
   chosen: [Ticket],
   on.choose: Ticket,
 ) {
@@ -27,7 +27,7 @@ pub view ClueList(
             <Stub
               raffle={raffle}
               grid={grid}
-              strikes={strikes}
+              notes={notes}
               ticket={ticket}
               is_chosen={chosen.has(ticket)}
               on.choose={on.choose(ticket)}
@@ -42,7 +42,7 @@ pub view ClueList(
 view Stub(
   raffle: Raffle,
   grid: [Digit?],
-  strikes: Strikes,
+  notes: Notes,
   ticket: Ticket,
   is_chosen: Bool,
   on.choose,
@@ -60,8 +60,8 @@ view Stub(
     <Cameo relative={raffle.relative(ticket)} mood={portrait.mood_for(standing)}/>
     <span class="words">
       <Sentence raffle={raffle} ticket={ticket}/>
-      if strikes.has_any(ticket) and entry.squares.any(square => grid[square] is none) {
-        left = listing.numbers_left(raffle.puzzle.crossword, grid, strikes, ticket)
+      if notes.strikes.has_any(ticket) and entry.squares.any(square => grid[square] is none) {
+        left = listing.numbers_left(raffle.puzzle.crossword, grid, notes, ticket)
         " " <span class="left">"{left.size.with_commas()} left"</span>
       }
       if ticket == raffle.puzzle.opening and standing == :unfinished {

@@ -63,8 +63,8 @@ view Alone(raffle: Raffle, ticket: Ticket) {
   live crossword = raffle.puzzle.crossword
   live found = listing.list_alone(@crossword, game.grid, ticket)
   live numbers = @found.numbers()
-  live left = listing.numbers_left(@crossword, game.grid, game.struck, ticket)
-  live settled = listing.highlighted(@found.left_by(game.struck), game.grid)
+  live left = listing.numbers_left(@crossword, game.grid, game.notes, ticket)
+  live settled = listing.highlighted(@found.left_by(@crossword, game.notes), game.grid)
   live is_cut_short = @numbers.size > numbers_at_first and not @shows_all
   live unknown = @crossword.clues[ticket].relatives()
     .filter(other => @crossword.numbers_in(game.grid)[other] is none)
@@ -161,7 +161,7 @@ view Striking(ticket: Ticket) {
 }
 
 view Together(raffle: Raffle) {
-  match listing.list_ways(raffle.puzzle.crossword, game.grid, game.struck, game.group) {
+  match listing.list_ways(raffle.puzzle.crossword, game.grid, game.notes, game.group) {
     :gave_up => <p class="tally" role="status">
       "The page looked for the ways, but couldn’t work them out. Try fewer tickets, or write in more digits."
     </p>
@@ -176,7 +176,7 @@ view Together(raffle: Raffle) {
 view Rows(raffle: Raffle, ways: Ways) {
   settled = listing.highlighted(ways, game.grid)
   counts = ways.tickets.filter(ticket => game.struck.has_any(ticket)).map(ticket => {
-    left = listing.numbers_left(raffle.puzzle.crossword, game.grid, game.struck, ticket)
+    left = listing.numbers_left(raffle.puzzle.crossword, game.grid, game.notes, ticket)
     "{raffle.whose(ticket)} has {left.size.with_noun("number")} left."
   })
 

@@ -8,6 +8,7 @@ import ./cursor { Cursor }
 import ./hint { Hint, hint_for }
 import ./keeping { keeping_only }
 import ./layout { Direction, Layout, Square }
+import ./notes { Notes }
 import ./pad { Mark, Pad }
 import ./raffle { Raffle }
 import ./saving
@@ -41,6 +42,7 @@ live other_tabs = storage.watch(saving.key, on.outside_change: catch_up())
 pub live choice = @current.map(raffle => Choice { seed: raffle.seed, grade: raffle.puzzle.grade })
 pub live grid = @marks.grid()
 pub live struck = @marks.strikes.value
+pub live notes = Notes { strikes: @struck }
 
 pub live hint = if @advice is some((given, then, struck_then)) {
   given.remaining(then, @grid, struck_then, @struck)

@@ -6,6 +6,7 @@ import ./deducing
 import ./filling { are_alike }
 import ./fitting { Sheet, fits, is_part_of }
 import ./listing
+import ./notes { Notes }
 import ./sparing { strikes_truth }
 import ./strikes { Strikes }
 import ./ways { Ways }
@@ -23,7 +24,7 @@ pub fn keeping_only(crossword: Crossword, grid: [Digit?], strikes: Strikes, ways
 
   // The harm that it could do is to strike the right answer, for a player who has made no mistake.
   claim every solution: Grid {
-    if ways.is_all_left(crossword, Sheet.of(crossword, grid), strikes)
+    if ways.is_all_left(crossword, Sheet.of(crossword, grid), Notes { strikes })
         and solves(solution, crossword)
         and is_part_of(grid, solution)
         and every ticket: Ticket { not strikes_truth(strikes, solution, crossword, ticket) } {
@@ -33,9 +34,10 @@ pub fn keeping_only(crossword: Crossword, grid: [Digit?], strikes: Strikes, ways
     the_truth_is_listed(crossword, solution, grid, strikes, ways)
   }
 
+  notes = Notes { strikes }
   var kept = copy strikes
   for ticket in ways.tickets {
-    numbers = listing.numbers_left(crossword, grid, strikes, ticket)
+    numbers = listing.numbers_left(crossword, grid, notes, ticket)
     kept.strike(
       ticket,
       numbers.filter(number => ways.sheets.all(sheet => sheet.numbers[ticket] != number)),
@@ -66,12 +68,12 @@ proof fn the_truth_is_listed(
   ways: Ways,
 ) {
   require solves(solution, crossword) and is_part_of(grid, solution)
-  require ways.is_all_left(crossword, Sheet.of(crossword, grid), strikes)
+  require ways.is_all_left(crossword, Sheet.of(crossword, grid), Notes { strikes })
   require every ticket: Ticket { not strikes_truth(strikes, solution, crossword, ticket) }
   claim any sheet in ways.sheets {
     are_alike(ways.tickets, sheet.numbers, crossword.numbers_in(solution))
   }
 
-  unfold ways.is_all_left(crossword, Sheet.of(crossword, grid), strikes)
+  unfold ways.is_all_left(crossword, Sheet.of(crossword, grid), Notes { strikes })
   deducing.the_answer_is_a_way(crossword, solution, grid, ways.tickets)
 }

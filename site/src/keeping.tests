@@ -141,10 +141,10 @@ test "however groups are kept while the digits are right, each true number is le
   for _ in 0..6 {
     grid = puzzle.answer.map(digit => if rng.below(3) == 0 { digit } else { none })
     tickets = crossword.tickets_in(rng.below(crossword.clues.size))
-    :every_way(ways) = listing.list_ways(crossword, grid, strikes, tickets) else continue
+    :every_way(ways) = listing.list_ways(crossword, grid, Notes { strikes }, tickets) else continue
     strikes = keeping_only(crossword, grid, strikes, ways)
     for column, ticket in tickets {
-      expect Set.of(listing.numbers_left(crossword, grid, strikes, ticket))
+      expect Set.of(listing.numbers_left(crossword, grid, Notes { strikes }, ticket))
         == Set.of(ways.rows().map(row => row[column]))
     }
 

@@ -6,9 +6,9 @@ import ./crossword { Crossword, Grid, digit_in, number_in, solves }
 import ./filling { is_way, misses_none, settles, shows }
 import ./fitting { Sheet, fits, has_number, is_part_of, leads_to }
 import ./layout { Square }
-import ./sparing { are_left, is_spared, misses_none_left, rest_settle, strikes_truth }
+import ./notes { Notes }
+import ./sparing { are_left, is_left, is_spared, misses_none_left, rest_settle, rules_out_truth }
 import ./step
-import ./strikes { Strikes }
 import ./ways { Ways, covers }
 
 const most_rows = 200
@@ -31,32 +31,33 @@ pub fn list_alone(crossword: Crossword, grid: [Digit?], ticket: Ticket) -> Ways 
     else panic("no entry has more numbers")
 }
 
-// The numbers that fit a ticket and aren't struck for it, from the smallest up.
+// The numbers that fit a ticket, aren't struck for it and agree with the maybes, from the smallest
+// up.
 pub fn numbers_left(
   crossword: Crossword,
   grid: [Digit?],
-  strikes: Strikes,
+  notes: Notes,
   ticket: Ticket,
 ) -> List<Number> {
   require ticket < crossword.clues.size
   claim every number: Number {
     result.has(number)
       == (fits(crossword, Sheet.of(crossword, grid), ticket, number)
-        and not strikes.has(ticket, number))
+        and is_left(crossword, notes, ticket, number))
   }
 
   claim every later in 0..result.size {
     every earlier in 0..later { result[earlier] < result[later] }
   }
 
-  unstruck(crossword, Sheet.of(crossword, grid), strikes, ticket)
+  left_on_sheet(crossword, Sheet.of(crossword, grid), notes, ticket)
 }
 
-fn unstruck(crossword: Crossword, sheet: Sheet, strikes: Strikes, ticket: Ticket) -> List<Number> {
+fn left_on_sheet(crossword: Crossword, sheet: Sheet, notes: Notes, ticket: Ticket) -> List<Number> {
   require ticket < crossword.clues.size and ticket < sheet.numbers.size
   claim every number: Number {
     result.has(number)
-      == (fits(crossword, sheet, ticket, number) and not strikes.has(ticket, number))
+      == (fits(crossword, sheet, ticket, number) and is_left(crossword, notes, ticket, number))
   }
 
   claim every later in 0..result.size {
@@ -65,7 +66,7 @@ fn unstruck(crossword: Crossword, sheet: Sheet, strikes: Strikes, ticket: Ticket
 
   var numbers =
     fitting.fitting(crossword, sheet, ticket) else panic("no entry has over 9,000 numbers")
-  numbers.retain(number => not strikes.has(ticket, number))
+  numbers.retain(number => notes.leave(crossword, ticket, number))
   numbers
 }
 
@@ -82,15 +83,15 @@ pub fn highlighted(ways: Ways, grid: [Digit?]) -> List<Square> {
     }
   }
 
-  // Of the ways that strikes leave, it goes by just those.
+  // Of the ways that strikes and maybes leave, it goes by just those.
   claim every crossword: Crossword {
-    every strikes: Strikes {
+    every notes: Notes {
       known = Sheet.of(crossword, grid)
-      if ways.is_all_left(crossword, known, strikes) and not ways.sheets.is_empty() {
+      if ways.is_all_left(crossword, known, notes) and not ways.sheets.is_empty() {
         every square: Square {
           result.has(square)
             == (digit_in(grid, square) is none and any digit: Digit {
-              rest_settle(crossword, known, strikes, ways.tickets, square, digit)
+              rest_settle(crossword, known, notes, ways.tickets, square, digit)
             })
         }
       }
@@ -100,12 +101,7 @@ pub fn highlighted(ways: Ways, grid: [Digit?]) -> List<Square> {
   step.newly_filled(grid, ways.agreed() else return [])
 }
 
-pub fn list_ways(
-  crossword: Crossword,
-  grid: [Digit?],
-  strikes: Strikes,
-  tickets: [Ticket],
-) -> Listing {
+pub fn list_ways(crossword: Crossword, grid: [Digit?], notes: Notes, tickets: [Ticket]) -> Listing {
   require every ticket in tickets { ticket < crossword.clues.size }
   spec known = Sheet.of(crossword, grid)
 
@@ -113,30 +109,32 @@ pub fn list_ways(
   claim if result is :every_way(ways) {
     ways.tickets == tickets
       and ways.sheets.size <= 200
-      and are_left(crossword, known, strikes, tickets, ways.sheets)
-      and misses_none_left(crossword, known, strikes, tickets, ways.sheets)
-      and ways.is_all_left(crossword, known, strikes)
+      and are_left(crossword, known, notes, tickets, ways.sheets)
+      and misses_none_left(crossword, known, notes, tickets, ways.sheets)
+      and ways.is_all_left(crossword, known, notes)
   }
 
-  // If these tickets have no strikes, that's every way.
-  claim if result is :every_way(ways) and every ticket in tickets { not strikes.has_any(ticket) } {
+  // If these tickets have no strikes and no maybes, that's every way.
+  claim if result is :every_way(ways)
+      and not notes.have_maybes(crossword, tickets)
+      and every ticket in tickets { not notes.strikes.has_any(ticket) } {
     misses_none(crossword, known, tickets, ways.sheets) and ways.is_exact(crossword, known)
   }
 
   // When it says that there are too many, there really are more than 200 left.
   claim if result is :too_many {
     any sheets: List<Sheet> {
-      sheets.size > 200 and are_left(crossword, known, strikes, tickets, sheets)
+      sheets.size > 200 and are_left(crossword, known, notes, tickets, sheets)
     }
   }
 
-  // While the digits are right and no true number of theirs is struck, a table has the true way, so
-  // it never says that nothing is left.
+  // While the digits are right and no true number of theirs is struck or goes against a maybe, a
+  // table has the true way, so it never says that nothing is left.
   claim every solution: Grid {
     if result is :every_way(ways)
         and solves(solution, crossword)
         and is_part_of(grid, solution)
-        and every ticket in tickets { not strikes_truth(strikes, solution, crossword, ticket) } {
+        and every ticket in tickets { not rules_out_truth(notes, solution, crossword, ticket) } {
       covers(ways.sheets, solution, crossword)
     }
   }
@@ -159,13 +157,13 @@ pub fn list_ways(
       spent += turn
       if tickets.size > 2 and spent > patience { return :gave_up }
       var tries_left = turn
-      sheets = search(crossword, start, strikes, order, most_rows, edit tries_left) else continue
+      sheets = search(crossword, start, notes, order, most_rows, edit tries_left) else continue
       prove every way: List<Number?> {
         is_way(crossword, start, order, way) == is_way(crossword, known, tickets, way)
       }
 
       prove every way: List<Number?> {
-        is_spared(strikes, order, way) == is_spared(strikes, tickets, way)
+        is_spared(crossword, notes, order, way) == is_spared(crossword, notes, tickets, way)
       }
 
       if sheets.size > most_rows { return :too_many }
@@ -181,7 +179,7 @@ pub fn list_ways(
 fn search(
   crossword: Crossword,
   sheet: Sheet,
-  strikes: Strikes,
+  notes: Notes,
   order: [Ticket],
   enough: Size,
   edit tries_left: Int,
@@ -193,16 +191,16 @@ fn search(
   }
 
   claim if result is some(sheets) {
-    are_left(crossword, sheet, strikes, order, sheets)
+    are_left(crossword, sheet, notes, order, sheets)
       and (every way in sheets { shows(crossword, sheet, order, way) })
-      and (sheets.size > enough or misses_none_left(crossword, sheet, strikes, order, sheets))
+      and (sheets.size > enough or misses_none_left(crossword, sheet, notes, order, sheets))
   }
 
   claim every solution: Grid {
     if result is some(sheets)
         and solves(solution, crossword)
         and leads_to(sheet, solution, crossword)
-        and every it in order { not strikes_truth(strikes, solution, crossword, it) } {
+        and every it in order { not rules_out_truth(notes, solution, crossword, it) } {
       sheets.size > enough or covers(sheets, solution, crossword)
     }
   }
@@ -211,9 +209,9 @@ fn search(
   tries_left -= tries_for_a_list + fitting.most_tries(crossword, sheet, ticket)
   if tries_left < 0 { return none }
 
-  numbers = unstruck(crossword, sheet, strikes, ticket)
+  numbers = left_on_sheet(crossword, sheet, notes, ticket)
   prove every way: List<Number?> {
-    if is_way(crossword, sheet, order, way) and is_spared(strikes, order, way) {
+    if is_way(crossword, sheet, order, way) and is_spared(crossword, notes, order, way) {
       any number in numbers { way[ticket] == number }
     }
   } by {
@@ -223,7 +221,7 @@ fn search(
   prove every solution: Grid {
     if solves(solution, crossword)
         and leads_to(sheet, solution, crossword)
-        and not strikes_truth(strikes, solution, crossword, ticket) {
+        and not rules_out_truth(notes, solution, crossword, ticket) {
       any number in numbers { has_number(solution, crossword, ticket, number) }
     }
   } by {
@@ -234,7 +232,7 @@ fn search(
 
   var found = List<Sheet>()
   for at, number in numbers {
-    invariant found.size <= enough and are_left(crossword, sheet, strikes, order, found)
+    invariant found.size <= enough and are_left(crossword, sheet, notes, order, found)
     invariant every way in found { shows(crossword, sheet, order, way) }
     invariant every way in found {
       any tried in numbers[..at] { way.numbers[ticket] == tried }
@@ -242,7 +240,7 @@ fn search(
 
     invariant every way: List<Number?> {
       if is_way(crossword, sheet, order, way)
-          and is_spared(strikes, order, way)
+          and is_spared(crossword, notes, order, way)
           and any tried in numbers[..at] { way[ticket] == tried } {
         any listed in found { listed.numbers == way }
       }
@@ -251,7 +249,7 @@ fn search(
     invariant every solution: Grid {
       if solves(solution, crossword)
           and leads_to(sheet, solution, crossword)
-          and (every it in order { not strikes_truth(strikes, solution, crossword, it) })
+          and (every it in order { not rules_out_truth(notes, solution, crossword, it) })
           and any tried in numbers[..at] { has_number(solution, crossword, ticket, tried) } {
         covers(found, solution, crossword)
       }
@@ -276,7 +274,7 @@ fn search(
     }
 
     found.append(
-      try search(crossword, next, strikes, order[1..], enough - found.size, edit tries_left)
+      try search(crossword, next, notes, order[1..], enough - found.size, edit tries_left)
     )
     if found.size > enough { return found }
   }

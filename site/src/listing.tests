@@ -1,14 +1,17 @@
 import random { Rng }
 import ./clue { Clue }
 import ./grading
+import ./maybes { Maybes }
+import ./pad { Mark, Pad }
 import ./puzzle { Grade }
 import ./samples { drawn, written }
 import ./setter { Seed }
+import ./strikes { Strikes }
 import ./trial { Question }
 
 fn expect_the_model_agrees(question: Question) {
   rows = question.ways()
-  listed = list_ways(question.crossword, question.grid, Strikes(), question.tickets)
+  listed = list_ways(question.crossword, question.grid, Notes {}, question.tickets)
   if rows.size > 200 {
     expect listed == :too_many
   } else {
@@ -53,8 +56,8 @@ fn random_strikes(edit rng: Rng, crossword: Crossword) -> Strikes {
 }
 
 // Plain trial's rows, without those that have a struck number.
-fn rows_left(question: Question, strikes: Strikes) -> List<List<Number>> {
-  question.ways()
+fn rows_left(question: Question, strikes: Strikes, maybes: [List<Digit>]) -> List<List<Number>> {
+  question.ways(maybes)
     .filter(row => not row.size.any_below(at => strikes.has(question.tickets[at], row[at])))
 }
 
@@ -70,7 +73,7 @@ fn shared_squares(question: Question, rows: [List<Number>]) -> List<Square> {
   })
 }
 
-test "with any strikes, the lists and their highlights are what's left of plain trial's" (
+test "with any strikes and maybes, the lists and highlights are what's left of plain trial's" (
   seed: Seed,
 ) {
   set_time_limit(120s)
@@ -80,22 +83,31 @@ test "with any strikes, the lists and their highlights are what's left of plain 
     question = trial.random_question(edit rng, puzzle)
     (crossword, grid) = (question.crossword, question.grid)
     strikes = random_strikes(edit rng, crossword)
-    rows = rows_left(question, strikes)
-    listed = list_ways(crossword, grid, strikes, question.tickets)
-    if rows.size > 200 {
-      expect listed == :too_many
-    } else {
-      expect listed is :every_way(ways)
-        and ways.rows() == rows
-        and highlighted(ways, grid) == shared_squares(question, rows)
+    noted = trial.random_maybes(edit rng, puzzle)
+    pad = Pad {
+      marks: List.filled_by(grid.size, at => Mark { digit: grid[at], maybes: noted[at] }),
     }
 
-    ticket = question.tickets[0]
-    alone = Question { ..question, tickets: [ticket] }
-    singles = rows_left(alone, strikes)
-    expect numbers_left(crossword, grid, strikes, ticket) == singles.map(row => row[0])
-    expect highlighted(list_alone(crossword, grid, ticket).left_by(strikes), grid)
-      == shared_squares(alone, singles)
+    for is_on in [false, true] {
+      notes = Notes { strikes, maybes: pad.maybes_in_use(is_on) }
+      maybes = if is_on { noted[..] } else { noted[..0] }
+      rows = rows_left(question, strikes, maybes)
+      listed = list_ways(crossword, grid, notes, question.tickets)
+      if rows.size > 200 {
+        expect listed == :too_many
+      } else {
+        expect listed is :every_way(ways)
+          and ways.rows() == rows
+          and highlighted(ways, grid) == shared_squares(question, rows)
+      }
+
+      ticket = question.tickets[0]
+      alone = Question { ..question, tickets: [ticket] }
+      singles = rows_left(alone, strikes, maybes)
+      expect numbers_left(crossword, grid, notes, ticket) == singles.map(row => row[0])
+      expect highlighted(list_alone(crossword, grid, ticket).left_by(crossword, notes), grid)
+        == shared_squares(alone, singles)
+    }
   }
 }
 
@@ -108,19 +120,24 @@ test "200 ways are listed, and 201 are too many" {
 
   // 40 pairs are 50 apart, and five Fibonacci numbers have three digits.
   just = crossword_of(rows, [:linked(:more_by(50), 1), :linked(:less_by(50), 0), :own(:fibonacci)])
-  expect list_ways(just, just.blank(), Strikes(), [0, 1, 2]) is :every_way(ways)
+  expect list_ways(just, just.blank(), Notes {}, [0, 1, 2]) is :every_way(ways)
     and ways.rows().size == 200
 
   // 67 pairs are 23 apart, and three powers of two have three digits.
   over =
     crossword_of(rows, [:linked(:more_by(23), 1), :linked(:less_by(23), 0), :own(:power_of(2))])
-  expect list_ways(over, over.blank(), Strikes(), [0, 1, 2]) == :too_many
+  expect list_ways(over, over.blank(), Notes {}, [0, 1, 2]) == :too_many
 
   // Only the ways that are left count. One strike takes a pair away, with its three ways.
   var strikes = Strikes()
   strikes.toggle(1, 10)
-  expect list_ways(over, over.blank(), strikes, [0, 1, 2]) is :every_way(left)
+  expect list_ways(over, over.blank(), Notes { strikes }, [0, 1, 2]) is :every_way(left)
     and left.rows().size == 198
+
+  // Nor do those that go against a maybe. Ten of the pairs start in the nineties.
+  expect list_ways(over, over.blank(), Notes { maybes: Maybes { by_square: [[9]] } }, [0, 1, 2])
+      is :every_way(nineties)
+    and nineties.rows().size == 30
 }
 
 test "a ticket that nothing limits has all 9,000 numbers listed, from the smallest up" {
@@ -132,7 +149,7 @@ test "a ticket that nothing limits has all 9,000 numbers listed, from the smalle
 test "two tickets get their answer even if nine million pairs have to be tried" {
   set_time_limit(120s)
   long = crossword_of(["....", "####", "...."], [:linked(:multiple, 1), :linked(:divisor, 0)])
-  expect list_ways(long, written("1... #### ...."), Strikes(), [0, 1])
+  expect list_ways(long, written("1... #### ...."), Notes {}, [0, 1])
     == :every_way(Ways { tickets: [0, 1], sheets: [] })
 }
 
@@ -141,6 +158,6 @@ test "no group is given up on the empty grid of a typical raffle" {
   (seed, grade) = each((8, Grade.tricky), (4, Grade.steady))
   crossword = setter.set_puzzle(seed, grade).crossword
   for tickets in grading.groups_of(each(3, 4), crossword.layout.tickets()) {
-    expect list_ways(crossword, crossword.blank(), Strikes(), tickets) != :gave_up
+    expect list_ways(crossword, crossword.blank(), Notes {}, tickets) != :gave_up
   }
 }

@@ -1,18 +1,35 @@
-// What strikes leave of the ways to fill some tickets. Nothing here runs: it's what the lists are
-// proved against.
+// What strikes and maybes leave of the ways to fill some tickets. Nothing here runs: it's what the
+// lists are proved against.
 import ./arithmetic { Digit, Number }
 import ./clue { Ticket }
-import ./crossword { Crossword, digit_in, number_in }
+import ./crossword { Crossword, digit_at, digit_in, number_in }
 import ./filling { are_ways, is_row, is_way, puts }
 import ./fitting { Sheet }
 import ./layout { Square }
+import ./notes { Notes }
 import ./strikes { Strikes }
 
-// Whether none of these tickets has a number that's struck for it. Other tickets' strikes don't
+// Whether a number isn't struck for a ticket, and has a digit that the maybes allow in each of its
+// squares.
+pub spec fn is_left(crossword: Crossword, notes: Notes, ticket: Ticket, number: Number) -> Bool {
+  entries = crossword.layout.entries
+  ticket < entries.size
+    and not notes.strikes.has(ticket, number)
+    and every at, square in entries[ticket].squares {
+      notes.maybes.allow(square, digit_at(entries[ticket], at, number))
+    }
+}
+
+// Whether each of these tickets has a number that's left. Other tickets' strikes and maybes don't
 // count.
-pub spec fn is_spared(strikes: Strikes, tickets: [Ticket], way: [Number?]) -> Bool {
+pub spec fn is_spared(
+  crossword: Crossword,
+  notes: Notes,
+  tickets: [Ticket],
+  way: [Number?],
+) -> Bool {
   every ticket in tickets {
-    if clue.known(way, ticket) is some(number) { not strikes.has(ticket, number) }
+    if clue.known(way, ticket) is some(number) { is_left(crossword, notes, ticket, number) }
   }
 }
 
@@ -20,23 +37,23 @@ pub spec fn is_spared(strikes: Strikes, tickets: [Ticket], way: [Number?]) -> Bo
 pub spec fn are_left(
   crossword: Crossword,
   known: Sheet,
-  strikes: Strikes,
+  notes: Notes,
   tickets: [Ticket],
   sheets: [Sheet],
 ) -> Bool {
   are_ways(crossword, known, tickets, sheets)
-    and every sheet in sheets { is_spared(strikes, tickets, sheet.numbers) }
+    and every sheet in sheets { is_spared(crossword, notes, tickets, sheet.numbers) }
 }
 
 pub spec fn misses_none_left(
   crossword: Crossword,
   known: Sheet,
-  strikes: Strikes,
+  notes: Notes,
   tickets: [Ticket],
   sheets: [Sheet],
 ) -> Bool {
   every way: List<Number?> {
-    if is_way(crossword, known, tickets, way) and is_spared(strikes, tickets, way) {
+    if is_way(crossword, known, tickets, way) and is_spared(crossword, notes, tickets, way) {
       any sheet in sheets { sheet.numbers == way }
     }
   }
@@ -46,7 +63,7 @@ pub spec fn misses_none_left(
 pub spec fn are_rows_left(
   crossword: Crossword,
   known: Sheet,
-  strikes: Strikes,
+  notes: Notes,
   tickets: [Ticket],
   rows: [List<Number>],
 ) -> Bool {
@@ -56,12 +73,12 @@ pub spec fn are_rows_left(
     and (every row in rows {
       any way: List<Number?> {
         is_way(crossword, known, tickets, way)
-          and is_spared(strikes, tickets, way)
+          and is_spared(crossword, notes, tickets, way)
           and is_row(row, tickets, way)
       }
     })
     and every way: List<Number?> {
-      if is_way(crossword, known, tickets, way) and is_spared(strikes, tickets, way) {
+      if is_way(crossword, known, tickets, way) and is_spared(crossword, notes, tickets, way) {
         any row in rows { is_row(row, tickets, way) }
       }
     }
@@ -71,7 +88,7 @@ pub spec fn are_rows_left(
 pub spec fn rest_settle(
   crossword: Crossword,
   known: Sheet,
-  strikes: Strikes,
+  notes: Notes,
   tickets: [Ticket],
   square: Square,
   digit: Digit,
@@ -79,7 +96,7 @@ pub spec fn rest_settle(
   opaque
 
   every way: List<Number?> {
-    if is_way(crossword, known, tickets, way) and is_spared(strikes, tickets, way) {
+    if is_way(crossword, known, tickets, way) and is_spared(crossword, notes, tickets, way) {
       puts(crossword, tickets, way, square, digit)
     }
   }
@@ -89,7 +106,7 @@ pub spec fn rest_settle(
 pub spec fn has_rest_settled(
   crossword: Crossword,
   known: Sheet,
-  strikes: Strikes,
+  notes: Notes,
   tickets: [Ticket],
   grid: [Digit?],
 ) -> Bool {
@@ -99,7 +116,7 @@ pub spec fn has_rest_settled(
     every digit: Digit {
       (digit_in(grid, square) == digit)
         == (digit_in(known.grid, square) == digit
-          or rest_settle(crossword, known, strikes, tickets, square, digit))
+          or rest_settle(crossword, known, notes, tickets, square, digit))
     }
   }
 }
@@ -114,4 +131,16 @@ pub spec fn strikes_truth(
   ticket < crossword.clues.size
     and number_in(solution, crossword.layout.entries[ticket]) is some(number)
     and strikes.has(ticket, number)
+}
+
+// Whether it's struck, or goes against the maybes.
+pub spec fn rules_out_truth(
+  notes: Notes,
+  solution: [Digit?],
+  crossword: Crossword,
+  ticket: Ticket,
+) -> Bool {
+  ticket < crossword.clues.size
+    and number_in(solution, crossword.layout.entries[ticket]) is some(number)
+    and not is_left(crossword, notes, ticket, number)
 }

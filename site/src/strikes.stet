@@ -27,11 +27,6 @@ pub fn Strikes.has(self, ticket: Ticket, number: Number) -> Bool {
   @struck.get(ticket) is some(bits) and has_bit_for(bits, number)
 }
 
-// Whether none of these tickets has a number that's struck for it.
-pub fn Strikes.spare(self, tickets: [Ticket], numbers: [Number?]) -> Bool {
-  tickets.all(ticket => not (clue.known(numbers, ticket) is some(number) and @has(ticket, number)))
-}
-
 pub fn Strikes.has_any(self, ticket: Ticket) -> Bool { @struck.has(ticket) }
 
 pub fn Strikes.is_empty(self) -> Bool { @struck.is_empty() }

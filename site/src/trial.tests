@@ -1,6 +1,6 @@
 // A slow, plain model of the ways to fill some tickets, and questions to put to it.
 import random { Rng }
-import ./arithmetic { Number }
+import ./arithmetic { Digit, Number }
 import ./clue { Ticket }
 import ./crossword { Crossword, Grid, number_in }
 import ./layout { Square }
@@ -17,10 +17,12 @@ pub fn Question.empty_squares(self) -> List<Square> {
   @squares().filter(square => @grid[square] is none)
 }
 
-// Every way in order, found by trying all ten digits in each of the tickets' empty squares.
-pub fn Question.ways(self) -> List<List<Number>> {
+// Every way in order, found by trying all ten digits in each of the tickets' empty squares. One
+// that has maybes takes only those.
+pub fn Question.ways(self, maybes: [List<Digit>] = []) -> List<List<Number>> {
   layout = @crossword.layout
   empty = @empty_squares()
+  noted = empty.filter(square => square < maybes.size and not maybes[square].is_empty())
   starts = @squares().filter(square => layout.starts_a_ticket(square))
   owners =
     layout.tickets().filter(it => @crossword.tickets_in(it).any(named => @tickets.has(named)))
@@ -35,6 +37,7 @@ pub fn Question.ways(self) -> List<List<Number>> {
     }
 
     if starts.any(square => filled[square] == 0) { continue }
+    if noted.any(square => maybes[square].all(digit => digit != filled[square])) { continue }
     for ticket in @tickets { numbers[ticket] = number_in(filled, layout.entries[ticket]) }
     if owners.any(owner => @crossword.clues[owner].verdict(owner, numbers) == false) { continue }
     if @tickets.any(ticket => numbers.count(it => it == numbers[ticket]) > 1) { continue }
@@ -61,4 +64,17 @@ pub fn random_question(edit rng: Rng, puzzle: Puzzle) -> Question {
   }
 
   question
+}
+
+// Maybes for about half of the squares, which mostly have the true digit among them.
+pub fn random_maybes(edit rng: Rng, puzzle: Puzzle) -> List<List<Digit>> {
+  puzzle.answer.map(truth => {
+    var digits = List<Digit>()
+    if truth is some(digit) and rng.below(2) == 0 {
+      if rng.below(6) > 0 { digits.push(digit) }
+      for _ in 0..rng.below(6) { digits.push_unique(rng.below(10)) }
+    }
+
+    digits
+  })
 }

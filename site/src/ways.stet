@@ -9,8 +9,8 @@ import ./filling {
 }
 import ./fitting { Sheet, adds, all_fit, fits, is_part_of, leads_to }
 import ./layout { Square }
+import ./notes { Notes }
 import ./sparing { are_left, are_rows_left, has_rest_settled, misses_none_left, rest_settle }
-import ./strikes { Strikes }
 
 part proofs/ways
 
@@ -32,14 +32,14 @@ pub spec fn Ways.is_exact(self, crossword: Crossword, known: Sheet) -> Bool {
     and every sheet in @sheets { shows(crossword, known, @tickets, sheet) }
 }
 
-// The same, of just the ways that these strikes leave.
-pub spec fn Ways.is_all_left(self, crossword: Crossword, known: Sheet, strikes: Strikes) -> Bool {
+// The same, of just the ways that these strikes and maybes leave.
+pub spec fn Ways.is_all_left(self, crossword: Crossword, known: Sheet, notes: Notes) -> Bool {
   opaque
 
   is_tidy(crossword, known)
     and (every ticket in @tickets { ticket < crossword.clues.size })
-    and are_left(crossword, known, strikes, @tickets, @sheets)
-    and misses_none_left(crossword, known, strikes, @tickets, @sheets)
+    and are_left(crossword, known, notes, @tickets, @sheets)
+    and misses_none_left(crossword, known, notes, @tickets, @sheets)
     and every sheet in @sheets { shows(crossword, known, @tickets, sheet) }
 }
 
@@ -146,18 +146,16 @@ fn continuations(crossword: Crossword, sheet: Sheet, ticket: Ticket, limit: Size
   numbers.map(number => sheet.supposing(crossword, ticket, number))
 }
 
-// The ways that give no ticket a number that's struck for it.
-pub fn Ways.left_by(self, strikes: Strikes) -> Ways {
+// The ways that give no ticket a number that's struck for it, or that goes against the maybes.
+pub fn Ways.left_by(self, crossword: Crossword, notes: Notes) -> Ways {
   claim result.tickets == @tickets
-  claim every crossword: Crossword {
-    every known: Sheet {
-      if @is_exact(crossword, known) { result.is_all_left(crossword, known, strikes) }
-    }
+  claim every known: Sheet {
+    if @is_exact(crossword, known) { result.is_all_left(crossword, known, notes) }
   }
 
   Ways {
     tickets: copy @tickets,
-    sheets: @sheets.filter(sheet => strikes.spare(@tickets, sheet.numbers)),
+    sheets: @sheets.filter(sheet => notes.spare(crossword, @tickets, sheet.numbers)),
   }
 }
 
@@ -180,9 +178,9 @@ pub fn Ways.rows(self) -> List<List<Number>> {
 
   claim every crossword: Crossword {
     every known: Sheet {
-      every strikes: Strikes {
-        if @is_all_left(crossword, known, strikes) {
-          are_rows_left(crossword, known, strikes, @tickets, result)
+      every notes: Notes {
+        if @is_all_left(crossword, known, notes) {
+          are_rows_left(crossword, known, notes, @tickets, result)
         }
       }
     }
@@ -190,7 +188,7 @@ pub fn Ways.rows(self) -> List<List<Number>> {
     a_row_for_each_left(
       crossword,
       known,
-      strikes,
+      notes,
       self,
       @sheets.map(sheet => row_of(sheet, @tickets)),
       result,
@@ -243,16 +241,14 @@ pub fn Ways.agreed(self) -> Grid? {
 
   claim every crossword: Crossword {
     every known: Sheet {
-      every strikes: Strikes {
-        if @is_all_left(crossword, known, strikes) and result is some(grid) {
-          has_rest_settled(crossword, known, strikes, @tickets, grid)
+      every notes: Notes {
+        if @is_all_left(crossword, known, notes) and result is some(grid) {
+          has_rest_settled(crossword, known, notes, @tickets, grid)
         }
       }
     }
   } by {
-    if result is some(grid) {
-      shared_digits_are_left(crossword, known, strikes, self, grid)
-    }
+    if result is some(grid) { shared_digits_are_left(crossword, known, notes, self, grid) }
   }
 
   first = try @sheets.first()

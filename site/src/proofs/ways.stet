@@ -255,20 +255,20 @@ proof fn shared_digits_are_settled(crossword: Crossword, known: Sheet, ways: Way
   unfold has_all_settled(crossword, known, ways.tickets, shared)
 }
 
-// The ways that strikes leave have their rows and their shared digits, for the same reasons.
+// The ways that notes leave have their rows and their shared digits, for the same reasons.
 proof fn a_row_for_each_left(
   crossword: Crossword,
   known: Sheet,
-  strikes: Strikes,
+  notes: Notes,
   ways: Ways,
   rows: [List<Number>],
   in_order: [List<Number>],
 ) {
-  require ways.is_all_left(crossword, known, strikes)
+  require ways.is_all_left(crossword, known, notes)
     and is_permutation(in_order, rows)
     and rows.size == ways.sheets.size
   require every at, row in rows { is_row(row, ways.tickets, ways.sheets[at].numbers) }
-  claim are_rows_left(crossword, known, strikes, ways.tickets, in_order)
+  claim are_rows_left(crossword, known, notes, ways.tickets, in_order)
 
   prove every at, row in rows {
     every earlier in 0..at { rows[earlier] != row }
@@ -278,11 +278,11 @@ proof fn a_row_for_each_left(
 proof fn shared_digits_are_left(
   crossword: Crossword,
   known: Sheet,
-  strikes: Strikes,
+  notes: Notes,
   ways: Ways,
   shared: Grid,
 ) {
-  require ways.is_all_left(crossword, known, strikes)
+  require ways.is_all_left(crossword, known, notes)
     and ways.sheets.size > 0
     and shared.size == ways.sheets[0].grid.size
   require every square: Square {
@@ -292,14 +292,14 @@ proof fn shared_digits_are_left(
     }
   }
 
-  claim has_rest_settled(crossword, known, strikes, ways.tickets, shared)
+  claim has_rest_settled(crossword, known, notes, ways.tickets, shared)
 
-  unfold ways.is_all_left(crossword, known, strikes)
+  unfold ways.is_all_left(crossword, known, notes)
   prove every square: Square {
     every digit: Digit {
       (digit_in(shared, square) == digit)
         == (digit_in(known.grid, square) == digit
-          or rest_settle(crossword, known, strikes, ways.tickets, square, digit))
+          or rest_settle(crossword, known, notes, ways.tickets, square, digit))
     }
   } by {
     prove every sheet in ways.sheets {
@@ -308,8 +308,8 @@ proof fn shared_digits_are_left(
           or puts(crossword, ways.tickets, sheet.numbers, square, digit))
     }
 
-    unfold rest_settle(crossword, known, strikes, ways.tickets, square, digit)
+    unfold rest_settle(crossword, known, notes, ways.tickets, square, digit)
   }
 
-  unfold has_rest_settled(crossword, known, strikes, ways.tickets, shared)
+  unfold has_rest_settled(crossword, known, notes, ways.tickets, shared)
 }

@@ -1,0 +1,28 @@
+// What the lists go by, beside the player's digits.
+import ./arithmetic { Number }
+import ./clue { Ticket }
+import ./crossword { Crossword }
+import ./maybes { Maybes }
+import ./strikes { Strikes }
+
+pub data Notes { strikes: Strikes = Strikes(), maybes: Maybes = Maybes {} }
+
+// Whether a number isn't struck for a ticket, and agrees with the maybes in its squares.
+pub fn Notes.leave(self, crossword: Crossword, ticket: Ticket, number: Number) -> Bool {
+  require ticket < crossword.clues.size
+
+  not @strikes.has(ticket, number) and @maybes.agree_with(crossword.layout.entries[ticket], number)
+}
+
+// Whether they leave each of these tickets its number.
+pub fn Notes.spare(self, crossword: Crossword, tickets: [Ticket], numbers: [Number?]) -> Bool {
+  tickets.all(
+    ticket => not (clue.known(numbers, ticket) is some(number)
+      and not @leave(crossword, ticket, number))
+  )
+}
+
+// Whether any of these tickets has maybes in use.
+pub fn Notes.have_maybes(self, crossword: Crossword, tickets: [Ticket]) -> Bool {
+  tickets.any(ticket => @maybes.bear_on(crossword.layout.entries[ticket]))
+}
