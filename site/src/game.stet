@@ -1,5 +1,6 @@
 // The raffle that's being played, and what the player has written in it.
 import storage
+import widgets/toasts
 import extra/undo
 import ./arithmetic { Digit, Number }
 import ./clue { Ticket }
@@ -163,7 +164,13 @@ pub fn bring_back(tickets: [Ticket]) {
 }
 
 pub fn keep_only(ways: Ways) {
-  kept = keeping_only(@current?.puzzle.crossword else return, @grid, @struck, ways)
+  kept = keeping_only(@current?.puzzle.crossword else return, @grid, @notes, ways) else {
+    return toasts.show(
+      "Nothing was struck. A maybe could be wrong, and without yours there’s too much to check.",
+      kind: :warning,
+    )
+  }
+
   change_strikes((edit it) => it = copy kept)
 }
 

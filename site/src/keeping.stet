@@ -7,44 +7,99 @@ import ./filling { are_alike }
 import ./fitting { Sheet, fits, is_part_of }
 import ./listing
 import ./notes { Notes }
-import ./sparing { strikes_truth }
+import ./sparing { is_left, strikes_truth }
 import ./strikes { Strikes }
 import ./ways { Ways }
 
-// Adds a strike for each number that fits one of these tickets, but that no way gives it.
-pub fn keeping_only(crossword: Crossword, grid: [Digit?], strikes: Strikes, ways: Ways) -> Strikes {
-  require every ticket in ways.tickets { ticket < crossword.clues.size }
-  claim every ticket: Ticket {
-    every number: Number {
-      result.has(ticket, number)
-        == (strikes.has(ticket, number)
-          or (ways.tickets.has(ticket) and is_left_out(crossword, grid, ways, ticket, number)))
+// This many ways take a fraction of a second to find in a browser.
+const most_checked = 10_000
+
+// The strikes after a press beside this table. A wrong maybe can keep the true way out of it, so
+// where there are maybes this goes by the ways without them. It's none if those can't be listed.
+pub fn keeping_only(crossword: Crossword, grid: [Digit?], notes: Notes, shown: Ways) -> Strikes? {
+  require every ticket in shown.tickets { ticket < crossword.clues.size }
+  spec known = Sheet.of(crossword, grid)
+
+  claim if not notes.have_maybes(crossword, shown.tickets) {
+    result is some(kept) and strikes_all_but(crossword, grid, notes, shown, kept)
+  }
+
+  claim if result is some(kept) and shown.is_all_left(crossword, known, notes) {
+    any ways: Ways {
+      ways.tickets == shown.tickets
+        and ways.is_all_left(crossword, known, Notes { strikes: notes.strikes })
+        and strikes_all_but(crossword, grid, notes, ways, kept)
     }
   }
 
-  // The harm that it could do is to strike the right answer, for a player who has made no mistake.
+  // The harm that it could do is to strike the right answer, for a player whose digits and strikes
+  // are right. Their maybes needn't be.
   claim every solution: Grid {
-    if ways.is_all_left(crossword, Sheet.of(crossword, grid), Notes { strikes })
+    if result is some(kept)
+        and shown.is_all_left(crossword, known, notes)
         and solves(solution, crossword)
         and is_part_of(grid, solution)
-        and every ticket: Ticket { not strikes_truth(strikes, solution, crossword, ticket) } {
+        and every ticket: Ticket {
+          not strikes_truth(notes.strikes, solution, crossword, ticket)
+        } {
+      every ticket: Ticket { not strikes_truth(kept, solution, crossword, ticket) }
+    }
+  }
+
+  if not notes.have_maybes(crossword, shown.tickets) {
+    return striking_all_but(crossword, grid, notes, shown)
+  }
+
+  strikes_alone = Notes { strikes: notes.strikes }
+  listed = listing.list_ways(crossword, grid, strikes_alone, shown.tickets, most: most_checked)
+  :every_way(ways) = listed else return none
+  striking_all_but(crossword, grid, notes, ways)
+}
+
+fn striking_all_but(crossword: Crossword, grid: [Digit?], notes: Notes, ways: Ways) -> Strikes {
+  require every ticket in ways.tickets { ticket < crossword.clues.size }
+  claim strikes_all_but(crossword, grid, notes, ways, result)
+  claim every solution: Grid {
+    if ways.is_all_left(crossword, Sheet.of(crossword, grid), Notes { strikes: notes.strikes })
+        and solves(solution, crossword)
+        and is_part_of(grid, solution)
+        and every ticket: Ticket {
+          not strikes_truth(notes.strikes, solution, crossword, ticket)
+        } {
       every ticket: Ticket { not strikes_truth(result, solution, crossword, ticket) }
     }
   } by {
-    the_truth_is_listed(crossword, solution, grid, strikes, ways)
+    the_truth_is_listed(crossword, solution, grid, notes.strikes, ways)
   }
 
-  notes = Notes { strikes }
-  var kept = copy strikes
+  var kept = copy notes.strikes
   for ticket in ways.tickets {
+    given = Set.of(ways.sheets.map(sheet => sheet.numbers[ticket]))
     numbers = listing.numbers_left(crossword, grid, notes, ticket)
-    kept.strike(
-      ticket,
-      numbers.filter(number => ways.sheets.all(sheet => sheet.numbers[ticket] != number)),
-    )
+    kept.strike(ticket, numbers.filter(number => not given.has(number)))
   }
 
   kept
+}
+
+// Whether `kept` adds a strike for just the numbers that fit one of these tickets and agree with
+// the maybes, but that no way gives it.
+spec fn strikes_all_but(
+  crossword: Crossword,
+  grid: [Digit?],
+  notes: Notes,
+  ways: Ways,
+  kept: Strikes,
+) -> Bool {
+  every ticket: Ticket {
+    every number: Number {
+      kept.has(ticket, number)
+        == (notes.strikes.has(ticket, number)
+          or (ways.tickets.has(ticket)
+            and is_left(crossword, notes, ticket, number)
+            and is_left_out(crossword, grid, ways, ticket, number)))
+    }
+  }
 }
 
 spec fn is_left_out(

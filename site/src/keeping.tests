@@ -1,12 +1,14 @@
 // What strikes do to tickets that are considered together.
 import random
 import test_tabs { BrowserTab, css, wait }
+import ./maybes { Maybes }
 import ./playing {
   choose, consider, counts_left, listed, open_list_in, open_to_strike, rows, serial, strike, struck,
   tally, write,
 }
 import ./puzzle { Grade }
 import ./setter { Seed }
+import ./trial
 
 const too_many = "There are too many ways to list. Try a ticket that has fewer numbers."
 
@@ -142,7 +144,7 @@ test "however groups are kept while the digits are right, each true number is le
     grid = puzzle.answer.map(digit => if rng.below(3) == 0 { digit } else { none })
     tickets = crossword.tickets_in(rng.below(crossword.clues.size))
     :every_way(ways) = listing.list_ways(crossword, grid, Notes { strikes }, tickets) else continue
-    strikes = keeping_only(crossword, grid, strikes, ways)
+    strikes = keeping_only(crossword, grid, Notes { strikes }, ways) else panic("it has no maybes")
     for column, ticket in tickets {
       expect Set.of(listing.numbers_left(crossword, grid, Notes { strikes }, ticket))
         == Set.of(ways.rows().map(row => row[column]))
@@ -152,4 +154,26 @@ test "however groups are kept while the digits are right, each true number is le
       expect truth is some(number) and not strikes.has(ticket, number)
     }
   }
+}
+
+test "with any maybes, it strikes just the numbers that fit and that plain trial finds in no way" (
+  seed: Seed,
+) {
+  set_time_limit(120s)
+  var rng = random.new(seed)
+  puzzle = setter.set_puzzle(seed, Grade.all[seed % 2])
+  question = trial.random_question(edit rng, puzzle)
+  (crossword, grid) = (question.crossword, question.grid)
+  notes = Notes { maybes: Maybes { by_square: trial.random_maybes(edit rng, puzzle) } }
+  :every_way(shown) = listing.list_ways(crossword, grid, notes, question.tickets) else return
+  every_row = question.ways()
+  var expected = Strikes()
+  for column, ticket in question.tickets {
+    given = Set.of(every_row.map(row => row[column]))
+    numbers = listing.numbers_left(crossword, grid, notes, ticket)
+    expected.strike(ticket, numbers.filter(number => not given.has(number)))
+  }
+
+  expect keeping_only(crossword, grid, notes, shown)
+    == if every_row.size > 10_000 { none } else { some(expected) }
 }

@@ -11,8 +11,6 @@ import ./sparing { are_left, is_left, is_spared, misses_none_left, rest_settle, 
 import ./step
 import ./ways { Ways, covers }
 
-const most_rows = 200
-
 // Work is counted in numbers tried, and this many take under a second in a browser.
 const patience = 21_000_000
 const tries_at_first = 10_000
@@ -101,14 +99,15 @@ pub fn highlighted(ways: Ways, grid: [Digit?]) -> List<Square> {
   step.newly_filled(grid, ways.agreed() else return [])
 }
 
-pub fn list_ways(crossword: Crossword, grid: [Digit?], notes: Notes, tickets: [Ticket]) -> Listing {
+// The page lists up to 200 ways, and only "Keep only these" asks for more.
+pub fn list_ways(crossword: Crossword, grid: [Digit?], notes: Notes, tickets: [Ticket], most: Size = 200) -> Listing {
   require every ticket in tickets { ticket < crossword.clues.size }
   spec known = Sheet.of(crossword, grid)
 
   // A table has every way that's left, once each, and no other.
   claim if result is :every_way(ways) {
     ways.tickets == tickets
-      and ways.sheets.size <= 200
+      and ways.sheets.size <= most
       and are_left(crossword, known, notes, tickets, ways.sheets)
       and misses_none_left(crossword, known, notes, tickets, ways.sheets)
       and ways.is_all_left(crossword, known, notes)
@@ -121,10 +120,10 @@ pub fn list_ways(crossword: Crossword, grid: [Digit?], notes: Notes, tickets: [T
     misses_none(crossword, known, tickets, ways.sheets) and ways.is_exact(crossword, known)
   }
 
-  // When it says that there are too many, there really are more than 200 left.
+  // When it says that there are too many, there really are more left than that.
   claim if result is :too_many {
     any sheets: List<Sheet> {
-      sheets.size > 200 and are_left(crossword, known, notes, tickets, sheets)
+      sheets.size > most and are_left(crossword, known, notes, tickets, sheets)
     }
   }
 
@@ -157,7 +156,7 @@ pub fn list_ways(crossword: Crossword, grid: [Digit?], notes: Notes, tickets: [T
       spent += turn
       if tickets.size > 2 and spent > patience { return :gave_up }
       var tries_left = turn
-      sheets = search(crossword, start, notes, order, most_rows, edit tries_left) else continue
+      sheets = search(crossword, start, notes, order, most, edit tries_left) else continue
       prove every way: List<Number?> {
         is_way(crossword, start, order, way) == is_way(crossword, known, tickets, way)
       }
@@ -166,7 +165,7 @@ pub fn list_ways(crossword: Crossword, grid: [Digit?], notes: Notes, tickets: [T
         is_spared(crossword, notes, order, way) == is_spared(crossword, notes, tickets, way)
       }
 
-      if sheets.size > most_rows { return :too_many }
+      if sheets.size > most { return :too_many }
       return :every_way(Ways { tickets: tickets.list(), sheets })
     }
 
