@@ -109,7 +109,7 @@ def strike_on_a_full_shelf(browser, address):
     browser.evaluate(f"{mums}.click()")
     for words in ["List the numbers that fit", "Show all 8,100"]:
         browser.click(words)
-    browser.evaluate("document.querySelector('[role=switch]').click()")
+    browser.evaluate("document.querySelector('#strike-out').click()")
     browser.wait_for("document.querySelectorAll('.numbers s').length == 8100")
     started = time.time()
     browser.evaluate("document.querySelector('#number-5824').click()")

@@ -2,6 +2,8 @@ header { display: flex; align-items: center; gap: 0.6rem; --cameo: 3.25rem; }
 header div { flex: 1; }
 header p { margin: 0; }
 
+.using-maybes { justify-self: start; margin: 0 0 -0.5rem; padding-block: 0.35rem; }
+
 .striking { display: flex; flex-wrap: wrap; align-items: center; justify-content: space-between; gap: 0 0.5rem; }
 .striking label { margin: 0; padding-block: 0.35rem; }
 

@@ -1,11 +1,12 @@
 // Lists the numbers that still fit the chosen ticket, or the ways to fill several together. It goes
-// only by the player's digits and strikes, and never looks at the answer.
+// only by the player's digits, strikes and maybes, and never looks at the answer.
 import icons { Icon }
 import ./arithmetic { Number }
 import ./clue { Ticket }
 import ./fitting { Sheet }
 import ./game
 import ./listing
+import ./notes { Notes }
 import ./portrait { Cameo }
 import ./puzzle { Grade }
 import ./raffle { Raffle }
@@ -49,6 +50,15 @@ pub view Fits(raffle: Raffle) {
       <Icon name={icons.list}/> "List the numbers that fit"
     </button>
   } else {
+    <label class="using-maybes">
+      <input
+        type="checkbox"
+        role="switch"
+        checked={game.uses_maybes}
+        on.change={game.toggle_using_maybes()}
+      />
+      "Use my maybes"
+    </label>
     if game.group.size == 1 {
       <Alone raffle={raffle} ticket={ticket} key={ticket}/>
     } else {
@@ -62,7 +72,8 @@ view Alone(raffle: Raffle, ticket: Ticket) {
   var shows_all = false
   live crossword = raffle.puzzle.crossword
   live found = listing.list_alone(@crossword, game.grid, ticket)
-  live numbers = @found.numbers()
+  live maybes_alone = Notes { maybes: game.notes.maybes }
+  live numbers = listing.numbers_left(@crossword, game.grid, @maybes_alone, ticket)
   live left = listing.numbers_left(@crossword, game.grid, game.notes, ticket)
   live settled = listing.highlighted(@found.left_by(@crossword, game.notes), game.grid)
   live is_cut_short = @numbers.size > numbers_at_first and not @shows_all

@@ -32,6 +32,9 @@ pub var writes_maybes = false
 // Whether pressing a number in a list strikes it out, in place of pencilling it in.
 pub var is_striking = false
 
+// Whether the lists go by the player's maybes.
+pub var uses_maybes = false
+
 // While the explanation is at one of its steps, that's drawn in place of the player's grid.
 pub var step_shown: Int? = none
 
@@ -43,7 +46,7 @@ live other_tabs = storage.watch(saving.key, on.outside_change: catch_up())
 pub live choice = @current.map(raffle => Choice { seed: raffle.seed, grade: raffle.puzzle.grade })
 pub live grid = @marks.grid()
 pub live struck = @marks.strikes.value
-pub live notes = Notes { strikes: @struck }
+pub live notes = Notes { strikes: @struck, maybes: @marks.maybes_in_use(@uses_maybes) }
 
 pub live hint = if @advice is some((given, then, struck_then)) {
   given.remaining(then, @grid, struck_then, @struck)
@@ -63,6 +66,7 @@ pub fn begin(take next: Raffle) {
   @group = [next.puzzle.opening]
   @writes_maybes = false
   @is_striking = false
+  @uses_maybes = false
   @advice = none
   @step_shown = none
   @history.clear()
@@ -105,6 +109,8 @@ pub fn show_step(at: Int?) { @step_shown = at }
 pub fn toggle_maybes() { @writes_maybes = not @writes_maybes }
 
 pub fn toggle_striking() { @is_striking = not @is_striking }
+
+pub fn toggle_using_maybes() { @uses_maybes = not @uses_maybes }
 
 pub fn press(digit: Digit) {
   square = @pencil.square(shape())

@@ -90,3 +90,16 @@ pub fn counts_left(tab: BrowserTab) -> Text {
   (names, counts) = (tab.texts(css(".ticket:has(.left) strong")), tab.texts(css(".ticket .left")))
   List.filled_by(names.size, at => "{names[at]} {counts[at]}").join(", ")
 }
+
+// Notes maybes in a ticket's first square. Pressing one that's there takes it away.
+pub fn note(tab: BrowserTab, whose: Str, digits: Str) {
+  tab.press("m")
+  write(tab, whose, digits)
+  tab.press("m")
+}
+
+pub fn open_with_maybes() -> BrowserTab {
+  tab = open_list_in(3, "tricky")
+  tab.click("Use my maybes")
+  tab
+}
