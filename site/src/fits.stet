@@ -135,8 +135,8 @@ view Alone(raffle: Raffle, ticket: Ticket) {
       </button>
     }
   }
-  if @left.is_empty() { <Nothing tickets={[ticket]}/> }
-  if not @settled.is_empty() { <Key/> }
+  if @left.is_empty() { <Nothing raffle={raffle} tickets={[ticket]}/> }
+  if not @settled.is_empty() { <Key has_maybes={game.notes.have_maybes(@crossword, [ticket])}/> }
 }
 
 table label_for(number: Number, is_striking: Bool, is_struck: Bool) -> Text {
@@ -179,13 +179,14 @@ view Together(raffle: Raffle) {
     :too_many => <p class="tally" role="status">
       "There are too many ways to list. Try a ticket that has fewer numbers."
     </p>
-    :every_way(ways) if ways.sheets.is_empty() => <Nothing tickets={ways.tickets}/>
+    :every_way(ways) if ways.sheets.is_empty() => <Nothing raffle={raffle} tickets={ways.tickets}/>
     :every_way(ways) => <Rows raffle={raffle} ways={ways}/>
   }
 }
 
 view Rows(raffle: Raffle, ways: Ways) {
   settled = listing.highlighted(ways, game.grid)
+  has_maybes = game.notes.have_maybes(raffle.puzzle.crossword, ways.tickets)
   counts = ways.tickets.filter(ticket => game.struck.has_any(ticket)).map(ticket => {
     left = listing.numbers_left(raffle.puzzle.crossword, game.grid, game.notes, ticket)
     "{raffle.whose(ticket)} has {left.size.with_noun("number")} left."
@@ -204,6 +205,11 @@ view Rows(raffle: Raffle, ways: Ways) {
     </button>
     <p class="muted" role="status">{counts.join(" ")}</p>
   </div>
+  if has_maybes {
+    <p class="muted">
+      "A maybe could be wrong, so that button spares any number that only your maybes rule out."
+    </p>
+  }
   <WaysTable raffle={raffle} tickets={ways.tickets} rows={ways.rows()} settled={settled}>
     view action(row) {
       <button
@@ -215,23 +221,30 @@ view Rows(raffle: Raffle, ways: Ways) {
       </button>
     }
   </WaysTable>
-  if not settled.is_empty() { <Key/> }
+  if not settled.is_empty() { <Key has_maybes={has_maybes}/> }
 }
 
-view Key() {
+view Key(has_maybes: Bool) {
+  sources = if has_maybes { "digits and strikes, and from your maybes too" } else { "digits and strikes" }
+
   <p class="muted">
-    "A highlighted digit is the same in all that’s left, so it follows from your digits and strikes."
+    "A highlighted digit is the same in all that’s left, so it follows from your {sources}."
   </p>
 }
 
-view Nothing(tickets: [Ticket]) {
+view Nothing(raffle: Raffle, tickets: [Ticket]) {
+  has_strikes = tickets.any(ticket => game.struck.has_any(ticket))
+
   <p class="tally danger" role="status">
-    if tickets.any(ticket => game.struck.has_any(ticket)) {
-      "Nothing is left, so a digit or a strike must be wrong."
-    } else {
-      "Nothing fits, so a digit in the grid must be wrong."
-    }
+    {blame(has_strikes, game.notes.have_maybes(raffle.puzzle.crossword, tickets))}
   </p>
+}
+
+table blame(has_strikes: Bool, has_maybes: Bool) -> Str {
+  false | false => "Nothing fits, so a digit in the grid must be wrong."
+  true  | false => "Nothing is left, so a digit or a strike must be wrong."
+  false | true  => "Nothing fits. A maybe could be what’s wrong, or else a digit."
+  true  | true  => "Nothing is left. A maybe could be what’s wrong, or else a digit or a strike."
 }
 
 // Offers the unfinished tickets that cross one in the group, or share a clue with it.

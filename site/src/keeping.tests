@@ -3,8 +3,8 @@ import random
 import test_tabs { BrowserTab, css, wait }
 import ./maybes { Maybes }
 import ./playing {
-  choose, consider, counts_left, listed, open_list_in, open_to_strike, rows, serial, strike, struck,
-  tally, write,
+  choose, consider, counts_left, listed, note, open_list_in, open_to_strike, open_with_maybes, rows,
+  serial, strike, struck, tally, write,
 }
 import ./puzzle { Grade }
 import ./setter { Seed }
@@ -133,6 +133,50 @@ test "a press that strikes nothing isn't a change, to Backspace or to Undo" with
   expect serial(tab, 8) == "·192" and counts_left(tab) == ""
   for button in ["Undo", "Keep only these", "Undo"] { tab.click(button) }
   expect serial(tab, 8) == "819·"
+}
+
+const spares =
+  "A maybe could be wrong, so that button spares any number that only your maybes rule out."
+
+test "a wrong maybe doesn't get a true number struck" with test_tabs {
+  tab = open_with_maybes()
+
+  // Ivy's is 19 and Dad's is 361, so this hides the true way.
+  note(tab, "Ivy", "2")
+  tab.click("With Dad’s")
+  expect rows(tab) == ["23 529", "29 841"] and tab.is_visible(spares)
+  tab.click("Keep only these")
+  expect counts_left(tab) == "Dad’s 7 left"
+  tab.click("Use my maybes")
+  expect rows(tab).size == 7 and rows(tab).has("19 361") and not tab.is_visible(spares)
+}
+
+test "a number that goes against a maybe doesn't fit, so it isn't struck" with test_tabs {
+  tab = open_with_maybes()
+  note(tab, "Ivy", "12")
+  _ = keep(tab, ["Ivy", "Grandma"], 4)
+  expect counts_left(tab) == "Ivy’s 2 left, Grandma’s 2 left"
+  tab.click("Use my maybes")
+  expect struck(tab) == "11 13 17 23"
+}
+
+test "it works on a table that would be too long without the maybes" with test_tabs {
+  tab = open_with_maybes()
+  note(tab, "Grandma", "48")
+  _ = keep(tab, ["Grandma", "Grandpa"], 162)
+  expect counts_left(tab) == "Grandpa’s 162 left"
+}
+
+test "it strikes nothing, and says so, if there's too much to check without them" with test_tabs {
+  tab = open_with_maybes()
+  choose(tab, "Mum")
+  for key in ["m", "5", "down", "7", "8", "down", "2", "down", "4"] { tab.press(key) }
+  tab.click("With Biscuit’s")
+  tab.click("Keep only these")
+  expect tab.is_visible(
+    "Nothing was struck. A maybe could be wrong, and without yours there’s too much to check."
+  )
+  expect counts_left(tab) == ""
 }
 
 test "however groups are kept while the digits are right, each true number is left" (seed: Seed) {

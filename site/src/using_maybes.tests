@@ -54,6 +54,7 @@ test "a wrong maybe empties just its own tickets' lists, and a hint ignores it" 
   tab = open_with_maybes()
   note(tab, "Grandma", "3")
   expect listed(tab) == ""
+  expect tally(tab) == "Nothing fits. A maybe could be what’s wrong, or else a digit."
   choose(tab, "Ivy")
   expect tally(tab) == "21 numbers fit."
   for button in ["Hint", "Give me a hint", "Show me how"] { tab.click(button) }
@@ -112,4 +113,36 @@ test "the switch isn't saved or a change, works by keyboard, and is off when a r
   tab.click("Steady")
   wait(1s)
   expect not tab.is_checked("Use my maybes")
+}
+
+test "the note on highlights names maybes just where a chosen ticket has some in use" {
+  follows = "A highlighted digit is the same in all that’s left, so it follows from your digits"
+  (plain, with_maybes) =
+    ("{follows} and strikes.", "{follows} and strikes, and from your maybes too.")
+  tab = open_with_maybes()
+  note(tab, "Ivy", "12")
+  note(tab, "Grandma", "48")
+  expect tab.is_visible(with_maybes)
+  write(tab, "Grandma", "8")
+  expect tab.is_visible(plain)
+  tab.click("With Ivy’s")
+  expect tab.is_visible(with_maybes)
+  tab.click("Use my maybes")
+  expect tab.is_visible(plain)
+}
+
+test "so does the message that nothing is left" {
+  tab = open_with_maybes()
+  note(tab, "Ivy", "12")
+  write(tab, "Grandma", "3")
+  expect tally(tab) == "Nothing fits, so a digit in the grid must be wrong."
+  tab.click("With Ivy’s")
+  expect tally(tab) == "Nothing fits. A maybe could be what’s wrong, or else a digit."
+  for button in ["Undo", "With Ivy’s", "Strike out"] { tab.click(button) }
+  strike(tab, [4096, 8192])
+  tab.click("With Ivy’s")
+  expect tally(tab)
+    == "Nothing is left. A maybe could be what’s wrong, or else a digit or a strike."
+  tab.click("Use my maybes")
+  expect tally(tab) == "Nothing is left, so a digit or a strike must be wrong."
 }
