@@ -173,6 +173,22 @@ test "numbers can be struck and kept by touch on a small phone, and a long step 
     and not tab.overflows_horizontally(css(".ways"))
 }
 
+test "maybes can be noted and used by touch on a small phone" {
+  set_time_limit(120s)
+  tab = open_blank_tab()
+  tab.add_touch_screen()
+  tab.resize(340, 700)
+  tab.visit("/?seed=3&grade=tricky")
+  wait(1s)
+  for control in ["Maybes", "Write 8", "List the numbers that fit", "Use my maybes", "With Ivy’s"] {
+    tab.tap(control)
+    wait(1s)
+    expect not tab.overflows_horizontally(css("html"))
+  }
+
+  expect tab.texts(css(".tally")) == ["5 ways to fill these two together."]
+}
+
 test "nothing that's done at random breaks the page" {
   set_time_limit(5m)
   tab = open_raffle()

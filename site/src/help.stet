@@ -46,6 +46,13 @@ pub view Help() {
       <p>
         "Tickets that you consider together get only the numbers that are left. “Keep only these” then strikes every number that fits one of them but is in none of the ways. A hint tells you if you’ve struck a ticket’s true number, and Undo and Clear work on strikes too."
       </p>
+      <h3>"Using your maybes"</h3>
+      <p>
+        "Press “Maybes” to note the digits that a square might take. Turn on “Use my maybes” in “What fits”, and its lists and counts give an empty square that has maybes only those digits. Just the squares of the chosen tickets count."
+      </p>
+      <p>
+        "A wrong maybe can hide the true number, so “Keep only these” never strikes a number because of one. Hints, the explanation and winning ignore maybes."
+      </p>
       <h3>"The grades"</h3>
       <p>
         "A raffle is graded by how many tickets you have to consider together at its hardest step."
@@ -57,7 +64,7 @@ pub view Help() {
       </ul>
       <h3>"The keys"</h3>
       <p>
-        "Type digits, and rub them out with Backspace. In the grid, the arrows move, Space or a second click turns between across and down, and Enter goes to the next ticket. Maybes are small digits for your own notes, which the lists ignore. In a list, Tab goes from number to number, and Space presses one."
+        "Type digits, and rub them out with Backspace. In the grid, the arrows move, Space or a second click turns between across and down, and Enter goes to the next ticket. Maybes are small digits for your own notes, which the lists ignore unless “Use my maybes” is on. In a list, Tab goes from number to number, and Space presses one."
       </p>
       <shortcuts.Sheet commands={commands}/>
       <button class="primary" on.click={@is_open = false}>"Back to the raffle"</button>

@@ -55,11 +55,11 @@ test "on any screen the help's key works, and Undo's does just where the player'
   expect tab.is_visible("Back to the raffle")
 }
 
-test "the help explains each control for strikes" {
+test "the help explains each control for strikes and maybes" {
   tab = open_raffle()
   tab.click("How to play")
   expect tab.has_text(
     css("dialog"),
-    each("“Strike out”", "“Bring them all back”", "“Keep only these”"),
+    each("“Strike out”", "“Bring them all back”", "“Keep only these”", "“Use my maybes”"),
   )
 }
