@@ -136,7 +136,9 @@ view Alone(raffle: Raffle, ticket: Ticket) {
     }
   }
   if @left.is_empty() { <Nothing raffle={raffle} tickets={[ticket]}/> }
-  if not @settled.is_empty() { <Key has_maybes={game.notes.have_maybes(@crossword, [ticket])}/> }
+  if not @settled.is_empty() {
+    <Key has_maybes={game.notes.have_maybes(@crossword, [ticket])}/>
+  }
 }
 
 table label_for(number: Number, is_striking: Bool, is_struck: Bool) -> Text {
@@ -225,7 +227,11 @@ view Rows(raffle: Raffle, ways: Ways) {
 }
 
 view Key(has_maybes: Bool) {
-  sources = if has_maybes { "digits and strikes, and from your maybes too" } else { "digits and strikes" }
+  sources = if has_maybes {
+    "digits and strikes, and from your maybes too"
+  } else {
+    "digits and strikes"
+  }
 
   <p class="muted">
     "A highlighted digit is the same in all that’s left, so it follows from your {sources}."

@@ -1,7 +1,7 @@
 // The raffle that's being played, and what the player has written in it.
 import storage
-import widgets/toasts
 import extra/undo
+import widgets/toasts
 import ./arithmetic { Digit, Number }
 import ./clue { Ticket }
 import ./crossword { Grid }
@@ -170,12 +170,11 @@ pub fn bring_back(tickets: [Ticket]) {
 }
 
 pub fn keep_only(ways: Ways) {
-  kept = keeping_only(@current?.puzzle.crossword else return, @grid, @notes, ways) else {
-    return toasts.show(
+  kept = keeping_only(@current?.puzzle.crossword else return, @grid, @notes, ways)
+    else return toasts.show(
       "Nothing was struck. A maybe could be wrong, and without yours there’s too much to check.",
       kind: :warning,
     )
-  }
 
   change_strikes((edit it) => it = copy kept)
 }

@@ -11,7 +11,7 @@ import ./sparing { is_left, strikes_truth }
 import ./strikes { Strikes }
 import ./ways { Ways }
 
-// This many ways take a fraction of a second to find in a browser.
+// In a browser, looking for this many ways takes a second or two at the worst.
 const most_checked = 10_000
 
 // The strikes after a press beside this table. A wrong maybe can keep the true way out of it, so

@@ -100,7 +100,13 @@ pub fn highlighted(ways: Ways, grid: [Digit?]) -> List<Square> {
 }
 
 // The page lists up to 200 ways, and only "Keep only these" asks for more.
-pub fn list_ways(crossword: Crossword, grid: [Digit?], notes: Notes, tickets: [Ticket], most: Size = 200) -> Listing {
+pub fn list_ways(
+  crossword: Crossword,
+  grid: [Digit?],
+  notes: Notes,
+  tickets: [Ticket],
+  most: Size = 200,
+) -> Listing {
   require every ticket in tickets { ticket < crossword.clues.size }
   spec known = Sheet.of(crossword, grid)
 

@@ -24,5 +24,10 @@ pub fn Notes.spare(self, crossword: Crossword, tickets: [Ticket], numbers: [Numb
 
 // Whether any of these tickets has maybes in use.
 pub fn Notes.have_maybes(self, crossword: Crossword, tickets: [Ticket]) -> Bool {
+  require every ticket in tickets { ticket < crossword.clues.size }
+  claim result == any ticket in tickets {
+    any square in crossword.layout.entries[ticket].squares { @maybes.limit(square) }
+  }
+
   tickets.any(ticket => @maybes.bear_on(crossword.layout.entries[ticket]))
 }

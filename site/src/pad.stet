@@ -32,6 +32,13 @@ pub fn Pad.maybes_in_use(self, is_on: Bool) -> Maybes {
     }
   }
 
+  // With the switch off, or no maybes in the grid, they rule nothing out.
+  claim if not is_on or every mark in @marks { mark.maybes.is_empty() } {
+    every square: Square {
+      every digit: Digit { result.allow(square, digit) }
+    }
+  }
+
   if not is_on { return Maybes {} }
   Maybes { by_square: @marks.map(mark => if mark.digit is none { copy mark.maybes } else { [] }) }
 }
