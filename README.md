@@ -32,9 +32,9 @@ A ticket's list has a "Strike out" switch. It's off when a raffle opens, and sta
 ## Using your maybes
 What fits has a "Use my maybes" switch, for one ticket's list and for tickets together. It's off when a raffle opens, and stays as you set it from ticket to ticket. It isn't saved, and pressing it isn't a change for Undo or Backspace. Hints, the explanation and winning ignore maybes.
 - **While it's on,** an empty square that has maybes can take only those digits. A square with no maybes can take any, and a square with a digit goes by its digit. Only the squares of the chosen tickets count.
-- **A number that goes against your maybes doesn't fit,** so it isn't listed, counted or struck by "Keep only these". Nor is a way that goes against them listed, and the limit of 200 counts only the rest. A clue's "2 left" agrees with that ticket's own list, even while the list is hidden.
+- **A number that goes against your maybes doesn't fit,** so it isn't listed, counted or struck by "Keep only these". A way that goes against them isn't listed either, and the limit of 200 counts only the rest. A clue's "2 left" agrees with that ticket's own list, even while the list is hidden.
 - **Where a chosen ticket has maybes in use,** the note on highlighted digits says that they follow from your maybes too. If nothing is left, the page says that a maybe could be what's wrong.
-- **"Keep only these" doesn't trust a maybe.** It must never strike a true number while your digits and strikes are right, and a wrong maybe can hide the true way. So it spares a number that's in any way that your digits and strikes leave, even one that your maybes keep out of the table, and a line beside it says so. If there are over 10,000 such ways, or it can't work them out, it strikes nothing and tells you.
+- **"Keep only these" doesn't trust a maybe.** It must never strike a true number while your digits and strikes are right, and a wrong maybe can hide the true way. So it spares a number that's in any way that your digits and strikes leave, even one that your maybes keep out of the table, and a line beside it says so. If there are over 10,000 such ways, or it can't work them out, it strikes nothing and tells you. The check can take a second or two.
 
 ## Saving
 The browser keeps the last 100 grids that you wrote in, with their strikes, however many those are. Striking counts as writing, here and below. The 101st pushes out the one that was written in longest ago, finished or not. Trouble with one raffle's grid never loses another's.
@@ -66,8 +66,9 @@ These are proved too:
 - **Grades.** A raffle has the grade that was asked for. Steps of that many tickets solve it, and steps of fewer can't, in any order and however many ways they list. The setter searches each draft to find that out, and the search is proved never to say it wrongly.
 - **The family.** Some clue is a reversal, some clue is a sum, and every ticket's clue names a relative or else a relative's names it.
 - **Winning.** A grid counts as solved exactly when it keeps the rules.
-- **What fits.** A ticket's numbers are all those that fit your digits, and those that are left are just the unstruck ones. A group's rows are all the ways that give no ticket a number that's struck for it, once each and no others, in whatever order you chose the tickets. With no strikes, that's every way. While your digits are right and none of the group's true numbers is struck, the true way is among them. The squares to highlight are just the empty ones that every way that's left agrees on. A group is found to have too many ways only if more than 200 are left, and two tickets are never given up.
-- **Strikes.** Striking a number or bringing it back changes just that number for that ticket, and bringing them all back changes just that ticket. "Keep only these" adds just the numbers that fit a ticket of the group and that no way gives it. While your digits are right and no true number is struck, it never strikes one.
+- **What fits.** A ticket's numbers are all those that fit your digits and agree with the maybes in use in its squares, and those that are left are just the unstruck ones. A group's rows are all the ways that give no ticket a number that's struck for it or goes against those maybes, once each and no others, in whatever order you chose the tickets. With no strikes and no maybes in use, that's every way. While your digits are right and none of the group's true numbers is struck or goes against a maybe in use, the true way is among them. The squares to highlight are just the empty ones that every way that's left agrees on. A group is found to have too many ways only if more than 200 are left, and two tickets are never given up.
+- **Maybes.** Those in use are just the ones in empty squares, while the switch is on. With it off, or with no maybes in the grid, they rule nothing out.
+- **Strikes.** Striking a number or bringing it back changes just that number for that ticket, and bringing them all back changes just that ticket. "Keep only these" adds just the numbers that fit a ticket of the group and that no way gives it. Where the group has maybes in use, it either does that by the ways without them, or strikes nothing. While your digits are right and no true number is struck, it never strikes one, whatever your maybes are.
 - **Steps.** A step of a hint or an explanation has a row for each way, once each and no others, and has from one to twelve. It writes just the digits that they share, and never a wrong one. As each ticket is brought in, "That leaves…" gives the numbers that fit, or the true count of ways so far, and its table has just those ways.
 - **Hints.** There's always one until the grid is full and right. If any digits are wrong, it gives just those, and each stays crossed out for as long as it's unchanged. If none is, and some tickets' true numbers are struck, it names just those tickets, and stops naming one whose strikes have changed. Only otherwise is it a step from your digits, which fills a square, is no harder than the grade, and has as few tickets as any step that keeps to twelve ways as each is brought in. No group is missed for the order of its tickets. That step is shown only while the digits that it rests on are still there.
 - **Saved grids.** Putting one grid among up to 100 loses no other raffle's, but for the oldest when there are 100. Reading them from the browser, and writing them back, is only tested.
@@ -85,6 +86,7 @@ These are proved too:
 - That at most 10 of Gentle 1 to 10,000 repeat an answer, and no daily Gentle of 2027, which test/gentle_repeats.stet counts. Nothing rules out a repeat, and there are some at Gentle, Steady and Tricky.
 - That the opening is Grandma's, the reversal the twins' and a sum Uncle's, and that at most two tickets have a clue of their own.
 - That the search for a group's ways is quick and seldom has to stop, and that lists go from the smallest up.
+- That "Keep only these", with maybes in use, declines only where the ways without them are over 10,000 or can't be worked out. That hints ignore maybes.
 - The rest of a step's words: the clues and rules that it cites, its conclusion, and the helpers that print a count or join a list.
 - Whether a ticket has any strikes at all, and that the same strikes always compare as equal. Undo, Clear and the hint's naming of a ticket rest on those. That a hint's step is the same with strikes as without.
 - That 100 raffles fit in storage. With every number struck they take under 600,000 characters, and the tests save three times that.
@@ -105,7 +107,7 @@ It's all in site/src. A change to the setter or the solver can change which puzz
 | What the proofs mean by a way, a step and a grade | filling, sparing, deducing, and the lemmas in proofs/ |
 | Setting | drafting, grading, setter |
 | The story and its words | raffle, wording, narration |
-| The player's state | pad, strikes, cursor, game, address |
+| The player's state | pad, strikes, maybes, notes, cursor, game, address |
 | Saved grids | shelf, backlog, saving |
 | The views | app and the rest, most with a style sheet of the same name |
 
