@@ -15,7 +15,7 @@ Pick a square or a clue, and type digits or use the keypad. Start with Grandma's
 
 Straight after you type a digit, Backspace and "Rub out" take that digit, and put the pencil on its square. Once you've moved the pencil, clicked a square or changed the grid in another way, as with a maybe or a strike, they take the pencil's square, or the one before if that's empty. Neither works on a solved grid.
 
-Clear removes strikes too, and doesn't ask first. Undo brings it all back until you reload or open another raffle.
+Clear removes strikes too, and doesn't ask first. Undo brings it all back until you reload, open another raffle, or change this one in another tab.
 
 A raffle is made from its number and its grade, which are in the address, so a link shares it. Every grid is 5 × 5. Repeats are rare: of Gentle 1 to 10,000, 4 repeat an earlier one's answer, and none of 2027's daily Gentles repeats another's. Of Steady 1 to 10,000, one does.
 
@@ -60,22 +60,32 @@ The setter drafts crosswords at random, and the page shows only one that has pas
 - its answer has no ticket that starts with zero, no two equal tickets and no false clue;
 - it has no other answer;
 - at most six numbers fit its opening;
-- its explanation leads from the empty grid to the answer by steps as they're described below, and its widest step is as wide as its grade.
+- its explanation leads from the empty grid to the answer, and its hardest step takes as many tickets as its grade says.
 
 These are proved too:
-- **Grades.** A raffle has the grade that was asked for. Steps of that many tickets solve it, and steps of fewer can't, in any order and however many ways they list. The setter searches each draft to find that out, and the search is proved never to say it wrongly.
+- **Grades.** A raffle has the grade that was asked for. Steps of that many tickets solve it, and steps of fewer can't, in any order and however many ways they list.
 - **The family.** Some clue is a reversal, some clue is a sum, and every ticket's clue names a relative or else a relative's names it.
 - **Winning.** A grid counts as solved exactly when it keeps the rules.
-- **What fits.** A ticket's numbers are all those that fit your digits and agree with the maybes in use in its squares, and those that are left are just the unstruck ones. A group's rows are all the ways that give no ticket a number that's struck for it or goes against those maybes, once each and no others, in whatever order you chose the tickets. With no strikes and no maybes in use, that's every way. While your digits are right and none of the group's true numbers is struck or goes against a maybe in use, the true way is among them. The squares to highlight are just the empty ones that every way that's left agrees on. A group is found to have too many ways only if more than 200 are left, and two tickets are never given up.
+- **What fits.** A number or a way is *left* if it has nothing that you've struck, and agrees with any maybes in use.
+  - A ticket's list has just the numbers that fit your digits and agree with those maybes. Its count of what's left is exact.
+  - A group's table has every way that's left, once each and no others, in whatever order you chose the tickets. With no strikes and no maybes in use, that's every way.
+  - While your digits are right and the group's true numbers are all left, its table has the true way.
+  - The highlighted squares are just the empty ones that get the same digit in all that's left.
+  - A group has "too many ways" only if more than the limit are left. The page never gives up on two tickets, but nothing proved stops it giving up on three or four.
 - **Maybes.** Those in use are just the ones in empty squares, while the switch is on. With it off, or with no maybes in the grid, they rule nothing out.
-- **Strikes.** Striking a number or bringing it back changes just that number for that ticket, and bringing them all back changes just that ticket. "Keep only these" adds just the numbers that fit a ticket of the group and that no way gives it. Where the group has maybes in use, it either does that by the ways without them, or strikes nothing. While your digits are right and no true number is struck, it never strikes one, whatever your maybes are.
+- **Strikes.** Striking a number or bringing it back changes just that number for that ticket. Bringing them all back changes just that ticket.
+- **"Keep only these"** never strikes a true number while your digits and strikes are right, whatever your maybes are. It strikes just the numbers that fit a ticket of the group but are in none of its ways. Where the group has maybes in use, it also counts the ways that they hide, or else it strikes nothing.
 - **Steps.** A step of a hint or an explanation has a row for each way, once each and no others, and has from one to twelve. It writes just the digits that they share, and never a wrong one. As each ticket is brought in, "That leaves…" gives the numbers that fit, or the true count of ways so far, and its table has just those ways.
-- **Hints.** There's always one until the grid is full and right. If any digits are wrong, it gives just those, and each stays crossed out for as long as it's unchanged. If none is, and some tickets' true numbers are struck, it names just those tickets, and stops naming one whose strikes have changed. Only otherwise is it a step from your digits, which fills a square, is no harder than the grade, and has as few tickets as any step that keeps to twelve ways as each is brought in. No group is missed for the order of its tickets. That step is shown only while the digits that it rests on are still there.
-- **Saved grids.** Putting one grid among up to 100 loses no other raffle's, but for the oldest when there are 100. Reading them from the browser, and writing them back, is only tested.
+- **Hints.** There's always one until the grid is full and right. It's the first of these that applies:
+  - Your wrong digits, and no others. Each stays crossed out until it's changed.
+  - The tickets whose true number you've struck, and no others. A ticket stops being named once its strikes change.
+  - A step from your digits, which fills a square and is no harder than the grade. No step with fewer tickets would do, unless it listed over twelve ways at some point. It's shown only while the digits that it rests on are still there.
+- **Saved grids.** Adding a grid to the list of saved ones loses no other raffle's, except that a full list may lose one. The rest of saving is only tested: that your grid is kept, that the one to go is the oldest and goes only to make room, and all reading and writing of the browser's storage.
 
 ## Where the proofs stop
 - They're about calls that return, so none rules out a panic or a search that goes on for ever.
 - They take as given a clue's arithmetic, the grid's list of entries, and which squares start a ticket.
+- The limits of 200 ways and 100 saved grids are only tested. The proofs speak of a limit, and not of its size.
 - A grade is about steps as they're defined above, which carry only digits from one to the next.
 - They end at the values that a view is handed. None says that the page passes in the right grid, or draws what comes back.
 
@@ -85,7 +95,7 @@ These are proved too:
 - That the setter finishes. A fiendish raffle usually takes about a second in Chromium, and now and then several.
 - That at most 10 of Gentle 1 to 10,000 repeat an answer, and no daily Gentle of 2027, which test/gentle_repeats.stet counts. Nothing rules out a repeat, and there are some at Gentle, Steady and Tricky.
 - That the opening is Grandma's, the reversal the twins' and a sum Uncle's, and that at most two tickets have a clue of their own.
-- That the search for a group's ways is quick and seldom has to stop, and that lists go from the smallest up.
+- That the search for a group's ways is quick and seldom gives up, and that lists go from the smallest up.
 - That "Keep only these", with maybes in use, declines only where the ways without them are over 10,000 or can't be worked out. That hints ignore maybes.
 - The rest of a step's words: the clues and rules that it cites, its conclusion, and the helpers that print a count or join a list.
 - Whether a ticket has any strikes at all, and that the same strikes always compare as equal. Undo, Clear and the hint's naming of a ticket rest on those. That a hint's step is the same with strikes as without.
