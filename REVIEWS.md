@@ -1,5 +1,38 @@
 # Reviews
 
+## 2027-01-09, second review, at af20e02
+**One bug, which loses saved digits.** Two smaller points for the owner follow it. The six from the first review, below, weren't tried again.
+
+### The bug: a save in one tab can erase digits that another tab has just saved, in a different raffle
+**Input.** Start with nothing saved.
+1. In tab A, open Tricky 3.
+2. In tab B, open Gentle 154. Press "List the numbers that fit", "Use my maybes" and "Maybes". Pick Dad's clue, type 5 and 6, and consider it together with Baby Bo's.
+3. Still in B, type 7, 8 and 9 in quick succession. The tab is now busy for four to seven seconds.
+4. While it's busy, go to A and type 8192.
+
+**The right answer.** Tricky 3 keeps 8192. No save failed, storage is nearly empty, and B never opened that raffle. README.md says that "Trouble with one raffle's grid never loses another's", and that Undo lasts until you "change this one in another tab".
+
+**What it did.** Digits appear in A and then vanish, and once B is free the grid is empty. There's no warning, Undo is disabled, and a reload doesn't bring them back. Digits from before step 3 stay, but can no longer be undone. Digits were lost in 8 of 8 tries, with two windows or two tabs of one window.
+
+It doesn't need that raffle, or a slow list. Each of these lost digits that were typed in Tricky 3 in another window:
+- **Just opening a raffle.** Type 8192 at five keys a second while B opens a Steady link. A digit went missing in 3 of 120 tries, and in 5 of 40 with 90 grids saved. With no tab opening, it was 0 of 40.
+- **"Keep only these".** In B, open Tricky 8 and turn on "Use my maybes". Note the maybes 1, 2 and 3 in the first squares of 8 Across, 3 Down and 1 Across, one each. Consider Aunt Flo's with Ada's and Ivy's, and press the button. Digits typed in the next 0.6 s were lost in 3 of 3 tries.
+- **A worker's script that can't be loaded.** In B, open Fiendish 743. All three digits that were typed while it was being drawn were lost.
+
+### For the owner to decide
+1. **A screen reader isn't told which digits are wrong.** In Tricky 3, type 81, write 9 in the first square of 3 Down, and ask for a hint. It says "1 digit is wrong. It's crossed out in the grid." In Chromium's accessibility tree that square is "Row 2, column 1", described as "9", just as a right one would be. A square that has maybes is described as "empty".
+2. **Undo goes back only 1,000 changes, which README.md doesn't say.** Type 8192, press Clear, and then change a maybe 1,000 times. Undo can't reach 8192, though it can after 999. Few players would get that far.
+
+### What was tried
+All of it was on the built site in Chromium, but for the sweep, which ran natively.
+- **Two tabs at the same moment,** with real key presses, where the first review looked at saving and its failures.
+- **Whether a step's words are enough.** A separate solver used only the clues and rules that each step cites. It got the page's numbers, counts and conclusions for all 2,354 stages of 154 explanations and 409 hints, the hints from right digits in random squares.
+- **A sweep** of every daily raffle of 2027, at all four grades, and six large numbers up to 99,999,999. All 1,484 were set and explained with no panic, and no two have the same answer. The 154 that were also opened on the page had the same answer there.
+- **Keys** after the focused button has gone or been disabled, with Caps Lock, and with Shift for digits. On a Russian layout Ctrl+Z works, but the M key doesn't switch to maybes.
+- **Other places.** Five languages, some with other calendars or digits, time zones from −11 to +14, a site in a subfolder, and links with extra parts.
+- **The network.** Going offline after the page has loaded, and a worker's script that's cut short or is a page of HTML.
+- **The screen.** High contrast, print styles, a phone on its side, a tablet, a second tap on the winning digit, and typing with 8,100 numbers shown.
+
 ## 2027-01-09, at e5dad7c
 **No bug found.** Six things that could hurt a player are below, for the owner to decide.
 
