@@ -9,11 +9,18 @@ import test_tabs { BrowserTab, css, open_tab, wait }
 
 pub const answer = "524#7 3#289 235#4 #262# 54#7#"
 pub const empty = "...#. .#... ...#. #...# ..#.#"
+pub const not_saved = "Your changes couldn't be saved on this device."
 
 pub fn open_raffle(seed: Int = 1) -> BrowserTab {
   tab = open_tab("/?seed={seed}&grade=steady")
   wait(1s)
   tab
+}
+
+pub fn go_to(tab: BrowserTab, seed: Int) {
+  tab.type("Raffle no.", "{seed}")
+  tab.press("enter")
+  wait(1s)
 }
 
 pub fn square(row: Int, column: Int) -> Text { "Row {row}, column {column}" }

@@ -1,6 +1,6 @@
 import random
 import test_tabs { BrowserTab, css, open_blank_tab, wait }
-import ./playing { open_raffle, serial, write }
+import ./playing { go_to, not_saved, open_raffle, serial, write }
 
 with test_tabs
 
@@ -41,8 +41,6 @@ test "a grid from when Gentle was 4 × 4 is dropped without a word, and the othe
   expect serial(tab, 5) == "144" and not tab.screen().contains("couldn")
 }
 
-const not_saved = "Your changes couldn't be saved on this device."
-
 fn type_in_1_across(tab: BrowserTab, digit: Str) {
   tab.click(css(".ticket strong", text: tab.texts(css(".ticket strong"))[0]))
   tab.press(digit)
@@ -71,12 +69,6 @@ test "a tab whose save failed saves again once there's room, though another has 
   for tab in [first, second] { tab.reload() }
   wait(1s)
   expect in_1_across(first) == "78" and in_1_across(second) == "3"
-}
-
-fn go_to(tab: BrowserTab, seed: Int) {
-  tab.type("Raffle no.", "{seed}")
-  tab.press("enter")
-  wait(1s)
 }
 
 // Each tab goes between two raffles of its own. The model is the digit that each should show.
