@@ -1,5 +1,6 @@
+import random
 import test_tabs { BrowserTab, css, wait }
-import ./playing { not_saved, open_raffle }
+import ./playing { drawn_digits, not_saved, open_raffle }
 
 with test_tabs
 
@@ -22,4 +23,56 @@ test "a warning that's dismissed stays away in that raffle, and is back in the n
   tab.reload()
   wait(1s)
   expect tab.texts(css(".digit")) == ["3", "4"]
+}
+
+// The model is each raffle's grid as it's shown and as it's saved. A change back to the saved grid
+// has nothing to lose.
+test "whatever came before, a change that can't be saved has one warning unless it's dismissed" {
+  set_time_limit(120s)
+  var rng = random.new(each(1..=6))
+  tab = open_raffle(seed: 5)
+  var shown = Map<Text, Text>(), saved = Map<Text, Text>(), is_full = true, is_dismissed = false
+  tab.set_storage_full(is_full)
+  for _ in 0..30 {
+    match rng.below(8) {
+      0 => {
+        is_full = not is_full
+        tab.set_storage_full(is_full)
+      }
+      1 | 2 => {
+        is_steady = tab.address().ends_with("steady")
+        if is_steady {
+          tab.click("Gentle")
+        } else if rng.below(2) == 0 {
+          tab.back()
+        } else {
+          tab.click("Steady")
+        }
+
+        wait(1s)
+        is_dismissed = false
+        if not is_full { saved = copy shown }
+      }
+      3 | 4 => if warnings(tab) > 0 {
+        tab.click("Dismiss")
+        is_dismissed = true
+      }
+      else => {
+        was_saved = saved.get(tab.address()) else drawn_digits(tab)
+        saved[tab.address()] = was_saved
+        change = ["Write 7", "Undo", "Redo", "Clear"][rng.below(4)]
+        tab.click(if tab.is_enabled(change) { change } else { "Write 8" })
+        shown[tab.address()] = drawn_digits(tab)
+        if not is_full {
+          saved = copy shown
+          is_dismissed = false
+          expect warnings(tab) == 0
+        } else if drawn_digits(tab) != was_saved and not is_dismissed {
+          expect warnings(tab) == 1
+        }
+      }
+    }
+
+    expect warnings(tab) <= 1
+  }
 }
