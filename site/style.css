@@ -70,6 +70,9 @@ main {
   align-items: start;
 }
 
+/* Toasts keep clear of the warning of a failed save. */
+:root:has(.not-saved) .toasts { --toasts-inset: auto 1rem 5.5rem auto; }
+
 /* On a tablet the help goes under the grid, and on a phone everything is in one column. */
 @media (max-width: 66rem) {
   main { grid-template-columns: minmax(0, 1fr) minmax(0, 1.15fr); grid-template-rows: auto 1fr; gap: 1rem 1.5rem; }

@@ -12,6 +12,7 @@ import ./play { Play }
 import ./prizes { Confetti }
 import ./raffle { Raffle }
 import ./toolbar { Toolbar }
+import ./warning { Warning }
 
 const config = site.Config { base: "./" }
 
@@ -47,6 +48,7 @@ view Page() {
     </div>
     if game.is_won { <Confetti/> }
     <Help/>
+    <Warning/>
     <toasts.ToastList/>
   </div>
 }

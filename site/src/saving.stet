@@ -7,11 +7,17 @@ import ./shelf { Choice, Shelf }
 
 pub const key = "raffles"
 
-// The slot writes the shelf, warns while it can't, and keeps damaged text under "raffles.unread".
+// The slot writes the shelf, and keeps damaged text under "raffles.unread".
 // It's never read or `change`d, since after a failed save it takes no notice of other tabs, and
 // won't save over them.
-live slot = storage.slot(key, Shelf(), from_text: Shelf.from_whole)
+live slot = storage.slot(key, Shelf(), from_text: Shelf.from_whole, shows_notice: false)
 var unsaved = Backlog()
+
+// A dismissal lasts until another raffle opens or a save works.
+var is_dismissed = false
+pub live is_warning = @slot.has_failed and not @is_dismissed
+
+pub fn dismiss_warning() { @is_dismissed = true }
 
 // The damaged text that the player was last told of. It stays in storage while saves fail.
 var reported: Text? = none
@@ -32,6 +38,7 @@ pub fn last_opened() -> Choice? { stored().last_opened }
 
 // Notes that this raffle is the last opened, and gives its grid.
 pub fn open(choice: Choice, size: Size) -> Pad {
+  @is_dismissed = false
   var newest = stored()
   @unsaved.add_to(edit newest)
   newest.last_opened = choice
@@ -52,7 +59,10 @@ pub fn save(choice: Choice, pad: Pad) {
 
 fn store(newest: Shelf) {
   @slot.set(newest)
-  if not @slot.has_failed { @unsaved = Backlog() }
+  if not @slot.has_failed {
+    @unsaved = Backlog()
+    @is_dismissed = false
+  }
 }
 
 // The raffle's saved grid, unless taking that would lose digits that this tab couldn't save. No tab

@@ -11,6 +11,7 @@ test "a warning that's dismissed stays away in that raffle, and is back in the n
   tab.set_storage_full(true)
   tab.press("1")
   tab.click("Dismiss")
+  expect tab.is_focused(css(".square.cursor"))
   tab.press("2")
   expect warnings(tab) == 0
   tab.click("Tricky")
@@ -75,4 +76,16 @@ test "whatever came before, a change that can't be saved has one warning unless 
 
     expect warnings(tab) <= 1
   }
+}
+
+test "a save that works ends a dismissal too" {
+  tab = open_raffle(seed: 5)
+  tab.set_storage_full(true)
+  tab.press("1")
+  tab.press_in("Dismiss", "enter")
+  tab.set_storage_full(false)
+  tab.press("2")
+  tab.set_storage_full(true)
+  tab.press("3")
+  expect warnings(tab) == 1
 }
