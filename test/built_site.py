@@ -1,8 +1,10 @@
 #!/usr/bin/env python3
-"""Plays the built site in Chromium, since only there does a real worker set the puzzle."""
+"""Plays the built site in Chromium, since only there does a real worker set the puzzle, or a busy tab fall behind."""
 import base64
+import copy
 import functools
 import http.server
+import itertools
 import json
 import os
 import shutil
@@ -25,17 +27,31 @@ class Browser:
         flags = ["--headless", "--no-sandbox", "--remote-debugging-pipe", f"--user-data-dir={profile}"]
         command = ["sh", "-c", 'exec "$@" 3<&0 4>&1 >/dev/null 2>&1', "sh", program, *flags]
         self.process = subprocess.Popen(command, stdin=subprocess.PIPE, stdout=subprocess.PIPE)
+        self.ids = itertools.count(1)
+        self.attach_to_new_window()
+
+    def attach_to_new_window(self):
         self.session = {}
-        target = self.call("Target.createTarget", url="about:blank")["targetId"]
+        target = self.call("Target.createTarget", url="about:blank", newWindow=True)["targetId"]
         self.session = self.call("Target.attachToTarget", targetId=target, flatten=True)
 
-    def call(self, method, **params):
-        message = {"id": 1, "method": method, "params": params, **self.session}
+    def another_window(self):
+        other = copy.copy(self)
+        other.attach_to_new_window()
+        return other
+
+    def send(self, method, **params):
+        """Doesn't wait for the reply, which a busy window would hold up."""
+        message = {"id": next(self.ids), "method": method, "params": params, **self.session}
         self.process.stdin.write(json.dumps(message).encode() + b"\0")
         self.process.stdin.flush()
+        return message["id"]
+
+    def call(self, method, **params):
+        sent = self.send(method, **params)
         while True:
             reply = json.loads(self.read_message())
-            if "id" in reply:
+            if reply.get("id") == sent:
                 return reply.get("result", {})
 
     def read_message(self):
@@ -58,6 +74,18 @@ class Browser:
         self.wait_for(f"!!{button}")
         self.evaluate(f"{button}.click()")
 
+    def choose(self, whose):
+        self.evaluate(f"[...document.querySelectorAll('.ticket strong')].find(it => it.innerText == '{whose}’s').click()")
+
+    def type(self, keys):
+        for key in keys:
+            self.send("Input.dispatchKeyEvent", type="keyDown", key=key, text=key)
+            self.send("Input.dispatchKeyEvent", type="keyUp", key=key)
+            time.sleep(0.1)
+
+    def wait_for_texts(self, selector, expected):
+        self.wait_for(f"[...document.querySelectorAll('{selector}')].map(it => it.textContent).join(' ') == '{expected}'")
+
     def close(self):
         self.session = {}
         self.call("Browser.close")
@@ -66,6 +94,7 @@ class Browser:
 
 def open_raffle(browser, address):
     started = time.time()
+    browser.evaluate("document.body.replaceChildren()")
     browser.call("Page.navigate", url=address)
     browser.wait_for(f"location.href == '{address}' && !!document.querySelector('.ticket')")
     print(f"{address.split('?')[1]} opened in {time.time() - started:.1f} s")
@@ -86,7 +115,7 @@ def consider(browser, address, names):
     """Returns what the page says of these tickets together, and the seconds that the last one took."""
     open_raffle(browser, address)
     browser.click("List the numbers that fit")
-    browser.evaluate(f"[...document.querySelectorAll('.ticket strong')].find(it => it.innerText == '{names[0]}’s').click()")
+    browser.choose(names[0])
     for name in names[1:]:
         started = time.time()
         browser.click(f"{name}’s")
@@ -103,7 +132,6 @@ def strike_on_a_full_shelf(browser, address):
     pad = {"marks": [{"maybes": list(range(10))}] * 25, "struck": [[ticket, all_struck] for ticket in range(10)]}
     kept = [{"choice": {"seed": seed, "grade": "tricky"}, "pad": pad} for seed in range(102, 2, -1)]
     browser.evaluate(f"localStorage.setItem('raffles', {json.dumps(json.dumps({'kept': kept}))})")
-    browser.evaluate("document.querySelector('.ticket').remove()")
     open_raffle(browser, address)
     mums = "[...document.querySelectorAll('.ticket')].find(it => it.querySelector('strong').innerText == 'Mum’s')"
     browser.evaluate(f"{mums}.click()")
@@ -115,10 +143,60 @@ def strike_on_a_full_shelf(browser, address):
     browser.evaluate("document.querySelector('#number-5824').click()")
     browser.wait_for(f"{mums}.innerText.includes(' 1 left')")
     print(f"A strike on a full shelf took {time.time() - started:.2f} s")
-    browser.evaluate("document.querySelector('.ticket').remove()")
     open_raffle(browser, address)
     assert browser.evaluate(f"{mums}.querySelector('.left').innerText") == "1 left"
     assert browser.evaluate("JSON.parse(localStorage.raffles).kept.length") == 100
+
+
+def open_side_by_side(first, second, site, other_raffle):
+    """With nothing saved, opens Tricky 3 in the first window, and a list that uses maybes in the second."""
+    first.evaluate("localStorage.clear()")
+    open_raffle(first, site + "?seed=3&grade=tricky")
+    open_raffle(second, site + other_raffle)
+    second.click("List the numbers that fit")
+    second.evaluate("[...document.querySelectorAll('label')].find(it => it.innerText.includes('Use my maybes')).click()")
+    second.click("Maybes")
+
+
+def expect_8192_to_last(first, second):
+    time.sleep(1)  # Each window has to hear all that the other saved.
+    first.wait_for_texts(".digit", "8 1 9 2")
+    first.click("Undo")
+    first.wait_for_texts(".digit", "8 1 9")
+    first.click("Redo")
+    for window in [first, second]:
+        open_raffle(window, window.evaluate("location.href"))
+    first.wait_for_texts(".digit", "8 1 9 2")
+
+
+def type_beside_a_slow_list(first, second, site):
+    open_side_by_side(first, second, site, "?seed=154&grade=gentle")
+    second.choose("Dad")
+    second.type("56")
+    second.wait_for_texts(".maybe", "5 6")
+    second.click("Baby Bo’s")
+    second.type("789")
+    first.type("8192")
+    second.wait_for_texts(".maybe", "5 6 7 8 9")
+    expect_8192_to_last(first, second)
+    second.wait_for_texts(".maybe", "5 6 7 8 9")
+
+
+def type_beside_keep_only_these(first, second, site):
+    open_side_by_side(first, second, site, "?seed=8&grade=tricky")
+    for whose, maybe in [("Ada", "1"), ("Ivy", "2"), ("Aunt Flo", "3")]:
+        second.choose(whose)
+        second.type(maybe)
+        second.wait_for(f"[...document.querySelectorAll('.maybe')].length == {maybe}")
+    for words in ["Ada’s", "Ivy’s"]:
+        second.click(words)
+    second.wait_for("document.querySelector('.tally').innerText.startsWith('12 ways')")
+    button = "[...document.querySelectorAll('button')].find(it => it.innerText.trim() == 'Keep only these')"
+    second.send("Runtime.evaluate", expression=f"{button}.click()")
+    first.type("8192")
+    second.wait_for("!!document.querySelector('.ticket .left')")
+    expect_8192_to_last(first, second)
+    assert sorted(second.evaluate("[...document.querySelectorAll('.ticket .left')].map(it => it.innerText)")) == ["30 left", "80 left", "80 left"]
 
 
 def main():
@@ -145,6 +223,10 @@ def main():
             said, seconds = consider(browser, site + "?seed=39&grade=tricky", ["Pickle", "Baby Bo", "Cousin Sam", "Mum"])
             assert "couldn’t work them out" in said and seconds < 3, (said, seconds)
             strike_on_a_full_shelf(browser, site + "?seed=3&grade=tricky")
+
+            second = browser.another_window()
+            type_beside_a_slow_list(browser, second, site)
+            type_beside_keep_only_these(browser, second, site)
         finally:
             browser.close()
 
