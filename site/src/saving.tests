@@ -1,29 +1,9 @@
 import random
 import test_tabs { BrowserTab, css, open_blank_tab, wait }
 import ./playing { go_to, not_saved, open_raffle, serial, write }
+import ./storing { in_1_across, record, shelf_of, type_in_1_across }
 
 with test_tabs
-
-// A record as the page has always written it, from squares such as "7...".
-fn record(seed: Int, grade: Str, squares: Str) -> Text {
-  marks = squares.bytes.map(square => if square == '.' {
-    `{"maybes":[]}`
-  } else {
-    `{"digit":` + "{Char(square)}" + `,"maybes":[]}`
-  })
-
-  `{"choice":{"seed":`
-    + "{seed}"
-    + `,"grade":"`
-    + grade
-    + `"},"pad":{"marks":[`
-    + marks.join(",")
-    + "]}}"
-}
-
-fn shelf_of(records: [Text]) -> Text {
-  `{"kept":[` + records.join(",") + `],"last_opened":{"seed":4,"grade":"steady"}}`
-}
 
 test "a grid from when Gentle was 4 × 4 is dropped without a word, and the others are kept" {
   tab = open_blank_tab()
@@ -40,13 +20,6 @@ test "a grid from when Gentle was 4 × 4 is dropped without a word, and the othe
   wait(1s)
   expect serial(tab, 5) == "144" and not tab.screen().contains("couldn")
 }
-
-fn type_in_1_across(tab: BrowserTab, digit: Str) {
-  tab.click(css(".ticket strong", text: tab.texts(css(".ticket strong"))[0]))
-  tab.press(digit)
-}
-
-fn in_1_across(tab: BrowserTab) -> Text { serial(tab, 0).replace("·", "") }
 
 fn saved_in_1_across(seed: Int) -> Text {
   tab = open_raffle(seed: seed)
