@@ -71,7 +71,7 @@ main {
 }
 
 /* Toasts keep clear of the warning of a failed save. */
-:root:has(.not-saved) .toasts { --toasts-inset: auto 1rem 5.5rem auto; }
+.warned .toasts { --toasts-inset: auto 1rem 5.5rem auto; }
 
 /* On a tablet the help goes under the grid, and on a phone everything is in one column. */
 @media (max-width: 66rem) {

@@ -11,6 +11,7 @@ import ./notes { Notes }
 import ./play { Play }
 import ./prizes { Confetti }
 import ./raffle { Raffle }
+import ./saving
 import ./toolbar { Toolbar }
 import ./warning { Warning }
 
@@ -36,7 +37,7 @@ fn hear(key: KeyEvent) {
 }
 
 view Page() {
-  <div on.keydown={hear(event)}>
+  <div class.warned={saving.is_warning} on.keydown={hear(event)}>
     <Bunting/>
     <div class="page">
       <Masthead/>
