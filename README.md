@@ -38,9 +38,11 @@ What fits has a "Use my maybes" switch, for one ticket's list and for tickets to
 
 ## Saving
 The browser keeps the last 100 grids that you wrote in, with their strikes, however many those are. Striking counts as writing, here and below. The 101st pushes out the one that was written in longest ago, finished or not. Trouble with one raffle's grid never loses another's.
+- **Tabs don't get in each other's way.** Nothing that a tab does, however long it's busy, changes another raffle's grid or ends its Undo, except that the 101st grid pushes out the oldest. If two tabs change the same raffle at the same moment, either grid may win, and both end up showing the saved one. A busy tab's moment lasts until it's free.
 - **If a save fails,** the page warns you, and the tab holds on to its grids until it's closed or reloaded. Once the browser can save again, its next change saves them and ends the warning. What other tabs saved for other raffles stays. If another tab saved the same raffle meanwhile, this tab's grid wins if it's still in that raffle, and the other's if it has left.
 - **Dismissing the warning** lasts until you open another raffle or a save works. There's never more than one of it.
 - **If a record can't be read,** its raffle opens empty, and the others are kept. The page says once that some saved work couldn't be read, even if none of it can be. The first text that had damage is kept under "raffles.unread", a second under "raffles.unread.2" and so on, and nothing is saved until there's room for that.
+- **Grids that an earlier page saved** open as they were, and count as older than any saved since. Reload any tab that still has that page, since it can't see the newer saves.
 - **A grid from when Gentle was 4 × 4** is dropped without a message.
 
 ## The rules that it keeps
@@ -119,7 +121,9 @@ It's all in site/src. A change to the setter or the solver can change which puzz
 | Setting | drafting, grading, setter |
 | The story and its words | raffle, wording, narration |
 | The player's state | pad, strikes, maybes, notes, cursor, game, address |
-| Saved grids | shelf, backlog, saving |
+| Saved grids | shelf, archive, backlog, saving |
 | The views | app and the rest, most with a style sheet of the same name |
+
+Each save of a grid is a record under a new key, "raffles/GRADE/NUMBER/STAMP", and archive.stet says why. Earlier pages kept every grid under "raffles", which is still read, and now only shrinks.
 
 It uses Stet's look, icons, tabs, dialog, toasts, tooltips, shortcuts and extra/undo. It leaves out extra/data_table, whose columns are a record's fields. The table of ways has a column for each chosen ticket, and nothing to sort, filter or select. The warning of a failed save isn't a toast, since the page can't take one back when a save works.

@@ -125,13 +125,15 @@ def consider(browser, address, names):
     return browser.evaluate("document.querySelector('.tally').innerText"), seconds
 
 
-def strike_on_a_full_shelf(browser, address):
+def strike_on_a_full_shelf(browser, address, is_inherited):
     """Saves 100 raffles with every number struck, and brings one of Mum's 8,100 back in the last."""
     open_raffle(browser, address)
     all_struck = base64.b64encode(b"\0\xfc" + b"\xff" * 1248).decode()
     pad = {"marks": [{"maybes": list(range(10))}] * 25, "struck": [[ticket, all_struck] for ticket in range(10)]}
     kept = [{"choice": {"seed": seed, "grade": "tricky"}, "pad": pad} for seed in range(102, 2, -1)]
-    browser.evaluate(f"localStorage.setItem('raffles', {json.dumps(json.dumps({'kept': kept}))})")
+    records = {f"raffles/tricky/{it['choice']['seed']}/{at + 1}": it for at, it in enumerate(kept)}
+    texts = {key: json.dumps(it) for key, it in ({"raffles": {"kept": kept}} if is_inherited else records).items()}
+    browser.evaluate(f"localStorage.clear(); Object.assign(localStorage, {json.dumps(texts)})")
     open_raffle(browser, address)
     mums = "[...document.querySelectorAll('.ticket')].find(it => it.querySelector('strong').innerText == 'Mum’s')"
     browser.evaluate(f"{mums}.click()")
@@ -145,7 +147,7 @@ def strike_on_a_full_shelf(browser, address):
     print(f"A strike on a full shelf took {time.time() - started:.2f} s")
     open_raffle(browser, address)
     assert browser.evaluate(f"{mums}.querySelector('.left').innerText") == "1 left"
-    assert browser.evaluate("JSON.parse(localStorage.raffles).kept.length") == 100
+    assert browser.evaluate("""Object.values(localStorage).join().match(/"pad"/g).length""") == 100
 
 
 def open_side_by_side(first, second, site, other_raffle):
@@ -194,9 +196,8 @@ def type_beside_keep_only_these(first, second, site):
     button = "[...document.querySelectorAll('button')].find(it => it.innerText.trim() == 'Keep only these')"
     second.send("Runtime.evaluate", expression=f"{button}.click()")
     first.type("8192")
-    second.wait_for("!!document.querySelector('.ticket .left')")
+    second.wait_for_texts(".ticket .left", "30 left 80 left 80 left")
     expect_8192_to_last(first, second)
-    assert sorted(second.evaluate("[...document.querySelectorAll('.ticket .left')].map(it => it.innerText)")) == ["30 left", "80 left", "80 left"]
 
 
 def main():
@@ -222,7 +223,8 @@ def main():
             # No group takes longer than one that uses up all its tries. The margin is for a busy machine.
             said, seconds = consider(browser, site + "?seed=39&grade=tricky", ["Pickle", "Baby Bo", "Cousin Sam", "Mum"])
             assert "couldn’t work them out" in said and seconds < 3, (said, seconds)
-            strike_on_a_full_shelf(browser, site + "?seed=3&grade=tricky")
+            for is_inherited in [True, False]:
+                strike_on_a_full_shelf(browser, site + "?seed=3&grade=tricky", is_inherited)
 
             second = browser.another_window()
             type_beside_a_slow_list(browser, second, site)

@@ -1,6 +1,7 @@
 import test_tabs { css, open_blank_tab, open_tab, wait }
 import time
 import ./playing { choose, counts_left, drawn_digits, empty, open_raffle, write }
+import ./storing { all_stored }
 
 with test_tabs
 
@@ -98,7 +99,7 @@ test "wherever Tab goes while a raffle is drawn, no key changes what's saved" {
   write(tab, "Dad", "524")
   tab.click("List the numbers that fit")
   choose(tab, "Grandma")
-  saved = tab.stored(:local, "raffles")
+  saved = all_stored(tab)
   key = each("enter", "space", "7", "ctrl+z")
   tab.click("Gentle")
 
@@ -106,7 +107,7 @@ test "wherever Tab goes while a raffle is drawn, no key changes what's saved" {
   for _ in 0..50 {
     tab.press("tab")
     if tab.count(css("nav :focus")) == 0 { tab.press(key) }
-    expect tab.is_visible("Drawing the tickets…") and tab.stored(:local, "raffles") == saved
+    expect tab.is_visible("Drawing the tickets…") and all_stored(tab) == saved
   }
 }
 

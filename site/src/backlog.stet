@@ -1,25 +1,40 @@
 // The grids that this tab has written in, but that the browser hasn't yet taken.
+import ./archive { Archive, Record }
 import ./pad { Pad }
-import ./shelf { Choice, Shelf }
+import ./shelf { Choice }
 
 // `replaces` is the grid that was saved for the raffle when this one was written.
-data Unsaved { choice: Choice, pad: Pad, replaces: Pad }
+data Unsaved { record: Record, replaces: Pad }
 
 // The grid that was written in longest ago comes first.
 pub type Backlog { grids: List<Unsaved> = [] }
 
 pub fn Backlog.new() -> Backlog { Backlog {} }
 
-pub fn Backlog.has(self, choice: Choice) -> Bool { @grids.any(it => it.choice == choice) }
+pub fn Backlog.records(self) -> List<Record> { @grids.map(it => copy it.record) }
 
-pub fn Backlog.note(edit self, saved: Shelf, choice: Choice, pad: Pad) {
-  @grids.retain(it => it.choice != choice)
-  replaces = saved.pad_for(choice, pad.marks.size)
-  if pad != replaces { @grids.push(Unsaved { choice, pad, replaces }) }
+pub fn Backlog.pad_for(self, choice: Choice) -> Pad? {
+  @grids.first_where(it => it.record.choice == choice)?.record.pad
 }
 
-// If another tab has saved one of these raffles since, its grid is the newer, and ours is dropped.
-pub fn Backlog.add_to(edit self, edit saved: Shelf) {
-  @grids.retain(it => saved.pad_for(it.choice, it.pad.marks.size) == it.replaces)
-  for grid in @grids { saved.put(grid.choice, grid.pad) }
+pub fn Backlog.has_changes_to(self, choice: Choice) -> Bool {
+  @grids.any(it => it.record.choice == choice and it.record.pad != it.replaces)
+}
+
+pub fn Backlog.forget(edit self, choice: Choice) { @grids.retain(it => it.record.choice != choice) }
+
+pub fn Backlog.note(edit self, saved: Archive, choice: Choice, pad: Pad, now: Moment) {
+  stamp = max(saved.next_stamp(now), (@grids.last()?.record.stamp else 0) + 1)
+  replaces = saved.newest(choice)?.pad else Pad.blank(pad.marks.size)
+  @forget(choice)
+  @grids.push(Unsaved { record: Record { choice, pad, stamp }, replaces })
+}
+
+// If another tab has changed one of these raffles since, its grid is the newer, and ours is dropped.
+// If it has only saved the same grid again, ours stays ahead of that.
+pub fn Backlog.give_way_to(edit self, saved: Archive) {
+  @grids.retain(it => saved.newest(it.record.choice) is not some(other) or other.pad == it.replaces)
+  for edit grid in @grids {
+    grid.record.stamp = max(grid.record.stamp, (saved.newest(grid.record.choice)?.stamp else 0) + 1)
+  }
 }

@@ -2,6 +2,7 @@
 import storage
 import extra/undo
 import widgets/toasts
+import ./archive { shelf_key }
 import ./arithmetic { Digit, Number }
 import ./clue { Ticket }
 import ./crossword { Grid }
@@ -42,7 +43,7 @@ pub var step_shown: Int? = none
 var advice: (Hint, Grid, Strikes)? = none
 pub var history = undo.History<Pad>.new()
 
-live other_tabs = storage.watch(saving.key, on.outside_change: catch_up())
+live other_tabs = storage.watch(shelf_key, on.outside_change: catch_up())
 pub live choice = @current.map(raffle => Choice { seed: raffle.seed, grade: raffle.puzzle.grade })
 pub live grid = @marks.grid()
 pub live struck = @marks.strikes.value

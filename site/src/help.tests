@@ -1,5 +1,6 @@
 import test_tabs { css }
 import ./playing { drawn_digits, empty, open_raffle, write_the_answer }
+import ./storing { all_stored }
 
 with test_tabs
 
@@ -48,9 +49,9 @@ test "on any screen the help's key works, and Undo's does just where the player'
   )
 
   for button in buttons { tab.click(button) }
-  saved = tab.stored(:local, "raffles")
+  saved = all_stored(tab)
   tab.press("ctrl+z")
-  expect (tab.stored(:local, "raffles") != saved) == has_grid
+  expect (all_stored(tab) != saved) == has_grid
   tab.press("?")
   expect tab.is_visible("Back to the raffle")
 }

@@ -1,74 +1,135 @@
-// Keeps the shelf in the browser's storage, which every tab shares.
-import storage
+// Keeps the grids in the browser's storage, which every tab shares.
+import json
 import widgets/toasts
+import ./archive { Archive, Record, shelf_key }
 import ./backlog { Backlog }
 import ./pad { Pad }
-import ./shelf { Choice, Shelf }
+import ./shelf { Choice }
 
-pub const key = "raffles"
+const last_opened_key = "last_opened"
+const unread_key = "raffles.unread"
 
-// The slot writes the shelf, and keeps damaged text under "raffles.unread".
-// It's never read or `change`d, since after a failed save it takes no notice of other tabs, and
-// won't save over them.
-live slot = storage.slot(key, Shelf(), from_text: Shelf.from_whole, shows_notice: false)
 var unsaved = Backlog()
+var has_failed = false
 
 // A dismissal lasts until another raffle opens or a save works.
 var is_dismissed = false
-pub live is_warning = @slot.has_failed and not @is_dismissed
+pub live is_warning = @has_failed and not @is_dismissed
 
 pub fn dismiss_warning() { @is_dismissed = true }
 
-// The damaged text that the player was last told of. It stays in storage while saves fail.
-var reported: Text? = none
+// The damaged texts that the player was last told of. They stay in storage while saves fail.
+var reported: List<Text> = []
 
-// What can be read of the stored shelf.
-fn stored() -> Shelf {
-  text = Storage.get(:local, key) else return Shelf()
-  if Shelf.from_whole(text) is some(whole) { return whole }
-  if @reported != text {
-    toasts.show("Some saved work couldn’t be read.", kind: :warning, duration: 0s)
-    @reported = text
+fn stored() -> Archive {
+  var texts = Map<Text, Text>()
+  for key in Storage.keys(:local) {
+    if key.starts_with(shelf_key) { texts[key] = Storage.get(:local, key) else continue }
   }
 
-  Shelf.salvaged_from(text)
+  Archive(texts)
 }
 
-pub fn last_opened() -> Choice? { stored().last_opened }
+pub fn last_opened() -> Choice? {
+  json.try_decode<Choice>(Storage.get(:local, last_opened_key) else "")
+    else stored().inherited.last_opened
+}
 
 // Notes that this raffle is the last opened, and gives its grid.
 pub fn open(choice: Choice, size: Size) -> Pad {
+  archive = stored()
+  @unsaved.give_way_to(archive)
+  pad = @unsaved.pad_for(choice) else archive.shelf().pad_for(choice, size)
   @is_dismissed = false
-  var newest = stored()
-  @unsaved.add_to(edit newest)
-  newest.last_opened = choice
-  store(newest)
-  newest.pad_for(choice, size)
+  store(archive, choice, is_opening: true)
+  pad
 }
 
 pub fn save(choice: Choice, pad: Pad) {
-  var newest = stored()
-  @unsaved.note(newest, choice, pad)
-  @unsaved.add_to(edit newest)
-  newest.put(choice, pad)
-
-  // The save that failed may have been the one that opened this raffle.
-  if @slot.has_failed { newest.last_opened = choice }
-  store(newest)
+  archive = stored()
+  @unsaved.note(archive, choice, pad, Clock.now())
+  @unsaved.give_way_to(archive)
+  store(archive, choice)
 }
 
-fn store(newest: Shelf) {
-  @slot.set(newest)
-  if not @slot.has_failed {
-    @unsaved = Backlog()
-    @is_dismissed = false
+fn store(archive: Archive, current: Choice, is_opening: Bool = false) {
+  if not mend(archive) {
+    @has_failed = true
+    return
   }
+
+  // A busy tab may not have heard that a grid was cleared, and so take its own for the 101st. So
+  // a grid that's pushed out goes only when a raffle opens, or a Clear would otherwise bring it
+  // back.
+  records = @unsaved.records()
+  if is_opening or records.any(it => it.pad.is_blank()) { sweep(archive) }
+
+  // The latest goes first, since it may be a Clear that makes room for the rest.
+  for record in reverse records {
+    if put(archive, record) { @unsaved.forget(record.choice) }
+  }
+
+  // The save that failed may have been the one that opened this raffle.
+  if is_opening or @has_failed {
+    @has_failed = not Storage.set(:local, last_opened_key, json.encode(current))
+  }
+
+  if not @unsaved.records().is_empty() { @has_failed = true }
+  if not @has_failed { @is_dismissed = false }
+}
+
+fn put(archive: Archive, record: Record) -> Bool {
+  if not Storage.set(:local, record.key(), record.text()) { return false }
+  for replaced in archive.replaced_by(record) { remove(replaced.key()) }
+  true
+}
+
+// Whatever can't be removed now is found again by the next sweep.
+fn remove(key: Str) { _ = Storage.set(:local, key, none) }
+
+fn sweep(archive: Archive) {
+  (inherited, leftovers) = archive.sorted_out()
+
+  // A record has to stay for as long as the inherited grid that it replaces.
+  if inherited != archive.inherited and not Storage.set(:local, shelf_key, json.encode(inherited)) {
+    return
+  }
+
+  for record in leftovers { remove(record.key()) }
+}
+
+// Tells of damaged texts, and moves them out of the way. It gives false if there's no room for
+// that.
+fn mend(archive: Archive) -> Bool {
+  texts = archive.damaged.values()
+  if texts.any(text => not @reported.has(text)) {
+    toasts.show("Some saved work couldn’t be read.", kind: :warning, duration: 0s)
+    @reported = texts
+  }
+
+  for key, text in archive.damaged {
+    salvaged = if key == shelf_key { json.encode(archive.inherited) } else { none }
+    if not (set_aside(text) and Storage.set(:local, key, salvaged)) { return false }
+  }
+
+  true
+}
+
+fn set_aside(text: Str) -> Bool {
+  var key: Text = unread_key, count = 1
+  while Storage.get(:local, key) is some(held) {
+    if held == text { return true }
+    count += 1
+    key = "{unread_key}.{count}"
+  }
+
+  Storage.set(:local, key, text)
 }
 
 // The raffle's saved grid, unless taking that would lose digits that this tab couldn't save. No tab
 // writes damaged text, so that's left for the next save to mend.
 pub fn grid_to_follow(choice: Choice, size: Size) -> Pad? {
-  if @unsaved.has(choice) { return none }
-  text = Storage.get(:local, key) else return Pad.blank(size)
-  (try Shelf.from_whole(text)).pad_for(choice, size)
+  if @unsaved.has_changes_to(choice) { return none }
+  archive = stored()
+  if archive.damaged.is_empty() { archive.shelf().pad_for(choice, size) } else { none }
 }

@@ -1,6 +1,6 @@
 import random
 import test_tabs { BrowserTab, css, open_blank_tab, wait }
-import ./playing { go_to, not_saved, open_raffle, serial, write }
+import ./playing { counts_left, go_to, not_saved, open_raffle, serial, write }
 import ./storing { in_1_across, record, shelf_of, type_in_1_across }
 
 with test_tabs
@@ -139,16 +139,19 @@ test "a raffle that was opened while storage was full is the last opened, once i
 
 const not_read = "Some saved work couldn’t be read."
 
+fn key_of(tab: BrowserTab, seed: Int) -> Text {
+  [key] = tab.stored_keys(:local).filter(it => it.starts_with("raffles/steady/{seed}/"))
+    else panic("a raffle has one record")
+  key
+}
+
 test "a damaged record costs only its own raffle, and the page says so once" {
   tab = open_raffle(seed: 4)
   write(tab, "Grandma", "144")
   go_to(tab, 5)
   type_in_1_across(tab, "7")
-  damaged = (tab.stored(:local, "raffles") else "").replace(
-    `"choice":{"seed":5,"grade":"steady"}`,
-    `"choice":{"seed":5,"grade":"stedy"}`,
-  )
-  tab.store(:local, "raffles", damaged)
+  damaged = (tab.stored(:local, key_of(tab, 5)) else "").replace("steady", "stedy")
+  tab.store(:local, key_of(tab, 5), damaged)
   tab.visit("/?seed=4&grade=steady")
   wait(1s)
   expect serial(tab, 5) == "144" and tab.is_visible(not_read)
@@ -233,8 +236,28 @@ test "while storage is too full to mend, it says so just once, and the unread te
 test "damage doesn't blank a grid that's being played, and its next change saves it whole" {
   tab = open_raffle(seed: 5)
   type_in_1_across(tab, "7")
-  tab.store(:local, "raffles", "not JSON")
+  tab.store(:local, each("raffles", key_of(tab, 5)), "not JSON")
   wait(1s)
   tab.press("8")
   expect tab.is_visible(not_read) and saved_in_1_across(5) == "78"
+}
+
+test "an earlier page's grids open with their digits, maybes and strikes, even in full storage" {
+  tab = open_blank_tab()
+  tricky = record(3, "tricky", ".........8....1....9....2")
+    .replace(`[]},{"digit":9`, `[1]},{"digit":9`)
+    .replace("]}}", `],"struck":[[3,"AAAAIA=="]]}}`)
+  tab.store(:local, "raffles", shelf_of([tricky, record(4, "steady", "...1....4....4...........")]))
+  tab.set_storage_full(each(false, true))
+  tab.visit("/")
+  wait(1s)
+  expect tab.address() == "/?seed=4&grade=steady" and serial(tab, 5) == "144"
+  tab.visit("/?seed=3&grade=tricky")
+  wait(1s)
+  expect serial(tab, 8) == "8192" and tab.texts(css(".maybe")) == ["1"]
+  expect counts_left(tab) == "Ivy’s 4 left"
+  tab.set_storage_full(false)
+  tab.reload()
+  wait(1s)
+  expect serial(tab, 8) == "8192" and not tab.screen().contains("couldn")
 }

@@ -6,24 +6,24 @@ import ./setter { Seed }
 
 // A seed and a grade are all it takes to draw a raffle again.
 pub data Choice { seed: Seed, grade: Grade }
-Choice is Json
+Choice is Json { is_saved = true }
 
-data Kept { choice: Choice, pad: Pad }
-Kept is Json
+pub data Kept { choice: Choice, pad: Pad }
+Kept is Json { is_saved = true }
 
 // Gentle raffles were once 4 × 4. Those are gone, so nothing is lost with their grids.
 fn Kept.is_obsolete(self) -> Bool { @choice.grade == :gentle and @pad.marks.size == 16 }
 
-fn Kept.fits_its_raffle(self) -> Bool {
+pub fn Kept.fits_its_raffle(self) -> Bool {
   @pad.marks.size == setter.grid_size(@choice.grade)
     and @pad.strikes.value.tickets().all(ticket => ticket < setter.ticket_count(@choice.grade))
 }
 
-const most_kept = 100
+pub const most_kept = 100
 
 // The grid that was written in longest ago comes first.
 pub type Shelf { kept: List<Kept> = [], pub last_opened: Choice? = none }
-pub Shelf is Json
+pub Shelf is Json { is_saved = true }
 
 pub fn Shelf.new() -> Shelf { Shelf {} }
 
@@ -52,6 +52,16 @@ pub fn Shelf.salvaged_from(text: Str) -> Shelf {
 fn last_opened_in(text: Str) -> Choice? {
   rest = try text.cut_text(`"last_opened":`).1
   json.try_decode<Choice>(rest[..=try rest.find('}')])
+}
+
+pub fn Shelf.has(self, choice: Choice) -> Bool { @kept.any(it => it.choice == choice) }
+
+pub fn Shelf.saved_pad(self, choice: Choice) -> Pad? {
+  @kept.first_where(it => it.choice == choice)?.pad
+}
+
+pub fn Shelf.retain(edit self, is_wanted: fn(Choice) -> Bool) {
+  @kept.retain(it => is_wanted(it.choice))
 }
 
 // A grid of the wrong size isn't this raffle's, whatever its label says.

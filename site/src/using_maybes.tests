@@ -4,6 +4,7 @@ import ./playing {
   choose, consider, counts_left, listed, note, open_list_in, open_with_maybes, rows, serial, strike,
   tally, write,
 }
+import ./storing { all_stored }
 
 with test_tabs
 
@@ -100,10 +101,10 @@ test "the switch isn't saved or a change, works by keyboard, and is off when a r
   tab = open_list_in(3, "tricky")
   write(tab, "Grandma", "8192")
   write(tab, "Grandma", "4")
-  saved = tab.stored(:local, "raffles")
+  saved = all_stored(tab)
   tab.press_in("Use my maybes", "space")
   expect tab.is_checked("Use my maybes") and tab.is_focused("Use my maybes")
-  expect tab.stored(:local, "raffles") == saved
+  expect all_stored(tab) == saved
   tab.press("backspace")
   expect serial(tab, 8) == "·192"
   for button in ["Use my maybes", "Undo", "Use my maybes", "Undo"] { tab.click(button) }

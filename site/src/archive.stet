@@ -1,0 +1,103 @@
+// What the browser's storage holds, as far as this tab has heard.
+//
+// A busy tab doesn't hear of the others' saves, and storage has no lock. So each save of a grid is
+// a new record under a new key, and a tab removes only records that it has read. However far behind
+// it is, it can't touch one that has been saved since.
+import json
+import ./pad { Pad }
+import ./shelf { Choice, Kept, Shelf, most_kept }
+
+// Earlier pages kept the whole shelf under this key. Every record's key begins with it too.
+pub const shelf_key = "raffles"
+
+// Of two records, the later has the larger stamp. A blank grid's says that its raffle was cleared.
+pub data Record { choice: Choice, pad: Pad, stamp: Int }
+
+pub fn Record.key(self) -> Text { "{shelf_key}/{@choice.grade.name}/{@choice.seed}/{@stamp}" }
+
+pub fn Record.text(self) -> Text { json.encode(Kept { choice: @choice, pad: @pad }) }
+
+fn Record.read(key: Str, text: Str) -> Record? {
+  kept = try json.try_decode<Kept>(text)
+  stamp = try (try key.cut_last('/').1).parse_digits(10)
+  record = Record { choice: kept.choice, pad: kept.pad, stamp }
+  if kept.fits_its_raffle() and record.key() == key { record } else { none }
+}
+
+fn Record.replaces(self, other: Record) -> Bool { @choice == other.choice and @stamp > other.stamp }
+
+pub type Archive {
+  // What can be read of an earlier page's shelf. Its grids are older than any record.
+  pub readonly inherited: Shelf = Shelf(),
+  // The oldest comes first.
+  records: List<Record> = [],
+  // The texts that couldn't all be read, by their keys.
+  pub readonly damaged: Map<Text, Text> = Map(),
+}
+
+pub fn Archive.new(stored: Map<Text, Text>) -> Archive {
+  var archive = Archive {}
+  for key, text in stored {
+    if key == shelf_key {
+      archive.inherited = Shelf.from_whole(text) else {
+        archive.damaged[key] = text
+        Shelf.salvaged_from(text)
+      }
+    } else if key.starts_with("{shelf_key}/") {
+      if Record.read(key, text) is some(record) {
+        archive.records.push(record)
+      } else {
+        archive.damaged[key] = text
+      }
+    }
+  }
+
+  archive.records.sort_by(record => record.stamp)
+  archive
+}
+
+// A raffle's latest save, even if it has been pushed off the shelf.
+pub fn Archive.newest(self, choice: Choice) -> Record? {
+  @records.last_where(it => it.choice == choice)
+    else Record { choice, pad: try @inherited.saved_pad(choice), stamp: 0 }
+}
+
+// The clock orders the saves that tabs haven't heard of, but it may have been set back.
+pub fn Archive.next_stamp(self, now: Moment) -> Int {
+  max(now.ms(), (@records.last()?.stamp else 0) + 1)
+}
+
+// The records to remove once this one is saved.
+pub fn Archive.replaced_by(self, record: Record) -> List<Record> {
+  // A save removes no other raffle's record, and no later one of its own.
+  claim every other in result { other.choice == record.choice and other.stamp < record.stamp }
+
+  @records.filter(other => record.replaces(other))
+}
+
+fn Archive.is_replaced(self, record: Record) -> Bool { @records.any(it => it.replaces(record)) }
+
+fn Archive.has_record_of(self, choice: Choice) -> Bool { @records.any(it => it.choice == choice) }
+
+// The grids that count as saved. Storage may still hold one that has been pushed out.
+pub fn Archive.shelf(self) -> Shelf {
+  var shelf = copy @inherited
+  shelf.retain(choice => not @has_record_of(choice))
+  for record in @records {
+    if not @is_replaced(record) { shelf.put(record.choice, record.pad) }
+  }
+
+  shelf
+}
+
+// What's still needed of the inherited shelf, and the records that aren't needed. The latest blank
+// ones are kept for tabs that have yet to hear of them.
+pub fn Archive.sorted_out(self) -> (Shelf, List<Record>) {
+  shelf = @shelf()
+  var inherited = copy @inherited
+  inherited.retain(choice => shelf.has(choice) and not @has_record_of(choice))
+  blanks = @records.filter(it => it.pad.is_blank() and not @is_replaced(it))
+  leftovers =
+    @records.filter(it => @is_replaced(it) or not (shelf.has(it.choice) or it.pad.is_blank()))
+  (inherited, leftovers + blanks[..max(0, blanks.size - most_kept)])
+}

@@ -1,0 +1,78 @@
+import random
+
+fn steady(seed: Int) -> Choice { Choice { seed, grade: :steady } }
+
+fn pad_with(digit: Int) -> Pad {
+  var pad = Pad.blank(25)
+  if digit > 0 { pad.write(0, digit) }
+  pad
+}
+
+fn sweep(edit stored: Map<Text, Text>) {
+  (inherited, leftovers) = Archive(stored).sorted_out()
+  stored[shelf_key] = json.encode(inherited)
+  for record in leftovers { _ = stored.swap_remove(record.key()) }
+}
+
+// The model is one shelf that's given each save in turn, as earlier pages kept.
+test "records make the shelf that their saves would, whatever the clock says" {
+  set_time_limit(120s)
+  var rng = random.new(each(1..=3)), model = Shelf(), stored = Map<Text, Text>()
+  for seed in 1..=100 { model.put(steady(seed), pad_with(9)) }
+  stored[shelf_key] = json.encode(model)
+  for _ in 0..150 {
+    archive = Archive(stored)
+    now = Moment.checked_from_ms(rng.below(200)) else panic("it's in range")
+    digit = if rng.below(6) == 0 { 0 } else { 1 + rng.below(9) }
+    record = Record {
+      choice: steady(1 + rng.below(200)),
+      pad: pad_with(digit),
+      stamp: archive.next_stamp(now),
+    }
+
+    if digit == 0 or rng.below(8) == 0 { sweep(edit stored) }
+    stored[record.key()] = record.text()
+
+    // A record that another tab saved at the same moment isn't removed until a sweep.
+    if rng.below(4) > 0 {
+      for replaced in archive.replaced_by(record) { _ = stored.swap_remove(replaced.key()) }
+    }
+
+    model.put(record.choice, record.pad)
+    expect Archive(stored).shelf() == model
+  }
+}
+
+test "a sweep leaves the latest 100 grids and the latest 100 blanks, and nothing else" {
+  var stored = Map<Text, Text>(), inherited = Shelf()
+  for seed in [1, 300, 999] { inherited.put(steady(seed), pad_with(9)) }
+  stored[shelf_key] = json.encode(inherited)
+  for seed in 1..=300 {
+    for (digit, stamp) in [(5, seed), (seed % 2, 1000 + seed)] {
+      record = Record { choice: steady(seed), pad: pad_with(digit), stamp }
+      stored[record.key()] = record.text()
+    }
+  }
+
+  sweep(edit stored)
+  expect Archive(stored).records.map(it => it.stamp) == List.filled_by(200, at => 1101 + at)
+  expect Archive(stored).inherited == Shelf() and stored.size == 201
+}
+
+test "no slip at any byte of a record goes unnoticed, or makes it another raffle's" {
+  var pad = pad_with(7)
+  pad.strikes.value.strike(9, [19, 29])
+  record = Record { choice: steady(20), pad, stamp: 5 }
+  (text, slip) = (record.text(), each("", "\{", "}", "]", `"`, "x", "3"))
+  for at in 0..text.size {
+    archive = Archive(Map.of([text[..at] + slip + text[at + 1..]], it => (record.key(), copy it)))
+    expect archive.records.map(it => it.choice) == [steady(20)] or archive.records.is_empty()
+    expect archive.records.size + archive.damaged.size == 1
+  }
+}
+
+test "a record under a key that no page would give it is damage" {
+  text = Record { choice: steady(20), pad: pad_with(7), stamp: 5 }.text()
+  key = each("raffles/", "raffles/steady/20/", "raffles/steady/20/05", "raffles/steady/2/5")
+  expect Archive(Map.of([key], it => (it, copy text))).damaged.keys() == [key]
+}
