@@ -92,12 +92,13 @@ class Browser:
         self.process.wait(20)
 
 
-def open_raffle(browser, address):
+def open_raffle(browser, address, is_timed=True):
     started = time.time()
     browser.evaluate("document.body.replaceChildren()")
     browser.call("Page.navigate", url=address)
     browser.wait_for(f"location.href == '{address}' && !!document.querySelector('.ticket')")
-    print(f"{address.split('?')[1]} opened in {time.time() - started:.1f} s")
+    if is_timed:
+        print(f"{address.split('?')[1]} opened in {time.time() - started:.1f} s")
 
 
 def solve_by_hints(browser, address):
@@ -200,6 +201,25 @@ def type_beside_keep_only_these(first, second, site):
     expect_8192_to_last(first, second)
 
 
+def push_out_a_grid_on_the_screen(first, second, site):
+    first.evaluate("localStorage.clear()")
+    open_raffle(first, site + "?seed=3&grade=tricky")
+    first.type("8192")
+    for seed in range(1, 101):
+        open_raffle(second, f"{site}?seed={seed}&grade=gentle", is_timed=False)
+        second.click("1")
+        second.wait_for_texts(".digit", "1")
+    time.sleep(1)
+    first.wait_for_texts(".digit", "8 1 9 2")
+    first.wait_for("[...document.querySelectorAll('button:enabled')].some(it => it.innerText.trim() == 'Undo')")
+    first.choose("Ivy")
+    first.type("1")
+    first.wait_for_texts(".digit", "8 1 1 9 2")
+    for raffle, digits in [("3&grade=tricky", "8 1 1 9 2"), ("1&grade=gentle", ""), ("2&grade=gentle", "1")]:
+        open_raffle(first, f"{site}?seed={raffle}")
+        first.wait_for_texts(".digit", digits)
+
+
 def main():
     program = os.environ.get("CHROME_PATH") or shutil.which("chromium")
     if not program:
@@ -229,6 +249,7 @@ def main():
             second = browser.another_window()
             type_beside_a_slow_list(browser, second, site)
             type_beside_keep_only_these(browser, second, site)
+            push_out_a_grid_on_the_screen(browser, second, site)
         finally:
             browser.close()
 
