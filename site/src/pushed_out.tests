@@ -1,0 +1,101 @@
+// A grid that's on the screen, but is no longer one of the saved hundred.
+import test_tabs { BrowserTab, css, open_tab, wait }
+import ./archive { Record }
+import ./pad { Pad }
+import ./playing { choose, counts_left, note, open_to_strike, serial, strike, write }
+import ./shelf { Choice }
+
+with test_tabs
+
+// It has digits, a maybe, a strike, and something both to undo and to redo.
+fn open_busy_grid() -> BrowserTab {
+  tab = open_to_strike()
+  write(tab, "Grandma", "8192")
+  note(tab, "Ivy", "1")
+  strike(tab, [29, 59])
+  tab.click("Undo")
+  tab
+}
+
+fn open_in_another_tab(seed: Int, grade: Str) -> BrowserTab {
+  tab = open_tab("/?seed={seed}&grade={grade}")
+  wait(1s)
+  tab
+}
+
+// Saves Gentle 1 to 99 directly, and Gentle 100 from the tab that it gives.
+fn write_100_more(first: BrowserTab) -> BrowserTab {
+  wait(1s)
+  var pad = Pad.blank(25)
+  for square in 0..25 { pad.write(square, 9) }
+  for seed in 1..=99 {
+    record = Record { choice: Choice { seed, grade: :gentle }, pad, stamp: Clock.now().ms() + seed }
+    first.store(:local, record.key(), record.text(), is_heard: false)
+  }
+
+  tab = open_in_another_tab(100, "gentle")
+  tab.press("1")
+  wait(1s)
+  tab
+}
+
+test "whatever another tab does short of changing its raffle, all that's on the screen stays" {
+  set_time_limit(120s)
+  first = open_busy_grid()
+  before = first.screen()
+  other = write_100_more(first)
+  match each(0..5) {
+    0 => other.click("Undo")
+    1 => other.reload()
+    2 => other.click("Clear")
+    3 => open_in_another_tab(101, "gentle").press("1")
+    else => open_in_another_tab(3, "tricky").press("backspace")
+  }
+
+  wait(1s)
+  expect first.screen() == before
+  expect open_in_another_tab(3, "tricky").is_disabled("Clear")
+}
+
+test "its next change of any kind saves all of it again, as the newest" {
+  set_time_limit(120s)
+  first = open_busy_grid()
+  write_100_more(first).reload()
+  wait(1s)
+  first.click(each("Write 1", "Undo", "Redo", "Strike out 79"))
+  again = open_in_another_tab(3, "tricky")
+  expect serial(again, 8) == "8192" and counts_left(again) == counts_left(first)
+  expect again.texts(css(".digit, .maybe")) == first.texts(css(".digit, .maybe"))
+  expect open_in_another_tab(1, "gentle").is_disabled("Clear")
+  expect open_in_another_tab(2, "gentle").is_enabled("Clear")
+}
+
+test "Clear empties a raffle in both tabs, whether or not it had been pushed out" {
+  set_time_limit(120s)
+  (first, second) = (open_busy_grid(), open_in_another_tab(3, "tricky"))
+  if each(false, true) { write_100_more(first).reload() }
+  wait(1s)
+  expect serial(second, 8) == "8192"
+  second.click("Clear")
+  wait(1s)
+  expect first.is_disabled("Clear") and second.is_disabled("Clear")
+  for tab in [first, second] { tab.reload() }
+  wait(1s)
+  expect first.is_disabled("Clear") and second.is_disabled("Clear")
+}
+
+test "an earlier save of its raffle that turns up late doesn't take its place" {
+  late = open_in_another_tab(3, "tricky")
+  late.set_storage_full(true)
+  late.press("5")
+  late.click("Gentle")
+  wait(1s)
+  late.set_storage_full(false)
+  first = open_busy_grid()
+  before = first.screen()
+  write_100_more(first).reload()
+  wait(1s)
+  late.press("1")
+  wait(1s)
+  expect first.screen() == before
+}
