@@ -39,6 +39,7 @@ What fits has a "Use my maybes" switch, for one ticket's list and for tickets to
 ## Saving
 The browser keeps the last 100 grids that you wrote in, with their strikes, however many those are. Striking counts as writing, here and below. The 101st pushes out the one that was written in longest ago, finished or not. Trouble with one raffle's grid never loses another's.
 - **Tabs don't get in each other's way.** Nothing that a tab does, however long it's busy, changes another raffle's grid or ends its Undo, except that the 101st grid pushes out the oldest. If two tabs change the same raffle at the same moment, either grid may win, and both end up showing the saved one. A busy tab's moment lasts until it's free.
+- **A grid that's pushed out while it's on your screen** stays there, with its maybes, strikes and Undo. Your next change saves all of it again, as the newest. Until then it opens empty elsewhere, and a change to that raffle in another tab, such as Clear, still replaces it here.
 - **If a save fails,** the page warns you, and the tab holds on to its grids until it's closed or reloaded. Once the browser can save again, its next change saves them and ends the warning. What other tabs saved for other raffles stays. If another tab saved the same raffle meanwhile, this tab's grid wins if it's still in that raffle, and the other's if it has left.
 - **Dismissing the warning** lasts until you open another raffle or a save works. There's never more than one of it.
 - **If a record can't be read,** its raffle opens empty, and the others are kept. The page says once that some saved work couldn't be read, even if none of it can be. The first text that had damage is kept under "raffles.unread", a second under "raffles.unread.2" and so on, and nothing is saved until there's room for that.

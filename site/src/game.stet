@@ -209,8 +209,11 @@ pub fn put_back() {
 }
 
 fn change(make_change: fn(edit Pad)) {
+  was_blank = @marks.is_blank()
   @history.change(edit @marks, make_change)
-  after_change()
+
+  // Saving a blank grid is a Clear, which would empty one that's left only on another tab's screen.
+  if not (was_blank and @marks.is_blank()) { after_change() }
 }
 
 // A press that leaves the strikes as they were isn't a change, even to Backspace.
@@ -227,7 +230,7 @@ fn after_change() {
 
 // If another tab has written in this raffle, its grid is the newer, and Undo mustn't erase it.
 fn catch_up() {
-  newest = saving.grid_to_follow(@choice else return, @marks.marks.size) else return
+  newest = saving.grid_to_follow(@choice else return) else return
   if newest == @marks { return }
   @marks = newest
   @just_typed = none

@@ -12,6 +12,9 @@ const unread_key = "raffles.unread"
 var unsaved = Backlog()
 var has_failed = false
 
+// The latest save that this tab knows of the open raffle, which an earlier one mustn't replace.
+var shown_stamp = 0
+
 // A dismissal lasts until another raffle opens or a save works.
 var is_dismissed = false
 pub live is_warning = @has_failed and not @is_dismissed
@@ -40,6 +43,7 @@ pub fn open(choice: Choice, size: Size) -> Pad {
   archive = stored()
   @unsaved.give_way_to(archive)
   pad = @unsaved.pad_for(choice) else archive.shelf().pad_for(choice, size)
+  @shown_stamp = archive.newest(choice)?.stamp else 0
   @is_dismissed = false
   store(archive, choice, is_opening: true)
   pad
@@ -66,7 +70,9 @@ fn store(archive: Archive, current: Choice, is_opening: Bool = false) {
 
   // The latest goes first, since it may be a Clear that makes room for the rest.
   for record in reverse records {
-    if put(archive, record) { @unsaved.forget(record.choice) }
+    if not put(archive, record) { continue }
+    @unsaved.forget(record.choice)
+    if record.choice == current { @shown_stamp = record.stamp }
   }
 
   // The save that failed may have been the one that opened this raffle.
@@ -126,10 +132,13 @@ fn set_aside(text: Str) -> Bool {
   Storage.set(:local, key, text)
 }
 
-// The raffle's saved grid, unless taking that would lose digits that this tab couldn't save. No tab
-// writes damaged text, so that's left for the next save to mend.
-pub fn grid_to_follow(choice: Choice, size: Size) -> Pad? {
+// The raffle's latest save, unless taking that would lose digits that this tab couldn't save. A
+// Clear leaves a blank record, so a raffle that has none has been pushed out or damaged, and its
+// grid stays on the screen.
+pub fn grid_to_follow(choice: Choice) -> Pad? {
   if @unsaved.has_changes_to(choice) { return none }
-  archive = stored()
-  if archive.damaged.is_empty() { archive.shelf().pad_for(choice, size) } else { none }
+  newest = try stored().newest(choice)
+  if newest.stamp < @shown_stamp { return none }
+  @shown_stamp = newest.stamp
+  newest.pad
 }
