@@ -43,7 +43,7 @@ The browser keeps the last 100 grids that you wrote in, with their strikes, howe
 - **If a save fails,** the page warns you, and the tab holds on to its grids until it's closed or reloaded. Once the browser can save again, its next change saves them and ends the warning. What other tabs saved for other raffles stays. If another tab saved the same raffle meanwhile, this tab's grid wins if it's still in that raffle, and the other's if it has left.
 - **Dismissing the warning** lasts until you open another raffle or a save works. There's never more than one of it.
 - **If a record can't be read,** its raffle opens empty, and the others are kept. The page says once that some saved work couldn't be read, even if none of it can be. The first text that had damage is kept under "raffles.unread", a second under "raffles.unread.2" and so on, and nothing is saved until there's room for that.
-- **Grids that an earlier page saved** open as they were, and count as older than any saved since. Reload any tab that still has that page, since it can't see the newer saves.
+- **Grids that an earlier page saved** open as they were, and count as older than any saved since. The first change to one needs room for a second copy of it. Reload any tab that still has that page, since it can't see the newer saves.
 - **A grid from when Gentle was 4 × 4** is dropped without a message.
 
 ## The rules that it keeps

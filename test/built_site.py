@@ -92,13 +92,12 @@ class Browser:
         self.process.wait(20)
 
 
-def open_raffle(browser, address, is_timed=True):
+def open_raffle(browser, address):
     started = time.time()
     browser.evaluate("document.body.replaceChildren()")
     browser.call("Page.navigate", url=address)
     browser.wait_for(f"location.href == '{address}' && !!document.querySelector('.ticket')")
-    if is_timed:
-        print(f"{address.split('?')[1]} opened in {time.time() - started:.1f} s")
+    print(f"{address.split('?')[1]} opened in {time.time() - started:.1f} s")
 
 
 def solve_by_hints(browser, address):
@@ -149,6 +148,27 @@ def strike_on_a_full_shelf(browser, address, is_inherited):
     open_raffle(browser, address)
     assert browser.evaluate(f"{mums}.querySelector('.left').innerText") == "1 left"
     assert browser.evaluate("""Object.values(localStorage).join().match(/"pad"/g).length""") == 100
+
+
+def play_in_full_storage(browser, address):
+    """A change that needs no more room is saved, and one that does is warned of."""
+    browser.evaluate("localStorage.clear()")
+    open_raffle(browser, address)
+    browser.type("8192")
+    browser.wait_for_texts(".digit", "8 1 9 2")
+    browser.evaluate("""for (let size = 1 << 23, filler = ''; size > 0; size >>= 1) {
+        try { filler = localStorage.filler = filler + 'x'.repeat(size) } catch {}
+    }""")
+    for words in ["Clear", "Undo", "4"]:
+        browser.click(words)
+    browser.wait_for_texts(".digit", "8 1 9 4")
+    warning = """document.body.innerText.includes("couldn't be saved")"""
+    assert not browser.evaluate(warning)
+    browser.choose("Ivy")
+    browser.type("1")
+    browser.wait_for(warning)
+    open_raffle(browser, address)
+    browser.wait_for_texts(".digit", "8 1 9 4")
 
 
 def open_side_by_side(first, second, site, other_raffle):
@@ -205,8 +225,12 @@ def push_out_a_grid_on_the_screen(first, second, site):
     first.evaluate("localStorage.clear()")
     open_raffle(first, site + "?seed=3&grade=tricky")
     first.type("8192")
+    open_raffle(second, site + "?seed=101&grade=gentle")
     for seed in range(1, 101):
-        open_raffle(second, f"{site}?seed={seed}&grade=gentle", is_timed=False)
+        second.evaluate("document.querySelector('#seed').select()")
+        second.call("Input.insertText", text=str(seed))
+        second.click("Go")
+        second.wait_for(f"location.search.includes('={seed}&') && !!document.querySelector('main:not([inert])')")
         second.click("1")
         second.wait_for_texts(".digit", "1")
     time.sleep(1)
@@ -245,6 +269,7 @@ def main():
             assert "couldn’t work them out" in said and seconds < 3, (said, seconds)
             for is_inherited in [True, False]:
                 strike_on_a_full_shelf(browser, site + "?seed=3&grade=tricky", is_inherited)
+            play_in_full_storage(browser, site + "?seed=3&grade=tricky")
 
             second = browser.another_window()
             type_beside_a_slow_list(browser, second, site)

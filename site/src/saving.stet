@@ -85,8 +85,16 @@ fn store(archive: Archive, current: Choice, is_opening: Bool = false) {
 }
 
 fn put(archive: Archive, record: Record) -> Bool {
-  if not Storage.set(:local, record.key(), record.text()) { return false }
-  for replaced in archive.replaced_by(record) { remove(replaced.key()) }
+  (text, replaced) = (record.text(), archive.replaced_by(record))
+  if not Storage.set(:local, record.key(), text) {
+    // There may be room for it in place of the last one, which goes only once that's certain.
+    last = replaced.last() else return false
+    if not Storage.set(:local, last.key(), text) { return false }
+    remove(last.key())
+    if not Storage.set(:local, record.key(), text) { return false }
+  }
+
+  for earlier in replaced { remove(earlier.key()) }
   true
 }
 
