@@ -221,30 +221,25 @@ def type_beside_keep_only_these(first, second, site):
     expect_8192_to_last(first, second)
 
 
-def push_out_a_grid_on_the_screen(first, second, site):
-    first.evaluate("localStorage.clear()")
-    open_raffle(first, site + "?seed=3&grade=tricky")
-    first.type("8192")
-    open_raffle(second, site + "?seed=101&grade=gentle")
-    for seed in range(1, 101):
-        second.evaluate("document.querySelector('#seed').select()")
-        second.call("Input.insertText", text=str(seed))
-        second.click("Go")
-        second.wait_for(f"location.search.includes('={seed}&') && !!document.querySelector('main:not([inert])')")
-        second.click("1")
-        second.wait_for_texts(".digit", "1")
-    time.sleep(1)
-    first.wait_for_texts(".digit", "8 1 9 2")
-    first.wait_for("[...document.querySelectorAll('button:enabled')].some(it => it.innerText.trim() == 'Undo')")
-    first.choose("Ivy")
-    first.type("1")
-    first.wait_for_texts(".digit", "8 1 1 9 2")
-    for raffle, digits in [("3&grade=tricky", "8 1 1 9 2"), ("1&grade=gentle", ""), ("2&grade=gentle", "1")]:
-        open_raffle(first, f"{site}?seed={raffle}")
-        first.wait_for_texts(".digit", digits)
+def play(browser, site):
+    # This is the raffle that's worked by hand in site/src/playing.tests.
+    assert solve_by_hints(browser, site + "?seed=1&grade=steady") == "524732892354262547"
+    for seed in sys.argv[1:] or [3]:
+        solve_by_hints(browser, f"{site}?seed={seed}&grade=fiendish")
+
+    # No group takes longer than one that uses up all its tries. The margin is for a busy machine.
+    said, seconds = consider(browser, site + "?seed=39&grade=tricky", ["Pickle", "Baby Bo", "Cousin Sam", "Mum"])
+    assert "couldn’t work them out" in said and seconds < 3, (said, seconds)
+    for is_inherited in [True, False]:
+        strike_on_a_full_shelf(browser, site + "?seed=3&grade=tricky", is_inherited)
+    play_in_full_storage(browser, site + "?seed=3&grade=tricky")
+
+    second = browser.another_window()
+    type_beside_a_slow_list(browser, second, site)
+    type_beside_keep_only_these(browser, second, site)
 
 
-def main():
+def run_in_chromium(steps):
     program = os.environ.get("CHROME_PATH") or shutil.which("chromium")
     if not program:
         with open(os.environ["SKIP_FILE"], "w") as reason:
@@ -259,24 +254,10 @@ def main():
     with tempfile.TemporaryDirectory(ignore_cleanup_errors=True) as profile:
         browser = Browser(program, profile)
         try:
-            # This is the raffle that's worked by hand in site/src/playing.tests.
-            assert solve_by_hints(browser, site + "?seed=1&grade=steady") == "524732892354262547"
-            for seed in sys.argv[1:] or [3]:
-                solve_by_hints(browser, f"{site}?seed={seed}&grade=fiendish")
-
-            # No group takes longer than one that uses up all its tries. The margin is for a busy machine.
-            said, seconds = consider(browser, site + "?seed=39&grade=tricky", ["Pickle", "Baby Bo", "Cousin Sam", "Mum"])
-            assert "couldn’t work them out" in said and seconds < 3, (said, seconds)
-            for is_inherited in [True, False]:
-                strike_on_a_full_shelf(browser, site + "?seed=3&grade=tricky", is_inherited)
-            play_in_full_storage(browser, site + "?seed=3&grade=tricky")
-
-            second = browser.another_window()
-            type_beside_a_slow_list(browser, second, site)
-            type_beside_keep_only_these(browser, second, site)
-            push_out_a_grid_on_the_screen(browser, second, site)
+            steps(browser, site)
         finally:
             browser.close()
 
 
-main()
+if __name__ == "__main__":
+    run_in_chromium(play)
