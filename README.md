@@ -15,6 +15,8 @@ Pick a square or a clue, and type digits or use the keypad. Start with Grandma's
 
 Straight after you type a digit, Backspace and "Rub out" take that digit, and put the pencil on its square. Once you've moved the pencil, clicked a square or changed the grid in another way, as with a maybe or a strike, they take the pencil's square, or the one before if that's empty. Neither works on a solved grid.
 
+A screen reader is told just what's drawn in a square: "empty", "9", "9, crossed out", or "maybe 1, 2" with the smallest first. Maybes that a digit hides aren't read out.
+
 Clear removes strikes too, and doesn't ask first. Undo brings it all back until you reload, open another raffle, or change this one in another tab.
 
 A raffle is made from its number and its grade, which are in the address, so a link shares it. Every grid is 5 × 5. Repeats are rare: of Gentle 1 to 10,000, 4 repeat an earlier one's answer, and none of 2027's daily Gentles repeats another's. Of Steady 1 to 10,000, one does.

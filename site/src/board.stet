@@ -17,6 +17,23 @@ pub data Cell {
   is_crossed_out: Bool = false,
 }
 
+// A square is both drawn and described from this, so that a screen reader is told just what shows.
+type Face = empty | digit(Digit, is_crossed_out: Bool) | maybes(List<Digit>)
+
+fn Cell.face(self) -> Face {
+  if @mark.digit is some(digit) { return :digit(digit, @is_crossed_out) }
+  if @mark.maybes.is_empty() { :empty } else { :maybes(@mark.maybes.sorted()) }
+}
+
+fn Face.description(self) -> Text {
+  match self {
+    :empty => "empty"
+    :digit(digit, false) => "{digit}"
+    :digit(digit, true) => "{digit}, crossed out"
+    :maybes(maybes) => "maybe " + maybes.map(it => "{it}").join(", ")
+  }
+}
+
 pub view Board(layout: Layout, cells: [Cell], on.pick: Square, ...svg) {
   width = layout.width * side
   height = layout.height * side
@@ -37,6 +54,7 @@ pub view Board(layout: Layout, cells: [Cell], on.pick: Square, ...svg) {
 
 view Box(layout: Layout, cell: Cell, on.pick) {
   (column, row) = (cell.square % layout.width, cell.square / layout.width)
+  face = cell.face()
 
   <g
     class="square {cell.shade.name}"
@@ -46,7 +64,7 @@ view Box(layout: Layout, cell: Cell, on.pick) {
     role="button"
     tabindex={if cell.shade == :cursor { 0 } else { -1 }}
     aria-label="Row {row + 1}, column {column + 1}"
-    aria-description={if cell.mark.digit is some(digit) { "{digit}" } else { "empty" }}
+    aria-description={face.description()}
     on.click={on.pick()}
     on.keydown.space.prevent={on.pick()}
   >
@@ -54,12 +72,14 @@ view Box(layout: Layout, cell: Cell, on.pick) {
     if layout.entries.first_where(entry => entry.squares[0] == cell.square) is some(entry) {
       <text class="label" x="5" y="13">"{entry.label}"</text>
     }
-    if cell.mark.digit is some(digit) {
-      <text class="digit" key={digit} x="30" y="44">"{digit}"</text>
-      if cell.is_crossed_out { <path class="cross" d="M14 48L46 14M14 14L46 48"/> }
-    } else {
-      for at, maybe in cell.mark.maybes key at {
-        <Maybe digit={maybe} at={at} count={cell.mark.maybes.size}/>
+    match face {
+      :empty => {}
+      :digit(digit, is_crossed_out) => {
+        <text class="digit" key={digit} x="30" y="44">"{digit}"</text>
+        if is_crossed_out { <path class="cross" d="M14 48L46 14M14 14L46 48"/> }
+      }
+      :maybes(maybes) => for at, maybe in maybes key at {
+        <Maybe digit={maybe} at={at} count={maybes.size}/>
       }
     }
   </g>
