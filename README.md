@@ -17,7 +17,7 @@ Straight after you type a digit, Backspace and "Rub out" take that digit, and pu
 
 A screen reader is told just what's drawn in a square: "empty", "9", "9, crossed out", or "maybe 1, 2" with the smallest first. Maybes that a digit hides aren't read out.
 
-Clear removes strikes too, and doesn't ask first. Undo brings it all back until you reload, open another raffle, or change this one in another tab.
+Undo goes back through your last 1,000 changes, and no further. It ends when you reload, open another raffle, or change this one in another tab. Clear removes strikes too, and doesn't ask first. It's one change, so Undo brings it all back within those limits.
 
 A raffle is made from its number and its grade, which are in the address, so a link shares it. Every grid is 5 × 5. Repeats are rare: of Gentle 1 to 10,000, 4 repeat an earlier one's answer, and none of 2027's daily Gentles repeats another's. Of Steady 1 to 10,000, one does.
 

@@ -69,10 +69,10 @@ class Browser:
             assert time.time() < deadline, f"{script}\n{self.evaluate('document.body.innerText')}"
             time.sleep(0.02)
 
-    def click(self, words):
+    def click(self, words, times=1):
         button = f"[...document.querySelectorAll('button')].find(it => it.innerText.trim() == '{words}')"
         self.wait_for(f"!!{button}")
-        self.evaluate(f"{button}.click()")
+        self.evaluate(f"for (let it = {button}, count = 0; count < {times}; count++) it.click()")
 
     def choose(self, whose):
         self.evaluate(f"[...document.querySelectorAll('.ticket strong')].find(it => it.innerText == '{whose}’s').click()")
@@ -171,6 +171,21 @@ def play_in_full_storage(browser, address):
     browser.wait_for_texts(".digit", "8 1 9 4")
 
 
+def undo_to_the_limit(browser, address):
+    """Undo reaches back through a Clear and 999 more changes, but not to the digits before them."""
+    browser.evaluate("localStorage.clear()")
+    open_raffle(browser, address)
+    browser.type("8192")
+    browser.wait_for_texts(".digit", "8 1 9 2")
+    for words in ["Clear", "Maybes"]:
+        browser.click(words)
+    browser.click("1", times=999)
+    browser.wait_for_texts(".digit, .maybe", "1")
+    browser.click("Undo", times=1000)
+    browser.wait_for_texts(".digit, .maybe", "8 1 9 2")
+    browser.wait_for("[...document.querySelectorAll('button:disabled')].some(it => it.innerText.trim() == 'Undo')")
+
+
 def open_side_by_side(first, second, site, other_raffle):
     """With nothing saved, opens Tricky 3 in the first window, and a list that uses maybes in the second."""
     first.evaluate("localStorage.clear()")
@@ -233,6 +248,7 @@ def play(browser, site):
     for is_inherited in [True, False]:
         strike_on_a_full_shelf(browser, site + "?seed=3&grade=tricky", is_inherited)
     play_in_full_storage(browser, site + "?seed=3&grade=tricky")
+    undo_to_the_limit(browser, site + "?seed=3&grade=tricky")
 
     second = browser.another_window()
     type_beside_a_slow_list(browser, second, site)

@@ -41,7 +41,7 @@ pub var step_shown: Int? = none
 
 // The latest hint, and the grid and strikes that it was given for.
 var advice: (Hint, Grid, Strikes)? = none
-pub var history = undo.History<Pad>.new()
+pub var history = undo.History<Pad>.new(max_steps: 1000)
 
 live other_tabs = storage.watch(shelf_key, on.outside_change: catch_up())
 pub live choice = @current.map(raffle => Choice { seed: raffle.seed, grade: raffle.puzzle.grade })
