@@ -90,8 +90,8 @@ pub fn Archive.shelf(self) -> Shelf {
   shelf
 }
 
-// What's still needed of the inherited shelf, and the records that aren't needed. The latest blank
-// ones are kept for tabs that have yet to hear of them.
+// Gives the inherited shelf without the grids that have been replaced or pushed out, and the records
+// that can go. The latest blank ones stay, for tabs that have yet to hear of them.
 pub fn Archive.sorted_out(self) -> (Shelf, List<Record>) {
   shelf = @shelf()
   var inherited = copy @inherited

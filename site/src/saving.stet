@@ -6,7 +6,7 @@ import ./backlog { Backlog }
 import ./pad { Pad }
 import ./shelf { Choice }
 
-const last_opened_key = "last_opened"
+const last_opened_key = "raffles.last_opened"
 const unread_key = "raffles.unread"
 
 var unsaved = Backlog()

@@ -114,6 +114,20 @@ test "but in a raffle that has been left, they give way to what another tab has 
   expect saved_in_1_across(5) == "3" and saved_in_1_across(6) == "8"
 }
 
+test "they don't give way to another tab that has only saved the same grid again" {
+  (first, second) = (open_raffle(seed: 5), open_raffle(seed: 5))
+  type_in_1_across(first, "3")
+  first.set_storage_full(true)
+  first.press("7")
+  go_to(first, 6)
+  first.set_storage_full(false)
+  type_in_1_across(second, "3")
+  wait(1s)
+  first.press("8")
+  wait(1s)
+  expect in_1_across(second) == "37" and saved_in_1_across(5) == "37"
+}
+
 test "a tab that has no unsaved digits in its raffle still follows another tab after a failure" {
   first = open_raffle(seed: 5)
   first.set_storage_full(true)
