@@ -40,7 +40,7 @@ What fits has a "Use my maybes" switch, for one ticket's list and for tickets to
 
 ## Saving
 The browser keeps the last 100 grids that you wrote in, with their strikes, however many those are. Striking counts as writing, here and below. The 101st pushes out the one that was written in longest ago, finished or not. Trouble with one raffle's grid never loses another's.
-- **Tabs don't get in each other's way.** Nothing that a tab does, however long it's busy, changes another raffle's grid or ends its Undo, except that the 101st grid pushes out the oldest. If two tabs change the same raffle at the same moment, either grid may win, and both end up showing the saved one. A busy tab's moment lasts until it's free.
+- **Tabs don't get in each other's way.** Nothing that a tab does, however long it's busy, changes another raffle's grid or ends its Undo, except that the 101st grid pushes out the oldest. If two tabs change the same raffle at the same moment, either grid may win, and both end up showing the saved one. Likewise, a grid that's added at the same moment as another is cleared may still count as the 101st. A busy tab's moment lasts until it's free.
 - **A grid that's pushed out while it's on your screen** stays there, with its maybes, strikes and Undo. Your next change saves all of it again, as the newest. Until then it opens empty elsewhere, and a change to that raffle in another tab, such as Clear, still replaces it here.
 - **If a save fails,** the page warns you, and the tab holds on to its grids until it's closed or reloaded. Once the browser can save again, its next change saves them and ends the warning. What other tabs saved for other raffles stays. If another tab saved the same raffle meanwhile, this tab's grid wins if it's still in that raffle, and the other's if it has left.
 - **Dismissing the warning** lasts until you open another raffle or a save works. There's never more than one of it.
@@ -86,12 +86,12 @@ These are proved too:
   - Your wrong digits, and no others. Each stays crossed out until it's changed.
   - The tickets whose true number you've struck, and no others. A ticket stops being named once its strikes change.
   - A step from your digits, which fills a square and is no harder than the grade. No step with fewer tickets would do, unless it listed over twelve ways at some point. It's shown only while the digits that it rests on are still there.
-- **Saved grids.** Adding a grid to the list of saved ones loses no other raffle's, except that a full list may lose one. The rest of saving is only tested: that your grid is kept, that the one to go is the oldest and goes only to make room, and all reading and writing of the browser's storage.
+- **Saved grids.** Adding a grid to the list of saved ones loses no other raffle's, except that a full list may lose one. The records that a save picks to replace are only earlier ones of its own raffle. The rest of saving is only tested: that your grid is kept, that the one to go is the oldest and goes only to make room, which records are later swept away, and all reading and writing of the browser's storage.
 
 ## Where the proofs stop
 - They're about calls that return, so none rules out a panic or a search that goes on for ever.
 - They take as given a clue's arithmetic, the grid's list of entries, and which squares start a ticket.
-- The limits of 200 ways and 100 saved grids are only tested. The proofs speak of a limit, and not of its size.
+- The limits of 200 ways, 100 saved grids and 1,000 changes to undo are only tested. The proofs speak of a limit, and not of its size.
 - A grade is about steps as they're defined above, which carry only digits from one to the next.
 - They end at the values that a view is handed. None says that the page passes in the right grid, or draws what comes back.
 
@@ -107,11 +107,13 @@ These are proved too:
 - Whether a ticket has any strikes at all, and that the same strikes always compare as equal. Undo, Clear and the hint's naming of a ticket rest on those. That a hint's step is the same with strikes as without.
 - That 100 raffles fit in storage. With every number struck they take under 600,000 characters, and the tests save three times that.
 - Backspace, and saving from two tabs while storage fills and empties, which are each compared with a plain model. Reading is tried with a slip at every byte of a record.
+- That tabs which fall behind each other lose nothing, that a pushed-out grid stays on the screen, and when the warning shows. Simulated tabs are kept from hearing each other and compared with a plain model, and test/built_site.py types beside a window that's really busy.
+- That each square's description matches its drawing.
 - All that the page draws, says and saves, including when it offers to check your digits and strikes. Most of those tests play a raffle that was worked by hand, and test/built_site.py plays the built site.
 
 Tests that draw a raffle's number at random leave out Fiendish, which is slow to set, so that grade is tested on a few fixed numbers.
 
-Run `stet prove --thorough`, and then `stet test --thorough --scripts`.
+Run `stet prove --thorough`, and then `stet test --thorough --scripts`. After a change to saving, also run slow/hundred_raffles.py, whose top says how.
 
 ## The code
 It's all in site/src. A change to the setter or the solver can change which puzzle a seed gives, and so spoil shared links and saved grids. raffle.tests pins 105 raffles against that, three of them fiendish.
@@ -127,6 +129,6 @@ It's all in site/src. A change to the setter or the solver can change which puzz
 | Saved grids | shelf, archive, backlog, saving |
 | The views | app and the rest, most with a style sheet of the same name |
 
-Each save of a grid is a record under a new key, "raffles/GRADE/NUMBER/STAMP", and archive.stet says why. Earlier pages kept every grid under "raffles", which is still read, and now only shrinks.
+Each save of a grid is a record under a new key, "raffles/GRADE/NUMBER/STAMP", and archive.stet says why. A cleared raffle leaves a blank record, which doesn't count as one of the 100 grids, and the latest 100 of those are kept. Earlier pages kept every grid under "raffles", which is still read, and now only shrinks.
 
 It uses Stet's look, icons, tabs, dialog, toasts, tooltips, shortcuts and extra/undo. It leaves out extra/data_table, whose columns are a record's fields. The table of ways has a column for each chosen ticket, and nothing to sort, filter or select. The warning of a failed save isn't a toast, since the page can't take one back when a save works.
