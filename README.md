@@ -40,7 +40,7 @@ What fits has a "Use my maybes" switch, for one ticket's list and for tickets to
 
 ## Saving
 The browser keeps the last 100 grids that you wrote in, with their strikes, however many those are. Striking counts as writing, here and below. The 101st pushes out the one that was written in longest ago, finished or not. Trouble with one raffle's grid never loses another's.
-- **Tabs don't get in each other's way.** Nothing that a tab does, however long it's busy, changes another raffle's grid or ends its Undo, except that the 101st grid pushes out the oldest. If two tabs change the same raffle at the same moment, either grid may win, and both end up showing the saved one. Likewise, a grid that's added at the same moment as another is cleared may still count as the 101st. A busy tab's moment lasts until it's free.
+- **Tabs don't get in each other's way.** Nothing that a tab does, however long it's busy, changes another raffle's grid or ends its Undo, except that the 101st grid pushes out the oldest. If two tabs change the same raffle at the same moment, either grid may win, and both end up showing the saved one. A busy tab's moment lasts until it's free. So if it starts a 101st grid and empties it again before then, that pushes out the oldest even if another tab has just made room.
 - **A grid that's pushed out while it's on your screen** stays there, with its maybes, strikes and Undo. Your next change saves all of it again, as the newest. Until then it opens empty elsewhere, and a change to that raffle in another tab, such as Clear, still replaces it here.
 - **If a save fails,** the page warns you, and the tab holds on to its grids until it's closed or reloaded. Once the browser can save again, its next change saves them and ends the warning. What other tabs saved for other raffles stays. If another tab saved the same raffle meanwhile, this tab's grid wins if it's still in that raffle, and the other's if it has left.
 - **Dismissing the warning** lasts until you open another raffle or a save works. There's never more than one of it.
@@ -131,4 +131,4 @@ It's all in site/src. A change to the setter or the solver can change which puzz
 
 Each save of a grid is a record under a new key, "raffles/GRADE/NUMBER/STAMP", and archive.stet says why. A cleared raffle leaves a blank record, which doesn't count as one of the 100 grids, and the latest 100 of those are kept. Earlier pages kept every grid under "raffles", which is still read, and now only shrinks.
 
-It uses Stet's look, icons, tabs, dialog, toasts, tooltips, shortcuts and extra/undo. It leaves out extra/data_table, whose columns are a record's fields. The table of ways has a column for each chosen ticket, and nothing to sort, filter or select. The warning of a failed save isn't a toast, since the page can't take one back when a save works.
+It uses Stet's look, icons, tabs, dialog, toasts, tooltips, shortcuts and extra/undo. It leaves out extra/data_table, whose columns are a record's fields. The table of ways has a column for each chosen ticket, and nothing to sort, filter or select. The warning of a failed save isn't a toast, since the page can take one back only if it has a second button.

@@ -90,8 +90,8 @@ pub fn Archive.shelf(self) -> Shelf {
   shelf
 }
 
-// Gives the inherited shelf without the grids that have been replaced or pushed out, and the records
-// that can go. The latest blank ones stay, for tabs that have yet to hear of them.
+// Gives the inherited shelf without the grids that have been replaced or pushed out, and the
+// records that can go. The latest blank ones stay, for tabs that have yet to hear of them.
 pub fn Archive.sorted_out(self) -> (Shelf, List<Record>) {
   shelf = @shelf()
   var inherited = copy @inherited

@@ -30,8 +30,8 @@ pub fn Backlog.note(edit self, saved: Archive, choice: Choice, pad: Pad, now: Mo
   @grids.push(Unsaved { record: Record { choice, pad, stamp }, replaces })
 }
 
-// If another tab has changed one of these raffles since, its grid is the newer, and ours is dropped.
-// If it has only saved the same grid again, ours stays ahead of that.
+// If another tab has changed one of these raffles since, its grid is the newer, and ours is
+// dropped. If it has only saved the same grid again, ours stays ahead of that.
 pub fn Backlog.give_way_to(edit self, saved: Archive) {
   @grids.retain(it => saved.newest(it.record.choice) is not some(other) or other.pad == it.replaces)
   for edit grid in @grids {

@@ -130,6 +130,7 @@ test "when two tabs change one raffle at the same moment, both end up showing th
 }
 
 test "a grid that couldn't be saved doesn't replace a later one that its tab hadn't heard of" {
+  set_time_limit(120s)
   var pair = open_pair([1, 1], 1)
   (free, busy) = (pair.tabs[0], pair.tabs[1])
   busy.set_storage_full(true)

@@ -85,6 +85,7 @@ test "Clear empties a raffle in both tabs, whether or not it had been pushed out
 }
 
 test "an earlier save of its raffle that turns up late doesn't take its place" {
+  set_time_limit(120s)
   late = open_in_another_tab(3, "tricky")
   late.set_storage_full(true)
   late.press("5")

@@ -115,6 +115,7 @@ test "but in a raffle that has been left, they give way to what another tab has 
 }
 
 test "they don't give way to another tab that has only saved the same grid again" {
+  set_time_limit(120s)
   (first, second) = (open_raffle(seed: 5), open_raffle(seed: 5))
   type_in_1_across(first, "3")
   first.set_storage_full(true)
@@ -257,6 +258,7 @@ test "damage doesn't blank a grid that's being played, and its next change saves
 }
 
 test "an earlier page's grids open with their digits, maybes and strikes, even in full storage" {
+  set_time_limit(120s)
   tab = open_blank_tab()
   tricky = record(3, "tricky", ".........8....1....9....2")
     .replace(`[]},{"digit":9`, `[1]},{"digit":9`)

@@ -31,5 +31,8 @@ pub fn type_in_1_across(tab: BrowserTab, digit: Str) {
 pub fn in_1_across(tab: BrowserTab) -> Text { serial(tab, 0).replace("·", "") }
 
 pub fn all_stored(tab: BrowserTab) -> Map<Text, Text> {
-  Map.of(tab.stored_keys(:local), key => (copy key, tab.stored(:local, key) else panic("it's listed")))
+  Map.of(
+    tab.stored_keys(:local),
+    key => (copy key, tab.stored(:local, key) else panic("it's listed")),
+  )
 }

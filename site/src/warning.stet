@@ -1,4 +1,4 @@
-// The warning of a failed save. A toast won't do, since it can't be taken back once a save works.
+// The warning of a failed save. A plain toast won't do, since it can't be taken back.
 import ./saving
 
 pub view Warning() {
