@@ -1,6 +1,8 @@
 import test_tabs { css, open_blank_tab, open_tab, wait }
 import time
-import ./playing { choose, counts_left, drawn_digits, empty, open_raffle, write }
+import ./playing {
+  choose, counts_left, drawn_digits, empty, open_raffle, tally, visit, visit_raffle, write,
+}
 import ./storing { all_stored }
 
 with test_tabs
@@ -10,10 +12,8 @@ test "a first visit opens today's raffle, and a later one the raffle that was la
   wait(1s)
   today = "{time.date(Clock.now())}".replace("-", "")
   expect tab.address() == "/?seed={today}&grade=steady" and tab.count(css(".ticket")) == 10
-  tab.visit("/?seed=5&grade=gentle")
-  wait(1s)
-  tab.visit("/")
-  wait(1s)
+  visit_raffle(tab, 5, :gentle)
+  visit(tab, "/")
   expect tab.address() == "/?seed=5&grade=gentle"
   tab.click("Today’s")
   expect tab.address() == "/?seed={today}&grade=gentle"
@@ -132,8 +132,7 @@ test "it can be played with storage that's damaged or full" {
   tab = open_blank_tab()
   tab.store(:local, "raffles", `{"kept": [7]}`)
   tab.set_storage_full(true)
-  tab.visit("/?seed=1&grade=steady")
-  wait(1s)
+  visit_raffle(tab, 1, :steady)
   write(tab, "Dad", "524")
   expect drawn_digits(tab).starts_with("524#.")
 }
@@ -152,8 +151,7 @@ test "numbers can be struck and kept by touch on a small phone, and a long step 
   tab = open_blank_tab()
   tab.add_touch_screen()
   tab.resize(340, 700)
-  tab.visit("/?seed=3&grade=tricky")
-  wait(1s)
+  visit_raffle(tab, 3, :tricky)
   for control in [
     "List the numbers that fit",
     "Strike out",
@@ -179,15 +177,14 @@ test "maybes can be noted and used by touch on a small phone" {
   tab = open_blank_tab()
   tab.add_touch_screen()
   tab.resize(340, 700)
-  tab.visit("/?seed=3&grade=tricky")
-  wait(1s)
+  visit_raffle(tab, 3, :tricky)
   for control in ["Maybes", "Write 8", "List the numbers that fit", "Use my maybes", "With Ivy’s"] {
     tab.tap(control)
     wait(1s)
     expect not tab.overflows_horizontally(css("html"))
   }
 
-  expect tab.texts(css(".tally")) == ["5 ways to fill these two together."]
+  expect tally(tab) == "5 ways to fill these two together."
 }
 
 test "nothing that's done at random breaks the page" {

@@ -1,5 +1,5 @@
 import random
-import test_tabs { BrowserTab, css, open_tab, wait }
+import test_tabs { BrowserTab, css }
 import ./playing { open_raffle, square }
 
 with test_tabs
@@ -12,8 +12,7 @@ fn press_at(tab: BrowserTab, target: Str, keys: [Str]) {
 }
 
 test "a square's description has its maybes, and says once a hint has crossed it out" {
-  tab = open_tab("/?seed=3&grade=tricky")
-  wait(1s)
+  tab = open_raffle(seed: 3, grade: :tricky)
   (right, wrong, noted) = (square(2, 5), square(2, 1), square(4, 4))
   for key in ["8", "1"] { tab.press(key) }
   press_at(tab, wrong, ["9"])

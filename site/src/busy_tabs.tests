@@ -2,7 +2,7 @@
 // these tabs are in different browsers, and hear of each other's writes only when the test says.
 import random
 import test_tabs { BrowserTab, open_blank_tab, wait }
-import ./playing { go_to }
+import ./playing { go_to, visit_raffle }
 import ./storing { all_stored, in_1_across, record, shelf_of, type_in_1_across }
 
 with test_tabs
@@ -16,8 +16,7 @@ fn open_pair(seeds: [Int], count: Int) -> Pair {
   pair.tabs[0].store(:local, "raffles", text)
   for at, seed in seeds {
     pair.catch_up()
-    pair.tabs[at].visit("/?seed={seed}&grade=gentle")
-    wait(1s)
+    visit_raffle(pair.tabs[at], seed, :gentle)
   }
 
   pair.catch_up()
@@ -48,8 +47,7 @@ fn Pair.catch_up(edit self, early: Int = 0) {
 fn digit(tab: BrowserTab) -> Int { in_1_across(tab).first_bytes(1).to_int() else 0 }
 
 fn saved_digit(tab: BrowserTab, seed: Int) -> Int {
-  tab.visit("/?seed={seed}&grade=gentle")
-  wait(1s)
+  visit_raffle(tab, seed, :gentle)
   digit(tab)
 }
 

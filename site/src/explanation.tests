@@ -1,5 +1,6 @@
-import test_tabs { BrowserTab, css, open_tab, wait }
+import test_tabs { BrowserTab, css, wait }
 import ./playing { answer, choose, drawn_digits, open_raffle, write }
+import ./puzzle { Grade }
 
 with test_tabs
 
@@ -58,8 +59,7 @@ test "another raffle doesn't open in the middle of its explanation" {
 
 // The cube is 27 or 64, and the products of their digits, 14 and 24, both end in 4.
 test "a step with several ways counts them, lists them, and highlights what they share" {
-  tab = open_tab("/?seed=1&grade=tricky")
-  wait(1s)
+  tab = open_raffle(grade: :tricky)
   for button in each(
     ["Explanation", "Walk me through it"].list(),
     ["Hint", "Give me a hint", "Show me how"].list(),
@@ -78,17 +78,20 @@ test "a step with several ways counts them, lists them, and highlights what they
 test "each grade says what its hardest step takes, and has a step that's so wide" {
   set_time_limit(120s)
   (grade, width, says) = each(
-    ("gentle", 1, "Each looks at just one ticket."),
-    ("tricky", 3, "The hardest takes three tickets together, and smaller steps can’t get past it."),
+    (Grade.gentle, 1, "Each looks at just one ticket."),
     (
-      "fiendish",
+      Grade.tricky,
+      3,
+      "The hardest takes three tickets together, and smaller steps can’t get past it.",
+    ),
+    (
+      Grade.fiendish,
       4,
       "The hardest takes four tickets together, and smaller steps can’t get past it.",
     ),
   )
 
-  tab = open_tab("/?seed=1&grade={grade}")
-  wait(1s)
+  tab = open_raffle(grade: grade)
   tab.click("Explanation")
   expect tab.texts(css(".summary"))[0].ends_with(says)
   expect tab.count(css(".profile path:nth-child({width})")) > 0
@@ -96,8 +99,7 @@ test "each grade says what its hardest step takes, and has a step that's so wide
 }
 
 test "a step of three shows the ways after its second ticket, in a hint too, and ends in words" {
-  tab = open_tab("/?seed=3&grade=tricky")
-  wait(1s)
+  tab = open_raffle(seed: 3, grade: :tricky)
   if each(true, false) {
     for button in ["Explanation", "Step 5, three tickets together"] { tab.click(button) }
   } else {
@@ -119,8 +121,7 @@ test "a step of three shows the ways after its second ticket, in a hint too, and
 
 test "a step of four shows as many ways as it says are left, after its second and third tickets" {
   set_time_limit(120s)
-  tab = open_tab("/?seed=1&grade=fiendish")
-  wait(1s)
+  tab = open_raffle(grade: :fiendish)
   tab.click("Explanation")
   tab.click("Step {tab.texts(css(".profile .width-4"))[0]}, four tickets together")
   for count in [2, 3] {

@@ -1,21 +1,15 @@
-import test_tabs { BrowserTab, css }
+import test_tabs { css }
 import ./playing {
-  choose, consider, drawn_digits, empty, listed, open_list_in, open_raffle, rows, square, write,
+  choose, consider, drawn_digits, empty, listed, open_list, open_raffle, rows, square, tally, write,
 }
 
 with test_tabs
-
-fn open_list() -> BrowserTab {
-  tab = open_raffle()
-  tab.click("List the numbers that fit")
-  tab
-}
 
 test "the list is closed until it's asked for, and the opening has a handful" {
   tab = open_raffle()
   expect listed(tab) == ""
   tab.click("List the numbers that fit")
-  expect listed(tab) == "27 81" and tab.texts(css(".tally")) == ["2 numbers fit."]
+  expect listed(tab) == "27 81" and tally(tab) == "2 numbers fit."
   tab.click("Hide the list")
   expect listed(tab) == ""
 }
@@ -29,7 +23,7 @@ test "a number from the list is pencilled in as one move, and narrows the other 
   expect listed(tab) == "202 212 222 232 242 252 262 272 282 292"
   expect tab.texts(css(".numbers mark")).join("") == "2222222222"
   choose(tab, "Baby Bo")
-  expect listed(tab) == "54" and tab.texts(css(".tally")) == ["1 number fits."]
+  expect listed(tab) == "54" and tally(tab) == "1 number fits."
   tab.click("Undo")
   expect drawn_digits(tab) == empty
 }
@@ -39,7 +33,7 @@ test "the list goes by the player's digits, even wrong ones" {
   write(tab, "Grandma", "81")
   expect listed(tab) == "81"
   choose(tab, "Baby Bo")
-  expect tab.texts(css(".tally")) == ["Nothing fits, so a digit in the grid must be wrong."]
+  expect tally(tab) == "Nothing fits, so a digit in the grid must be wrong."
 }
 
 test "a long list says what it's waiting on, and shows the rest when asked" {
@@ -47,8 +41,8 @@ test "a long list says what it's waiting on, and shows the rest when asked" {
   choose(tab, "Ivy")
 
   // Her middle digit starts Biscuit's ticket, so it isn't 0: that's 9 × 9 × 10.
-  expect tab.texts(css(".tally"))
-    == ["810 numbers fit. That’s without its clue, which waits on Mum’s and Grandma’s."]
+  expect tally(tab)
+    == "810 numbers fit. That’s without its clue, which waits on Mum’s and Grandma’s."
   expect tab.count(css(".numbers button")) == 48
   tab.click("Show all 810")
   expect tab.count(css(".numbers button")) == 810 and listed(tab).ends_with("998 999")
@@ -57,8 +51,7 @@ test "a long list says what it's waiting on, and shows the rest when asked" {
 test "tickets can be considered together, whichever comes first" {
   tab = open_list()
   tab.click("With Baby Bo’s")
-  expect rows(tab) == ["27 54"]
-    and tab.texts(css(".tally")) == ["1 way to fill these two together."]
+  expect rows(tab) == ["27 54"] and tally(tab) == "1 way to fill these two together."
 
   // Biscuit's is a multiple of 27 that ends in 4, and its middle digit starts Mum's.
   tab.click("With Biscuit’s")
@@ -84,14 +77,14 @@ test "a group has at most four, and lasts until the pencil leaves it" {
   choose(tab, "Dad")
   expect tab.count(css(".ways")) == 0
   tab.click("With Ada’s")
-  expect tab.texts(css(".tally"))[0].starts_with("There are too many ways to list.")
+  expect tally(tab).starts_with("There are too many ways to list.")
 }
 
 test "two tickets that each have many numbers can have few ways, whichever comes first" {
-  tab = open_list_in(8, "tricky")
+  tab = open_list(seed: 8, grade: :tricky)
   quarters = [116, 132, 133, 149, 166, 182, 183, 199, 216, 232, 233, 249]
   consider(tab, ["Mum", "Cousin Sam"])
-  expect tab.texts(css(".tally")) == ["12 ways to fill these two together."]
+  expect tally(tab) == "12 ways to fill these two together."
   expect rows(tab) == quarters.map(mum => "{mum} {mum * 4}")
 
   tab.click("Hide the list")
@@ -101,9 +94,9 @@ test "two tickets that each have many numbers can have few ways, whichever comes
 }
 
 test "their shared digits are highlighted" {
-  tab = open_list_in(4, "steady")
+  tab = open_list(seed: 4)
   consider(tab, ["Aunt Flo", "Uncle"])
-  expect tab.texts(css(".tally")) == ["81 ways to fill these two together."]
+  expect tally(tab) == "81 ways to fill these two together."
   listed_rows = rows(tab)
   expect listed_rows.size == 81 and listed_rows[0] == "1011 911" and listed_rows[80] == "1099 999"
   expect tab.texts(css(".ways td:nth-child(1) mark")).join("") == "10".repeat(81)
@@ -111,46 +104,44 @@ test "their shared digits are highlighted" {
 }
 
 test "a wrong digit leaves them no way, however many numbers each has" {
-  tab = open_list_in(4, "steady")
+  tab = open_list(seed: 4)
 
   // Hers is 1 Across.
   write(tab, "Aunt Flo", "2")
   consider(tab, ["Aunt Flo", "Uncle"])
-  expect tab.texts(css(".tally")) == ["Nothing fits, so a digit in the grid must be wrong."]
+  expect tally(tab) == "Nothing fits, so a digit in the grid must be wrong."
 }
 
 test "three or four tickets can have few ways, though fewer of them have many" {
-  tab = open_list_in(23, "tricky")
+  tab = open_list(seed: 23, grade: :tricky)
   consider(tab, ["Baby Bo", "Uncle", "Dad"])
-  expect tab.texts(css(".tally")) == ["3 ways to fill these three together."]
+  expect tally(tab) == "3 ways to fill these three together."
   expect rows(tab) == ["339 113 112", "342 114 113", "684 228 227"]
   tab.click("With Grandma’s")
-  expect tab.texts(css(".tally")) == ["1 way to fill these four together."]
+  expect tally(tab) == "1 way to fill these four together."
   expect rows(tab) == ["684 228 227 216"]
 }
 
 test "a long table is listed in full" {
-  tab = open_list_in(6, "tricky")
+  tab = open_list(seed: 6, grade: :tricky)
   consider(tab, ["Biscuit", "Pickle", "Cousin Jo"])
-  expect tab.texts(css(".tally")) == ["180 ways to fill these three together."]
+  expect tally(tab) == "180 ways to fill these three together."
   listed_rows = rows(tab)
   expect listed_rows.size == 180 and Set.of(listed_rows).size == 180
   expect listed_rows[0] == "500 100 1551" and listed_rows[179] == "975 195 9999"
 }
 
 test "1,170 ways are too many to list" {
-  tab = open_list_in(4, "steady")
+  tab = open_list(seed: 4)
   consider(tab, ["Dad", "Cousin Sam", "Pickle"])
-  expect tab.texts(css(".tally"))
-    == ["There are too many ways to list. Try a ticket that has fewer numbers."]
+  expect tally(tab) == "There are too many ways to list. Try a ticket that has fewer numbers."
 }
 
 test "where it has to stop before it knows, it says so, and not that there are too many" {
-  tab = open_list_in(39, "tricky")
+  tab = open_list(seed: 39, grade: :tricky)
   consider(tab, ["Pickle", "Baby Bo", "Cousin Sam", "Mum"])
-  expect tab.texts(css(".tally")) == [
-    "The page looked for the ways, but couldn’t work them out. Try fewer tickets, or write in more digits.",
-  ]
+  expect tally(tab)
+    == "The page looked for the ways, but couldn’t work them out. Try fewer tickets, or write in more digits."
   expect tab.count(css(".ways")) == 0
 }
 

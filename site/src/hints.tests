@@ -1,4 +1,4 @@
-import test_tabs { BrowserTab, css, open_tab, wait }
+import test_tabs { BrowserTab, css, wait }
 import ./playing {
   answer, choose, counts_left, drawn_digits, empty, open_raffle, open_to_strike, rows, strike,
   write,
@@ -125,8 +125,7 @@ test "a hint doesn't follow the player to another raffle" {
 const all_right = "Your digits are right so far."
 
 test "digits that are written after a hint can be checked" {
-  tab = open_tab("/?seed=4&grade=steady")
-  wait(1s)
+  tab = open_raffle(seed: 4)
   tab.click("Hint")
   tab.click("Give me a hint")
   expect not tab.is_visible("Check my digits") and not tab.is_visible(all_right)

@@ -3,7 +3,7 @@ import random
 import test_tabs { BrowserTab, css, wait }
 import ./maybes { Maybes }
 import ./playing {
-  choose, consider, counts_left, listed, note, open_list_in, open_to_strike, open_with_maybes, rows,
+  choose, consider, counts_left, listed, note, open_list, open_to_strike, open_with_maybes, rows,
   serial, strike, struck, tally, write,
 }
 import ./puzzle { Grade }
@@ -68,7 +68,7 @@ fn list_of(tab: BrowserTab, whose: Str) -> Text {
 }
 
 test "keeping only a group's ways narrows the next group's, and is one change" with test_tabs {
-  tab = open_list_in(3, "tricky")
+  tab = open_list(seed: 3, grade: :tricky)
   _ = keep(tab, ["Grandma", "Ivy"], 10)
   expect list_of(tab, "Grandma") == "4096 8192" and list_of(tab, "Ivy") == "19 29 59 79 89"
   expect tally(tab) == "21 numbers fit, and 5 are left."
@@ -82,7 +82,7 @@ test "keeping only a group's ways narrows the next group's, and is one change" w
 
 test "lists can be whittled down, and are saved, shared, cleared and brought back" with test_tabs {
   set_time_limit(120s)
-  (tab, other) = (open_list_in(3, "tricky"), open_list_in(3, "tricky"))
+  (tab, other) = (open_list(seed: 3, grade: :tricky), open_list(seed: 3, grade: :tricky))
   _ = keep(tab, ["Grandma", "Ivy"], 10)
   _ = keep(tab, ["Ivy", "Dad"], 2)
   _ = keep(tab, ["Ivy", "Ada"], 2)
@@ -106,7 +106,7 @@ test "lists can be whittled down, and are saved, shared, cleared and brought bac
 }
 
 test "it strikes only the numbers that fit just now" with test_tabs {
-  tab = open_list_in(3, "tricky")
+  tab = open_list(seed: 3, grade: :tricky)
   write(tab, "Grandma", "4096")
   _ = keep(tab, ["Ivy", "Dad"], 2)
   write(tab, "Grandma", "4096")
@@ -116,7 +116,7 @@ test "it strikes only the numbers that fit just now" with test_tabs {
 }
 
 test "a press says what it has left, and keeps the focus" with test_tabs {
-  tab = open_list_in(3, "tricky")
+  tab = open_list(seed: 3, grade: :tricky)
   tab.click("With Ivy’s")
   tab.press_in("Keep only these", "enter")
   expect tab.texts(css(".keeping p")) == ["Grandma’s has 2 numbers left. Ivy’s has 5 numbers left."]
@@ -124,7 +124,7 @@ test "a press says what it has left, and keeps the focus" with test_tabs {
 }
 
 test "a press that strikes nothing isn't a change, to Backspace or to Undo" with test_tabs {
-  tab = open_list_in(3, "tricky")
+  tab = open_list(seed: 3, grade: :tricky)
 
   // Once hers is finished, just its factors fit Pickle's.
   write(tab, "Grandma", "8192")

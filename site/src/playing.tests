@@ -6,15 +6,26 @@
 //     # 2 6 2 #
 //     5 4 # 7 #
 import test_tabs { BrowserTab, css, open_tab, wait }
+import ./puzzle { Grade }
 
 pub const answer = "524#7 3#289 235#4 #262# 54#7#"
 pub const empty = "...#. .#... ...#. #...# ..#.#"
 pub const not_saved = "Your changes couldn't be saved on this device."
 
-pub fn open_raffle(seed: Int = 1) -> BrowserTab {
-  tab = open_tab("/?seed={seed}&grade=steady")
+fn link_to(seed: Int, grade: Grade) -> Text { "/?seed={seed}&grade={grade.name}" }
+
+pub fn open_raffle(seed: Int = 1, grade: Grade = :steady) -> BrowserTab {
+  tab = open_tab(link_to(seed, grade))
   wait(1s)
   tab
+}
+
+pub fn visit_raffle(tab: BrowserTab, seed: Int, grade: Grade) { visit(tab, link_to(seed, grade)) }
+
+// Loads the page, and waits for its raffle to be drawn.
+pub fn visit(tab: BrowserTab, address: Str) {
+  tab.visit(address)
+  wait(1s)
 }
 
 pub fn go_to(tab: BrowserTab, seed: Int) {
@@ -57,9 +68,8 @@ pub fn write_the_answer(tab: BrowserTab) {
   }
 }
 
-pub fn open_list_in(seed: Int, grade: Str) -> BrowserTab {
-  tab = open_tab("/?seed={seed}&grade={grade}")
-  wait(1s)
+pub fn open_list(seed: Int = 1, grade: Grade = :steady) -> BrowserTab {
+  tab = open_raffle(seed: seed, grade: grade)
   tab.click("List the numbers that fit")
   tab
 }
@@ -78,7 +88,7 @@ pub fn rows(tab: BrowserTab) -> List<Text> {
 // Tricky 3 is the raffle for strikes. Grandma's is 8192, a power of 2. Ivy's is 19, a prime whose
 // last digit is Grandma's third.
 pub fn open_to_strike() -> BrowserTab {
-  tab = open_list_in(3, "tricky")
+  tab = open_list(seed: 3, grade: :tricky)
   tab.click("Strike out")
   tab
 }
@@ -106,7 +116,7 @@ pub fn note(tab: BrowserTab, whose: Str, digits: Str) {
 }
 
 pub fn open_with_maybes() -> BrowserTab {
-  tab = open_list_in(3, "tricky")
+  tab = open_list(seed: 3, grade: :tricky)
   tab.click("Use my maybes")
   tab
 }

@@ -1,8 +1,8 @@
 // A grid that's on the screen, but is no longer one of the saved hundred.
-import test_tabs { BrowserTab, css, open_tab, wait }
+import test_tabs { BrowserTab, css, wait }
 import ./archive { Record }
 import ./pad { Pad }
-import ./playing { choose, counts_left, note, open_to_strike, serial, strike, write }
+import ./playing { choose, counts_left, note, open_raffle, open_to_strike, serial, strike, write }
 import ./shelf { Choice }
 
 with test_tabs
@@ -17,12 +17,6 @@ fn open_busy_grid() -> BrowserTab {
   tab
 }
 
-fn open_in_another_tab(seed: Int, grade: Str) -> BrowserTab {
-  tab = open_tab("/?seed={seed}&grade={grade}")
-  wait(1s)
-  tab
-}
-
 // Saves Gentle 1 to 99 directly, and Gentle 100 from the tab that it gives.
 fn write_100_more(first: BrowserTab) -> BrowserTab {
   wait(1s)
@@ -33,7 +27,7 @@ fn write_100_more(first: BrowserTab) -> BrowserTab {
     first.store(:local, record.key(), record.text(), is_heard: false)
   }
 
-  tab = open_in_another_tab(100, "gentle")
+  tab = open_raffle(seed: 100, grade: :gentle)
   tab.press("1")
   wait(1s)
   tab
@@ -48,13 +42,13 @@ test "whatever another tab does short of changing its raffle, all that's on the 
     0 => other.click("Undo")
     1 => other.reload()
     2 => other.click("Clear")
-    3 => open_in_another_tab(101, "gentle").press("1")
-    else => open_in_another_tab(3, "tricky").press("backspace")
+    3 => open_raffle(seed: 101, grade: :gentle).press("1")
+    else => open_raffle(seed: 3, grade: :tricky).press("backspace")
   }
 
   wait(1s)
   expect first.screen() == before
-  expect open_in_another_tab(3, "tricky").is_disabled("Clear")
+  expect open_raffle(seed: 3, grade: :tricky).is_disabled("Clear")
 }
 
 test "its next change of any kind saves all of it again, as the newest" {
@@ -63,16 +57,16 @@ test "its next change of any kind saves all of it again, as the newest" {
   write_100_more(first).reload()
   wait(1s)
   first.click(each("Write 1", "Undo", "Redo", "Strike out 79"))
-  again = open_in_another_tab(3, "tricky")
+  again = open_raffle(seed: 3, grade: :tricky)
   expect serial(again, 8) == "8192" and counts_left(again) == counts_left(first)
   expect again.texts(css(".digit, .maybe")) == first.texts(css(".digit, .maybe"))
-  expect open_in_another_tab(1, "gentle").is_disabled("Clear")
-  expect open_in_another_tab(2, "gentle").is_enabled("Clear")
+  expect open_raffle(seed: 1, grade: :gentle).is_disabled("Clear")
+  expect open_raffle(seed: 2, grade: :gentle).is_enabled("Clear")
 }
 
 test "Clear empties a raffle in both tabs, whether or not it had been pushed out" {
   set_time_limit(120s)
-  (first, second) = (open_busy_grid(), open_in_another_tab(3, "tricky"))
+  (first, second) = (open_busy_grid(), open_raffle(seed: 3, grade: :tricky))
   if each(false, true) { write_100_more(first).reload() }
   wait(1s)
   expect serial(second, 8) == "8192"
@@ -86,7 +80,7 @@ test "Clear empties a raffle in both tabs, whether or not it had been pushed out
 
 test "an earlier save of its raffle that turns up late doesn't take its place" {
   set_time_limit(120s)
-  late = open_in_another_tab(3, "tricky")
+  late = open_raffle(seed: 3, grade: :tricky)
   late.set_storage_full(true)
   late.press("5")
   late.click("Gentle")

@@ -1,6 +1,6 @@
 import random
 import test_tabs { BrowserTab, css, open_blank_tab, wait }
-import ./playing { counts_left, go_to, not_saved, open_raffle, serial, write }
+import ./playing { counts_left, go_to, not_saved, open_raffle, serial, visit, visit_raffle, write }
 import ./storing { in_1_across, record, shelf_of, type_in_1_across }
 
 with test_tabs
@@ -12,12 +12,10 @@ test "a grid from when Gentle was 4 × 4 is dropped without a word, and the othe
     old_gentle,
     record(4, "steady", "...1....4....4..........."),
   ]))
-  tab.visit("/?seed=19&grade=gentle")
-  wait(1s)
+  visit_raffle(tab, 19, :gentle)
   expect tab.count(css(".ticket")) == 10 and tab.count(css(".digit")) == 0
   expect not tab.screen().contains("couldn")
-  tab.visit("/?seed=4&grade=steady")
-  wait(1s)
+  visit_raffle(tab, 4, :steady)
   expect serial(tab, 5) == "144" and not tab.screen().contains("couldn")
 }
 
@@ -147,8 +145,7 @@ test "a raffle that was opened while storage was full is the last opened, once i
   go_to(tab, 6)
   tab.set_storage_full(false)
   tab.press("1")
-  tab.visit("/")
-  wait(1s)
+  visit(tab, "/")
   expect tab.address() == "/?seed=6&grade=steady"
 }
 
@@ -167,8 +164,7 @@ test "a damaged record costs only its own raffle, and the page says so once" {
   type_in_1_across(tab, "7")
   damaged = (tab.stored(:local, key_of(tab, 5)) else "").replace("steady", "stedy")
   tab.store(:local, key_of(tab, 5), damaged)
-  tab.visit("/?seed=4&grade=steady")
-  wait(1s)
+  visit_raffle(tab, 4, :steady)
   expect serial(tab, 5) == "144" and tab.is_visible(not_read)
   tab.reload()
   wait(1s)
@@ -181,8 +177,7 @@ test "a damaged record costs only its own raffle, and the page says so once" {
 fn open_with_stored(text: Str, address: Str) -> BrowserTab {
   tab = open_blank_tab()
   tab.store(:local, "raffles", text)
-  tab.visit(address)
-  wait(1s)
+  visit(tab, address)
   tab
 }
 
@@ -238,8 +233,7 @@ test "while storage is too full to mend, it says so just once, and the unread te
   text = shelf_of(["7", record(4, "steady", "...1....4....4...........")])
   tab.store(:local, "raffles", text)
   tab.set_storage_full(true)
-  tab.visit("/?seed=4&grade=steady")
-  wait(1s)
+  visit_raffle(tab, 4, :steady)
   type_in_1_across(tab, "1")
   expect serial(tab, 0) == "1·1·" and tab.screen().split_text(not_read).list().size == 2
   expect tab.stored(:local, "raffles") == text
@@ -265,11 +259,9 @@ test "an earlier page's grids open with their digits, maybes and strikes, even i
     .replace("]}}", `],"struck":[[3,"AAAAIA=="]]}}`)
   tab.store(:local, "raffles", shelf_of([tricky, record(4, "steady", "...1....4....4...........")]))
   tab.set_storage_full(each(false, true))
-  tab.visit("/")
-  wait(1s)
+  visit(tab, "/")
   expect tab.address() == "/?seed=4&grade=steady" and serial(tab, 5) == "144"
-  tab.visit("/?seed=3&grade=tricky")
-  wait(1s)
+  visit_raffle(tab, 3, :tricky)
   expect serial(tab, 8) == "8192" and tab.texts(css(".maybe")) == ["1"]
   expect counts_left(tab) == "Ivy’s 4 left"
   tab.set_storage_full(false)

@@ -1,7 +1,7 @@
 // Striking numbers out of one ticket's list.
 import test_tabs { css, wait }
 import ./playing {
-  choose, counts_left, listed, open_list_in, open_to_strike, serial, strike, struck, tally, write,
+  choose, counts_left, listed, open_list, open_to_strike, serial, strike, struck, tally, write,
 }
 
 with test_tabs
@@ -102,7 +102,7 @@ test "a long list shows the first 48 that are left, until it's asked for all" {
 }
 
 test "the keyboard can strike number after number, and never loses its place" {
-  tab = open_list_in(3, "tricky")
+  tab = open_list(seed: 3, grade: :tricky)
   tab.focus("Strike out")
   for key in ["space", "tab", "enter", "tab", "space"] { tab.press(key) }
   expect struck(tab) == "1024 2048" and tab.is_focused("Bring back 2048, struck out")
@@ -135,7 +135,7 @@ test "strikes alone are saved, followed by another tab and cleared" {
   strike(second, [2048])
   wait(1s)
   expect struck(first) == "1024 2048" and first.is_disabled("Undo")
-  expect struck(open_list_in(3, "tricky")) == "1024 2048"
+  expect struck(open_list(seed: 3, grade: :tricky)) == "1024 2048"
   first.click("Clear")
   wait(1s)
   expect struck(first) == "" and struck(second) == ""
@@ -153,5 +153,5 @@ test "strikes that couldn't be saved outlast another tab's, and go with the next
   strike(second, [4096])
   wait(1s)
   strike(first, [2048])
-  expect struck(open_list_in(3, "tricky")) == "1024 2048"
+  expect struck(open_list(seed: 3, grade: :tricky)) == "1024 2048"
 }

@@ -1,7 +1,7 @@
 // "Use my maybes", in Tricky 3. Grandma's is 4 Down, and Ivy's starts where Ada's ends.
 import test_tabs { css, wait }
 import ./playing {
-  choose, consider, counts_left, listed, note, open_list_in, open_with_maybes, rows, serial, strike,
+  choose, consider, counts_left, listed, note, open_list, open_with_maybes, rows, serial, strike,
   tally, write,
 }
 import ./storing { all_stored }
@@ -11,7 +11,7 @@ with test_tabs
 const all_four = "1024 2048 4096 8192"
 
 test "the switch narrows a list, its highlights and the ways that count towards 200" {
-  tab = open_list_in(3, "tricky")
+  tab = open_list(seed: 3, grade: :tricky)
   note(tab, "Grandma", "48")
   expect listed(tab) == all_four
   tab.click("With Grandpa’s")
@@ -85,7 +85,7 @@ test "maybes in every square leave two of 8,100, and no zero where a ticket star
 }
 
 test "a table follows each maybe at once, even from another tab" {
-  (tab, other) = (open_with_maybes(), open_list_in(3, "tricky"))
+  (tab, other) = (open_with_maybes(), open_list(seed: 3, grade: :tricky))
   consider(tab, ["Ivy", "Grandma"])
   note(tab, "Ivy", "1")
   expect rows(tab) == ["19 4096", "19 8192"]
@@ -98,7 +98,7 @@ test "a table follows each maybe at once, even from another tab" {
 }
 
 test "the switch isn't saved or a change, works by keyboard, and is off when a raffle opens" {
-  tab = open_list_in(3, "tricky")
+  tab = open_list(seed: 3, grade: :tricky)
   write(tab, "Grandma", "8192")
   write(tab, "Grandma", "4")
   saved = all_stored(tab)
