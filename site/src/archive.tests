@@ -1,12 +1,5 @@
 import random
-
-fn steady(seed: Int) -> Choice { Choice { seed, grade: :steady } }
-
-fn pad_with(digit: Int) -> Pad {
-  var pad = Pad.blank(25)
-  if digit > 0 { pad.write(0, digit) }
-  pad
-}
+import ./storing { fullest_pad, pad_with, steady }
 
 fn sweep(edit stored: Map<Text, Text>) {
   (inherited, leftovers) = Archive(stored).sorted_out()
@@ -75,4 +68,19 @@ test "a record under a key that no page would give it is damage" {
   text = Record { choice: steady(20), pad: pad_with(7), stamp: 5 }.text()
   key = each("raffles/", "raffles/steady/20/", "raffles/steady/20/05", "raffles/steady/2/5")
   expect Archive(Map.of([key], it => (it, copy text))).damaged.keys() == [key]
+}
+
+// The stingiest browsers allow a site 5 MB, at two bytes a character, and count the keys too.
+test "100 raffles fit in storage with every number struck, beside the blanks of 100 more" {
+  var stored = Map<Text, Text>()
+  pads = [pad_with(0), fullest_pad()]
+  for at in 0..200 {
+    choice = Choice { seed: 99_999_000 + at, grade: :fiendish }
+    record = Record { choice, pad: pads[at % 2], stamp: 9_000_000_000_000 + at }
+    stored[record.key()] = record.text()
+  }
+
+  sweep(edit stored)
+  expect (stored.keys() + stored.values()).sum(text => text.size) < 2_000_000
+  expect Archive(stored).records.map(it => it.pad) == List.filled_by(200, at => copy pads[at % 2])
 }

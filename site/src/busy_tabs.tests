@@ -3,7 +3,7 @@
 import random
 import test_tabs { BrowserTab, open_blank_tab, wait }
 import ./playing { go_to, visit_raffle }
-import ./storing { all_stored, in_1_across, record, shelf_of, type_in_1_across }
+import ./storing { all_stored, grid_text, in_1_across, old_shelf_text, type_in_1_across }
 
 with test_tabs
 
@@ -11,7 +11,7 @@ data Pair { tabs: List<BrowserTab>, agreed: Map<Text, Text> = Map() }
 
 // An earlier page has saved Gentle 1 to `count`, oldest first, with a 9 in every square.
 fn open_pair(seeds: [Int], count: Int) -> Pair {
-  text = shelf_of(List.filled_by(count, at => record(at + 1, "gentle", "9".repeat(25))))
+  text = old_shelf_text(List.filled_by(count, at => grid_text(at + 1, "gentle", "9".repeat(25))))
   var pair = Pair { tabs: [open_blank_tab(browser: "first"), open_blank_tab(browser: "second")] }
   pair.tabs[0].store(:local, "raffles", text)
   for at, seed in seeds {

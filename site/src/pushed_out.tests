@@ -8,7 +8,7 @@ import ./shelf { Choice }
 with test_tabs
 
 // It has digits, a maybe, a strike, and something both to undo and to redo.
-fn open_busy_grid() -> BrowserTab {
+fn open_worked_grid() -> BrowserTab {
   tab = open_to_strike()
   write(tab, "Grandma", "8192")
   note(tab, "Ivy", "1")
@@ -35,7 +35,7 @@ fn write_100_more(first: BrowserTab) -> BrowserTab {
 
 test "whatever another tab does short of changing its raffle, all that's on the screen stays" {
   set_time_limit(120s)
-  first = open_busy_grid()
+  first = open_worked_grid()
   before = first.screen()
   other = write_100_more(first)
   match each(0..5) {
@@ -53,7 +53,7 @@ test "whatever another tab does short of changing its raffle, all that's on the 
 
 test "its next change of any kind saves all of it again, as the newest" {
   set_time_limit(120s)
-  first = open_busy_grid()
+  first = open_worked_grid()
   write_100_more(first).reload()
   wait(1s)
   first.click(each("Write 1", "Undo", "Redo", "Strike out 79"))
@@ -66,7 +66,7 @@ test "its next change of any kind saves all of it again, as the newest" {
 
 test "Clear empties a raffle in both tabs, whether or not it had been pushed out" {
   set_time_limit(120s)
-  (first, second) = (open_busy_grid(), open_raffle(seed: 3, grade: :tricky))
+  (first, second) = (open_worked_grid(), open_raffle(seed: 3, grade: :tricky))
   if each(false, true) { write_100_more(first).reload() }
   wait(1s)
   expect serial(second, 8) == "8192"
@@ -86,7 +86,7 @@ test "an earlier save of its raffle that turns up late doesn't take its place" {
   late.click("Gentle")
   wait(1s)
   late.set_storage_full(false)
-  first = open_busy_grid()
+  first = open_worked_grid()
   before = first.screen()
   write_100_more(first).reload()
   wait(1s)

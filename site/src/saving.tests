@@ -1,16 +1,16 @@
 import random
 import test_tabs { BrowserTab, css, open_blank_tab, wait }
 import ./playing { counts_left, go_to, not_saved, open_raffle, serial, visit, visit_raffle, write }
-import ./storing { in_1_across, record, shelf_of, type_in_1_across }
+import ./storing { grid_text, in_1_across, old_shelf_text, type_in_1_across }
 
 with test_tabs
 
 test "a grid from when Gentle was 4 × 4 is dropped without a word, and the others are kept" {
   tab = open_blank_tab()
-  old_gentle = record(19, "gentle", "7...............")
-  tab.store(:local, "raffles", shelf_of([
+  old_gentle = grid_text(19, "gentle", "7...............")
+  tab.store(:local, "raffles", old_shelf_text([
     old_gentle,
-    record(4, "steady", "...1....4....4..........."),
+    grid_text(4, "steady", "...1....4....4..........."),
   ]))
   visit_raffle(tab, 19, :gentle)
   expect tab.count(css(".ticket")) == 10 and tab.count(css(".digit")) == 0
@@ -192,17 +192,17 @@ test "however a record is damaged, those before and after it stay, and so does t
     (`"steady"`, `"steady`),
     (`]}}`, `]}`),
     (`"pad"`, `}"pad"`),
-    (record(5, "steady", ".7......................."), "null"),
+    (grid_text(5, "steady", ".7......................."), "null"),
   )
 
-  before = record(4, "steady", "...1....4....4...........")
-  after = record(1, "steady", "524......................")
-  damaged = record(5, "steady", ".7.......................").replace(right, wrong)
-  text = shelf_of([before, damaged, after])
+  before = grid_text(4, "steady", "...1....4....4...........")
+  after = grid_text(1, "steady", "524......................")
+  damaged = grid_text(5, "steady", ".7.......................").replace(right, wrong)
+  text = old_shelf_text([before, damaged, after])
   tab = open_with_stored(text, "/")
   expect tab.address() == "/?seed=4&grade=steady" and serial(tab, 5) == "144"
   expect tab.is_visible(not_read)
-  expect tab.stored(:local, "raffles") == shelf_of([before, after])
+  expect tab.stored(:local, "raffles") == old_shelf_text([before, after])
   expect tab.stored(:local, "raffles.unread") == text
 }
 
@@ -230,7 +230,7 @@ test "a second damaged text is kept beside the first, and so is a third" {
 
 test "while storage is too full to mend, it says so just once, and the unread text isn't lost" {
   tab = open_blank_tab()
-  text = shelf_of(["7", record(4, "steady", "...1....4....4...........")])
+  text = old_shelf_text(["7", grid_text(4, "steady", "...1....4....4...........")])
   tab.store(:local, "raffles", text)
   tab.set_storage_full(true)
   visit_raffle(tab, 4, :steady)
@@ -254,10 +254,10 @@ test "damage doesn't blank a grid that's being played, and its next change saves
 test "an earlier page's grids open with their digits, maybes and strikes, even in full storage" {
   set_time_limit(120s)
   tab = open_blank_tab()
-  tricky = record(3, "tricky", ".........8....1....9....2")
+  tricky = grid_text(3, "tricky", ".........8....1....9....2")
     .replace(`[]},{"digit":9`, `[1]},{"digit":9`)
     .replace("]}}", `],"struck":[[3,"AAAAIA=="]]}}`)
-  tab.store(:local, "raffles", shelf_of([tricky, record(4, "steady", "...1....4....4...........")]))
+  tab.store(:local, "raffles", old_shelf_text([tricky, grid_text(4, "steady", "...1....4....4...........")]))
   tab.set_storage_full(each(false, true))
   visit(tab, "/")
   expect tab.address() == "/?seed=4&grade=steady" and serial(tab, 5) == "144"

@@ -1,18 +1,12 @@
-fn pad_with(digit: Int) -> Pad {
-  var pad = Pad.blank(4)
-  pad.write(0, digit)
-  pad
-}
-
-fn steady(seed: Seed) -> Choice { Choice { seed, grade: :steady } }
+import ./storing { fullest_pad, pad_with, steady }
 
 test "a grid is kept for its own seed, grade and size" {
   var shelf = Shelf()
   shelf.put(steady(1), pad_with(3))
   shelf.put(steady(1), pad_with(4))
-  expect shelf.pad_for(steady(1), 4) == pad_with(4)
-  expect shelf.pad_for(steady(2), 4).is_blank() and shelf.pad_for(steady(1), 9).is_blank()
-  expect shelf.pad_for(Choice { seed: 1, grade: :tricky }, 4).is_blank()
+  expect shelf.pad_for(steady(1), 25) == pad_with(4)
+  expect shelf.pad_for(steady(2), 25).is_blank() and shelf.pad_for(steady(1), 9).is_blank()
+  expect shelf.pad_for(Choice { seed: 1, grade: :tricky }, 25).is_blank()
 }
 
 test "a full shelf drops the grid that was written in longest ago" {
@@ -20,9 +14,9 @@ test "a full shelf drops the grid that was written in longest ago" {
   for seed in 1..=100 { shelf.put(steady(seed), pad_with(3)) }
   shelf.put(steady(1), pad_with(4))
   shelf.put(steady(101), pad_with(5))
-  shelf.put(steady(102), Pad.blank(4))
-  expect shelf.pad_for(steady(2), 4).is_blank()
-  expect shelf.pad_for(steady(1), 4) == pad_with(4) and shelf.pad_for(steady(3), 4) == pad_with(3)
+  shelf.put(steady(102), Pad.blank(25))
+  expect shelf.pad_for(steady(2), 25).is_blank()
+  expect shelf.pad_for(steady(1), 25) == pad_with(4) and shelf.pad_for(steady(3), 25) == pad_with(3)
 }
 
 fn three_grids() -> Shelf {
@@ -98,18 +92,9 @@ test "strikes that no press could have made are damage, which costs only their o
   expect Shelf.from_whole(text) is none and Shelf.salvaged_from(text) == three_grids()
 }
 
-// The stingiest browsers allow a site 5 MB, at two bytes a character.
-test "100 raffles fit in storage, even with every number struck from ten tickets of four digits" {
-  var shelf = Shelf(), pad = Pad.blank(25)
-  for square in 0..25 {
-    for digit in 0..=9 { pad.toggle_maybe(square, digit) }
-    pad.write(square, 9)
-  }
-
-  for ticket in 0..10 {
-    pad.strikes.value.strike(ticket, List.filled_by(9000, at => 1000 + at))
-  }
-
+test "an earlier page's 100 raffles are read whole, even with every number struck" {
+  var shelf = Shelf()
+  pad = fullest_pad()
   for seed in 1..=100 { shelf.put(steady(99_999_000 + seed), pad) }
   text = json.encode(shelf)
   expect text.size < 2_000_000 and Shelf.from_whole(text) == shelf and shelf.kept.size == 100

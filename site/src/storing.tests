@@ -1,9 +1,35 @@
 // Helpers for the tests of what's saved.
 import test_tabs { BrowserTab, css }
+import ./pad { Pad }
 import ./playing { serial }
+import ./shelf { Choice }
 
-// A record as earlier pages wrote it, from squares such as "7...".
-pub fn record(seed: Int, grade: Str, squares: Str) -> Text {
+pub fn steady(seed: Int) -> Choice { Choice { seed, grade: :steady } }
+
+// A grid with this digit in its first square, or a blank one for 0.
+pub fn pad_with(digit: Int) -> Pad {
+  var pad = Pad.blank(25)
+  if digit > 0 { pad.write(0, digit) }
+  pad
+}
+
+// It has every maybe, and every number struck from ten tickets of four digits.
+pub fn fullest_pad() -> Pad {
+  var pad = Pad.blank(25)
+  for square in 0..25 {
+    for digit in 0..=9 { pad.toggle_maybe(square, digit) }
+    pad.write(square, 9)
+  }
+
+  for ticket in 0..10 {
+    pad.strikes.value.strike(ticket, List.filled_by(9000, at => 1000 + at))
+  }
+
+  pad
+}
+
+// One grid as it's saved, from squares such as "7...".
+pub fn grid_text(seed: Int, grade: Str, squares: Str) -> Text {
   marks = squares.bytes.map(square => if square == '.' {
     `{"maybes":[]}`
   } else {
@@ -19,8 +45,9 @@ pub fn record(seed: Int, grade: Str, squares: Str) -> Text {
     + "]}}"
 }
 
-pub fn shelf_of(records: [Text]) -> Text {
-  `{"kept":[` + records.join(",") + `],"last_opened":{"seed":4,"grade":"steady"}}`
+// The one text in which an earlier page saved all its grids.
+pub fn old_shelf_text(grids: [Text]) -> Text {
+  `{"kept":[` + grids.join(",") + `],"last_opened":{"seed":4,"grade":"steady"}}`
 }
 
 pub fn type_in_1_across(tab: BrowserTab, digit: Str) {
