@@ -19,6 +19,22 @@ test "a first visit opens today's raffle, and a later one the raffle that was la
   expect tab.address() == "/?seed={today}&grade=gentle"
 }
 
+const no_such_raffle = "That link doesn’t name a raffle, so here’s another."
+
+test "a link that lacks a number or a grade takes it from the raffle that was last open" {
+  set_time_limit(120s)
+  tab = open_raffle(seed: 8, grade: :tricky)
+  for (link, seed, is_wrong) in [
+    ("/?grade=gentle", 8, false),
+    ("/?seed=4", 4, false),
+    ("/?seed=5&grade=hard", 5, true),
+  ] {
+    visit(tab, link)
+    expect tab.address() == "/?seed={seed}&grade=gentle" and tab.count(css(".ticket")) == 10
+    expect tab.is_visible(no_such_raffle) == is_wrong
+  }
+}
+
 test "a link that names no raffle says so, and opens one" {
   tab = open_tab(
     each(
@@ -29,7 +45,7 @@ test "a link that names no raffle says so, and opens one" {
     )
   )
   wait(1s)
-  expect tab.is_visible("That link doesn’t name a raffle, so here’s another.")
+  expect tab.is_visible(no_such_raffle)
   expect tab.count(css(".ticket")) == 10
 }
 

@@ -48,6 +48,26 @@ test "a long list says what it's waiting on, and shows the rest when asked" {
   expect tab.count(css(".numbers button")) == 810 and listed(tab).ends_with("998 999")
 }
 
+test "a long list is short again once another ticket has been chosen" {
+  tab = open_list(seed: 3, grade: :tricky)
+  choose(tab, "Dad")
+  expect tab.count(css(".numbers button")) == 48
+  tab.click("Show all 810")
+  expect tab.count(css(".numbers button")) == 810
+  for whose in ["Ivy", "Dad"] { choose(tab, whose) }
+  expect tab.count(css(".numbers button")) == 48
+}
+
+test "but it stays long while its ticket is chosen, even if nothing fits for a moment" {
+  tab = open_list(seed: 3, grade: :tricky)
+  choose(tab, "Dad")
+  tab.click("Show all 810")
+  tab.press("0")
+  expect listed(tab) == ""
+  tab.press("backspace")
+  expect tab.count(css(".numbers button")) == 810
+}
+
 test "tickets can be considered together, whichever comes first" {
   tab = open_list()
   tab.click("With Baby Bo’s")

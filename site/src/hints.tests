@@ -173,6 +173,18 @@ fn ask(tab: BrowserTab) {
 
 fn heading(tab: BrowserTab) -> Text { tab.texts(css(".drawer h2")).join(" ") }
 
+test "Undo brings back a hint that was followed, as a nudge, and Redo ends it again" {
+  tab = open_raffle(seed: 3, grade: :tricky)
+  ask(tab)
+  for button in ["Show me how", "Pencil that in"] { tab.click(button) }
+  expect tab.texts(css(".digit")) == ["9"] and tab.texts(css("#square-19 .digit")) == ["9"]
+  expect heading(tab) == "Stuck?"
+  tab.click("Undo")
+  expect heading(tab) == "Look at Grandma’s and Ivy’s together" and tab.is_visible("Show me how")
+  tab.click("Redo")
+  expect heading(tab) == "Stuck?"
+}
+
 // Strikes these from a ticket's list, and goes back to the hint.
 fn strike_for(tab: BrowserTab, whose: Str, numbers: [Int]) {
   tab.click("What fits")

@@ -118,6 +118,22 @@ test "Backspace goes back along a full ticket from its last digit" {
   }
 }
 
+test "the opening is marked while it's unfinished, Delete stays put, and Shift+Enter goes back" {
+  tab = open_raffle(seed: 3, grade: :tricky)
+  marked = css(".ticket:has(mark) strong")
+  for key in ["8", "1", "9"] { tab.press(key) }
+  expect tab.texts(marked) == ["Grandma’s"] and tab.is_visible("Start here")
+  tab.press("2")
+  expect not tab.is_visible("Start here")
+  tab.click(square(3, 5))
+  for _ in 0..2 { tab.press("delete") }
+  expect serial(tab, 8) == "8·92" and tab.texts(marked) == ["Grandma’s"]
+  expect tab.attribute(css(".square.cursor"), "aria-label") == square(3, 5)
+  tab.press("shift+enter")
+  expect tab.attribute(css(".square.cursor"), "aria-label") == square(2, 1)
+  expect tab.texts(css(".place")) == ["3 Down"]
+}
+
 test "maybes stay in their square, and aren't read as digits" {
   tab = open_raffle()
   tab.click("Maybes")

@@ -1,6 +1,6 @@
 import test_tabs { css, wait }
 import ./raffle
-import ./playing { answer, drawn_digits, empty, open_raffle, write_the_answer }
+import ./playing { answer, drawn_digits, empty, open_raffle, write, write_the_answer }
 
 with test_tabs
 
@@ -40,6 +40,24 @@ test "a win leads on to a harder raffle" {
   tab.click("Try a tricky one")
   wait(1s)
   expect tab.address().ends_with("&grade=tricky") and tab.count(css(".digit")) == 0
+}
+
+test "a fiendish win offers another, and nothing harder" {
+  set_time_limit(120s)
+  tab = open_raffle(grade: :fiendish)
+  for (whose, digits) in [
+    ("Ivy", "344"), ("Grandma", "34"), ("Ada", "443"), ("Uncle", "378"), ("Dad", "576"),
+    ("Mum", "43"), ("Baby Bo", "1462"), ("Pickle", "4386"), ("Aunt Flo", "335"),
+    ("Cousin Jo", "77"),
+  ] {
+    if not tab.is_visible("Every ticket found!") { write(tab, whose, digits) }
+  }
+
+  expect tab.texts(css(".congratulations button")) == ["Play another"]
+  tab.click("Play another")
+  wait(1s)
+  expect tab.address().ends_with("&grade=fiendish") and tab.count(css(".digit")) == 0
+  expect tab.count(css(".ticket")) == 10
 }
 
 test "each relative gets the prize that was drawn for them" {

@@ -1,22 +1,28 @@
 import random
 import test_tabs { BrowserTab, css, open_blank_tab, wait }
 import ./playing { counts_left, go_to, not_saved, open_raffle, serial, visit, visit_raffle, write }
-import ./storing { grid_text, in_1_across, old_shelf_text, type_in_1_across }
+import ./storing { all_stored, grid_text, in_1_across, old_shelf_text, type_in_1_across }
 
 with test_tabs
 
 test "a grid from when Gentle was 4 × 4 is dropped without a word, and the others are kept" {
   tab = open_blank_tab()
   old_gentle = grid_text(19, "gentle", "7...............")
-  tab.store(:local, "raffles", old_shelf_text([
-    old_gentle,
-    grid_text(4, "steady", "...1....4....4..........."),
-  ]))
+  tab.store(:local, "raffles", old_shelf_text([old_gentle, steady_4_text()]))
   visit_raffle(tab, 19, :gentle)
   expect tab.count(css(".ticket")) == 10 and tab.count(css(".digit")) == 0
   expect not tab.screen().contains("couldn")
   visit_raffle(tab, 4, :steady)
   expect serial(tab, 5) == "144" and not tab.screen().contains("couldn")
+}
+
+// It has 144 in 2 Down.
+fn steady_4_text() -> Text { grid_text(4, "steady", "...1....4....4...........") }
+
+// It has 8192, a maybe 1 and a struck 29 for Ivy, and `first` in the first square of 1 Across.
+fn tricky_3_text(first: Str) -> Text {
+  grid_text(3, "tricky", ".{first}.......8....1....9....2", maybes: "..................1")
+    .replace("]}}", `],"struck":[[3,"AAAAIA=="]]}}`)
 }
 
 fn saved_in_1_across(seed: Int) -> Text {
@@ -195,7 +201,7 @@ test "however a record is damaged, those before and after it stay, and so does t
     (grid_text(5, "steady", ".7......................."), "null"),
   )
 
-  before = grid_text(4, "steady", "...1....4....4...........")
+  before = steady_4_text()
   after = grid_text(1, "steady", "524......................")
   damaged = grid_text(5, "steady", ".7.......................").replace(right, wrong)
   text = old_shelf_text([before, damaged, after])
@@ -230,7 +236,7 @@ test "a second damaged text is kept beside the first, and so is a third" {
 
 test "while storage is too full to mend, it says so just once, and the unread text isn't lost" {
   tab = open_blank_tab()
-  text = old_shelf_text(["7", grid_text(4, "steady", "...1....4....4...........")])
+  text = old_shelf_text(["7", steady_4_text()])
   tab.store(:local, "raffles", text)
   tab.set_storage_full(true)
   visit_raffle(tab, 4, :steady)
@@ -254,10 +260,7 @@ test "damage doesn't blank a grid that's being played, and its next change saves
 test "an earlier page's grids open with their digits, maybes and strikes, even in full storage" {
   set_time_limit(120s)
   tab = open_blank_tab()
-  tricky = grid_text(3, "tricky", ".........8....1....9....2")
-    .replace(`[]},{"digit":9`, `[1]},{"digit":9`)
-    .replace("]}}", `],"struck":[[3,"AAAAIA=="]]}}`)
-  tab.store(:local, "raffles", old_shelf_text([tricky, grid_text(4, "steady", "...1....4....4...........")]))
+  tab.store(:local, "raffles", old_shelf_text([tricky_3_text("."), steady_4_text()]))
   tab.set_storage_full(each(false, true))
   visit(tab, "/")
   expect tab.address() == "/?seed=4&grade=steady" and serial(tab, 5) == "144"
@@ -268,4 +271,74 @@ test "an earlier page's grids open with their digits, maybes and strikes, even i
   tab.reload()
   wait(1s)
   expect serial(tab, 8) == "8192" and not tab.screen().contains("couldn")
+}
+
+// What three changes to an earlier page's grids leave in storage, by its keys without their stamps.
+// Browsers hold these very texts, so a page has to go on reading them.
+fn texts_of_both_designs() -> List<(Text, Text)> {
+  blank = ".".repeat(25)
+  [
+    ("raffles", old_shelf_text([steady_4_text()])),
+    ("raffles.last_opened", `{"seed":154,"grade":"gentle"}`),
+    ("raffles/gentle/154/", grid_text(154, "gentle", blank, maybes: "..............5")),
+    ("raffles/steady/5/", grid_text(5, "steady", blank)),
+    ("raffles/tricky/3/", tricky_3_text("6")),
+  ]
+}
+
+test "changes beside an earlier page's grids are saved as just these texts" {
+  set_time_limit(120s)
+  old_text = old_shelf_text([tricky_3_text("."), steady_4_text()])
+  tab = open_with_stored(old_text, "/?seed=3&grade=tricky")
+  type_in_1_across(tab, "6")
+  visit_raffle(tab, 5, :steady)
+  tab.press("1")
+  tab.click("Clear")
+  visit_raffle(tab, 154, :gentle)
+  for key in ["m", "5"] { tab.press(key) }
+  unstamped = all_stored(tab).map((key, text) => {
+    (if key.find_last('/') is some(at) { "{key[..=at]}" } else { "{key}" }, "{text}")
+  })
+
+  expect unstamped.sorted() == texts_of_both_designs()
+}
+
+const stamp = 1_799_000_000_000
+
+fn store_both_designs() -> BrowserTab {
+  tab = open_blank_tab()
+  for (key, text) in texts_of_both_designs() {
+    tab.store(:local, if key.ends_with("/") { "{key}{stamp}" } else { key }, text)
+  }
+
+  tab
+}
+
+test "those texts open as they were left, starting with the raffle that was last open" {
+  set_time_limit(120s)
+  tab = store_both_designs()
+  visit(tab, "/")
+  expect tab.address() == "/?seed=154&grade=gentle" and tab.texts(css(".digit, .maybe")) == ["5"]
+  expect tab.texts(css("#square-14 .maybe")) == ["5"] and not tab.screen().contains("couldn")
+  visit_raffle(tab, 3, :tricky)
+  expect serial(tab, 8) == "8192" and serial(tab, 0) == "6··"
+  expect tab.texts(css("#square-18 .maybe")) == ["1"] and counts_left(tab) == "Ivy’s 4 left"
+  visit_raffle(tab, 4, :steady)
+  expect serial(tab, 5) == "144"
+  visit_raffle(tab, 5, :steady)
+  expect tab.is_disabled("Clear") and not tab.screen().contains("couldn")
+}
+
+test "a damaged note of the last raffle gives way quietly, and a damaged record is told of once" {
+  set_time_limit(120s)
+  tab = store_both_designs()
+  tab.store(:local, "raffles.last_opened", "nonsense")
+  visit(tab, "/")
+  expect tab.address() == "/?seed=4&grade=steady" and not tab.screen().contains("couldn")
+  tab.store(:local, "raffles/gentle/154/{stamp}", "nonsense")
+  visit_raffle(tab, 3, :tricky)
+  expect tab.texts(css(".digit")) == ["6", "8", "1", "9", "2"] and tab.is_visible(not_read)
+  visit_raffle(tab, 154, :gentle)
+  expect tab.is_disabled("Clear") and not tab.screen().contains("couldn")
+  expect tab.stored(:local, "raffles.unread") == "nonsense"
 }

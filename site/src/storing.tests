@@ -28,12 +28,12 @@ pub fn fullest_pad() -> Pad {
   pad
 }
 
-// One grid as it's saved, from squares such as "7...".
-pub fn grid_text(seed: Int, grade: Str, squares: Str) -> Text {
-  marks = squares.bytes.map(square => if square == '.' {
-    `{"maybes":[]}`
-  } else {
-    `{"digit":` + "{Char(square)}" + `,"maybes":[]}`
+// One grid as it's saved, from squares such as "7...". Its maybes are drawn in the same way.
+pub fn grid_text(seed: Int, grade: Str, squares: Str, maybes: Str = "") -> Text {
+  marks = List.filled_by(squares.size, at => {
+    digit = if squares[at] == '.' { "" } else { `"digit":` + "{Char(squares[at])}," }
+    maybe = if at < maybes.size and maybes[at] != '.' { "{Char(maybes[at])}" } else { "" }
+    `{` + digit + `"maybes":[` + maybe + `]}`
   })
 
   `{"choice":{"seed":`

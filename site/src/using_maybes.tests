@@ -51,6 +51,19 @@ test "a clue's count agrees with its list, and still needs a strike" {
   expect tally(tab) == "4 numbers fit, and 3 are left." and counts_left(tab) == "Grandma’s 3 left"
 }
 
+test "strikes and maybes together set the tally, the highlights and the clue's count" {
+  tab = open_list(seed: 3, grade: :tricky)
+  note(tab, "Ivy", "12")
+  for switch in ["Use my maybes", "Strike out"] { tab.click(switch) }
+  strike(tab, [11, 13, 17, 23])
+  expect tally(tab) == "6 numbers fit, and 2 are left." and counts_left(tab) == "Ivy’s 2 left"
+  expect tab.texts(css(".numbers mark")) == ["9", "9"]
+  expect tab.texts(css(".numbers button:has(mark)")) == ["19", "29"]
+  tab.click("Use my maybes")
+  expect tally(tab) == "21 numbers fit, and 17 are left." and counts_left(tab) == "Ivy’s 17 left"
+  expect tab.count(css(".numbers mark")) == 0
+}
+
 test "a wrong maybe empties just its own tickets' lists, and a hint ignores it" {
   tab = open_with_maybes()
   note(tab, "Grandma", "3")
