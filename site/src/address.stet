@@ -5,10 +5,9 @@ import worker
 import widgets/toasts
 import ./game
 import ./puzzle { Grade }
-import ./raffle { draw_raffle }
+import ./raffle { Choice, draw_raffle }
 import ./saving
 import ./setter { Seed }
-import ./shelf { Choice }
 
 // The raffle that the address names, which may still be being drawn.
 pub live asked = choice_in(router.query("seed"), router.query("grade"))

@@ -5,7 +5,8 @@
 // it is, it can't touch one that has been saved since.
 import json
 import ./pad { Pad }
-import ./shelf { Choice, Kept, Shelf, most_kept }
+import ./raffle { Choice }
+import ./shelf { Kept, Shelf, most_kept }
 
 // Earlier pages kept the whole shelf under this key. Every record's key begins with it too.
 pub const shelf_key = "raffles"

@@ -1,7 +1,7 @@
 // The grids that this tab has written in, but that the browser hasn't yet taken.
 import ./archive { Archive, Record }
 import ./pad { Pad }
-import ./shelf { Choice }
+import ./raffle { Choice }
 
 // `replaces` is the grid that was saved for the raffle when this one was written.
 data Unsaved { record: Record, replaces: Pad }

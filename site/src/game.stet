@@ -14,7 +14,6 @@ import ./notes { Notes }
 import ./pad { Mark, Pad }
 import ./raffle { Raffle }
 import ./saving
-import ./shelf { Choice }
 import ./step { Step }
 import ./strikes { Strikes }
 import ./ways { Ways }
@@ -44,7 +43,7 @@ var advice: (Hint, Grid, Strikes)? = none
 pub var history = undo.History<Pad>.new(max_steps: 1000)
 
 live other_tabs = storage.watch(shelf_key, on.outside_change: catch_up())
-pub live choice = @current.map(raffle => Choice { seed: raffle.seed, grade: raffle.puzzle.grade })
+pub live choice = @current.map(raffle => raffle.choice())
 pub live grid = @marks.grid()
 pub live struck = @marks.strikes.value
 pub live notes = Notes { strikes: @struck, maybes: @marks.maybes_in_use(@uses_maybes) }
@@ -60,8 +59,7 @@ pub live has_unchecked_strikes = @advice is some((_, _, then)) and @struck != th
 pub live is_won = @current?.puzzle.crossword.is_solved_by(@grid) else false
 
 pub fn begin(take next: Raffle) {
-  opened = Choice { seed: next.seed, grade: next.puzzle.grade }
-  @marks = saving.open(opened, next.puzzle.crossword.layout.size())
+  @marks = saving.open(next.choice(), next.puzzle.crossword.layout.size())
   @pencil = Cursor { ticket: next.puzzle.opening }
   @just_typed = none
   @group = [next.puzzle.opening]

@@ -3,7 +3,7 @@ import test_tabs { BrowserTab, css, wait }
 import ./archive { Record }
 import ./pad { Pad }
 import ./playing { choose, counts_left, note, open_raffle, open_to_strike, serial, strike, write }
-import ./shelf { Choice }
+import ./raffle { Choice }
 
 with test_tabs
 

@@ -1,9 +1,14 @@
 // A puzzle with its story: whose ticket is whose, and what each of them won.
+import json { Json }
 import random { Rng }
 import ./clue { Clue, Ticket }
 import ./deducing
 import ./puzzle { Grade, Puzzle }
 import ./setter { Seed }
+
+// A seed and a grade are all it takes to draw a raffle again.
+pub data Choice { seed: Seed, grade: Grade }
+Choice is Json { is_saved = true }
 
 // They stand in this order for the family portrait.
 pub table Relative | title: Str {
@@ -74,6 +79,8 @@ fn cast(edit rng: Rng, clues: [Clue], opening: Ticket) -> List<Relative> {
     ticket => roles.get(ticket) else (others.pop() else panic("there's one for each")),
   )
 }
+
+pub fn Raffle.choice(self) -> Choice { Choice { seed: @seed, grade: @puzzle.grade } }
 
 pub fn Raffle.relative(self, ticket: Ticket) -> Relative { @winners[ticket].relative }
 

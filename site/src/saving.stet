@@ -4,7 +4,7 @@ import widgets/toasts
 import ./archive { Archive, Record, shelf_key }
 import ./backlog { Backlog }
 import ./pad { Pad }
-import ./shelf { Choice }
+import ./raffle { Choice }
 
 const last_opened_key = "raffles.last_opened"
 const unread_key = "raffles.unread"

@@ -1,12 +1,8 @@
 // The grids that are kept in the browser, so that a raffle can be left and come back to.
 import json { Json }
 import ./pad { Pad }
-import ./puzzle { Grade }
-import ./setter { Seed }
-
-// A seed and a grade are all it takes to draw a raffle again.
-pub data Choice { seed: Seed, grade: Grade }
-Choice is Json { is_saved = true }
+import ./raffle { Choice }
+import ./setter
 
 pub data Kept { choice: Choice, pad: Pad }
 Kept is Json { is_saved = true }

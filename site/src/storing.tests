@@ -2,7 +2,7 @@
 import test_tabs { BrowserTab, css }
 import ./pad { Pad }
 import ./playing { serial }
-import ./shelf { Choice }
+import ./raffle { Choice }
 
 pub fn steady(seed: Int) -> Choice { Choice { seed, grade: :steady } }
 

@@ -5,7 +5,7 @@ import widgets/tooltips
 import ./address
 import ./help
 import ./puzzle { Grade }
-import ./shelf { Choice }
+import ./raffle { Choice }
 
 pub view Toolbar(choice: Choice) {
   <nav aria-label="Raffles">
