@@ -4,17 +4,18 @@
 // a new record under a new key, and a tab removes only records that it has read. However far behind
 // it is, it can't touch one that has been saved since.
 import json
+import ./keys
+import ./old_shelf { OldShelf }
 import ./pad { Pad }
 import ./raffle { Choice }
 import ./shelf { Kept, Shelf, most_kept }
 
-// Earlier pages kept the whole shelf under this key. Every record's key begins with it too.
-pub const shelf_key = "raffles"
-
 // Of two records, the later has the larger stamp. A blank grid's says that its raffle was cleared.
 pub data Record { choice: Choice, pad: Pad, stamp: Int }
 
-pub fn Record.key(self) -> Text { "{shelf_key}/{@choice.grade.name}/{@choice.seed}/{@stamp}" }
+pub fn Record.key(self) -> Text {
+  "{keys.record_prefix}{@choice.grade.name}/{@choice.seed}/{@stamp}"
+}
 
 pub fn Record.text(self) -> Text { json.encode(Kept { choice: @choice, pad: @pad }) }
 
@@ -29,7 +30,7 @@ fn Record.replaces(self, other: Record) -> Bool { @choice == other.choice and @s
 
 pub type Archive {
   // What can be read of an earlier page's shelf. Its grids are older than any record.
-  pub readonly inherited: Shelf = Shelf(),
+  pub readonly old_shelf: OldShelf = OldShelf {},
   // The oldest comes first.
   records: List<Record> = [],
   // The texts that couldn't all be read, by their keys.
@@ -39,12 +40,12 @@ pub type Archive {
 pub fn Archive.new(stored: Map<Text, Text>) -> Archive {
   var archive = Archive {}
   for key, text in stored {
-    if key == shelf_key {
-      archive.inherited = Shelf.from_whole(text) else {
+    if key == keys.old_shelf {
+      archive.old_shelf = OldShelf.from_whole(text) else {
         archive.damaged[key] = text
-        Shelf.salvaged_from(text)
+        OldShelf.salvaged_from(text)
       }
-    } else if key.starts_with("{shelf_key}/") {
+    } else if key.starts_with(keys.record_prefix) {
       if Record.read(key, text) is some(record) {
         archive.records.push(record)
       } else {
@@ -60,7 +61,7 @@ pub fn Archive.new(stored: Map<Text, Text>) -> Archive {
 // A raffle's latest save, even if it has been pushed off the shelf.
 pub fn Archive.newest(self, choice: Choice) -> Record? {
   @records.last_where(it => it.choice == choice)
-    else Record { choice, pad: try @inherited.saved_pad(choice), stamp: 0 }
+    else Record { choice, pad: try @old_shelf.pad_for(choice), stamp: 0 }
 }
 
 // The clock orders the saves that tabs haven't heard of, but it may have been set back.
@@ -82,8 +83,7 @@ fn Archive.has_record_of(self, choice: Choice) -> Bool { @records.any(it => it.c
 
 // The grids that count as saved. Storage may still hold one that has been pushed out.
 pub fn Archive.shelf(self) -> Shelf {
-  var shelf = copy @inherited
-  shelf.retain(choice => not @has_record_of(choice))
+  var shelf = Shelf(@old_shelf.kept.filter(it => not @has_record_of(it.choice)))
   for record in @records {
     if not @is_replaced(record) { shelf.put(record.choice, record.pad) }
   }
@@ -91,14 +91,13 @@ pub fn Archive.shelf(self) -> Shelf {
   shelf
 }
 
-// Gives the inherited shelf without the grids that have been replaced or pushed out, and the
+// Gives the old shelf without the grids that have been replaced or pushed out, and the
 // records that can go. The latest blank ones stay, for tabs that have yet to hear of them.
-pub fn Archive.sorted_out(self) -> (Shelf, List<Record>) {
+pub fn Archive.sorted_out(self) -> (OldShelf, List<Record>) {
   shelf = @shelf()
-  var inherited = copy @inherited
-  inherited.retain(choice => shelf.has(choice) and not @has_record_of(choice))
+  old_shelf = @old_shelf.only(choice => shelf.has(choice) and not @has_record_of(choice))
   blanks = @records.filter(it => it.pad.is_blank() and not @is_replaced(it))
   leftovers =
     @records.filter(it => @is_replaced(it) or not (shelf.has(it.choice) or it.pad.is_blank()))
-  (inherited, leftovers + blanks[..max(0, blanks.size - most_kept)])
+  (old_shelf, leftovers + blanks[..max(0, blanks.size - most_kept)])
 }

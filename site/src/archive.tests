@@ -1,18 +1,23 @@
 import random
 import ./storing { fullest_pad, pad_with, steady }
 
+fn old_shelf_with(seeds: [Int]) -> OldShelf {
+  OldShelf { kept: seeds.map(seed => Kept { choice: steady(seed), pad: pad_with(9) }) }
+}
+
 fn sweep(edit stored: Map<Text, Text>) {
-  (inherited, leftovers) = Archive(stored).sorted_out()
-  stored[shelf_key] = json.encode(inherited)
+  (trimmed, leftovers) = Archive(stored).sorted_out()
+  stored[keys.old_shelf] = json.encode(trimmed)
   for record in leftovers { _ = stored.swap_remove(record.key()) }
 }
 
 // The model is one shelf that's given each save in turn, as earlier pages kept.
 test "records make the shelf that their saves would, whatever the clock says" {
   set_time_limit(120s)
-  var rng = random.new(each(1..=3)), model = Shelf(), stored = Map<Text, Text>()
-  for seed in 1..=100 { model.put(steady(seed), pad_with(9)) }
-  stored[shelf_key] = json.encode(model)
+  var rng = random.new(each(1..=3)), stored = Map<Text, Text>()
+  earlier = old_shelf_with(List.filled_by(100, at => at + 1))
+  stored[keys.old_shelf] = json.encode(earlier)
+  var model = Shelf(earlier.kept)
   for _ in 0..150 {
     archive = Archive(stored)
     now = Moment.checked_from_ms(rng.below(200)) else panic("it's in range")
@@ -37,9 +42,8 @@ test "records make the shelf that their saves would, whatever the clock says" {
 }
 
 test "a sweep leaves the latest 100 grids and the latest 100 blanks, and nothing else" {
-  var stored = Map<Text, Text>(), inherited = Shelf()
-  for seed in [1, 300, 999] { inherited.put(steady(seed), pad_with(9)) }
-  stored[shelf_key] = json.encode(inherited)
+  var stored = Map<Text, Text>()
+  stored[keys.old_shelf] = json.encode(old_shelf_with([1, 300, 999]))
   for seed in 1..=300 {
     for (digit, stamp) in [(5, seed), (seed % 2, 1000 + seed)] {
       record = Record { choice: steady(seed), pad: pad_with(digit), stamp }
@@ -49,7 +53,7 @@ test "a sweep leaves the latest 100 grids and the latest 100 blanks, and nothing
 
   sweep(edit stored)
   expect Archive(stored).records.map(it => it.stamp) == List.filled_by(200, at => 1101 + at)
-  expect Archive(stored).inherited == Shelf() and stored.size == 201
+  expect Archive(stored).old_shelf == OldShelf {} and stored.size == 201
 }
 
 test "no slip at any byte of a record goes unnoticed, or makes it another raffle's" {

@@ -1,8 +1,6 @@
 // The raffle that's being played, and what the player has written in it.
-import storage
 import extra/undo
 import widgets/toasts
-import ./archive { shelf_key }
 import ./arithmetic { Digit, Number }
 import ./clue { Ticket }
 import ./crossword { Grid }
@@ -42,7 +40,7 @@ pub var step_shown: Int? = none
 var advice: (Hint, Grid, Strikes)? = none
 pub var history = undo.History<Pad>.new(max_steps: 1000)
 
-live other_tabs = storage.watch(shelf_key, on.outside_change: catch_up())
+live other_tabs = saving.watch(on.outside_change: catch_up())
 pub live choice = @current.map(raffle => raffle.choice())
 pub live grid = @marks.grid()
 pub live struck = @marks.strikes.value

@@ -1,13 +1,12 @@
 // Keeps the grids in the browser's storage, which every tab shares.
 import json
+import storage
 import widgets/toasts
-import ./archive { Archive, Record, shelf_key }
+import ./archive { Archive, Record }
 import ./backlog { Backlog }
+import ./keys
 import ./pad { Pad }
 import ./raffle { Choice }
-
-const last_opened_key = "raffles.last_opened"
-const unread_key = "raffles.unread"
 
 var unsaved = Backlog()
 var has_failed = false
@@ -27,15 +26,15 @@ var reported: List<Text> = []
 fn stored() -> Archive {
   var texts = Map<Text, Text>()
   for key in Storage.keys(:local) {
-    if key.starts_with(shelf_key) { texts[key] = Storage.get(:local, key) else continue }
+    if key.starts_with(keys.prefix) { texts[key] = Storage.get(:local, key) else continue }
   }
 
   Archive(texts)
 }
 
 pub fn last_opened() -> Choice? {
-  json.try_decode<Choice>(Storage.get(:local, last_opened_key) else "")
-    else stored().inherited.last_opened
+  json.try_decode<Choice>(Storage.get(:local, keys.last_opened) else "")
+    else stored().old_shelf.last_opened
 }
 
 // Notes that this raffle is the last opened, and gives its grid.
@@ -77,7 +76,7 @@ fn store(archive: Archive, current: Choice, is_opening: Bool = false) {
 
   // The save that failed may have been the one that opened this raffle.
   if is_opening or @has_failed {
-    @has_failed = not Storage.set(:local, last_opened_key, json.encode(current))
+    @has_failed = not Storage.set(:local, keys.last_opened, json.encode(current))
   }
 
   if not @unsaved.records().is_empty() { @has_failed = true }
@@ -102,10 +101,11 @@ fn put(archive: Archive, record: Record) -> Bool {
 fn remove(key: Str) { _ = Storage.set(:local, key, none) }
 
 fn sweep(archive: Archive) {
-  (inherited, leftovers) = archive.sorted_out()
+  (old_shelf, leftovers) = archive.sorted_out()
 
-  // A record has to stay for as long as the inherited grid that it replaces.
-  if inherited != archive.inherited and not Storage.set(:local, shelf_key, json.encode(inherited)) {
+  // A record has to stay for as long as the old shelf's grid that it replaces.
+  if old_shelf != archive.old_shelf
+      and not Storage.set(:local, keys.old_shelf, json.encode(old_shelf)) {
     return
   }
 
@@ -122,7 +122,7 @@ fn mend(archive: Archive) -> Bool {
   }
 
   for key, text in archive.damaged {
-    salvaged = if key == shelf_key { json.encode(archive.inherited) } else { none }
+    salvaged = if key == keys.old_shelf { json.encode(archive.old_shelf) } else { none }
     if not (set_aside(text) and Storage.set(:local, key, salvaged)) { return false }
   }
 
@@ -130,14 +130,19 @@ fn mend(archive: Archive) -> Bool {
 }
 
 fn set_aside(text: Str) -> Bool {
-  var key: Text = unread_key, count = 1
+  var key: Text = keys.unread, count = 1
   while Storage.get(:local, key) is some(held) {
     if held == text { return true }
     count += 1
-    key = "{unread_key}.{count}"
+    key = "{keys.unread}.{count}"
   }
 
   Storage.set(:local, key, text)
+}
+
+// Runs `on.outside_change` whenever another tab may have saved something.
+pub helper watch(on.outside_change) {
+  live watcher = storage.watch(keys.prefix, on.outside_change: on.outside_change())
 }
 
 // The raffle's latest save, unless taking that would lose digits that this tab couldn't save. A

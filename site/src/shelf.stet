@@ -1,14 +1,12 @@
-// The grids that are kept in the browser, so that a raffle can be left and come back to.
+// The hundred grids that count as saved, so that a raffle can be left and come back to.
 import json { Json }
 import ./pad { Pad }
 import ./raffle { Choice }
 import ./setter
 
+// A grid as it's saved, with the raffle that it belongs to.
 pub data Kept { choice: Choice, pad: Pad }
 Kept is Json { is_saved = true }
-
-// Gentle raffles were once 4 × 4. Those are gone, so nothing is lost with their grids.
-fn Kept.is_obsolete(self) -> Bool { @choice.grade == :gentle and @pad.marks.size == 16 }
 
 pub fn Kept.fits_its_raffle(self) -> Bool {
   @pad.marks.size == setter.grid_size(@choice.grade)
@@ -18,47 +16,11 @@ pub fn Kept.fits_its_raffle(self) -> Bool {
 pub const most_kept = 100
 
 // The grid that was written in longest ago comes first.
-pub type Shelf { kept: List<Kept> = [], pub last_opened: Choice? = none }
-pub Shelf is Json { is_saved = true }
+pub type Shelf { kept: List<Kept> }
 
-pub fn Shelf.new() -> Shelf { Shelf {} }
-
-// It's none if any part of the text can't be read.
-pub fn Shelf.from_whole(text: Str) -> Shelf? {
-  // A missing list would otherwise be read as an empty one.
-  if not text.contains(`"kept"`) { return none }
-  var shelf = try json.try_decode<Shelf>(text)
-  shelf.kept.retain(it => not it.is_obsolete())
-  if shelf.kept.all(it => it.fits_its_raffle()) { shelf } else { none }
-}
-
-// Damaged text may not even be JSON, so this tries each pair of braces for a record.
-pub fn Shelf.salvaged_from(text: Str) -> Shelf {
-  var kept = List<Kept>(), starts = List<Int>()
-  for at, byte in text.bytes {
-    if byte == '{' { starts.push(at) }
-    if byte != '}' { continue }
-    record = json.try_decode<Kept>(text[(starts.pop() else continue)..=at]) else continue
-    if record.fits_its_raffle() { kept.push(record) }
-  }
-
-  Shelf { kept, last_opened: last_opened_in(text) }
-}
-
-fn last_opened_in(text: Str) -> Choice? {
-  rest = try text.cut_text(`"last_opened":`).1
-  json.try_decode<Choice>(rest[..=try rest.find('}')])
-}
+pub fn Shelf.new(take kept: List<Kept>) -> Shelf { Shelf { kept } }
 
 pub fn Shelf.has(self, choice: Choice) -> Bool { @kept.any(it => it.choice == choice) }
-
-pub fn Shelf.saved_pad(self, choice: Choice) -> Pad? {
-  @kept.first_where(it => it.choice == choice)?.pad
-}
-
-pub fn Shelf.retain(edit self, is_wanted: fn(Choice) -> Bool) {
-  @kept.retain(it => is_wanted(it.choice))
-}
 
 // A grid of the wrong size isn't this raffle's, whatever its label says.
 pub fn Shelf.pad_for(self, choice: Choice, size: Size) -> Pad {
