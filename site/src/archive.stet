@@ -8,6 +8,7 @@ import ./keys
 import ./old_shelf { OldShelf }
 import ./pad { Pad }
 import ./raffle { Choice }
+import ./setter { grid_size }
 import ./shelf { Kept, Shelf, most_kept }
 
 // Of two records, the later has the larger stamp. A blank grid's says that its raffle was cleared.
@@ -36,6 +37,9 @@ pub type Archive {
   // The texts that couldn't all be read, by their keys.
   pub readonly damaged: Map<Text, Text> = Map(),
 }
+  // A grid of the wrong size counts as damage, so nothing that uses these has to check again.
+  claim every it in @old_shelf.kept { it.pad.marks.size == grid_size }
+  claim every record in @records { record.pad.marks.size == grid_size }
 
 pub fn Archive.new(stored: Map<Text, Text>) -> Archive {
   var archive = Archive {}

@@ -1,5 +1,5 @@
 import random
-import ./storing { fullest_pad, pad_with, steady }
+import ./storing { fullest_pad, old_shelf_text, pad_with, steady }
 
 fn old_shelf_with(seeds: [Int]) -> OldShelf {
   OldShelf { kept: seeds.map(seed => Kept { choice: steady(seed), pad: pad_with(9) }) }
@@ -72,6 +72,16 @@ test "a record under a key that no page would give it is damage" {
   text = Record { choice: steady(20), pad: pad_with(7), stamp: 5 }.text()
   key = each("raffles/", "raffles/steady/20/", "raffles/steady/20/05", "raffles/steady/2/5")
   expect Archive(Map.of([key], it => (it, copy text))).damaged.keys() == [key]
+}
+
+test "so is a grid of the wrong size, in a record or an old shelf, and its raffle opens empty" {
+  var pad = Pad.blank(each(4, 16, 24, 26))
+  pad.write(0, 7)
+  record = Record { choice: steady(20), pad, stamp: 5 }
+  (key, text): (Text, Text) =
+    each((record.key(), record.text()), (keys.old_shelf, old_shelf_text([record.text()])))
+  archive = Archive(Map.of([key], it => (it, copy text)))
+  expect archive.damaged.keys() == [key] and archive.shelf().pad_for(steady(20)) == pad_with(0)
 }
 
 // The stingiest browsers allow a site 5 MB, at two bytes a character, and count the keys too.

@@ -57,7 +57,7 @@ pub live has_unchecked_strikes = @advice is some((_, _, then)) and @struck != th
 pub live is_won = @current?.puzzle.crossword.is_solved_by(@grid) else false
 
 pub fn begin(take next: Raffle) {
-  @marks = saving.open(next.choice(), next.puzzle.crossword.layout.size())
+  @marks = saving.open(next.choice())
   @pencil = Cursor { ticket: next.puzzle.opening }
   @just_typed = none
   @group = [next.puzzle.opening]

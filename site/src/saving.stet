@@ -38,10 +38,10 @@ pub fn last_opened() -> Choice? {
 }
 
 // Notes that this raffle is the last opened, and gives its grid.
-pub fn open(choice: Choice, size: Size) -> Pad {
+pub fn open(choice: Choice) -> Pad {
   archive = stored()
   @unsaved.give_way_to(archive)
-  pad = @unsaved.pad_for(choice) else archive.shelf().pad_for(choice, size)
+  pad = @unsaved.pad_for(choice) else archive.shelf().pad_for(choice)
   @shown_stamp = archive.newest(choice)?.stamp else 0
   @is_dismissed = false
   store(archive, choice, is_opening: true)

@@ -12,21 +12,19 @@ import ./step { Step }
 
 pub type Seed = Int where 1 <= it <= 99_999_999
 
-// A wide step is one that has more than one ticket. Several keep a puzzle from being over at once.
 // A side of 4 leaves so few puzzles that they repeat.
-data Recipe { side: Side, tickets: Size, wide_steps: Int }
+const side: Side = 5
 
-table recipe_for(grade: Grade) -> Recipe {
-  :gentle   => Recipe { side: 5, tickets: 10, wide_steps: 0 }
-  :steady   => Recipe { side: 5, tickets: 10, wide_steps: 2 }
-  :tricky   => Recipe { side: 5, tickets: 10, wide_steps: 3 }
-  :fiendish => Recipe { side: 5, tickets: 10, wide_steps: 3 }
+// How many squares every grid has, counting the blocked ones.
+pub const grid_size: Size = side * side
+pub const ticket_count: Size = 10
+
+// A wide step is one that has more than one ticket. Several keep a puzzle from being over at once.
+table fewest_wide_steps(grade: Grade) -> Int {
+  :gentle              => 0
+  :steady              => 2
+  :tricky or :fiendish => 3
 }
-
-// How many squares a grid of this grade has, counting the blocked ones.
-pub fn grid_size(grade: Grade) -> Size { recipe_for(grade).side * recipe_for(grade).side }
-
-pub fn ticket_count(grade: Grade) -> Size { recipe_for(grade).tickets }
 
 const drafts_for_a_layout = 20
 
@@ -45,10 +43,9 @@ pub fn set_puzzle(seed: Seed, grade: Grade) -> Puzzle {
     not clue.relatives().is_empty() or any other in clues { other.relatives().has(ticket) }
   }
 
-  recipe = recipe_for(grade)
   var rng = random.stream(seed, Int(grade))
   loop {
-    shape = layout.random_layout(edit rng, recipe.side, recipe.side, recipe.tickets)
+    shape = layout.random_layout(edit rng, side, side, ticket_count)
     for _ in 0..drafts_for_a_layout {
       draft = drafting.draft(edit rng, shape, opening_for(grade, edit rng)) else continue
       if approved(draft, grade) is some(puzzle) and puzzle.grade == grade { return puzzle }
@@ -75,7 +72,7 @@ fn approved(draft: Draft, grade: Grade) -> Puzzle? {
   if not is_a_family(draft.crossword) { return none }
   steps = solver.work_through(draft.crossword, grade.width)
   if not (try steps.first()).tickets.has(draft.opening) { return none }
-  if steps.count(step => step.width() > 1) < recipe_for(grade).wide_steps { return none }
+  if steps.count(step => step.width() > 1) < fewest_wide_steps(grade) { return none }
 
   puzzle = try Puzzle.of(draft.crossword, draft.opening, steps.map(step => step.tickets))
   if steps.any(step => step.width() == grade.width and is_needed(step, puzzle)) {

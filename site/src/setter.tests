@@ -61,7 +61,7 @@ test "every puzzle starts at its opening, and has a family to match the story" {
   puzzle = set_puzzle(each(1, 2, 20_270_108, 99_999_999), Grade.all[each(0..4)])
   clues = puzzle.crossword.clues
   expect puzzle.steps[0].tickets.has(puzzle.opening)
-  expect puzzle.crossword.layout.size() == grid_size(puzzle.grade)
+  expect puzzle.crossword.layout.size() == grid_size and clues.size == ticket_count
   expect clues.count(clue => clue is :linked(:reversal, _)) == 1
   expect clues.any(clue => clue is :made(:sum, _, _))
   for ticket, clue in clues {

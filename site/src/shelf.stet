@@ -2,35 +2,39 @@
 import json { Json }
 import ./pad { Pad }
 import ./raffle { Choice }
-import ./setter
+import ./setter { grid_size, ticket_count }
 
 // A grid as it's saved, with the raffle that it belongs to.
 pub data Kept { choice: Choice, pad: Pad }
 Kept is Json { is_saved = true }
 
 pub fn Kept.fits_its_raffle(self) -> Bool {
-  @pad.marks.size == setter.grid_size(@choice.grade)
-    and @pad.strikes.value.tickets().all(ticket => ticket < setter.ticket_count(@choice.grade))
+  @pad.marks.size == grid_size and @pad.strikes.value.tickets().all(ticket => ticket < ticket_count)
 }
 
 pub const most_kept = 100
 
 // The grid that was written in longest ago comes first.
 pub type Shelf { kept: List<Kept> }
+  claim every it in @kept { it.pad.marks.size == grid_size }
 
-pub fn Shelf.new(take kept: List<Kept>) -> Shelf { Shelf { kept } }
+pub fn Shelf.new(take kept: List<Kept>) -> Shelf {
+  proved require every it in kept { it.pad.marks.size == grid_size }
+
+  Shelf { kept }
+}
 
 pub fn Shelf.has(self, choice: Choice) -> Bool { @kept.any(it => it.choice == choice) }
 
-// A grid of the wrong size isn't this raffle's, whatever its label says.
-pub fn Shelf.pad_for(self, choice: Choice, size: Size) -> Pad {
-  claim result.marks.size == size
+pub fn Shelf.pad_for(self, choice: Choice) -> Pad {
+  claim result.marks.size == grid_size
 
-  @kept.first_where(it => it.choice == choice and it.pad.marks.size == size)?.pad
-    else Pad.blank(size)
+  @kept.first_where(it => it.choice == choice)?.pad else Pad.blank(grid_size)
 }
 
 pub fn Shelf.put(edit self, choice: Choice, pad: Pad) {
+  proved require pad.marks.size == grid_size
+
   // No other raffle's grid is lost, but for the oldest on a full shelf.
   claim if old @kept.size <= most_kept {
     every at, other in old @kept {
