@@ -11,7 +11,6 @@ import ./notes { Notes }
 import ./play { Play }
 import ./prizes { Confetti }
 import ./raffle { Raffle }
-import ./saving
 import ./toolbar { Toolbar }
 import ./warning { Warning }
 
@@ -37,7 +36,7 @@ fn hear(key: KeyEvent) {
 }
 
 view Page() {
-  <div class.warned={saving.is_warning} on.keydown={hear(event)}>
+  <div class.warned={warning.is_shown} on.keydown={hear(event)}>
     <Bunting/>
     <div class="page">
       <Masthead/>

@@ -27,6 +27,12 @@ fn Record.read(key: Str, text: Str) -> Record? {
   if kept.fits_its_raffle() and record.key() == key { record } else { none }
 }
 
+// A stamp starts as the time, which orders the saves that tabs haven't heard of. But the clock may
+// have been set back, so this raises it past that of a save which is known to be earlier.
+pub fn Record.stamp_after(edit self, earlier: read Record?) {
+  @stamp = max(@stamp, (earlier?.stamp else 0) + 1)
+}
+
 fn Record.replaces(self, other: Record) -> Bool { @choice == other.choice and @stamp > other.stamp }
 
 pub type Archive {
@@ -68,10 +74,8 @@ pub fn Archive.newest(self, choice: Choice) -> Record? {
     else Record { choice, pad: try @old_shelf.pad_for(choice), stamp: 0 }
 }
 
-// The clock orders the saves that tabs haven't heard of, but it may have been set back.
-pub fn Archive.next_stamp(self, now: Moment) -> Int {
-  max(now.ms(), (@records.last()?.stamp else 0) + 1)
-}
+// The latest save of any raffle.
+pub fn Archive.latest(self) -> read Record? { @records.last() }
 
 // The records to remove once this one is saved.
 pub fn Archive.replaced_by(self, record: Record) -> List<Record> {

@@ -22,11 +22,13 @@ test "records make the shelf that their saves would, whatever the clock says" {
     archive = Archive(stored)
     now = Moment.checked_from_ms(rng.below(200)) else panic("it's in range")
     digit = if rng.below(6) == 0 { 0 } else { 1 + rng.below(9) }
-    record = Record {
+    var record = Record {
       choice: steady(1 + rng.below(200)),
       pad: pad_with(digit),
-      stamp: archive.next_stamp(now),
+      stamp: now.ms(),
     }
+
+    record.stamp_after(archive.latest())
 
     if digit == 0 or rng.below(8) == 0 { sweep(edit stored) }
     stored[record.key()] = record.text()

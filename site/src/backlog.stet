@@ -11,6 +11,10 @@ pub type Backlog { grids: List<Unsaved> = [] }
 
 pub fn Backlog.new() -> Backlog { Backlog {} }
 
+pub fn Backlog.is_empty(self) -> Bool { @grids.is_empty() }
+
+pub fn Backlog.has_a_clear(self) -> Bool { @grids.any(it => it.record.pad.is_blank()) }
+
 pub fn Backlog.records(self) -> List<Record> { @grids.map(it => copy it.record) }
 
 pub fn Backlog.pad_for(self, choice: Choice) -> Pad? {
@@ -24,17 +28,17 @@ pub fn Backlog.has_changes_to(self, choice: Choice) -> Bool {
 pub fn Backlog.forget(edit self, choice: Choice) { @grids.retain(it => it.record.choice != choice) }
 
 pub fn Backlog.note(edit self, saved: Archive, choice: Choice, pad: Pad, now: Moment) {
-  stamp = max(saved.next_stamp(now), (@grids.last()?.record.stamp else 0) + 1)
+  var record = Record { choice, pad, stamp: now.ms() }
+  record.stamp_after(saved.latest())
+  record.stamp_after(@grids.last()?.record)
   replaces = saved.newest(choice)?.pad else Pad.blank(pad.marks.size)
   @forget(choice)
-  @grids.push(Unsaved { record: Record { choice, pad, stamp }, replaces })
+  @grids.push(Unsaved { record, replaces })
 }
 
 // If another tab has changed one of these raffles since, its grid is the newer, and ours is
 // dropped. If it has only saved the same grid again, ours stays ahead of that.
 pub fn Backlog.give_way_to(edit self, saved: Archive) {
   @grids.retain(it => saved.newest(it.record.choice) is not some(other) or other.pad == it.replaces)
-  for edit grid in @grids {
-    grid.record.stamp = max(grid.record.stamp, (saved.newest(grid.record.choice)?.stamp else 0) + 1)
-  }
+  for edit grid in @grids { grid.record.stamp_after(saved.newest(grid.record.choice)) }
 }

@@ -1,27 +1,18 @@
 // Keeps the grids in the browser's storage, which every tab shares.
 import json
 import storage
-import widgets/toasts
 import ./archive { Archive, Record }
 import ./backlog { Backlog }
 import ./keys
+import ./mending { mend }
 import ./pad { Pad }
 import ./raffle { Choice }
+import ./warning
 
 var unsaved = Backlog()
-var has_failed = false
 
 // The latest save that this tab knows of the open raffle, which an earlier one mustn't replace.
 var shown_stamp = 0
-
-// A dismissal lasts until another raffle opens or a save works.
-var is_dismissed = false
-pub live is_warning = @has_failed and not @is_dismissed
-
-pub fn dismiss_warning() { @is_dismissed = true }
-
-// The damaged texts that the player was last told of. They stay in storage while saves fail.
-var reported: List<Text> = []
 
 fn stored() -> Archive {
   var texts = Map<Text, Text>()
@@ -43,8 +34,8 @@ pub fn open(choice: Choice) -> Pad {
   @unsaved.give_way_to(archive)
   pad = @unsaved.pad_for(choice) else archive.shelf().pad_for(choice)
   @shown_stamp = archive.newest(choice)?.stamp else 0
-  @is_dismissed = false
-  store(archive, choice, is_opening: true)
+  warning.end_dismissal()
+  warning.report_save(save_on_opening(archive, choice))
   pad
 }
 
@@ -52,35 +43,42 @@ pub fn save(choice: Choice, pad: Pad) {
   archive = stored()
   @unsaved.note(archive, choice, pad, Clock.now())
   @unsaved.give_way_to(archive)
-  store(archive, choice)
+  warning.report_save(save_on_change(archive, choice))
 }
 
-fn store(archive: Archive, current: Choice, is_opening: Bool = false) {
-  if not mend(archive) {
-    @has_failed = true
-    return
-  }
+// It gives whether everything was saved.
+fn save_on_opening(archive: Archive, current: Choice) -> Bool {
+  if not mend(archive) { return false }
+  sweep(archive)
+  put_unsaved(archive, current)
+  put_last_opened(current) and @unsaved.is_empty()
+}
 
-  // A busy tab may not have heard that a grid was cleared, and so take its own for the 101st. So
-  // a grid that's pushed out goes only when a raffle opens, or a Clear would otherwise bring it
-  // back.
-  records = @unsaved.records()
-  if is_opening or records.any(it => it.pad.is_blank()) { sweep(archive) }
+// It gives whether everything was saved.
+fn save_on_change(archive: Archive, current: Choice) -> Bool {
+  if not mend(archive) { return false }
 
+  // A busy tab may not have heard that a grid was cleared, and so take its own for the 101st. So a
+  // grid that's pushed out stays until a raffle opens, unless a Clear would bring it back.
+  if @unsaved.has_a_clear() { sweep(archive) }
+  put_unsaved(archive, current)
+
+  // The save that failed may have been the one that opened this raffle.
+  if warning.has_failed and not put_last_opened(current) { return false }
+  @unsaved.is_empty()
+}
+
+fn put_last_opened(choice: Choice) -> Bool {
+  Storage.set(:local, keys.last_opened, json.encode(choice))
+}
+
+fn put_unsaved(archive: Archive, current: Choice) {
   // The latest goes first, since it may be a Clear that makes room for the rest.
-  for record in reverse records {
+  for record in reverse @unsaved.records() {
     if not put(archive, record) { continue }
     @unsaved.forget(record.choice)
     if record.choice == current { @shown_stamp = record.stamp }
   }
-
-  // The save that failed may have been the one that opened this raffle.
-  if is_opening or @has_failed {
-    @has_failed = not Storage.set(:local, keys.last_opened, json.encode(current))
-  }
-
-  if not @unsaved.records().is_empty() { @has_failed = true }
-  if not @has_failed { @is_dismissed = false }
 }
 
 fn put(archive: Archive, record: Record) -> Bool {
@@ -112,36 +110,9 @@ fn sweep(archive: Archive) {
   for record in leftovers { remove(record.key()) }
 }
 
-// Tells of damaged texts, and moves them out of the way. It gives false if there's no room for
-// that.
-fn mend(archive: Archive) -> Bool {
-  texts = archive.damaged.values()
-  if texts.any(text => not @reported.has(text)) {
-    toasts.show("Some saved work couldn’t be read.", kind: :warning, duration: 0s)
-    @reported = texts
-  }
-
-  for key, text in archive.damaged {
-    salvaged = if key == keys.old_shelf { json.encode(archive.old_shelf) } else { none }
-    if not (set_aside(text) and Storage.set(:local, key, salvaged)) { return false }
-  }
-
-  true
-}
-
-fn set_aside(text: Str) -> Bool {
-  var key: Text = keys.unread, count = 1
-  while Storage.get(:local, key) is some(held) {
-    if held == text { return true }
-    count += 1
-    key = "{keys.unread}.{count}"
-  }
-
-  Storage.set(:local, key, text)
-}
-
 // Runs `on.outside_change` whenever another tab may have saved something.
 pub helper watch(on.outside_change) {
+  // A helper has to be named by a `live` line to run, though nothing reads that.
   live watcher = storage.watch(keys.prefix, on.outside_change: on.outside_change())
 }
 

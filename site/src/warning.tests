@@ -32,7 +32,7 @@ test "whatever came before, a change that can't be saved has one warning unless 
   set_time_limit(120s)
   var rng = random.new(each(1..=6))
   tab = open_raffle(seed: 5)
-  var shown = Map<Text, Text>(), saved = Map<Text, Text>(), is_full = true, is_dismissed = false
+  var shown = Map<Text, Text>(), saved = Map<Text, Text>(), is_full = true, was_dismissed = false
   tab.set_storage_full(is_full)
   for _ in 0..30 {
     match rng.below(8) {
@@ -51,12 +51,12 @@ test "whatever came before, a change that can't be saved has one warning unless 
         }
 
         wait(1s)
-        is_dismissed = false
+        was_dismissed = false
         if not is_full { saved = copy shown }
       }
       3 | 4 => if warnings(tab) > 0 {
         tab.click("Dismiss")
-        is_dismissed = true
+        was_dismissed = true
       }
       else => {
         was_saved = saved.get(tab.address()) else drawn_digits(tab)
@@ -66,9 +66,9 @@ test "whatever came before, a change that can't be saved has one warning unless 
         shown[tab.address()] = drawn_digits(tab)
         if not is_full {
           saved = copy shown
-          is_dismissed = false
+          was_dismissed = false
           expect warnings(tab) == 0
-        } else if drawn_digits(tab) != was_saved and not is_dismissed {
+        } else if drawn_digits(tab) != was_saved and not was_dismissed {
           expect warnings(tab) == 1
         }
       }
