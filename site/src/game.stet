@@ -3,9 +3,8 @@ import extra/undo
 import widgets/toasts
 import ./arithmetic { Digit, Number }
 import ./clue { Ticket }
-import ./crossword { Grid }
 import ./cursor { Cursor }
-import ./hint { Hint, hint_for }
+import ./hint { Advice, hint_for }
 import ./keeping { keeping_only }
 import ./layout { Direction, Layout, Square }
 import ./notes { Notes }
@@ -17,7 +16,7 @@ import ./strikes { Strikes }
 import ./ways { Ways }
 
 pub var current: Raffle? = none
-pub var marks = Pad {}
+pub var pad = Pad {}
 pub var pencil = Cursor {}
 
 // Where a digit was just typed, until the pencil is moved or the grid changes in another way.
@@ -36,28 +35,26 @@ pub var uses_maybes = false
 // While the explanation is at one of its steps, that's drawn in place of the player's grid.
 pub var step_shown: Int? = none
 
-// The latest hint, and the grid and strikes that it was given for.
-var advice: (Hint, Grid, Strikes)? = none
+// The latest hint, which is kept even while the player's changes hide it.
+var advice: Advice? = none
+
+// The changes that Undo and Redo go through.
 pub var history = undo.History<Pad>.new(max_steps: 1000)
 
+// Nothing reads this. Declaring it is what has `catch_up` run whenever another tab saves.
 live other_tabs = saving.watch(on.outside_change: catch_up())
+
 pub live choice = @current.map(raffle => raffle.choice())
-pub live grid = @marks.grid()
-pub live struck = @marks.strikes.value
-pub live notes = Notes { strikes: @struck, maybes: @marks.maybes_in_use(@uses_maybes) }
-
-pub live hint = if @advice is some((given, then, struck_then)) {
-  given.remaining(then, @grid, struck_then, @struck)
-} else {
-  none
-}
-
-pub live has_unchecked_digits = @advice is some((_, then, _)) and @grid != then
-pub live has_unchecked_strikes = @advice is some((_, _, then)) and @struck != then
+pub live grid = @pad.grid()
+pub live struck = @pad.strikes.value
+pub live notes = Notes { strikes: @struck, maybes: @pad.maybes_in_use(@uses_maybes) }
+pub live hint = if @advice is some(given) { given.remaining(@grid, @struck) } else { none }
+pub live has_unchecked_digits = @advice is some(given) and @grid != given.grid_then
+pub live has_unchecked_strikes = @advice is some(given) and @struck != given.strikes_then
 pub live is_won = @current?.puzzle.crossword.is_solved_by(@grid) else false
 
 pub fn begin(take next: Raffle) {
-  @marks = saving.open(next.choice())
+  @pad = saving.open(next.choice())
   @pencil = Cursor { ticket: next.puzzle.opening }
   @just_typed = none
   @group = [next.puzzle.opening]
@@ -112,9 +109,9 @@ pub fn toggle_using_maybes() { @uses_maybes = not @uses_maybes }
 pub fn press(digit: Digit) {
   square = @pencil.square(shape())
   if @writes_maybes {
-    change((edit pad) => pad.toggle_maybe(square, digit))
+    change((edit it) => it.toggle_maybe(square, digit))
   } else {
-    change((edit pad) => pad.write(square, digit))
+    change((edit it) => it.write(square, digit))
     @just_typed = @pencil
     @pencil = @pencil.along(shape(), 1)
   }
@@ -123,22 +120,20 @@ pub fn press(digit: Digit) {
 pub fn write_numbers(tickets: [Ticket], numbers: [Number]) {
   layout = shape()
   change(
-    (edit pad) => for at, ticket in tickets {
-      pad.write_number(layout.entries[ticket], numbers[at])
-    }
+    (edit it) => for at, ticket in tickets { it.write_number(layout.entries[ticket], numbers[at]) }
   )
 }
 
 pub fn rub_out() {
   square = @pencil.square(shape())
-  change((edit pad) => pad.rub_out(square))
+  change((edit it) => it.rub_out(square))
 }
 
 // Rubs out the digit just typed, or else the pencil's square, or the one before if that's empty.
 pub fn backspace() {
   if @just_typed is some(cursor) {
     @pencil = cursor
-  } else if @marks.marks[@pencil.square(shape())] == Mark {} {
+  } else if @pad.marks[@pencil.square(shape())] == Mark {} {
     @pencil = @pencil.along(shape(), -1)
   }
 
@@ -146,14 +141,12 @@ pub fn backspace() {
 }
 
 pub fn rub_out_all(squares: [Square]) {
-  change((edit pad) => for square in squares { pad.rub_out(square) })
+  change((edit it) => for square in squares { it.rub_out(square) })
 }
 
 pub fn write_findings(step: Step) {
   change(
-    (edit pad) => for square in step.squares() {
-      pad.write(square, step.after[square] else continue)
-    }
+    (edit it) => for square in step.squares() { it.write(square, step.after[square] else continue) }
   )
   ungroup()
 }
@@ -183,53 +176,53 @@ pub fn ask_for_hint() {
     @group = step.tickets
   }
 
-  @advice = (given, @grid, @struck)
+  @advice = Advice { hint: given, grid_then: @grid, strikes_then: @struck }
 }
 
 fn end_hint() {
-  if @advice is some((:next(step), _, _)) and @group == step.tickets { ungroup() }
+  if @advice?.hint is some(:next(step)) and @group == step.tickets { ungroup() }
   @advice = none
 }
 
 pub fn start_over() {
-  change((edit pad) => pad = Pad.blank(pad.marks.size))
+  change((edit it) => it = Pad.blank(it.marks.size))
   end_hint()
 }
 
-pub fn take_back() {
-  if @history.undo(edit @marks) { after_change() }
+pub fn undo() {
+  if @history.undo(edit @pad) { after_change() }
 }
 
-pub fn put_back() {
-  if @history.redo(edit @marks) { after_change() }
+pub fn redo() {
+  if @history.redo(edit @pad) { after_change() }
 }
 
 fn change(make_change: fn(edit Pad)) {
-  was_blank = @marks.is_blank()
-  @history.change(edit @marks, make_change)
+  was_blank = @pad.is_blank()
+  @history.change(edit @pad, make_change)
 
   // Saving a blank grid is a Clear, which would empty one that's left only on another tab's screen.
-  if not (was_blank and @marks.is_blank()) { after_change() }
+  if not (was_blank and @pad.is_blank()) { after_change() }
 }
 
 // A press that leaves the strikes as they were isn't a change, even to Backspace.
 fn change_strikes(make_change: fn(edit Strikes)) {
   var changed = copy @struck
   make_change(edit changed)
-  if changed != @struck { change((edit pad) => pad.strikes.value = copy changed) }
+  if changed != @struck { change((edit it) => it.strikes.value = copy changed) }
 }
 
 fn after_change() {
   @just_typed = none
-  saving.save(@choice else return, @marks)
+  saving.save(@choice else return, @pad)
 }
 
 // If another tab has written in this raffle, its grid is the newer, and Undo mustn't erase it.
 fn catch_up() {
   newest = saving.grid_to_follow(@choice else return) else return
-  if newest == @marks { return }
-  @marks = newest
+  if newest == @pad { return }
+  @pad = newest
   @just_typed = none
   @history.clear()
-  if @marks.is_blank() { end_hint() }
+  if @pad.is_blank() { end_hint() }
 }

@@ -22,8 +22,8 @@ pub fn run_shortcut(key: KeyEvent, has_grid: Bool) {
   usable = commands.filter(command => has_grid or command.id == :help)
   match @listener.press(key, usable) else return {
     :maybes => game.toggle_maybes()
-    :undo => game.take_back()
-    :redo => game.put_back()
+    :undo => game.undo()
+    :redo => game.redo()
     :help => open()
   }
 }

@@ -105,47 +105,45 @@ fn wrongly_struck(puzzle: Puzzle, strikes: Strikes) -> List<Ticket> {
   tickets
 }
 
-// What's left of a hint that was given for the grid `then`, now that the player has moved on.
-pub fn Hint.remaining(
-  self,
-  then: [Digit?],
-  now: [Digit?],
-  struck_then: Strikes,
-  struck_now: Strikes,
-) -> Hint? {
+// A hint, with the digits and strikes that it was given for.
+pub data Advice { hint: Hint, grid_then: Grid, strikes_then: Strikes }
+
+// What's left of the hint, now that the player has these digits and strikes.
+pub fn Advice.remaining(self, grid_now: [Digit?], strikes_now: Strikes) -> Hint? {
   // A cross stays on a digit for just as long as that's unchanged.
-  claim if self is :mistakes(squares) {
+  claim if @hint is :mistakes(squares) {
     every square: Square {
       (result is some(:mistakes(left)) and left.has(square))
-        == (squares.has(square) and digit_in(now, square) == digit_in(then, square))
+        == (squares.has(square) and digit_in(grid_now, square) == digit_in(@grid_then, square))
     }
   }
 
   // A ticket is named for just as long as its strikes are unchanged.
-  claim if self is :wrongly_struck(tickets) {
+  claim if @hint is :wrongly_struck(tickets) {
     every ticket: Ticket {
       (result is some(:wrongly_struck(left)) and left.has(ticket))
-        == (tickets.has(ticket) and struck_now.are_same_for(ticket, struck_then))
+        == (tickets.has(ticket) and strikes_now.are_same_for(ticket, @strikes_then))
     }
   }
 
   // A step is only shown while the digits that it rests on are still there.
-  claim if result is some(:next(_)) { result == self and is_part_of(then, now) }
+  claim if result is some(:next(_)) { result == @hint and is_part_of(@grid_then, grid_now) }
 
-  match self {
+  match @hint {
     :mistakes(squares) => {
-      unchanged = squares.filter(square => now[square] == then[square])
+      unchanged = squares.filter(square => grid_now[square] == @grid_then[square])
       if unchanged.is_empty() { none } else { :mistakes(unchanged) }
     }
     :wrongly_struck(tickets) => {
-      unchanged = tickets.filter(ticket => struck_now.are_same_for(ticket, struck_then))
+      unchanged = tickets.filter(ticket => strikes_now.are_same_for(ticket, @strikes_then))
       if unchanged.is_empty() { none } else { :wrongly_struck(unchanged) }
     }
     :next(step) => {
-      is_followed = step.squares().all(square => now[square] == step.after[square])
-      is_undermined =
-        then.size.any_below(square => then[square] is not none and now[square] != then[square])
-      if is_followed or is_undermined { none } else { self }
+      is_followed = step.squares().all(square => grid_now[square] == step.after[square])
+      is_undermined = @grid_then.size.any_below(
+        square => @grid_then[square] is not none and grid_now[square] != @grid_then[square]
+      )
+      if is_followed or is_undermined { none } else { @hint }
     }
   }
 }

@@ -17,7 +17,7 @@ pub view Play(raffle: Raffle) {
       aria-label="The grid. The arrow keys move, and digits write."
       class.solved={game.is_won}
       layout={crossword.layout}
-      cells={shading.in_play(crossword, game.marks, game.pencil, game.group, game.hint)}
+      cells={shading.in_play(crossword, game.pad, game.pencil, game.group, game.hint)}
       on.pick={
         game.click(value)
         game.focus_pencil()
@@ -110,13 +110,13 @@ view Tools() {
     <button class="ghost" disabled={game.is_won} on.click={game.backspace()}>
       <Icon name={icons.eraser}/> "Rub out"
     </button>
-    <button class="ghost" disabled={not game.history.can_undo()} on.click={game.take_back()}>
+    <button class="ghost" disabled={not game.history.can_undo()} on.click={game.undo()}>
       <Icon name={icons.undo_2}/> "Undo"
     </button>
-    <button class="ghost" disabled={not game.history.can_redo()} on.click={game.put_back()}>
+    <button class="ghost" disabled={not game.history.can_redo()} on.click={game.redo()}>
       <Icon name={icons.redo_2}/> "Redo"
     </button>
-    <button class="ghost" disabled={game.marks.is_blank()} on.click={game.start_over()}>
+    <button class="ghost" disabled={game.pad.is_blank()} on.click={game.start_over()}>
       <Icon name={icons.trash_2}/> "Clear"
     </button>
   </div>
