@@ -3,10 +3,8 @@
 import icons { Icon }
 import ./arithmetic { Number }
 import ./clue { Ticket }
-import ./fitting { Sheet }
 import ./game
-import ./listing
-import ./notes { Notes }
+import ./listing { TicketList }
 import ./portrait { Cameo }
 import ./puzzle { Grade }
 import ./raffle { Raffle }
@@ -70,75 +68,83 @@ pub view Fits(raffle: Raffle) {
 
 view Alone(raffle: Raffle, ticket: Ticket) {
   var shows_all = false
-  live crossword = raffle.puzzle.crossword
-  live found = listing.list_alone(@crossword, game.grid, ticket)
-  live maybes_alone = Notes { maybes: game.notes.maybes }
-  live numbers = listing.numbers_left(@crossword, game.grid, @maybes_alone, ticket)
-  live left = listing.numbers_left(@crossword, game.grid, game.notes, ticket)
-  live settled = listing.highlighted(@found.left_by(@crossword, game.notes), game.grid)
-  live is_cut_short = @numbers.size > numbers_at_first and not @shows_all
-  live unknown = @crossword.clues[ticket].relatives()
-    .filter(other => @crossword.numbers_in(game.grid)[other] is none)
+  live list = listing.list_alone(raffle.puzzle.crossword, game.grid, game.notes, ticket)
+  live is_cut_short = @list.numbers.size > numbers_at_first and not @shows_all
+
+  <Striking ticket={ticket}/>
+  if not @list.numbers.is_empty() {
+    <Tally raffle={raffle} ticket={ticket} fitting={@list.numbers.size} left={@list.left.size}/>
+    <Numbers raffle={raffle} ticket={ticket} list={@list} is_cut_short={@is_cut_short}/>
+    if @is_cut_short {
+      <button class="link" on.click={@shows_all = true}>
+        "Show all {@list.numbers.size.with_commas()}"
+      </button>
+    }
+  }
+  if @list.left.is_empty() { <Nothing raffle={raffle} tickets={[ticket]}/> }
+  if not @list.highlighted.is_empty() {
+    <Key has_maybes={game.notes.have_maybes(raffle.puzzle.crossword, [ticket])}/>
+  }
+}
+
+view Tally(raffle: Raffle, ticket: Ticket, fitting: Size, left: Size) {
+  crossword = raffle.puzzle.crossword
+  unknown = crossword.clues[ticket].relatives()
+    .filter(other => crossword.numbers_in(game.grid)[other] is none)
+
+  <p class="tally" role="status">
+    <strong>
+      if fitting == 1 { "1 number fits" } else { "{fitting.with_commas()} numbers fit" }
+      if game.struck.has_any(ticket) {
+        ", and {left.with_commas()} {if left == 1 { "is" } else { "are" }} left"
+      }
+      "."
+    </strong>
+    if not unknown.is_empty() {
+      " That’s without its clue, which waits on {wording.listed(unknown.map(other => raffle.whose(other)))}."
+    }
+  </p>
+}
+
+view Numbers(raffle: Raffle, ticket: Ticket, list: TicketList, is_cut_short: Bool) {
+  live entry = raffle.puzzle.crossword.layout.entries[ticket]
+  live settled = list.highlighted
 
   fn press(number: Number) {
     if not game.is_striking { return game.write_numbers([ticket], [number]) }
 
-    // A list that's cut short loses the number that's struck, so the focus goes to a neighbor.
-    if @is_cut_short {
-      next = @left.first_where(it => it > number) else @left.last_where(it => it < number)
-      Window.focus(if next is some(it) { "number-{it}" } else { "strike-out" })
-    }
-
+    // A list that's cut short loses the number that's struck, which would take the focus with it.
+    if is_cut_short { focus_beside(number, list.left) }
     game.toggle_strike(ticket, number)
   }
 
-  <Striking ticket={ticket}/>
-  if not @numbers.is_empty() {
-    <p class="tally" role="status">
-      <strong>
-        if @numbers.size == 1 {
-          "1 number fits"
+  <div class="numbers">
+    for number in if is_cut_short {
+      list.left.first_items(numbers_at_first)
+    } else {
+      list.numbers[..]
+    } {
+      is_struck = game.struck.has(ticket, number)
+      <button
+        id="number-{number}"
+        class="paper-{ticket % 4}"
+        aria-label={label_for(number, game.is_striking, is_struck)}
+        on.click={press(number)}
+      >
+        if is_struck {
+          <s>"{number}"</s>
         } else {
-          "{@numbers.size.with_commas()} numbers fit"
+          <span><Digits number={number} entry={@entry} settled={@settled}/></span>
         }
-        if game.struck.has_any(ticket) {
-          ", and {@left.size.with_commas()} {if @left.size == 1 { "is" } else { "are" }} left"
-        }
-        "."
-      </strong>
-      if not @unknown.is_empty() {
-        " That’s without its clue, which waits on {wording.listed(@unknown.map(other => raffle.whose(other)))}."
-      }
-    </p>
-    <div class="numbers">
-      for number in if @is_cut_short { @left.first_items(numbers_at_first) } else { @numbers[..] } {
-        is_struck = game.struck.has(ticket, number)
-        <button
-          id="number-{number}"
-          class="paper-{ticket % 4}"
-          aria-label={label_for(number, game.is_striking, is_struck)}
-          on.click={press(number)}
-        >
-          if is_struck {
-            <s>"{number}"</s>
-          } else {
-            <span>
-              <Digits number={number} entry={@crossword.layout.entries[ticket]} settled={@settled}/>
-            </span>
-          }
-        </button>
-      }
-    </div>
-    if @is_cut_short {
-      <button class="link" on.click={@shows_all = true}>
-        "Show all {@numbers.size.with_commas()}"
       </button>
     }
-  }
-  if @left.is_empty() { <Nothing raffle={raffle} tickets={[ticket]}/> }
-  if not @settled.is_empty() {
-    <Key has_maybes={game.notes.have_maybes(@crossword, [ticket])}/>
-  }
+  </div>
+}
+
+// Moves the focus to the next number that's left, or else the one before, or else the switch.
+fn focus_beside(number: Number, left: [Number]) {
+  next = left.first_where(it => it > number) else left.last_where(it => it < number)
+  Window.focus(if next is some(it) { "number-{it}" } else { "strike-out" })
 }
 
 table label_for(number: Number, is_striking: Bool, is_struck: Bool) -> Text {

@@ -4,10 +4,12 @@ import ./arithmetic { Digit, Number }
 import ./clue { Ticket }
 import ./crossword { Crossword, Grid, digit_in, number_in, solves }
 import ./filling { is_way, misses_none, settles, shows }
-import ./fitting { Sheet, fits, has_number, is_part_of, leads_to }
+import ./fitting { Sheet, has_number, is_part_of, leads_to }
 import ./layout { Square }
 import ./notes { Notes }
-import ./sparing { are_left, is_left, is_spared, misses_none_left, rest_settle, rules_out_truth }
+import ./sparing {
+  are_highlights, are_left, are_numbers_left, is_spared, misses_none_left, rules_out_truth,
+}
 import ./step
 import ./ways { Ways, covers }
 
@@ -20,13 +22,35 @@ const tries_for_a_list = 50
 
 pub type Listing = every_way(Ways) | too_many | gave_up
 
-// One ticket has few enough numbers that they're always listed.
-pub fn list_alone(crossword: Crossword, grid: [Digit?], ticket: Ticket) -> Ways {
-  require ticket < crossword.clues.size
-  claim result.tickets == [ticket] and result.is_exact(crossword, Sheet.of(crossword, grid))
+// One ticket's list. Its numbers fit the digits and agree with the maybes, and those that aren't
+// struck are left.
+pub data TicketList { numbers: List<Number>, left: List<Number>, highlighted: List<Square> }
 
-  Ways.start(crossword, grid).adding(crossword, ticket, 9000)
-    else panic("no entry has more numbers")
+// One ticket has few enough numbers that they're always listed.
+pub fn list_alone(
+  crossword: Crossword,
+  grid: [Digit?],
+  notes: Notes,
+  ticket: Ticket,
+) -> TicketList {
+  require ticket < crossword.clues.size
+  spec known = Sheet.of(crossword, grid)
+
+  claim are_numbers_left(crossword, known, Notes { maybes: notes.maybes }, ticket, result.numbers)
+  claim are_numbers_left(crossword, known, notes, ticket, result.left)
+  claim if result.left.is_empty() {
+    result.highlighted.is_empty()
+  } else {
+    are_highlights(crossword, known, notes, [ticket], result.highlighted)
+  }
+
+  sheet = Sheet.of(crossword, grid)
+  numbers = left_on_sheet(crossword, sheet, Notes { maybes: notes.maybes }, ticket)
+  left = numbers.filter(number => not notes.strikes.has(ticket, number))
+  sheets = left.map(number => sheet.supposing(crossword, ticket, number))
+  alone = Ways { tickets: [ticket], sheets }
+  proof ways.a_way_for_each_number(crossword, known, notes, ticket, left, alone)
+  TicketList { numbers, left, highlighted: highlighted(alone, grid) }
 }
 
 // The numbers that fit a ticket, aren't struck for it and agree with the maybes, from the smallest
@@ -38,29 +62,14 @@ pub fn numbers_left(
   ticket: Ticket,
 ) -> List<Number> {
   require ticket < crossword.clues.size
-  claim every number: Number {
-    result.has(number)
-      == (fits(crossword, Sheet.of(crossword, grid), ticket, number)
-        and is_left(crossword, notes, ticket, number))
-  }
-
-  claim every later in 0..result.size {
-    every earlier in 0..later { result[earlier] < result[later] }
-  }
+  claim are_numbers_left(crossword, Sheet.of(crossword, grid), notes, ticket, result)
 
   left_on_sheet(crossword, Sheet.of(crossword, grid), notes, ticket)
 }
 
 fn left_on_sheet(crossword: Crossword, sheet: Sheet, notes: Notes, ticket: Ticket) -> List<Number> {
   require ticket < crossword.clues.size and ticket < sheet.numbers.size
-  claim every number: Number {
-    result.has(number)
-      == (fits(crossword, sheet, ticket, number) and is_left(crossword, notes, ticket, number))
-  }
-
-  claim every later in 0..result.size {
-    every earlier in 0..later { result[earlier] < result[later] }
-  }
+  claim are_numbers_left(crossword, sheet, notes, ticket, result)
 
   var numbers =
     fitting.fitting(crossword, sheet, ticket) else panic("no entry has over 9,000 numbers")
@@ -86,12 +95,7 @@ pub fn highlighted(ways: Ways, grid: [Digit?]) -> List<Square> {
     every notes: Notes {
       known = Sheet.of(crossword, grid)
       if ways.is_all_left(crossword, known, notes) and not ways.sheets.is_empty() {
-        every square: Square {
-          result.has(square)
-            == (digit_in(grid, square) is none and any digit: Digit {
-              rest_settle(crossword, known, notes, ways.tickets, square, digit)
-            })
-        }
+        are_highlights(crossword, known, notes, ways.tickets, result)
       }
     }
   }

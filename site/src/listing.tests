@@ -105,8 +105,11 @@ test "with any strikes and maybes, the lists and highlights are what's left of p
       alone = Question { ..question, tickets: [ticket] }
       singles = rows_left(alone, strikes, maybes)
       expect numbers_left(crossword, grid, notes, ticket) == singles.map(row => row[0])
-      expect highlighted(list_alone(crossword, grid, ticket).left_by(crossword, notes), grid)
-        == shared_squares(alone, singles)
+      expect list_alone(crossword, grid, notes, ticket) == TicketList {
+        numbers: alone.ways(maybes).map(row => row[0]),
+        left: singles.map(row => row[0]),
+        highlighted: shared_squares(alone, singles),
+      }
     }
   }
 }
@@ -142,7 +145,7 @@ test "200 ways are listed, and 201 are too many" {
 
 test "a ticket that nothing limits has all 9,000 numbers listed, from the smallest up" {
   long = crossword_of(["....", "####", "...."], [:linked(:multiple, 1), :linked(:divisor, 0)])
-  expect list_alone(long, long.blank(), 0).numbers().map(it => Int(it))
+  expect list_alone(long, long.blank(), Notes {}, 0).numbers.map(it => Int(it))
     == List.filled_by(9000, at => 1000 + at)
 }
 

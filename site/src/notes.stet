@@ -14,14 +14,6 @@ pub fn Notes.leave(self, crossword: Crossword, ticket: Ticket, number: Number) -
   not @strikes.has(ticket, number) and @maybes.agree_with(crossword.layout.entries[ticket], number)
 }
 
-// Whether they leave each of these tickets its number.
-pub fn Notes.spare(self, crossword: Crossword, tickets: [Ticket], numbers: [Number?]) -> Bool {
-  tickets.all(
-    ticket => not (clue.known(numbers, ticket) is some(number)
-      and not @leave(crossword, ticket, number))
-  )
-}
-
 // Whether any of these tickets has maybes in use.
 pub fn Notes.have_maybes(self, crossword: Crossword, tickets: [Ticket]) -> Bool {
   require every ticket in tickets { ticket < crossword.clues.size }

@@ -4,7 +4,7 @@ import ./arithmetic { Digit, Number }
 import ./clue { Ticket }
 import ./crossword { Crossword, digit_at, digit_in, number_in }
 import ./filling { are_ways, is_row, is_way, puts }
-import ./fitting { Sheet }
+import ./fitting { Sheet, fits }
 import ./layout { Square }
 import ./notes { Notes }
 import ./strikes { Strikes }
@@ -17,6 +17,25 @@ pub spec fn is_left(crossword: Crossword, notes: Notes, ticket: Ticket, number: 
     and not notes.strikes.has(ticket, number)
     and every at, square in entries[ticket].squares {
       notes.maybes.allow(square, digit_at(entries[ticket], at, number))
+    }
+}
+
+// Whether a list has just the numbers that fit a ticket and are left, from the smallest up.
+pub spec fn are_numbers_left(
+  crossword: Crossword,
+  known: Sheet,
+  notes: Notes,
+  ticket: Ticket,
+  numbers: [Number],
+) -> Bool {
+  ticket < crossword.clues.size
+    and ticket < known.numbers.size
+    and (every number: Number {
+      numbers.has(number)
+        == (fits(crossword, known, ticket, number) and is_left(crossword, notes, ticket, number))
+    })
+    and every later in 0..numbers.size {
+      every earlier in 0..later { numbers[earlier] < numbers[later] }
     }
 }
 
@@ -99,6 +118,21 @@ pub spec fn rest_settle(
     if is_way(crossword, known, tickets, way) and is_spared(crossword, notes, tickets, way) {
       puts(crossword, tickets, way, square, digit)
     }
+  }
+}
+
+// Whether these are just the empty squares that get the same digit in every way that's left.
+pub spec fn are_highlights(
+  crossword: Crossword,
+  known: Sheet,
+  notes: Notes,
+  tickets: [Ticket],
+  squares: [Square],
+) -> Bool {
+  every square: Square {
+    squares.has(square)
+      == (digit_in(known.grid, square) is none
+        and any digit: Digit { rest_settle(crossword, known, notes, tickets, square, digit) })
   }
 }
 

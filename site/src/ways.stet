@@ -10,7 +10,9 @@ import ./filling {
 import ./fitting { Sheet, adds, all_fit, fits, is_part_of, leads_to }
 import ./layout { Square }
 import ./notes { Notes }
-import ./sparing { are_left, are_rows_left, has_rest_settled, misses_none_left, rest_settle }
+import ./sparing {
+  are_left, are_numbers_left, are_rows_left, has_rest_settled, misses_none_left, rest_settle,
+}
 
 part proofs/ways
 
@@ -144,19 +146,6 @@ fn continuations(crossword: Crossword, sheet: Sheet, ticket: Ticket, limit: Size
   }
 
   numbers.map(number => sheet.supposing(crossword, ticket, number))
-}
-
-// The ways that give no ticket a number that's struck for it, or that goes against the maybes.
-pub fn Ways.left_by(self, crossword: Crossword, notes: Notes) -> Ways {
-  claim result.tickets == @tickets
-  claim every known: Sheet {
-    if @is_exact(crossword, known) { result.is_all_left(crossword, known, notes) }
-  }
-
-  Ways {
-    tickets: copy @tickets,
-    sheets: @sheets.filter(sheet => notes.spare(crossword, @tickets, sheet.numbers)),
-  }
 }
 
 // Each way as a row, with a number for each ticket.

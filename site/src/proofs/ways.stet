@@ -222,6 +222,21 @@ proof fn a_row_for_each_number(
   }
 }
 
+// So a sheet for each number that's left makes just the ways that are left.
+pub proof fn a_way_for_each_number(
+  crossword: Crossword,
+  known: Sheet,
+  notes: Notes,
+  ticket: Ticket,
+  numbers: [Number],
+  ways: Ways,
+) {
+  require is_tidy(crossword, known) and are_numbers_left(crossword, known, notes, ticket, numbers)
+  require ways.tickets == [ticket] and ways.sheets.size == numbers.size
+  require every at, sheet in ways.sheets { adds(known, sheet, crossword, ticket, numbers[at]) }
+  claim ways.is_all_left(crossword, known, notes)
+}
+
 proof fn shared_digits_are_settled(crossword: Crossword, known: Sheet, ways: Ways, shared: Grid) {
   require ways.is_exact(crossword, known)
     and ways.sheets.size > 0
