@@ -122,7 +122,7 @@ It's all in site/src. A change to the setter or the solver can change which puzz
 |-|-|
 | The rules | arithmetic, clue, layout, crossword, puzzle |
 | Reasoning | pattern, fitting, ways, listing, keeping, step, solver, hint |
-| What the proofs mean by a way, a step and a grade | filling, sparing, deducing, and the lemmas in proofs/ |
+| What the proofs mean by a way, a step and a grade | filling, leaving, deducing, and the lemmas in proofs/ |
 | Setting | drafting, grading, setter |
 | The story and its words | raffle, wording, narration |
 | The player's state | pad, strikes, maybes, notes, cursor, game, address |

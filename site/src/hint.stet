@@ -6,9 +6,9 @@ import ./deducing { are_finished_or_among }
 import ./filling
 import ./fitting { Sheet, is_part_of }
 import ./layout { Square }
+import ./leaving { strikes_truth }
 import ./puzzle { Puzzle }
 import ./solver { can_consider, fill_a_square }
-import ./sparing { strikes_truth }
 import ./step { Step, stays_short }
 import ./strikes { Strikes }
 

@@ -5,9 +5,9 @@ import ./crossword { Crossword, Grid, solves }
 import ./deducing
 import ./filling { are_alike }
 import ./fitting { Sheet, fits, is_part_of }
+import ./leaving { is_left, strikes_truth }
 import ./listing
 import ./notes { Notes }
-import ./sparing { is_left, strikes_truth }
 import ./strikes { Strikes }
 import ./ways { Ways }
 
@@ -97,12 +97,12 @@ spec fn strikes_all_but(
         == (notes.strikes.has(ticket, number)
           or (ways.tickets.has(ticket)
             and is_left(crossword, notes, ticket, number)
-            and is_left_out(crossword, grid, ways, ticket, number)))
+            and is_in_no_way(crossword, grid, ways, ticket, number)))
     }
   }
 }
 
-spec fn is_left_out(
+spec fn is_in_no_way(
   crossword: Crossword,
   grid: [Digit?],
   ways: Ways,

@@ -6,10 +6,10 @@ import ./crossword { Crossword, Grid, digit_in, number_in, solves }
 import ./filling { is_way, misses_none, settles, shows }
 import ./fitting { Sheet, has_number, is_part_of, leads_to }
 import ./layout { Square }
-import ./notes { Notes }
-import ./sparing {
-  are_highlights, are_left, are_numbers_left, is_spared, misses_none_left, rules_out_truth,
+import ./leaving {
+  are_highlights, are_left, are_numbers_left, is_way_left, misses_none_left, rules_out_truth,
 }
+import ./notes { Notes }
 import ./step
 import ./ways { Ways, covers }
 
@@ -73,7 +73,7 @@ fn left_on_sheet(crossword: Crossword, sheet: Sheet, notes: Notes, ticket: Ticke
 
   var numbers =
     fitting.fitting(crossword, sheet, ticket) else panic("no entry has over 9,000 numbers")
-  numbers.retain(number => notes.leave(crossword, ticket, number))
+  numbers.retain(number => notes.is_left(crossword, ticket, number))
   numbers
 }
 
@@ -172,7 +172,7 @@ pub fn list_ways(
       }
 
       prove every way: List<Number?> {
-        is_spared(crossword, notes, order, way) == is_spared(crossword, notes, tickets, way)
+        is_way_left(crossword, notes, order, way) == is_way_left(crossword, notes, tickets, way)
       }
 
       if sheets.size > most { return :too_many }
@@ -220,7 +220,7 @@ fn search(
 
   numbers = left_on_sheet(crossword, sheet, notes, ticket)
   prove every way: List<Number?> {
-    if is_way(crossword, sheet, order, way) and is_spared(crossword, notes, order, way) {
+    if is_way(crossword, sheet, order, way) and is_way_left(crossword, notes, order, way) {
       any number in numbers { way[ticket] == number }
     }
   } by {
@@ -249,7 +249,7 @@ fn search(
 
     invariant every way: List<Number?> {
       if is_way(crossword, sheet, order, way)
-          and is_spared(crossword, notes, order, way)
+          and is_way_left(crossword, notes, order, way)
           and any tried in numbers[..at] { way[ticket] == tried } {
         any listed in found { listed.numbers == way }
       }

@@ -7,8 +7,9 @@ import ./strikes { Strikes }
 
 pub data Notes { strikes: Strikes = Strikes(), maybes: Maybes = Maybes {} }
 
-// Whether a number isn't struck for a ticket, and agrees with the maybes in its squares.
-pub fn Notes.leave(self, crossword: Crossword, ticket: Ticket, number: Number) -> Bool {
+// A number is left if it isn't struck for its ticket, and agrees with the maybes in its squares.
+// The claims use leaving.is_left, which says that separately, so that one slip can't change both.
+pub fn Notes.is_left(self, crossword: Crossword, ticket: Ticket, number: Number) -> Bool {
   require ticket < crossword.clues.size
 
   not @strikes.has(ticket, number) and @maybes.agree_with(crossword.layout.entries[ticket], number)

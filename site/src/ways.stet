@@ -9,10 +9,11 @@ import ./filling {
 }
 import ./fitting { Sheet, adds, all_fit, fits, is_part_of, leads_to }
 import ./layout { Square }
-import ./notes { Notes }
-import ./sparing {
-  are_left, are_numbers_left, are_rows_left, has_rest_settled, misses_none_left, rest_settle,
+import ./leaving {
+  are_left, are_numbers_left, are_rows_left, has_what_ways_left_settle, misses_none_left,
+  ways_left_settle,
 }
+import ./notes { Notes }
 
 part proofs/ways
 
@@ -109,7 +110,7 @@ pub fn Ways.adding(self, crossword: Crossword, ticket: Ticket, limit: Size) -> W
   prove every known: Sheet {
     if @is_exact(crossword, known) { misses_none(crossword, known, @tickets + [ticket], sheets) }
   } by {
-    no_way_is_left(crossword, known, self, ticket, sheets)
+    no_way_is_missed(crossword, known, self, ticket, sheets)
   }
 
   Ways { tickets: copy @tickets + [ticket], sheets }
@@ -232,7 +233,7 @@ pub fn Ways.agreed(self) -> Grid? {
     every known: Sheet {
       every notes: Notes {
         if @is_all_left(crossword, known, notes) and result is some(grid) {
-          has_rest_settled(crossword, known, notes, @tickets, grid)
+          has_what_ways_left_settle(crossword, known, notes, @tickets, grid)
         }
       }
     }

@@ -160,7 +160,7 @@ proof fn too_many_numbers(
 }
 
 // Without its last ticket, a wider way is one of the narrower ways, and all of those were tried.
-proof fn no_way_is_left(
+proof fn no_way_is_missed(
   crossword: Crossword,
   known: Sheet,
   ways: Ways,
@@ -307,14 +307,14 @@ proof fn shared_digits_are_left(
     }
   }
 
-  claim has_rest_settled(crossword, known, notes, ways.tickets, shared)
+  claim has_what_ways_left_settle(crossword, known, notes, ways.tickets, shared)
 
   unfold ways.is_all_left(crossword, known, notes)
   prove every square: Square {
     every digit: Digit {
       (digit_in(shared, square) == digit)
         == (digit_in(known.grid, square) == digit
-          or rest_settle(crossword, known, notes, ways.tickets, square, digit))
+          or ways_left_settle(crossword, known, notes, ways.tickets, square, digit))
     }
   } by {
     prove every sheet in ways.sheets {
@@ -323,8 +323,8 @@ proof fn shared_digits_are_left(
           or puts(crossword, ways.tickets, sheet.numbers, square, digit))
     }
 
-    unfold rest_settle(crossword, known, notes, ways.tickets, square, digit)
+    unfold ways_left_settle(crossword, known, notes, ways.tickets, square, digit)
   }
 
-  unfold has_rest_settled(crossword, known, notes, ways.tickets, shared)
+  unfold has_what_ways_left_settle(crossword, known, notes, ways.tickets, shared)
 }

@@ -41,7 +41,7 @@ pub spec fn are_numbers_left(
 
 // Whether each of these tickets has a number that's left. Other tickets' strikes and maybes don't
 // count.
-pub spec fn is_spared(
+pub spec fn is_way_left(
   crossword: Crossword,
   notes: Notes,
   tickets: [Ticket],
@@ -61,7 +61,7 @@ pub spec fn are_left(
   sheets: [Sheet],
 ) -> Bool {
   are_ways(crossword, known, tickets, sheets)
-    and every sheet in sheets { is_spared(crossword, notes, tickets, sheet.numbers) }
+    and every sheet in sheets { is_way_left(crossword, notes, tickets, sheet.numbers) }
 }
 
 pub spec fn misses_none_left(
@@ -72,7 +72,7 @@ pub spec fn misses_none_left(
   sheets: [Sheet],
 ) -> Bool {
   every way: List<Number?> {
-    if is_way(crossword, known, tickets, way) and is_spared(crossword, notes, tickets, way) {
+    if is_way(crossword, known, tickets, way) and is_way_left(crossword, notes, tickets, way) {
       any sheet in sheets { sheet.numbers == way }
     }
   }
@@ -92,19 +92,19 @@ pub spec fn are_rows_left(
     and (every row in rows {
       any way: List<Number?> {
         is_way(crossword, known, tickets, way)
-          and is_spared(crossword, notes, tickets, way)
+          and is_way_left(crossword, notes, tickets, way)
           and is_row(row, tickets, way)
       }
     })
     and every way: List<Number?> {
-      if is_way(crossword, known, tickets, way) and is_spared(crossword, notes, tickets, way) {
+      if is_way(crossword, known, tickets, way) and is_way_left(crossword, notes, tickets, way) {
         any row in rows { is_row(row, tickets, way) }
       }
     }
 }
 
 // Whether every way that's left puts this digit in this square.
-pub spec fn rest_settle(
+pub spec fn ways_left_settle(
   crossword: Crossword,
   known: Sheet,
   notes: Notes,
@@ -115,7 +115,7 @@ pub spec fn rest_settle(
   opaque
 
   every way: List<Number?> {
-    if is_way(crossword, known, tickets, way) and is_spared(crossword, notes, tickets, way) {
+    if is_way(crossword, known, tickets, way) and is_way_left(crossword, notes, tickets, way) {
       puts(crossword, tickets, way, square, digit)
     }
   }
@@ -131,13 +131,14 @@ pub spec fn are_highlights(
 ) -> Bool {
   every square: Square {
     squares.has(square)
-      == (digit_in(known.grid, square) is none
-        and any digit: Digit { rest_settle(crossword, known, notes, tickets, square, digit) })
+      == (digit_in(known.grid, square) is none and any digit: Digit {
+        ways_left_settle(crossword, known, notes, tickets, square, digit)
+      })
   }
 }
 
 // Whether a grid has just the known digits and those that the ways left settle.
-pub spec fn has_rest_settled(
+pub spec fn has_what_ways_left_settle(
   crossword: Crossword,
   known: Sheet,
   notes: Notes,
@@ -150,7 +151,7 @@ pub spec fn has_rest_settled(
     every digit: Digit {
       (digit_in(grid, square) == digit)
         == (digit_in(known.grid, square) == digit
-          or rest_settle(crossword, known, notes, tickets, square, digit))
+          or ways_left_settle(crossword, known, notes, tickets, square, digit))
     }
   }
 }
