@@ -20,13 +20,10 @@ pub type Hint = mistakes(List<Square>) | wrongly_struck(List<Ticket>) | next(Ste
 
 // It's none once the grid is full and right, and no true number is struck.
 pub fn hint_for(puzzle: Puzzle, grid: [Digit?], strikes: Strikes) -> Hint? {
-  // A hint never gives a wrong digit, and never calls a right one wrong.
+  // A hint never gives a wrong digit.
   claim if result is some(:next(step)) { is_part_of(step.after, puzzle.answer) }
-  claim if result is some(:mistakes(squares)) {
-    every square in squares { digit_in(grid, square) != digit_in(puzzle.answer, square) }
-  }
 
-  // If any digits are wrong, it gives just those.
+  // If any digits are wrong, it gives just those, so it never calls a right one wrong.
   claim (result is some(:mistakes(_))) == not is_part_of(grid, puzzle.answer)
   claim if result is some(:mistakes(squares)) {
     every square: Square { squares.has(square) == is_wrong(puzzle, grid, square) }

@@ -2,8 +2,8 @@
 // up as soon as some of its tickets have many ways, but here only the ways to fill them all count.
 import ./arithmetic { Digit, Number }
 import ./clue { Ticket }
-import ./crossword { Crossword, Grid, digit_in, number_in, solves }
-import ./filling { is_way, misses_none, settles, shows }
+import ./crossword { Crossword, Grid, number_in, solves }
+import ./filling { is_way, misses_none, shows }
 import ./fitting { Sheet, has_number, is_part_of, leads_to }
 import ./layout { Square }
 import ./leaving {
@@ -79,18 +79,6 @@ fn left_on_sheet(crossword: Crossword, sheet: Sheet, notes: Notes, ticket: Ticke
 
 // The squares to highlight in a list of ways: those that are empty, and the same in all of them.
 pub fn highlighted(ways: Ways, grid: [Digit?]) -> List<Square> {
-  claim every crossword: Crossword {
-    known = Sheet.of(crossword, grid)
-    if ways.is_exact(crossword, known) and not ways.sheets.is_empty() {
-      every square: Square {
-        result.has(square)
-          == (digit_in(grid, square) is none
-            and any digit: Digit { settles(crossword, known, ways.tickets, square, digit) })
-      }
-    }
-  }
-
-  // Of the ways that strikes and maybes leave, it goes by just those.
   claim every crossword: Crossword {
     every notes: Notes {
       known = Sheet.of(crossword, grid)

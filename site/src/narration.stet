@@ -44,6 +44,7 @@ pub fn stages(raffle: Raffle, step: Step) -> List<Stage> {
       + owners.map(owner => clue_sentence(raffle, step, owner))
       + rules_in_play(crossword, so_far.sheets, ticket, owners)
     so_far = so_far.adding(crossword, ticket, most_ways) else panic("this step has been taken once")
+    proof ways.no_notes_leave_every_way(crossword, Sheet.of(crossword, step.before), so_far)
     told.push(Stage {
       ticket,
       text: sentences.join(" "),

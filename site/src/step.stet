@@ -65,6 +65,7 @@ pub fn Step.of(crossword: Crossword, grid: [Digit?], tickets: [Ticket]) -> Step?
     found = try found.adding(crossword, ticket, most_ways)
   }
 
+  proof ways.no_notes_leave_every_way(crossword, known, found)
   after = try found.agreed()
   Step { tickets: tickets.list(), rows: found.rows(), before: grid.list(), after }
 }

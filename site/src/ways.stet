@@ -154,20 +154,6 @@ pub fn Ways.rows(self) -> List<List<Number>> {
   claim result.size == @sheets.size
   claim every crossword: Crossword {
     every known: Sheet {
-      if @is_exact(crossword, known) { are_rows(crossword, known, @tickets, result) }
-    }
-  } by {
-    a_row_for_each_way(
-      crossword,
-      known,
-      self,
-      @sheets.map(sheet => row_of(sheet, @tickets)),
-      result,
-    )
-  }
-
-  claim every crossword: Crossword {
-    every known: Sheet {
       every notes: Notes {
         if @is_all_left(crossword, known, notes) {
           are_rows_left(crossword, known, notes, @tickets, result)
@@ -175,7 +161,7 @@ pub fn Ways.rows(self) -> List<List<Number>> {
       }
     }
   } by {
-    a_row_for_each_left(
+    a_row_for_each_way(
       crossword,
       known,
       notes,
@@ -204,6 +190,7 @@ pub fn Ways.numbers(self) -> List<Number> {
       }
     }
   } by {
+    no_notes_leave_every_way(crossword, known, self)
     a_row_for_each_number(crossword, known, self, @rows(), result)
   }
 
@@ -221,16 +208,6 @@ pub fn Ways.agreed(self) -> Grid? {
 
   claim every crossword: Crossword {
     every known: Sheet {
-      if @is_exact(crossword, known) and result is some(grid) {
-        has_all_settled(crossword, known, @tickets, grid)
-      }
-    }
-  } by {
-    if result is some(grid) { shared_digits_are_settled(crossword, known, self, grid) }
-  }
-
-  claim every crossword: Crossword {
-    every known: Sheet {
       every notes: Notes {
         if @is_all_left(crossword, known, notes) and result is some(grid) {
           has_what_ways_left_settle(crossword, known, notes, @tickets, grid)
@@ -238,7 +215,9 @@ pub fn Ways.agreed(self) -> Grid? {
       }
     }
   } by {
-    if result is some(grid) { shared_digits_are_left(crossword, known, notes, self, grid) }
+    if result is some(grid) {
+      shared_digits_are_settled(crossword, known, notes, self, grid)
+    }
   }
 
   first = try @sheets.first()

@@ -185,4 +185,6 @@ proof fn a_level_has_every_step(crossword: Crossword, known: Sheet, level: [Ways
 proof fn a_telling_group_fills_a_square(crossword: Crossword, known: Sheet, group: Ways) {
   require group.is_exact(crossword, known)
   claim is_telling(group, known.grid) == fill_a_square(crossword, known, group.tickets)
+
+  ways.no_notes_leave_every_way(crossword, known, group)
 }

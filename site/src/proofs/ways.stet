@@ -186,15 +186,16 @@ proof fn no_way_is_missed(
 proof fn a_row_for_each_way(
   crossword: Crossword,
   known: Sheet,
+  notes: Notes,
   ways: Ways,
   rows: [List<Number>],
   in_order: [List<Number>],
 ) {
-  require ways.is_exact(crossword, known)
+  require ways.is_all_left(crossword, known, notes)
     and is_permutation(in_order, rows)
     and rows.size == ways.sheets.size
   require every at, row in rows { is_row(row, ways.tickets, ways.sheets[at].numbers) }
-  claim are_rows(crossword, known, ways.tickets, in_order)
+  claim are_rows_left(crossword, known, notes, ways.tickets, in_order)
 
   prove every at, row in rows {
     every earlier in 0..at { rows[earlier] != row }
@@ -237,60 +238,7 @@ pub proof fn a_way_for_each_number(
   claim ways.is_all_left(crossword, known, notes)
 }
 
-proof fn shared_digits_are_settled(crossword: Crossword, known: Sheet, ways: Ways, shared: Grid) {
-  require ways.is_exact(crossword, known)
-    and ways.sheets.size > 0
-    and shared.size == ways.sheets[0].grid.size
-  require every square: Square {
-    every digit: Digit {
-      (digit_in(shared, square) == digit)
-        == every sheet in ways.sheets { digit_in(sheet.grid, square) == digit }
-    }
-  }
-
-  claim has_all_settled(crossword, known, ways.tickets, shared)
-
-  unfold ways.is_exact(crossword, known)
-  prove every square: Square {
-    every digit: Digit {
-      (digit_in(shared, square) == digit)
-        == (digit_in(known.grid, square) == digit
-          or settles(crossword, known, ways.tickets, square, digit))
-    }
-  } by {
-    prove every sheet in ways.sheets {
-      (digit_in(sheet.grid, square) == digit)
-        == (digit_in(known.grid, square) == digit
-          or puts(crossword, ways.tickets, sheet.numbers, square, digit))
-    }
-
-    unfold settles(crossword, known, ways.tickets, square, digit)
-  }
-
-  unfold has_all_settled(crossword, known, ways.tickets, shared)
-}
-
-// The ways that notes leave have their rows and their shared digits, for the same reasons.
-proof fn a_row_for_each_left(
-  crossword: Crossword,
-  known: Sheet,
-  notes: Notes,
-  ways: Ways,
-  rows: [List<Number>],
-  in_order: [List<Number>],
-) {
-  require ways.is_all_left(crossword, known, notes)
-    and is_permutation(in_order, rows)
-    and rows.size == ways.sheets.size
-  require every at, row in rows { is_row(row, ways.tickets, ways.sheets[at].numbers) }
-  claim are_rows_left(crossword, known, notes, ways.tickets, in_order)
-
-  prove every at, row in rows {
-    every earlier in 0..at { rows[earlier] != row }
-  }
-}
-
-proof fn shared_digits_are_left(
+proof fn shared_digits_are_settled(
   crossword: Crossword,
   known: Sheet,
   notes: Notes,
@@ -327,4 +275,39 @@ proof fn shared_digits_are_left(
   }
 
   unfold has_what_ways_left_settle(crossword, known, notes, ways.tickets, shared)
+}
+
+// With no strikes or maybes every way is left. So what's claimed of the ways that are left holds of
+// all the ways too, which is what a step goes by.
+pub proof fn no_notes_leave_every_way(crossword: Crossword, known: Sheet, ways: Ways) {
+  spec (notes, tickets) = (Notes {}, ways.tickets)
+
+  require ways.is_exact(crossword, known)
+
+  claim ways.is_all_left(crossword, known, notes)
+  claim every rows: List<List<Number>> {
+    are_rows_left(crossword, known, notes, tickets, rows)
+      == are_rows(crossword, known, tickets, rows)
+  }
+
+  claim every square: Square {
+    every digit: Digit {
+      ways_left_settle(crossword, known, notes, tickets, square, digit)
+        == settles(crossword, known, tickets, square, digit)
+    }
+  }
+
+  claim every grid: Grid {
+    has_what_ways_left_settle(crossword, known, notes, tickets, grid)
+      == has_all_settled(crossword, known, tickets, grid)
+  }
+
+  unfold ways.is_exact(crossword, known)
+  prove every way: List<Number?> { leaving.is_way_left(crossword, notes, tickets, way) }
+  prove every square: Square {
+    every digit: Digit {
+      ways_left_settle(crossword, known, notes, tickets, square, digit)
+        == settles(crossword, known, tickets, square, digit)
+    }
+  }
 }
