@@ -9,7 +9,7 @@ import ./layout { Square }
 import ./leaving { strikes_truth }
 import ./puzzle { Puzzle }
 import ./solver { can_consider, fill_a_square }
-import ./step { Step, stays_short }
+import ./step { Step, most_ways, stays_short }
 import ./strikes { Strikes }
 
 part proofs/hint

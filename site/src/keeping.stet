@@ -73,7 +73,17 @@ fn striking_all_but(crossword: Crossword, grid: [Digit?], notes: Notes, ways: Wa
   }
 
   var kept = copy notes.strikes
-  for ticket in ways.tickets {
+  for at, ticket in ways.tickets {
+    invariant every other: Ticket {
+      every number: Number {
+        kept.has(other, number)
+          == (notes.strikes.has(other, number)
+            or (ways.tickets[..at].has(other)
+              and is_left(crossword, notes, other, number)
+              and is_in_no_way(crossword, grid, ways, other, number)))
+      }
+    }
+
     given = Set.of(ways.sheets.map(sheet => sheet.numbers[ticket]))
     numbers = listing.numbers_left(crossword, grid, notes, ticket)
     kept.strike(ticket, numbers.filter(number => not given.has(number)))

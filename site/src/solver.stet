@@ -141,10 +141,10 @@ fn widened(crossword: Crossword, level: [Ways], open: [Ticket]) -> List<Ways> {
       members = (copy group.tickets + [ticket]).sorted()
       prove are_same_group(members, group.tickets + [ticket])
       prove every known: Sheet {
-        has_at_most(crossword, known, members, 12)
-          == has_at_most(crossword, known, group.tickets + [ticket], 12)
+        has_at_most(crossword, known, members, most_ways)
+          == has_at_most(crossword, known, group.tickets + [ticket], most_ways)
       } by {
-        filling.order_is_ignored(crossword, known, members, group.tickets + [ticket], 12)
+        filling.order_is_ignored(crossword, known, members, group.tickets + [ticket], most_ways)
       }
 
       if seen.has(members) { continue }

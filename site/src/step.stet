@@ -8,7 +8,8 @@ import ./fitting { Sheet, is_part_of }
 import ./layout { Square }
 import ./ways { Ways }
 
-// A person can keep track of a list this long, so a step never has a longer one.
+// A person can keep track of a list this long, so a step never has a longer one. The two spec
+// functions below spell out their own 12, so that they judge this limit, and don't just follow it.
 pub const most_ways = 12
 
 pub type Step {
@@ -55,7 +56,7 @@ pub fn Step.of(crossword: Crossword, grid: [Digit?], tickets: [Ticket]) -> Step?
   var found = Ways.start(crossword, grid)
   for at, ticket in tickets {
     invariant found.tickets == tickets[..at] and found.is_exact(crossword, known)
-    invariant found.sheets.size <= 12 and stays_short(crossword, known, tickets[..at])
+    invariant found.sheets.size <= most_ways and stays_short(crossword, known, tickets[..at])
     invariant every solution: Grid {
       if solves(solution, crossword) and is_part_of(grid, solution) {
         ways.covers(found.sheets, solution, crossword)

@@ -3,9 +3,12 @@ import json { Json }
 import ./arithmetic { Number }
 import ./clue { Ticket }
 
+// Enough for a bit for each number up to the largest, 9999.
+const most_bytes = 9999 / 8 + 1
+
 // A bit for each number, since one press can strike thousands, and 100 raffles have to fit in the
 // browser's storage. The last byte is never zero, so the same strikes always compare as equal.
-type Bits = List<u8> where 1 <= it.size <= 1250 and it[it.size - 1] != 0
+type Bits = List<u8> where 1 <= it.size <= most_bytes and it[it.size - 1] != 0
 
 fn bit_for(number: Number) -> u8 { u8(1) << (number % 8) }
 
@@ -50,7 +53,7 @@ pub fn Strikes.strike(edit self, ticket: Ticket, numbers: [Number]) {
 
   var bits = @bits_of(ticket)
   for at, number in numbers {
-    invariant bits.size == 1250 and every it: Number {
+    invariant bits.size == most_bytes and every it: Number {
       has_bit_for(bits, it) == (@has(ticket, it) or numbers[..at].has(it))
     }
 
@@ -86,7 +89,7 @@ pub fn Strikes.bring_back(edit self, ticket: Ticket) {
 // A ticket's bits, with room for every number.
 fn Strikes.bits_of(self, ticket: Ticket) -> List<u8> {
   var bits: List<u8> = if @struck.get(ticket) is some(struck) { copy struck } else { [] }
-  bits.grow_by(1250 - bits.size, 0)
+  bits.grow_by(most_bytes - bits.size, 0)
   bits
 }
 

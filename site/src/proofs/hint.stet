@@ -88,7 +88,7 @@ proof fn its_lists_stay_short(
       tickets,
       grid,
       unfinished(known, tickets),
-      12,
+      most_ways,
     )
   }
 }

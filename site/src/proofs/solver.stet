@@ -8,7 +8,7 @@ spec fn are_exact(crossword: Crossword, known: Sheet, level: [Ways]) -> Bool {
 
 // Whether the level has this group in some order, unless that has too many ways.
 spec fn is_kept(crossword: Crossword, known: Sheet, level: [Ways], tickets: [Ticket]) -> Bool {
-  not has_at_most(crossword, known, tickets, 12)
+  not has_at_most(crossword, known, tickets, most_ways)
     or any group in level { are_same_group(group.tickets, tickets) }
 }
 
@@ -24,7 +24,7 @@ spec fn is_widened(
   wider: Ways,
 ) -> Bool {
   wider.is_exact(crossword, known)
-    and has_at_most(crossword, known, wider.tickets, 12)
+    and has_at_most(crossword, known, wider.tickets, most_ways)
     and any group in level {
       any ticket in open {
         not group.tickets.has(ticket) and wider.tickets == group.tickets + [ticket]
@@ -104,7 +104,7 @@ proof fn the_seen_are_kept(
         }
       }
     } by {
-      filling.order_is_ignored(crossword, known, members, group.tickets + [ticket], 12)
+      filling.order_is_ignored(crossword, known, members, group.tickets + [ticket], most_ways)
     }
   }
 }
@@ -131,7 +131,7 @@ proof fn the_next_level(
   prove every group in level {
     every ticket in open {
       if not group.tickets.has(ticket)
-          and has_at_most(crossword, known, group.tickets + [ticket], 12) {
+          and has_at_most(crossword, known, group.tickets + [ticket], most_ways) {
         can_consider(crossword, known, group.tickets + [ticket])
       }
     }
@@ -149,7 +149,7 @@ proof fn the_next_level(
         any found in wider { are_same_group(found.tickets, order) }
       }
     } by {
-      filling.order_is_ignored(crossword, known, group.tickets + [last], order, 12)
+      filling.order_is_ignored(crossword, known, group.tickets + [last], order, most_ways)
     }
   }
 }
@@ -171,7 +171,7 @@ proof fn a_level_has_every_step(crossword: Crossword, known: Sheet, level: [Ways
     prove every group in level {
       if are_same_group(group.tickets, order) { fill_a_square(crossword, known, group.tickets) }
     } by {
-      filling.order_is_ignored(crossword, known, group.tickets, order, 12)
+      filling.order_is_ignored(crossword, known, group.tickets, order, most_ways)
     }
   }
 
