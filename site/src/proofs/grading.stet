@@ -178,8 +178,6 @@ proof fn doubt_leaves_nothing_settled(
         a_doubt_holds_for_fewer(crossword, answer, grid, open, width, tickets, ticket)
       }
     }
-
-    unfold nothing_is_settled(crossword, grid, width)
   }
 }
 

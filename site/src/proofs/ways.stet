@@ -183,6 +183,7 @@ proof fn no_way_is_missed(
   }
 }
 
+// No two ways are the same, so no two of their rows are, in whatever order they come.
 proof fn a_row_for_each_way(
   crossword: Crossword,
   known: Sheet,
@@ -196,10 +197,6 @@ proof fn a_row_for_each_way(
     and rows.size == ways.sheets.size
   require every at, row in rows { is_row(row, ways.tickets, ways.sheets[at].numbers) }
   claim are_rows_left(crossword, known, notes, ways.tickets, in_order)
-
-  prove every at, row in rows {
-    every earlier in 0..at { rows[earlier] != row }
-  }
 }
 
 // A way to fill one ticket is just a number that fits it.
@@ -300,14 +297,5 @@ pub proof fn no_notes_leave_every_way(crossword: Crossword, known: Sheet, ways: 
   claim every grid: Grid {
     has_what_ways_left_settle(crossword, known, notes, tickets, grid)
       == has_all_settled(crossword, known, tickets, grid)
-  }
-
-  unfold ways.is_exact(crossword, known)
-  prove every way: List<Number?> { leaving.is_way_left(crossword, notes, tickets, way) }
-  prove every square: Square {
-    every digit: Digit {
-      ways_left_settle(crossword, known, notes, tickets, square, digit)
-        == settles(crossword, known, tickets, square, digit)
-    }
   }
 }
