@@ -99,8 +99,8 @@ pub fn Archive.shelf(self) -> Shelf {
   shelf
 }
 
-// Gives the old shelf without the grids that have been replaced or pushed out, and the
-// records that can go. The latest blank ones stay, for tabs that have yet to hear of them.
+// Gives the old shelf without the grids that have been replaced or pushed out, and the records that
+// can go. The latest blank ones stay, for tabs that have yet to hear of them.
 pub fn Archive.sorted_out(self) -> (OldShelf, List<Record>) {
   shelf = @shelf()
   old_shelf = @old_shelf.only(choice => shelf.has(choice) and not @has_record_of(choice))

@@ -36,6 +36,15 @@ test "the list goes by the player's digits, even wrong ones" {
   expect tally(tab) == "Nothing fits, so a digit in the grid must be wrong."
 }
 
+test "README.md's example works as it's shown" {
+  tab = open_list()
+  expect listed(tab) == "27 81"
+  tab.click("With Baby Bo’s")
+  expect rows(tab) == ["27 54"]
+  tab.click("Pencil in 27 and 54")
+  expect drawn_digits(tab) == "...#. .#... ...#. #..2# 54#7#"
+}
+
 test "a long list says what it's waiting on, and shows the rest when asked" {
   tab = open_list()
   choose(tab, "Ivy")
